@@ -1,0 +1,128 @@
+// What happened to one path during the build, and whether an edit came after its first use.
+//
+// An edit in place begins with an opening too, and the kernel doesn't say who opened a file or
+// why. So an opening stays unexplained until what follows shows what it was for. Every opening
+// is a use, except one through which the file was written and not read.
+
+pub type Event =
+  | opened
+  | read_from
+  | written
+  | closed_read_only
+  | closed_writable
+  | created
+  | replaced  // The file was removed or renamed, or another was renamed over it.
+
+pub type History {
+  pub readonly is_used: Bool = false,
+  pub readonly was_edited: Bool = false,
+  pub readonly was_edited_late: Bool = false,
+  // It was open for writing after its first use. A write through a mapping has no event.
+  pub readonly was_writable_late: Bool = false,
+  // It had a reader whose opening wasn't reported, and so may have come before the edit.
+  pub readonly had_unplaced_reader: Bool = false,
+  // The openings since the latest edit that are still open.
+  unexplained: Size = 0,
+  // The opening that the latest write went through is still open.
+  has_writer: Bool = false,
+  // It was created, and hasn't been written or closed since.
+  is_new: Bool = false,
+}
+
+pub fn History.new() -> History { History {} }
+
+pub fn History.was_opened(self) -> Bool { @is_used or @unexplained > 0 }
+
+pub fn History.record(edit self, event: Event) {
+  self = match event {
+    :opened => History { ..self, unexplained: @unexplained + 1 }
+    :read_from => @after_reading()
+    :closed_read_only => History { ..@after_reading(), unexplained: max(@unexplained - 1, 0) }
+    :closed_writable => @after_writable_close()
+    :written => History {
+      ..@after_edit(is_late: @is_used or @handle_count() > 1),
+      has_writer: @handle_count() > 0,
+    }
+    :created => History { ..@after_edit(is_late: @was_opened()), is_new: true }
+    :replaced => @after_edit(is_late: @was_opened())
+  }
+}
+
+fn History.handle_count(self) -> Int {
+  @unexplained + if @has_writer { 1 } else { 0 }
+}
+
+fn History.after_edit(self, is_late: Bool) -> History {
+  History {
+    ..self,
+    was_edited: true,
+    was_edited_late: @was_edited_late or is_late,
+    unexplained: 0,
+    has_writer: false,
+    is_new: false,
+  }
+}
+
+// The kernel merges two openings in a row into one event, so a reader's can hide in the writer's.
+// If nobody has opened the file since the edit, this reader had it open before. If somebody has,
+// its opening could have been merged on either side of the edit.
+fn History.after_reading(self) -> History {
+  is_unmatched = @was_edited and @unexplained == 0
+  History {
+    ..self,
+    is_used: true,
+    was_edited_late: @was_edited_late or (is_unmatched and not @is_used),
+    had_unplaced_reader: @had_unplaced_reader or (is_unmatched and @is_used),
+  }
+}
+
+fn History.after_writable_close(self) -> History {
+  // An opening that neither wrote nor created the file may have read it through a mapping.
+  was_idle = not @has_writer and not @is_new and @unexplained > 0
+  History {
+    ..self,
+    is_used: @is_used or was_idle,
+    was_writable_late: @was_writable_late or @is_used or @handle_count() > 1,
+    unexplained: if @has_writer { @unexplained } else { max(@unexplained - 1, 0) },
+    has_writer: false,
+    is_new: false,
+  }
+}
+
+spec fn is_reading(event: Event) -> Bool { event is :read_from | :closed_read_only }
+spec fn is_edit(event: Event) -> Bool { event is :written | :created | :replaced }
+
+// The program records events one at a time. This states the rules about a whole series of them.
+pub fn replay(events: [Event]) -> History {
+  // An edit after a reading is late whatever else happens, such as an edit that undoes it.
+  claim every change in 0..events.size {
+    every reading in 0..change {
+      if is_reading(events[reading]) and is_edit(events[change]) { result.was_edited_late }
+    }
+  }
+
+  claim if result.was_edited_late {
+    any event in events { is_edit(event) }
+  }
+
+  var history = History.new()
+  for at, event in events {
+    invariant every reading in 0..at {
+      if is_reading(events[reading]) { history.is_used }
+    }
+
+    invariant every change in 0..at {
+      every reading in 0..change {
+        if is_reading(events[reading]) and is_edit(events[change]) { history.was_edited_late }
+      }
+    }
+
+    invariant if history.was_edited or history.was_edited_late {
+      any i in 0..at { is_edit(events[i]) }
+    }
+
+    history.record(event)
+  }
+
+  history
+}

@@ -1,0 +1,95 @@
+fn History.is_suspect(self) -> Bool {
+  @was_edited_late or @was_writable_late or @had_unplaced_reader
+}
+
+const compile: List<Event> = [:opened, :read_from, :closed_read_only]
+const save: List<Event> = [:opened, :written, :written, :closed_writable]
+
+test "saves before the first use are harmless" {
+  history = replay(save + save + [:replaced] + compile + compile)
+  expect history.was_edited and history.is_used and not history.is_suspect()
+}
+
+test "an edit after the first use is late, even if it's reverted and used again" {
+  expect replay(compile + save).was_edited_late
+  expect replay(compile + save + save + compile).was_edited_late
+  expect replay(compile + [:replaced]).was_edited_late
+}
+
+test "an opening counts before anything is read through it" {
+  expect replay([:opened] + save).was_edited_late
+  expect replay([:opened, :replaced]).was_edited_late
+}
+
+test "a reader whose opening was merged with the writer's is found when it reads" {
+  expect replay(save + [:read_from]).was_edited_late
+  expect replay(save + compile + [:closed_read_only]).had_unplaced_reader
+}
+
+test "an opening for writing after the first use is suspect, though no write is seen" {
+  history = replay(compile + [:opened, :closed_writable])
+  expect history.was_writable_late and not history.was_edited_late
+}
+
+test "an editor's empty probe file isn't a use" {
+  expect not replay([:created, :opened, :closed_writable, :replaced]).is_suspect()
+}
+
+// The model knows what the kernel doesn't report: which process each event came from.
+type Process = first | second | third
+type Step = start_reading(Process) | start_writing(Process) | work(Process) | finish(Process)
+
+data Run {
+  events: List<Event> = [],
+  // A write came after some reader's opening.
+  is_mixed: Bool = false,
+  // No writer overlapped another process or came after a reader.
+  is_orderly: Bool = true,
+}
+
+// A writer truncates the file as it opens it. A reader that never works has mapped the file.
+fn run_model(steps: [Step]) -> Run {
+  var run = Run {}, is_writer = Map<Process, Bool>(), has_had_reader = false
+  for step in steps + Process.all.map(process => Step.finish(process)) {
+    match step {
+      :start_reading(process) => if not is_writer.has(process) {
+        if is_writer.any((_, writes) => writes) { run.is_orderly = false }
+        is_writer[process] = false
+        has_had_reader = true
+        run.events.push(:opened)
+      }
+      :start_writing(process) => if not is_writer.has(process) {
+        if has_had_reader or not is_writer.is_empty() { run.is_orderly = false }
+        is_writer[process] = true
+        if has_had_reader { run.is_mixed = true }
+        run.events.extend([:opened, :written])
+      }
+      :work(process) => if is_writer.get(process) is some(writes) {
+        if writes and has_had_reader { run.is_mixed = true }
+        run.events.push(if writes { :written } else { :read_from })
+      }
+      :finish(process) => if is_writer.swap_remove(process) is some(writes) {
+        run.events.push(if writes { :closed_writable } else { :closed_read_only })
+      }
+    }
+  }
+
+  run
+}
+
+test "agrees with a model that knows who did what" (steps: List<Step>) {
+  run = run_model(steps)
+  history = replay(run.events)
+  if run.is_mixed { expect history.was_edited_late }
+  if run.is_orderly { expect not history.is_suspect() }
+}
+
+test "merged openings never hide a write that followed a reader's opening" (steps: List<Step>) {
+  run = run_model(steps)
+  var merged = List<Event>()
+  for event in run.events {
+    if not (event is :opened and merged.last() == :opened) { merged.push(event) }
+  }
+
+  if run.is_mixed { expect replay(merged).is_suspect() }
+}
