@@ -1,0 +1,121 @@
+// Turns what was found into a verdict and the stages to repeat. A stage is its position in the
+// list of stages.
+
+pub table Verdict | exit_code: u8 {
+  clean           | 0
+  mixed           | 1
+  unknown         | 3
+}
+
+// Why stages are in question. Only the first cause shows that sources were mixed. The others
+// leave it open.
+pub table Cause   | description: Str {
+  late_edit       | "changed after it was first opened"
+  writable_late   | "open for writing after it was first opened"
+  unplaced_reader | "changed around the time it was first opened"
+}
+
+pub data Finding { cause: Cause, path: Text, stages: List<Size> }
+
+pub data Judgment { verdict: Verdict, repeat: List<Size> }
+
+// `built_from[stage]` lists the stages that it's directly built from. They may form a cycle.
+pub fn judge(built_from: [List<Size>], findings: [Finding]) -> Judgment {
+  claim (result.verdict is :clean) == findings.is_empty()
+  claim (result.verdict is :mixed) == findings.any(finding => finding.cause is :late_edit)
+  claim if result.verdict is :clean { result.repeat.is_empty() }
+
+  // No stage that's in question is kept, and nothing is kept that's built from a repeated stage.
+  claim every stage in 0..built_from.size {
+    if is_named(findings, stage) { result.repeat.has(stage) }
+  }
+
+  claim every stage in 0..built_from.size {
+    every origin in result.repeat {
+      if built_from[stage].has(origin) { result.repeat.has(stage) }
+    }
+  }
+
+  // Each repeat has a reason that leads back to a finding.
+  claim every at, stage in result.repeat {
+    stage < built_from.size
+      and (is_named(findings, stage)
+        or any earlier in 0..at { built_from[stage].has(result.repeat[earlier]) })
+  }
+
+  verdict: Verdict = if findings.any(finding => finding.cause is :late_edit) {
+    :mixed
+  } else if findings.is_empty() {
+    :clean
+  } else {
+    :unknown
+  }
+
+  var named = List<Size>()
+  for stage in 0..built_from.size {
+    invariant every each in named { each < stage and is_named(findings, each) }
+    invariant every each in 0..stage {
+      if is_named(findings, each) { named.has(each) }
+    }
+
+    if findings.any(finding => finding.stages.has(stage)) { named.push(stage) }
+  }
+
+  Judgment { verdict, repeat: with_dependents(built_from, named) }
+}
+
+spec fn is_named(findings: [Finding], stage: Size) -> Bool {
+  any finding in findings { finding.stages.has(stage) }
+}
+
+// Returns `first`, followed by every stage that's built from one of them, directly or not.
+fn with_dependents(built_from: [List<Size>], first: [Size]) -> List<Size> {
+  require every stage in first { stage < built_from.size }
+
+  claim every stage in first { result.has(stage) }
+  claim if first.is_empty() { result.is_empty() }
+  claim every stage in 0..built_from.size {
+    every origin in result {
+      if built_from[stage].has(origin) { result.has(stage) }
+    }
+  }
+
+  claim has_reasons(built_from, first, result)
+
+  var found = copy first, done: Size = 0
+  while done < found.size {
+    invariant every stage in first { found.has(stage) }
+    invariant if first.is_empty() { found.is_empty() }
+    invariant every stage in 0..built_from.size {
+      every at in 0..done {
+        if built_from[stage].has(found[at]) { found.has(stage) }
+      }
+    }
+
+    invariant has_reasons(built_from, first, found)
+
+    origin = found[done]
+    spec known = found
+    for stage in 0..built_from.size {
+      invariant found.size >= known.size and every at in 0..known.size { found[at] == known[at] }
+      invariant every each in 0..stage {
+        if built_from[each].has(origin) { found.has(each) }
+      }
+
+      invariant has_reasons(built_from, first, found)
+
+      if built_from[stage].has(origin) { found.push_unique(stage) }
+    }
+
+    done += 1
+  }
+
+  found
+}
+
+spec fn has_reasons(built_from: [List<Size>], first: [Size], found: [Size]) -> Bool {
+  every at, stage in found {
+    stage < built_from.size
+      and (first.has(stage) or any earlier in 0..at { built_from[stage].has(found[earlier]) })
+  }
+}
