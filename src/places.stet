@@ -1,0 +1,55 @@
+// Paths, and the parts of the file tree that the list of stages names. Every path here is
+// absolute, and has no `.` or `..` in it and no slash at its end, unless it's `/`.
+import glob
+
+// Returns the part of `path` that's below `folder`, which is empty if they're the same.
+pub fn below(folder: Str, path: Str) -> Str? {
+  rest = try path.strip_prefix(folder)
+  if rest.is_empty() or folder == "/" { rest } else { rest.strip_prefix("/") }
+}
+
+pub fn is_within(path: Str, folder: Str) -> Bool { below(folder, path) is not none }
+
+pub fn join(folder: Str, name: Str) -> Text {
+  if folder == "/" { "/{name}" } else { "{folder}/{name}" }
+}
+
+// The root is its own parent.
+pub fn split(path: Str) -> (Str, Str) {
+  (parent, name) = path.cut_last('/')
+  (if parent.is_empty() { "/" } else { parent }, name else panic("the path is absolute"))
+}
+
+// A file or folder, or what a pattern matches below a folder, along with everything inside.
+pub type Place { pub readonly base: Text, pattern_text: Text = "", pattern: glob.Pattern? = none }
+
+pub fn Place.at(path: Str) -> Place { Place { base: path } }
+
+pub fn Place.matching(base: Str, pattern_text: Str) -> Place {
+  // Without the "./", a pattern that has no slash would match at any depth.
+  Place { base, pattern_text, pattern: glob.Pattern.read("./{pattern_text}", glob.Options {}) }
+}
+
+pub fn Place.is_same_as(self, other: Place) -> Bool {
+  @base == other.base and @pattern_text == other.pattern_text
+}
+
+pub fn Place.covers(self, path: Str) -> Bool {
+  var rest = below(@base, path) else return false
+  pattern = @pattern else return true
+  while not rest.is_empty() {
+    if pattern.matches(rest) { return true }
+    (parent, some(_)) = rest.cut_last('/') else break
+    rest = parent
+  }
+
+  false
+}
+
+// Returns false only if this covers nothing at or below `folder`.
+pub fn Place.may_overlap(self, folder: Str) -> Bool {
+  if is_within(@base, folder) or @covers(folder) { return true }
+  @pattern is some(pattern)
+    and below(@base, folder) is some(rest)
+    and pattern.may_match_inside(rest)
+}

@@ -1,0 +1,85 @@
+// The stages of a build, and what each path means to them.
+import ./places { Place, is_within }
+
+pub data Stage {
+  name: Text,
+  inputs: List<Text>,
+  outputs: List<Text> = [],
+  generated: List<Place> = [],
+  // The stages that it's declared to be built from.
+  origins: List<Size> = [],
+}
+
+pub data Plan { stages: List<Stage>, ignored: List<Place> = [] }
+
+pub fn Stage.is_fed_by(self, path: Str) -> Bool { @inputs.any(input => is_within(path, input)) }
+
+pub fn Stage.generates(self, path: Str) -> Bool {
+  @outputs.any(output => is_within(path, output)) or @generated.any(place => place.covers(path))
+}
+
+fn Stage.has_source(self, path: Str) -> Bool { @is_fed_by(path) and not @generates(path) }
+
+// Whether a source of this stage could be at or below `folder`.
+fn Stage.has_sources_in(self, folder: Str) -> Bool {
+  @has_source(folder) or @inputs.any(input => is_within(input, folder) and not @generates(input))
+}
+
+// Whether something that `other` makes could be a source of this stage.
+fn Stage.is_fed_by_stage(self, other: Stage) -> Bool {
+  other.outputs.any(output => @has_sources_in(output)) or other.generated.any(place => {
+    not @generated.any(own => own.is_same_as(place))
+      and not @generates(place.base)
+      and @inputs.any(input => place.may_overlap(input) and not @generates(input))
+  })
+}
+
+pub fn Plan.ignores(self, path: Str) -> Bool { @ignored.any(place => place.covers(path)) }
+
+// The stages that a late edit of this path taints directly.
+pub fn Plan.consumers(self, path: Str) -> List<Size> {
+  claim every stage in result { stage < @stages.size and not @stages[stage].generates(path) }
+  claim every at, stage in @stages {
+    result.has(at) == (stage.is_fed_by(path) and not stage.generates(path))
+  }
+
+  @stages_where(stage => stage.has_source(path))
+}
+
+// The stages that a late edit at or below this folder could taint directly.
+pub fn Plan.consumers_in(self, folder: Str) -> List<Size> {
+  @stages_where(stage => stage.has_sources_in(folder))
+}
+
+pub fn Plan.makers(self, path: Str) -> List<Size> { @stages_where(stage => stage.generates(path)) }
+
+pub fn Plan.all_stages(self) -> List<Size> { @stages_where(_ => true) }
+
+fn Plan.stages_where(self, is_wanted: fn(Stage) -> Bool) -> List<Size> {
+  var found = List<Size>()
+  for at, stage in @stages {
+    if is_wanted(stage) { found.push(at) }
+  }
+
+  found
+}
+
+// For each stage, those that it's declared to be built from, and those whose files feed it.
+pub fn Plan.built_from(self) -> List<List<Size>> {
+  @stages.map(stage => stage.origins + @stages_where(other => stage.is_fed_by_stage(other)))
+}
+
+// The tops of the source and output trees.
+pub fn Plan.roots(self) -> List<Text> { @stages.flat_map(stage => stage.inputs + stage.outputs) }
+
+// The folders above a tree are watched too, to see its top appear, move or go.
+pub fn Plan.needs_watch(self, folder: Str) -> Bool {
+  touches = @stages.any(stage => {
+    stage.inputs.any(root => is_nested(root, folder))
+      or stage.outputs.any(root => is_nested(root, folder))
+  })
+
+  touches and not @ignores(folder)
+}
+
+fn is_nested(a: Str, b: Str) -> Bool { is_within(a, b) or is_within(b, a) }
