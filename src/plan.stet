@@ -4,6 +4,8 @@ import ./places { Place, is_within }
 pub data Stage {
   name: Text,
   inputs: List<Text>,
+  // Pointing one of these links elsewhere changes the stage's sources too.
+  links_to_inputs: List<Text> = [],
   outputs: List<Text> = [],
   generated: List<Place> = [],
   // The stages that it's declared to be built from.
@@ -12,7 +14,9 @@ pub data Stage {
 
 pub data Plan { stages: List<Stage>, ignored: List<Place> = [] }
 
-pub fn Stage.is_fed_by(self, path: Str) -> Bool { @inputs.any(input => is_within(path, input)) }
+pub fn Stage.is_fed_by(self, path: Str) -> Bool {
+  @inputs.any(input => is_within(path, input)) or @links_to_inputs.has(path)
+}
 
 pub fn Stage.generates(self, path: Str) -> Bool {
   @outputs.any(output => is_within(path, output)) or @generated.any(place => place.covers(path))
@@ -22,7 +26,8 @@ fn Stage.has_source(self, path: Str) -> Bool { @is_fed_by(path) and not @generat
 
 // Whether a source of this stage could be at or below `folder`.
 fn Stage.has_sources_in(self, folder: Str) -> Bool {
-  @has_source(folder) or @inputs.any(input => is_within(input, folder) and not @generates(input))
+  @has_source(folder)
+    or (@inputs + @links_to_inputs).any(input => is_within(input, folder) and not @generates(input))
 }
 
 // Whether something that `other` makes could be a source of this stage.
@@ -70,16 +75,9 @@ pub fn Plan.built_from(self) -> List<List<Size>> {
 }
 
 // The tops of the source and output trees.
-pub fn Plan.roots(self) -> List<Text> { @stages.flat_map(stage => stage.inputs + stage.outputs) }
+pub fn Plan.roots(self) -> List<Text> { @stages.flat_map(stage => stage.inputs + stage.links_to_inputs + stage.outputs) }
 
 // The folders above a tree are watched too, to see its top appear, move or go.
 pub fn Plan.needs_watch(self, folder: Str) -> Bool {
-  touches = @stages.any(stage => {
-    stage.inputs.any(root => is_nested(root, folder))
-      or stage.outputs.any(root => is_nested(root, folder))
-  })
-
-  touches and not @ignores(folder)
+  @roots().any(root => is_within(root, folder) or is_within(folder, root)) and not @ignores(folder)
 }
-
-fn is_nested(a: Str, b: Str) -> Bool { is_within(a, b) or is_within(b, a) }

@@ -1,0 +1,49 @@
+// Looks at the file tree without opening any file in it, since an opening would count as a use.
+import file_details
+import io
+import system
+import unix
+import ./places
+
+// The list of stages, the links in the trees and the kernel's events all name paths as text.
+fn path_of(text: Str) -> Path { system.any_path(text) }
+
+// Describes a link itself, and not its target. Returns none if nothing is there.
+pub fn metadata(path: Str) -> unix.Metadata? { file_details.metadata(path_of(path), follow: false) }
+
+// Linux gives up after this many too.
+const max_links = 40
+
+// Where a path leads, and the links on the way there.
+pub data Route { end: Text, links: List<Text> = [] }
+
+// Follows `path` from the real folder `start`, as the kernel would. It needn't exist yet.
+pub fn follow(start: Str, path: Str) -> Route {
+  var route = Route { end: start }, names = List<Text>()
+  push_names(edit route, edit names, path)
+  while names.pop() is some(name) {
+    if name == "" or name == "." { continue }
+    if name == ".." {
+      route.end = copy places.split(route.end).0
+      continue
+    }
+
+    next = places.join(route.end, name)
+    if metadata(next)?.kind != :link {
+      route.end = next
+      continue
+    }
+
+    if route.links.size == max_links { fail io.error(path_of(next), :invalid) }
+    route.links.push(next)
+    target = system.decode_file_name(file_details.link_target(path_of(next)))
+    push_names(edit route, edit names, target)
+  }
+
+  route
+}
+
+fn push_names(edit route: Route, edit names: List<Text>, path: Str) {
+  if path.starts_with("/") { route.end = "/" }
+  for name in reverse path.split('/').list() { names.push(name) }
+}

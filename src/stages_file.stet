@@ -1,0 +1,106 @@
+// Reads the list of stages. A mistake here could make a mixed build look clean, so it's strict.
+import io
+import json { Json }
+import ./disk
+import ./places { Place }
+import ./plan { Plan, Stage }
+
+data StagesFile is Json { stages: List<Entry>, ignore: List<PathText> = [] }
+
+data Entry {
+  name: Name,
+  inputs: List<PathText> = [],
+  outputs: List<PathText> = [],
+  generated: List<PathText> = [],
+  from: List<Text> = [],
+}
+
+type Name = Text where is_one_word(it), "has to be one word"
+type PathText = Text where not it.is_empty() and not it.has(0), "has to be a path"
+
+fn is_one_word(text: Str) -> Bool {
+  not text.is_empty() and text.char_list().all(c => not c.is_space() and not c.is_unsafe_to_print())
+}
+
+pub data Mistake { message: Text }
+
+// Paths in the file start from `folder`, which is the real path of the folder that it's in.
+pub fn parse(folder: Str, contents: [u8]) -> Plan {
+  file = json.decode_strict<StagesFile>(contents) catch e { fail Mistake { message: "{e}" } }
+  if file.stages.is_empty() { fail Mistake { message: "there are no stages" } }
+
+  var plan = Plan { stages: [], ignored: read_places(folder, file.ignore) }
+  for entry in file.stages { plan.stages.push(read_stage(folder, entry, plan.stages)) }
+  for stage in plan.stages { check_roots(plan, stage) }
+  plan
+}
+
+fn read_stage(folder: Str, entry: Entry, earlier: [Stage]) -> Stage {
+  name = entry.name
+  if earlier.any(stage => stage.name == name) { fail mistake(name, "is listed twice") }
+  if entry.inputs.is_empty() and entry.from.is_empty() {
+    fail mistake(name, "needs \"inputs\" or \"from\"")
+  }
+
+  var stage = Stage { name, inputs: [], generated: read_places(folder, entry.generated) }
+  for origin in entry.from {
+    stage.origins.push(
+      earlier.find_where(other => other.name == origin)
+        else fail mistake(name, "is built from {origin}, which isn't listed before it")
+    )
+  }
+
+  for input in entry.inputs {
+    route = disk.follow(folder, input)
+    stage.inputs.push(route.end)
+    stage.links_to_inputs.extend(route.links)
+  }
+
+  for output in entry.outputs { stage.outputs.push(disk.follow(folder, output).end) }
+  stage
+}
+
+fn check_roots(plan: Plan, stage: Stage) {
+  for root in stage.inputs + stage.outputs {
+    if plan.ignores(root) { fail mistake(stage.name, "lists {root}, which is ignored") }
+  }
+
+  for input in stage.inputs {
+    if stage.generates(input) {
+      fail mistake(stage.name, "generates all of its own input {input}")
+    }
+
+    if plan.makers(input).is_empty() and disk.metadata(input) is none {
+      fail mistake(stage.name, "is fed by {input}, which doesn't exist and which no stage makes")
+    }
+  }
+}
+
+fn mistake(stage: Str, problem: Str) -> Mistake { Mistake { message: "stage {stage} {problem}" } }
+
+fn read_places(folder: Str, texts: [PathText]) -> List<Place> {
+  var found = List<Place>()
+  for text in texts { found.push(read_place(folder, text)) }
+  found
+}
+
+const pattern_characters = ascii_set(`*?[{\`)
+
+// Links are followed up to the first name with a wildcard, or else up to the last name, so that a
+// link can itself be named.
+fn read_place(folder: Str, written: Str) -> Place {
+  var text = copy written
+  while text.size > 1 and text.ends_with("/") { text.truncate(text.size - 1) }
+
+  wildcard = text.find_in(pattern_characters)
+  at = text[..(wildcard else text.size)].find_last('/').map(slash => slash + 1) else 0
+  base = disk.follow(folder, text[..at]).end
+  rest = text[at..]
+  if wildcard is not none {
+    Place.matching(base, rest) catch e { fail Mistake { message: "{written}: {e}" } }
+  } else if rest is "" | "." | ".." {
+    Place.at(disk.follow(base, rest).end)
+  } else {
+    Place.at(places.join(base, rest))
+  }
+}

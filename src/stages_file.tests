@@ -1,0 +1,75 @@
+import file_details
+import system { FakeDisk }
+
+fn firmware_disk() -> FakeDisk {
+  var fake = FakeDisk.new()
+  for path in ["/fw/linux/main.c", "/fw/Makefile", "/opt/sdk-2/include/a.h"] {
+    fake.files[path] = []
+  }
+
+  fake
+}
+
+with Fs, Disk, FileInfo, FileControl = firmware_disk()
+
+fn with_stages(stages: Str) -> Plan { parse("/fw", "\{\"stages\": [{stages}]}") }
+
+fn refusal(stages: Str) -> Text {
+  _ = with_stages(stages) catch Mistake(found) { return found.message }
+  "accepted"
+}
+
+test "paths start from the file's folder" {
+  plan = with_stages(`
+    {"name": "kernel", "inputs": ["./linux/", "../fw/Makefile"], "outputs": ["out/kernel"],
+     "generated": ["linux/**/*.o", "linux/config/"]},
+    {"name": "image", "inputs": ["/fw/out/kernel/boot"], "from": ["kernel"]}
+    `)
+  expect plan.roots() == ["/fw/linux", "/fw/Makefile", "/fw/out/kernel", "/fw/out/kernel/boot"]
+  expect plan.stages[1].origins == [0]
+  expect plan.makers(each("/fw/linux/a.o", "/fw/linux/net/b.o", "/fw/linux/config/c.h")) == [0]
+  expect plan.consumers("/fw/linux/main.c") == [0]
+}
+
+test "an input is watched where it really is, along with the links that lead there" {
+  file_details.make_symlink("../opt/sdk-2", "/fw/sdk")
+  plan = with_stages(`{"name": "apps", "inputs": ["sdk/include"], "generated": ["sdk/*/*.gch"]}`)
+  expect plan.consumers(each("/opt/sdk-2/include/a.h", "/fw/sdk")) == [0]
+  expect plan.makers("/opt/sdk-2/include/a.gch") == [0]
+}
+
+test "ignoring a link doesn't ignore its target" {
+  file_details.make_symlink("/opt", "/fw/linux/opt")
+  plan = parse("/fw", `{"stages": [{"name": "a", "inputs": ["linux"]}], "ignore": ["linux/opt"]}`)
+  expect plan.ignores("/fw/linux/opt") and not plan.ignores("/opt")
+}
+
+test "a loop of links is refused" {
+  file_details.make_symlink("loop", "/fw/loop")
+  expect with_stages(`{"name": "a", "inputs": ["loop"]}`) fails io.Error { reason: :invalid, .. }
+}
+
+test "mistakes are refused" {
+  kernel = `{"name": "kernel", "inputs": ["linux"]}`
+  expect refusal("") == "there are no stages"
+  expect refusal("{kernel}, {kernel}") == "stage kernel is listed twice"
+  expect refusal(`{"name": "a"}`) == `stage a needs "inputs" or "from"`
+  expect refusal(`{"name": "a", "from": ["a"]}`)
+    == "stage a is built from a, which isn't listed before it"
+  expect refusal(`{"name": "a", "inputs": ["linx"]}`)
+    == "stage a is fed by /fw/linx, which doesn't exist and which no stage makes"
+  expect refusal(`{"name": "a", "inputs": ["linux"], "outputs": ["."]}`)
+    == "stage a generates all of its own input /fw/linux"
+  expect refusal(`{"name": "a b", "inputs": ["linux"]}`).contains("has to be one word")
+  expect refusal(`{"name": "a", "inputs": [""]}`).contains("has to be a path")
+  expect refusal(`{"name": "a", "inputs": ["linux"], "form": []}`).contains("form")
+  expect refusal(`{"name": "a", "inputs": ["linux"], "generated": ["{1..3}"]}`)
+    .starts_with(`{1..3}: `)
+  expect parse("/fw", "\{\"stages\": [{kernel}], \"ignore\": [\"l*\"]}") fails Mistake {
+    message: "stage kernel lists /fw/linux, which is ignored",
+  }
+}
+
+test "any text is read as a place or refused" (text: PathText) {
+  _ = read_place("/fw", text) catch _ { return }
+}
