@@ -13,6 +13,7 @@ pub table Cause   | description: Str {
   late_edit       | "changed after it was first opened"
   writable_late   | "open for writing after it was first opened"
   unplaced_reader | "changed around the time it was first opened"
+  events_lost | "the kernel dropped events (see fs.inotify.max_queued_events)"
 }
 
 pub data Finding { cause: Cause, path: Text, stages: List<Size> }
