@@ -11,6 +11,17 @@ fn path_of(text: Str) -> Path { system.any_path(text) }
 // Describes a link itself, and not its target. Returns none if nothing is there.
 pub fn metadata(path: Str) -> unix.Metadata? { file_details.metadata(path_of(path), follow: false) }
 
+pub fn is_folder(path: Str) -> Bool { metadata(path)?.kind == :folder }
+
+// Returns the paths of a folder's entries, or none at all if the folder has gone.
+pub fn list(folder: Str) -> List<Text> {
+  names = io.list_names(path_of(folder)) catch io.Error { reason: :missing | :not_folder, .. } {
+    return []
+  }
+
+  names.map(name => places.join(folder, name))
+}
+
 // Linux gives up after this many too.
 const max_links = 40
 

@@ -75,9 +75,36 @@ pub fn Plan.built_from(self) -> List<List<Size>> {
 }
 
 // The tops of the source and output trees.
-pub fn Plan.roots(self) -> List<Text> { @stages.flat_map(stage => stage.inputs + stage.links_to_inputs + stage.outputs) }
+pub fn Plan.roots(self) -> List<Text> { @stages.flat_map(stage => stage.roots()) }
+
+fn Stage.roots(self) -> List<Text> { @inputs + @links_to_inputs + @outputs }
+
+pub fn Plan.is_in_tree(self, path: Str) -> Bool {
+  @stages.any(
+    stage => stage.is_fed_by(path) or stage.outputs.any(output => is_within(path, output))
+  )
+}
+
+// The entries of a folder that are the top of a tree, or lead to one.
+pub fn Plan.steps_below(self, folder: Str) -> List<Text> {
+  var steps = List<Text>()
+  for root in @roots() {
+    if places.below(folder, root) is some(rest) and not rest.is_empty() {
+      steps.push_unique(places.join(folder, rest.cut('/').0))
+    }
+  }
+
+  steps
+}
+
+// The stages that have a tree above, at or below this folder.
+pub fn Plan.stages_touching(self, folder: Str) -> List<Size> {
+  @stages_where(
+    stage => stage.roots().any(root => is_within(root, folder) or is_within(folder, root))
+  )
+}
 
 // The folders above a tree are watched too, to see its top appear, move or go.
 pub fn Plan.needs_watch(self, folder: Str) -> Bool {
-  @roots().any(root => is_within(root, folder) or is_within(folder, root)) and not @ignores(folder)
+  (@is_in_tree(folder) or not @steps_below(folder).is_empty()) and not @ignores(folder)
 }

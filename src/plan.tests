@@ -39,3 +39,9 @@ test "the trees and the folders above them are watched, unless they're ignored" 
   expect firmware().needs_watch(each("/", "/fw", "/fw/out", "/fw/out/kernel/net", "/fw/linux"))
   expect not firmware().needs_watch(each("/tmp", "/fw/docs", "/fw/linux/.git/objects"))
 }
+
+test "the way down to the trees is known without listing a folder" {
+  expect firmware().steps_below("/") == ["/fw"]
+  expect firmware().steps_below("/fw/out") == ["/fw/out/kernel", "/fw/out/apps"]
+  expect firmware().stages_touching("/fw/out/kernel/net") == [0]
+}

@@ -13,7 +13,9 @@ pub table Cause   | description: Str {
   late_edit       | "changed after it was first opened"
   writable_late   | "open for writing after it was first opened"
   unplaced_reader | "changed around the time it was first opened"
-  events_lost | "the kernel dropped events (see fs.inotify.max_queued_events)"
+  events_lost     | "the kernel dropped events (see fs.inotify.max_queued_events)"
+  out_of_watches  | "no watches were left (see fs.inotify.max_user_watches)"
+  unwatchable     | "couldn't be watched"
 }
 
 pub data Finding { cause: Cause, path: Text, stages: List<Size> }

@@ -1,0 +1,50 @@
+# What the scripts share. They run the built program, $PROGRAM, and start in an empty folder.
+top=$PWD
+
+# Starts a case in a new firmware tree.
+scenario() {
+  title=$1
+  cd "$(mktemp -d "$top/case.XXXXXX")"
+  mkdir -p linux/net include apps rootfs out/kernel out/apps
+  for file in linux/main.c linux/net/ip.c include/board.h apps/httpd.c rootfs/motd Makefile; do
+    echo old > $file
+  done
+  cat > stages.json <<'END'
+{
+  "stages": [
+    {"name": "kernel", "inputs": ["linux", "include"], "outputs": ["out/kernel"],
+     "generated": ["linux/**/*.o", "include/version.h"]},
+    {"name": "apps", "inputs": ["apps", "include"], "outputs": ["out/apps"]},
+    {"name": "image", "inputs": ["rootfs", "out/apps", "Makefile"], "from": ["kernel"]}
+  ],
+  "ignore": ["**/.git"]
+}
+END
+}
+
+give_up() {
+  echo "$title: $1"
+  cat stdout stderr
+  exit 1
+}
+
+# expect_exit CODE ARGUMENT...
+expect_exit() {
+  expected_code=$1
+  shift
+  code=0
+  "$PROGRAM" "$@" > stdout 2> stderr || code=$?
+  [ "$code" = "$expected_code" ] || give_up "expected exit code $expected_code, but got $code"
+}
+
+# expect_verdict VERDICT STAGES SCRIPT: the script plays both the build and the engineer.
+expect_verdict() {
+  case $1 in clean) code=0 ;; mixed) code=1 ;; unknown) code=3 ;; esac
+  expect_exit $code stages.json sh -ec "$3"
+  expect_line 'The build succeeded.'
+  [ "$(tail -n 2 stdout)" = "verdict: $1
+repeat:${2:+ $2}" ] || give_up "expected $1, and to repeat '$2'"
+}
+
+expect_line() { grep -qxF -- "$1" stdout || give_up "expected the line '$1'"; }
+expect_error() { grep -qF -- "$1" stderr || give_up "expected the message '$1'"; }
