@@ -2,7 +2,7 @@
 import file_details
 import io
 import system
-import unix
+import unix { FileInfo }
 import ./places
 
 // The list of stages, the links in the trees and the kernel's events all name paths as text.
@@ -20,6 +20,26 @@ pub fn list(folder: Str) -> List<Text> {
   }
 
   names.map(name => places.join(folder, name))
+}
+
+// Whether entries have come or gone since the folder was made, or it has gone itself. This returns
+// false on a disk that keeps no times of creation, where only a listing can tell.
+pub fn has_changed_since_creation(path: Str) -> Bool {
+  folder = io.Folder.open_to_read(path_of(path)) catch io.Error {
+    reason: :missing | :not_folder,
+    ..,
+  } {
+    return true
+  }
+
+  match FileInfo.id_of(folder.handle) {
+    :ok(identity) => {
+      modified = file_details.metadata_of(folder).modified
+      identity.created is some(created) and modified.to_nanos() != created
+    }
+    :unsupported => false
+    :failed(reason) => fail folder.error("", reason)
+  }
 }
 
 // Linux gives up after this many too.

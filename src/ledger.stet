@@ -48,7 +48,7 @@ pub fn Ledger.record_gap(edit self, cause: Cause, path: Str, take stages: List<S
   @gaps[(cause, Text(path))] = stages
 }
 
-fn Ledger.note_output(edit self, path: Str) {
+pub fn Ledger.note_output(edit self, path: Str) {
   if not @outputs.has(path) and not @plan.makers(path).is_empty() and not @plan.ignores(path) {
     @outputs.add(path)
   }

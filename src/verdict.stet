@@ -15,6 +15,7 @@ pub table Cause   | description: Str {
   unplaced_reader | "changed around the time it was first opened"
   events_lost     | "the kernel dropped events (see fs.inotify.max_queued_events)"
   out_of_watches  | "no watches were left (see fs.inotify.max_user_watches)"
+  watched_late    | "appeared and changed before it could be watched"
   unwatchable     | "couldn't be watched"
 }
 

@@ -20,12 +20,17 @@ pub type Watcher {
   pub readonly ledger: Ledger,
   // The watched folders, by the id of their watch.
   folders: Map<Int, Text> = Map(),
+  // The latest watch that was set on each path.
+  ids: Map<Text, Int> = Map(),
+  // The trees have been listed once, so any other folder arrived during the build.
+  has_started: Bool = false,
 }
 
 pub fn Watcher.start(take plan: Plan) -> Watcher {
   Inotify.start()
   var watcher = Watcher { ledger: Ledger.new(plan) }
   watcher.watch_tree("/")
+  watcher.has_started = true
   watcher
 }
 
@@ -45,13 +50,37 @@ fn Watcher.handle(edit self, record: Record) {
   path = places.join(folder, system.decode_file_name(record.name))
   match notice {
     :file(event) => @ledger.record(path, event)
-    :folder_arrived | :folder_moved_away => if @ledger.plan.needs_watch(path) {
-      @record_blind_spot(:unwatchable, path)
-    }
-    :watch_ended => _ = @folders.swap_remove(record.watch)
+    :folder_arrived => if @ledger.plan.needs_watch(path) { @watch_tree(path) }
+    :folder_removed => @handle_removal(path)
+    :folder_moved_away => @handle_move(path)
+    :watch_ended => @forget(record.watch)
     :unmounted => @record_blind_spot(:unwatchable, copy folder)
-    :folder_removed | :metadata_changed | :overflowed | :irrelevant => {}
+    :metadata_changed | :overflowed | :irrelevant => {}
   }
+}
+
+// If events are handled late, the watch that was meant for a folder can land on a later one of the
+// same name. Then the first was never watched, and the watch outlives its removal.
+fn Watcher.handle_removal(edit self, folder: Str) {
+  id = copy (@ids.get(folder) else return)
+  current_id = Inotify.watch(system.raw_name_bytes(folder)) catch _ { return }
+  if current_id == id { @record_missed_sources(:watched_late, folder) }
+}
+
+// A watch would follow its folder to the new name. If that name matters, it gets a new one.
+fn Watcher.handle_move(edit self, top: Str) {
+  if not @ledger.plan.needs_watch(top) { return }
+  @handle_removal(top)
+  @ledger.record_move_of(top)
+  for id in @ids.filter_map((folder, id) => if places.is_within(folder, top) { id } else { none }) {
+    Inotify.unwatch(id)
+    @forget(id)
+  }
+}
+
+fn Watcher.forget(edit self, id: Int) {
+  folder = @folders.swap_remove(id) else return
+  if @ids.get(folder) == id { _ = @ids.swap_remove(folder) }
 }
 
 // Each folder is watched before it's listed, so that nothing can arrive unseen between the two.
@@ -67,7 +96,9 @@ fn Watcher.watch_tree(edit self, top: Str) {
 fn Watcher.watch(edit self, folder: Str) -> Bool {
   id = Inotify.watch(system.raw_name_bytes(folder)) catch failure {
     if failure.code == eacces and @can_pass_over(folder) { return true }
-    if failure.code != enoent and failure.code != enotdir {
+    if failure.code == enoent or failure.code == enotdir {
+      @record_missed_sources(:watched_late, folder)
+    } else {
       @record_blind_spot(
         if failure.code == enospc { :out_of_watches } else { :unwatchable },
         folder,
@@ -77,13 +108,19 @@ fn Watcher.watch(edit self, folder: Str) -> Bool {
     return false
   }
 
-  // One folder has two paths, as after a bind mount, and its events don't say which was used.
-  if @folders.get(id) is some(other) {
-    @record_blind_spot(:unwatchable, copy other)
-    @record_blind_spot(:unwatchable, folder)
+  // A new folder can be found both by its event and by a listing. One with two paths, as after a
+  // bind mount or a move that's yet to be handled, has events that don't say which was used.
+  if @folders.get(id) is some(known) {
+    other = copy known
+    if other != folder {
+      @record_missed_sources(:unwatchable, other)
+      @record_missed_sources(:unwatchable, folder)
+    }
+
     return false
   }
 
+  @ids[folder] = id
   @folders[id] = folder
   true
 }
@@ -94,14 +131,40 @@ fn Watcher.can_pass_over(self, folder: Str) -> Bool {
     and @ledger.plan.steps_below(folder).all(step => disk.is_folder(step) catch _ { false })
 }
 
+// A new folder is watched only once its event has been handled. If it has changed by then, a
+// source in it may have been opened and written unseen.
 fn Watcher.look_inside(edit self, folder: Str, edit pending: List<Text>) {
-  plan = @ledger.plan
-  entries = if plan.is_in_tree(folder) { disk.list(folder) } else { plan.steps_below(folder) }
+  is_new_with_sources = @has_started and not @ledger.plan.consumers(folder).is_empty()
+  had_changed = is_new_with_sources and disk.has_changed_since_creation(folder)
+  entries = @entries(folder)
+  if had_changed or (is_new_with_sources and not entries.is_empty()) {
+    @record_missed_sources(:watched_late, folder)
+  }
+
   for path in entries {
-    if not plan.ignores(path) and disk.is_folder(path) { pending.push(path) }
+    if @ledger.plan.ignores(path) { continue }
+    found = disk.metadata(path) else continue
+    if found.kind is :folder {
+      pending.push(path)
+    } else if @has_started {
+      @ledger.note_output(path)
+      if not is_new_with_sources { @record_missed_sources(:watched_late, path) }
+    }
   }
 }
 
+fn Watcher.entries(self, folder: Str) -> List<Text> {
+  if @ledger.plan.is_in_tree(folder) { disk.list(folder) } else { @ledger.plan.steps_below(folder) }
+}
+
+// Nothing that happens at or below this folder will be seen.
 fn Watcher.record_blind_spot(edit self, cause: Cause, folder: Str) {
   @ledger.record_gap(cause, folder, @ledger.plan.stages_touching(folder))
+}
+
+// Builds fill new output folders faster than anything could watch them. That's no gap, unless
+// what's in them feeds another stage.
+fn Watcher.record_missed_sources(edit self, cause: Cause, path: Str) {
+  stages = @ledger.plan.consumers_in(path)
+  if not stages.is_empty() { @ledger.record_gap(cause, path, stages) }
 }

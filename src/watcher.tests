@@ -1,7 +1,11 @@
+import io
 import system { FakeDisk }
 import ./fake_inotify { FakeInotify }
 import ./fixtures { firmware }
-import ./inotify { in_access, in_close_nowrite, in_close_write, in_modify, in_open }
+import ./inotify {
+  in_access, in_close_nowrite, in_close_write, in_create, in_delete, in_isdir, in_modify,
+  in_moved_from, in_open,
+}
 import ./verdict { Finding }
 
 fn firmware_disk() -> FakeDisk {
@@ -73,4 +77,55 @@ test "a closed folder above the trees is passed over, unless a tree may yet appe
   for path in ["/", "/fw/out"] { Inotify.refusals[path] = eacces }
   var watcher = Watcher.start(firmware())
   expect watcher.findings() == [Finding { cause: :unwatchable, path: "/fw/out", stages: [0, 1, 2] }]
+}
+
+fn announce_folder(path: Str) { Inotify.send(path, [in_create | in_isdir]) }
+
+fn watched_late(path: Str, stages: [Size]) -> Finding {
+  Finding { cause: :watched_late, path, stages }
+}
+
+test "a new empty folder is watched from then on" {
+  var watcher = Watcher.start(firmware())
+  io.make_folders("/fw/apps/ssh")
+  announce_folder("/fw/apps/ssh")
+  expect watcher.findings() == []
+
+  compile("/fw/apps/ssh/main.c")
+  save("/fw/apps/ssh/main.c")
+  expect watcher.findings().map(finding => finding.cause) == [:late_edit]
+}
+
+test "a source folder that fills or goes before it's watched is a gap" {
+  var watcher = Watcher.start(firmware())
+  if each(true, false) { save("/fw/apps/ssh/main.c") }
+  announce_folder("/fw/apps/ssh")
+  expect watcher.findings() == [watched_late("/fw/apps/ssh", [1])]
+}
+
+test "an output folder that fills before it's watched is a gap only for the stages it feeds" {
+  var watcher = Watcher.start(firmware())
+  save("/fw/out/kernel/net/ip.o")
+  announce_folder("/fw/out/kernel/net")
+  expect watcher.findings() == []
+  expect watcher.ledger.summary().activity[0].outputs_written == 1
+
+  save("/fw/out/apps/httpd")
+  announce_folder("/fw/out/apps")
+  expect watcher.findings() == [watched_late("/fw/out/apps", [2])]
+}
+
+test "a folder that was replaced before it was watched is a gap" {
+  var watcher = Watcher.start(firmware())
+  io.make_folders("/fw/apps/ssh")
+  Inotify.send("/fw/apps/ssh", [in_create | in_isdir, in_delete | in_isdir, in_create | in_isdir])
+  expect watcher.findings() == [watched_late("/fw/apps/ssh", [1])]
+}
+
+test "a folder that moves away is no longer watched" {
+  var watcher = Watcher.start(firmware())
+  Inotify.refusals["/fw/linux"] = enoent
+  Inotify.send("/fw/linux", [in_moved_from | in_isdir])
+  expect watcher.findings() == []
+  expect not Inotify.ids.has("/fw/linux") and not Inotify.ids.has("/fw/linux/net")
 }

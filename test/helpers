@@ -40,7 +40,7 @@ expect_exit() {
 # expect_verdict VERDICT STAGES SCRIPT: the script plays both the build and the engineer.
 expect_verdict() {
   case $1 in clean) code=0 ;; mixed) code=1 ;; unknown) code=3 ;; esac
-  expect_exit $code stages.json sh -ec "$3"
+  expect_exit $code stages.json sh -ec "$tools$3"
   expect_line 'The build succeeded.'
   [ "$(tail -n 2 stdout)" = "verdict: $1
 repeat:${2:+ $2}" ] || give_up "expected $1, and to repeat '$2'"
@@ -48,3 +48,20 @@ repeat:${2:+ $2}" ] || give_up "expected $1, and to repeat '$2'"
 
 expect_line() { grep -qxF -- "$1" stdout || give_up "expected the line '$1'"; }
 expect_error() { grep -qF -- "$1" stderr || give_up "expected the message '$1'"; }
+
+# For a build's script: `watched FOLDER` waits until the program has a watch on the folder and has
+# gone back to waiting, and `paused COMMAND...` runs a command while the program is stopped.
+tools='
+  watched() {
+    inode=$(printf %x "$(stat -c %i "$1")")
+    for _ in $(seq 200); do
+      if cat /proc/$PPID/fdinfo/* 2> /dev/null | grep -q "^inotify.* ino:$inode "; then
+        sleep 0.3
+        return
+      fi
+      sleep 0.05
+    done
+    return 1
+  }
+  paused() { kill -STOP $PPID; sleep 0.2; "$@"; kill -CONT $PPID; }
+'

@@ -46,10 +46,8 @@ expect_verdict mixed image 'file=rootfs/$(printf "a\377\nb"); echo 1 > "$file"; 
 
 scenario 'lost events'
 expect_verdict unknown 'kernel apps image' '
-  kill -STOP $PPID
-  sleep 0.2
-  for _ in $(seq "$(cat /proc/sys/fs/inotify/max_queued_events)"); do : < linux/main.c; done
-  kill -CONT $PPID'
+  flood() { for _ in $(seq "$1"); do : < linux/main.c; done; }
+  paused flood "$(cat /proc/sys/fs/inotify/max_queued_events)"'
 
 scenario 'the build keeps its arguments and streams'
 echo typed | expect_exit 0 stages.json -- sh -c 'cat; echo "$1" >&2' sh '--help me'

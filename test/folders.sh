@@ -1,0 +1,48 @@
+#!/bin/sh
+# Tests folders that appear, move and go during the build, with the real kernel.
+set -eu
+. "$(dirname "$0")/helpers"
+
+scenario 'an early edit in a new folder'
+expect_verdict clean '' 'mkdir rootfs/etc; watched rootfs/etc; echo 1 > rootfs/etc/a; cat rootfs/etc/a'
+
+scenario 'a late edit in a new folder'
+expect_verdict mixed image '
+  mkdir rootfs/etc; watched rootfs/etc; echo 1 > rootfs/etc/a; cat rootfs/etc/a; echo 2 > rootfs/etc/a'
+
+scenario 'a source folder that fills before it is watched'
+expect_verdict unknown image 'paused sh -c "mkdir rootfs/etc; echo 1 > rootfs/etc/a"'
+expect_line '  rootfs/etc: appeared and changed before it could be watched [image]'
+
+scenario 'a source that comes and goes before its folder is watched'
+if [ "$(stat -c %W .)" != 0 ]; then  # Only a disk that keeps times of creation can show this.
+  expect_verdict unknown image '
+    paused sh -c "mkdir rootfs/etc; sleep 0.1; echo 1 > rootfs/etc/a; cat rootfs/etc/a; rm rootfs/etc/a"'
+fi
+
+scenario 'a folder that is replaced before it is watched'
+expect_verdict unknown image 'paused sh -c "mkdir rootfs/etc; rmdir rootfs/etc; mkdir rootfs/etc"'
+
+scenario 'an output tree that is made afresh'
+expect_verdict clean '' '
+  rm -r out; watched .; mkdir -p out/apps; watched out/apps
+  paused sh -c "mkdir -p out/kernel/net; cat linux/net/ip.c > out/kernel/net/ip.o"
+  cat apps/httpd.c > out/apps/httpd; cat out/apps/httpd'
+expect_line '  kernel  keep    1 source opened, 1 output written'
+
+scenario 'a used folder that is moved away and back'
+expect_verdict mixed 'apps image' 'cat apps/httpd.c; mv apps away; mv away apps'
+
+scenario 'an unused folder that is moved away'
+expect_verdict clean '' 'mv apps away; cat away/httpd.c; echo new > away/httpd.c'
+
+scenario 'a folder above a used file is moved'
+expect_verdict mixed image 'echo 1 > out/apps/httpd; cat out/apps/httpd; mv out out.old'
+
+scenario 'a folder that is moved in'
+mkdir etc
+echo 1 > etc/a
+expect_verdict unknown image 'mv etc rootfs; watched rootfs/etc; cat rootfs/etc/a'
+
+scenario 'an ignored folder'
+expect_verdict clean '' 'paused sh -c "mkdir apps/.git; cd apps/.git; echo 1 > a; cat a; echo 2 > a"'
