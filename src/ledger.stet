@@ -1,10 +1,22 @@
 // Everything that's known about the build's files so far. It uses no ports.
+import system
 import ./history { Event, History }
 import ./places
 import ./plan { Plan }
 import ./verdict { Cause, Finding }
 
-type Source { consumers: List<Size>, history: History = History.new() }
+// A file's identity and its time of last change (ctime), which unlike its time of modification
+// can't be put back. Comparing stamps finds the writes that have no event, such as those through
+// a mapping or from another machine.
+pub data Stamp { device: Int, inode: Int, size: Int, changed: system.FileTime }
+
+type Source {
+  consumers: List<Size>,
+  history: History = History.new(),
+  // As of the start, or of its latest change before its first use. It's none if there's no file.
+  stamp: Stamp? = none,
+  existed_at_start: Bool = false,
+}
 
 pub type Ledger {
   pub readonly plan: Plan,
@@ -12,6 +24,8 @@ pub type Ledger {
   sources: Map<Text, Source> = Map(),
   // Every generated path that was written.
   outputs: Set<Text> = Set(),
+  // The sources that have changed harmlessly since they were stamped.
+  stale: Set<Text> = Set(),
   // What was found by other means than a source's history.
   gaps: Map<(Cause, Text), List<Size>> = Map(),
 }
@@ -22,6 +36,8 @@ pub data Summary {
   findings: List<Finding> = [],
   // The sources that were edited only before their first use.
   early_edits: List<Text> = [],
+  // The sources that were edited and never opened.
+  unused_edits: List<Text> = [],
   // There's one for each stage.
   activity: List<Activity>,
 }
@@ -30,15 +46,43 @@ pub fn Ledger.new(take plan: Plan) -> Ledger { Ledger { plan } }
 
 pub fn Ledger.record(edit self, path: Str, event: Event) {
   if event is :written | :created | :replaced { @note_output(path) }
+  if event is :written | :created | :replaced | :closed_writable { @expect_new_stamp(path) }
   edit source = @source(path) else return
   source.history.record(event)
 }
 
+// Once a source has been used, its stamp has to stay as it is.
+pub fn Ledger.expect_new_stamp(edit self, path: Str) {
+  if @source(path) is some(source) and not source.history.is_used { @stale.add(path) }
+}
+
+pub fn Ledger.take_stale(edit self) -> List<Text> { replace(edit @stale, Set()).keys() }
+
+pub fn Ledger.record_existing(edit self, path: Str, stamp: Stamp) {
+  edit source = @source(path) else return
+  source.stamp = stamp
+  source.existed_at_start = true
+}
+
+pub fn Ledger.restamp(edit self, path: Str, stamp: Stamp?) {
+  edit source = @source(path) else return
+  source.stamp = stamp
+}
+
+// The stamps that the sources should still have, apart from those that are in question already.
+pub fn Ledger.expected_stamps(self) -> List<(Text, Stamp?)> {
+  @sources.filter_map((path, source) => if source.cause() is none {
+    (path, source.stamp)
+  } else {
+    none
+  })
+}
+
 // No event is sent for the files in a folder that moves, but their paths no longer lead to them.
 pub fn Ledger.record_move_of(edit self, folder: Str) {
-  for path, edit source in @sources {
-    if places.is_within(path, folder) { source.history.record(:replaced) }
-  }
+  moved =
+    @sources.filter_map((path, _) => if places.is_within(path, folder) { copy path } else { none })
+  for path in moved { @record(path, :replaced) }
 }
 
 // Records that events may have been missed at `path`, which puts these stages in doubt.
@@ -97,12 +141,19 @@ pub fn Ledger.summary(self) -> Summary {
   }
 
   for path, source in @sources {
-    if not source.history.was_opened() { continue }
-    for stage in source.consumers { summary.activity[stage].sources_opened += 1 }
+    if source.history.was_opened() {
+      for stage in source.consumers { summary.activity[stage].sources_opened += 1 }
+    }
 
-    // A generated file is expected to be written before it's used.
-    if source.history.was_edited and source.cause() is none and not @outputs.has(path) {
+    // A generated file is expected to be written, and an editor's temporary file isn't news.
+    if not source.history.was_edited or source.cause() is not none or @outputs.has(path) {
+      continue
+    }
+
+    if source.history.was_opened() {
       summary.early_edits.push(path)
+    } else if source.existed_at_start or source.stamp is not none {
+      summary.unused_edits.push(path)
     }
   }
 

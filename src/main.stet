@@ -36,6 +36,7 @@ fn run(stages: Path, program: Str, arguments: [Text]) -> u8 {
   }
 
   ending = build.follow(edit watcher, program, arguments)
+  watcher.audit()
   summary = watcher.ledger.summary()
   judgment = verdict.judge(plan.built_from(), summary.findings)
   io.write_stdout("\n{describe(ending)}\n{report.render(plan, folder, summary, judgment)}")

@@ -14,6 +14,7 @@ test "a report has the edits, the doubts, the stages and the verdict" {
       Finding { cause: :late_edit, path: "/fw/apps/httpd.c", stages: [1] },
     ],
     early_edits: ["/fw/linux/b.c", "/fw/linux/a.c"],
+    unused_edits: ["/fw/rootfs/motd"],
     activity: [
       Activity { sources_opened: 12, outputs_written: 3 },
       Activity { sources_opened: 1, outputs_written: 1 },
@@ -25,6 +26,8 @@ test "a report has the edits, the doubts, the stages and the verdict" {
     Edited before first use:
       linux/a.c
       linux/b.c
+    Edited and never opened:
+      rootfs/motd
     Edited too late:
       apps/httpd.c: changed after it was first opened [apps]
     In doubt:

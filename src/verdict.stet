@@ -9,14 +9,15 @@ pub table Verdict | exit_code: u8 {
 
 // Why stages are in question. Only the first cause shows that sources were mixed. The others
 // leave it open.
-pub table Cause   | description: Str {
-  late_edit       | "changed after it was first opened"
-  writable_late   | "open for writing after it was first opened"
-  unplaced_reader | "changed around the time it was first opened"
-  events_lost     | "the kernel dropped events (see fs.inotify.max_queued_events)"
-  out_of_watches  | "no watches were left (see fs.inotify.max_user_watches)"
-  watched_late    | "appeared and changed before it could be watched"
-  unwatchable     | "couldn't be watched"
+pub table Cause     | description: Str {
+  late_edit         | "changed after it was first opened"
+  writable_late     | "open for writing after it was first opened"
+  unplaced_reader   | "changed around the time it was first opened"
+  unreported_change | "changed with no write reported"
+  events_lost       | "the kernel dropped events (see fs.inotify.max_queued_events)"
+  out_of_watches    | "no watches were left (see fs.inotify.max_user_watches)"
+  watched_late      | "appeared and changed before it could be watched"
+  unwatchable       | "couldn't be watched"
 }
 
 pub data Finding { cause: Cause, path: Text, stages: List<Size> }

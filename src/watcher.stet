@@ -3,9 +3,10 @@
 // Once it has started it never fails, since that would kill the build. What it can't see is
 // recorded as a gap.
 import system
+import unix
 import ./disk
 import ./inotify { Inotify, Record }
-import ./ledger { Ledger }
+import ./ledger { Ledger, Stamp }
 import ./places
 import ./plan { Plan }
 import ./verdict { Cause }
@@ -37,6 +38,52 @@ pub fn Watcher.start(take plan: Plan) -> Watcher {
 // Handles every event that happened before this call.
 pub fn Watcher.catch_up(edit self) {
   for record in Inotify.take_records() { @handle(record) }
+  for path in @ledger.take_stale() {
+    @ledger.restamp(path, current_stamp(path) catch _ {
+      @record_missed_sources(:unwatchable, path)
+      continue
+    })
+  }
+}
+
+// Looks for changes that had no event. Call it last, after the build has ended and `catch_up`.
+pub fn Watcher.audit(edit self) {
+  var changed = Set<Text>()
+  for (path, expected) in @ledger.expected_stamps() {
+    stamp = current_stamp(path) catch _ {
+      @record_missed_sources(:unwatchable, path)
+      continue
+    }
+
+    if stamp != expected { changed.add(path) }
+  }
+
+  // People go on editing while this runs, and an edit after the build's end does no harm.
+  for record in Inotify.take_records() {
+    is_change = record.notice() is :file(:written | :created | :replaced) | :metadata_changed
+    if is_change and @path_of(record) is some(path) { changed.swap_remove(path) }
+  }
+
+  for path in changed { @record_missed_sources(:unreported_change, path) }
+}
+
+fn current_stamp(path: Str) -> Stamp? {
+  found = try disk.metadata(path)
+  if found.kind is :folder { none } else { stamp_of(found) }
+}
+
+fn stamp_of(found: unix.Metadata) -> Stamp {
+  Stamp { device: found.device, inode: found.inode, size: found.size, changed: found.changed }
+}
+
+// A watch that was given up may still have events on the way, and they have no path.
+fn Watcher.path_of(self, record: Record) -> Text? {
+  folder = try @folders.get(record.watch)
+  if record.name.is_empty() {
+    folder
+  } else {
+    places.join(folder, system.decode_file_name(record.name))
+  }
 }
 
 fn Watcher.handle(edit self, record: Record) {
@@ -45,17 +92,16 @@ fn Watcher.handle(edit self, record: Record) {
     return @ledger.record_gap(:events_lost, "/", @ledger.plan.all_stages())
   }
 
-  // A watch that was given up may still have events on the way.
-  folder = @folders.get(record.watch) else return
-  path = places.join(folder, system.decode_file_name(record.name))
+  path = @path_of(record) else return
   match notice {
     :file(event) => @ledger.record(path, event)
     :folder_arrived => if @ledger.plan.needs_watch(path) { @watch_tree(path) }
     :folder_removed => @handle_removal(path)
     :folder_moved_away => @handle_move(path)
     :watch_ended => @forget(record.watch)
-    :unmounted => @record_blind_spot(:unwatchable, copy folder)
-    :metadata_changed | :overflowed | :irrelevant => {}
+    :unmounted => @record_blind_spot(:unwatchable, path)
+    :metadata_changed => @ledger.expect_new_stamp(path)
+    :overflowed | :irrelevant => {}
   }
 }
 
@@ -148,7 +194,10 @@ fn Watcher.look_inside(edit self, folder: Str, edit pending: List<Text>) {
       pending.push(path)
     } else if @has_started {
       @ledger.note_output(path)
+      @ledger.restamp(path, stamp_of(found))
       if not is_new_with_sources { @record_missed_sources(:watched_late, path) }
+    } else {
+      @ledger.record_existing(path, stamp_of(found))
     }
   }
 }

@@ -79,6 +79,28 @@ test "a closed folder above the trees is passed over, unless a tree may yet appe
   expect watcher.findings() == [Finding { cause: :unwatchable, path: "/fw/out", stages: [0, 1, 2] }]
 }
 
+test "a change with no event is found at the end" {
+  var watcher = Watcher.start(firmware())
+  save("/fw/apps/httpd.c")
+  compile("/fw/apps/httpd.c")
+  watcher.catch_up()
+  Fs.write_file("/fw/apps/httpd.c", "from another machine")
+  watcher.audit()
+  expect watcher.findings()
+    == [Finding { cause: :unreported_change, path: "/fw/apps/httpd.c", stages: [1] }]
+}
+
+test "neither an early edit nor one after the build's end is an unreported change" {
+  var watcher = Watcher.start(firmware())
+  save("/fw/include/board.h")
+  compile("/fw/include/board.h")
+  compile("/fw/apps/httpd.c")
+  watcher.catch_up()
+  save("/fw/apps/httpd.c")
+  watcher.audit()
+  expect watcher.findings() == []
+}
+
 fn announce_folder(path: Str) { Inotify.send(path, [in_create | in_isdir]) }
 
 fn watched_late(path: Str, stages: [Size]) -> Finding {

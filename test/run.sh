@@ -33,6 +33,29 @@ done
 scenario 'an edit while the build has the file open'
 expect_verdict mixed image 'exec 3< rootfs/motd; echo new >> rootfs/motd; cat <&3'
 
+scenario 'edits to files that are never opened'
+expect_verdict clean '' 'echo new > apps/.saving; mv apps/.saving apps/httpd.c; rm rootfs/motd'
+[ "$(sed -n '/^Edited and never opened:/,/^Stages:/p' stdout | tr -d '\n')" = \
+  'Edited and never opened:  apps/httpd.c  rootfs/motdStages:' ] || give_up 'expected two edits'
+
+scenario 'a change of mode or time'
+expect_verdict clean '' 'chmod +x rootfs/motd; touch Makefile; cat rootfs/motd Makefile'
+expect_verdict unknown image 'cat rootfs/motd; sleep 0.1; chmod -x rootfs/motd'
+expect_line '  rootfs/motd: changed with no write reported [image]'
+
+scenario 'a write through a mapping'
+cat > poke.py <<'END'
+import mmap
+with open("rootfs/motd", "r+b") as file, mmap.mmap(file.fileno(), 0) as contents:
+    contents[:3] = b"new"
+END
+expect_verdict unknown image 'cat rootfs/motd; python3 poke.py'
+
+scenario 'a write that has no event here, with the bytes and the time put back'
+cp -p rootfs/motd saved
+ln rootfs/motd elsewhere
+expect_verdict unknown image 'cat rootfs/motd; sleep 0.1; echo new > elsewhere; cp -p saved elsewhere'
+
 scenario 'generated files'
 expect_verdict clean '' '
   for file in linux/net/ip.o out/kernel/vmlinux; do echo 1 > $file; cat $file; echo 2 > $file; done
