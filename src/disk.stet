@@ -74,6 +74,16 @@ pub fn follow(start: Str, path: Str) -> Route {
   route
 }
 
+// Returns where a link leads, or none if it leads to nothing that this user can reach.
+pub fn target_of(link: Str) -> Text? {
+  {
+    end = follow("/", link).end
+    if metadata(end) is none { none } else { end }
+  } catch io.Error { reason: :invalid | :denied, .. } {
+    none
+  }
+}
+
 fn push_names(edit route: Route, edit names: List<Text>, path: Str) {
   if path.starts_with("/") { route.end = "/" }
   for name in reverse path.split('/').list() { names.push(name) }

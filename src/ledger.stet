@@ -10,11 +10,14 @@ import ./verdict { Cause, Finding }
 // a mapping or from another machine.
 pub data Stamp { device: Int, inode: Int, size: Int, changed: system.FileTime }
 
+// A use through another hard link has no event here, and neither does following a symbolic link.
+pub data Sighting { stamp: Stamp, has_unseen_uses: Bool = false }
+
 type Source {
   consumers: List<Size>,
   history: History = History.new(),
   // As of the start, or of its latest change before its first use. It's none if there's no file.
-  stamp: Stamp? = none,
+  sighting: Sighting? = none,
   existed_at_start: Bool = false,
 }
 
@@ -58,21 +61,25 @@ pub fn Ledger.expect_new_stamp(edit self, path: Str) {
 
 pub fn Ledger.take_stale(edit self) -> List<Text> { replace(edit @stale, Set()).keys() }
 
-pub fn Ledger.record_existing(edit self, path: Str, stamp: Stamp) {
+pub fn Ledger.record_existing(edit self, path: Str, sighting: Sighting) {
   edit source = @source(path) else return
-  source.stamp = stamp
+  source.sighting = sighting
   source.existed_at_start = true
 }
 
-pub fn Ledger.restamp(edit self, path: Str, stamp: Stamp?) {
+pub fn Ledger.restamp(edit self, path: Str, sighting: Sighting?) {
   edit source = @source(path) else return
-  source.stamp = stamp
+  before = replace(edit source.sighting, sighting) else return
+  if before.stamp != sighting?.stamp
+      and (before.has_unseen_uses or sighting?.has_unseen_uses == true) {
+    @record_gap(:unseen_uses, path, copy source.consumers)
+  }
 }
 
 // The stamps that the sources should still have, apart from those that are in question already.
 pub fn Ledger.expected_stamps(self) -> List<(Text, Stamp?)> {
   @sources.filter_map((path, source) => if source.cause() is none {
-    (path, source.stamp)
+    (path, source.sighting?.stamp)
   } else {
     none
   })
@@ -152,7 +159,7 @@ pub fn Ledger.summary(self) -> Summary {
 
     if source.history.was_opened() {
       summary.early_edits.push(path)
-    } else if source.existed_at_start or source.stamp is not none {
+    } else if source.existed_at_start or source.sighting is not none {
       summary.unused_edits.push(path)
     }
   }

@@ -56,6 +56,17 @@ pub fn Plan.consumers_in(self, folder: Str) -> List<Size> {
   @stages_where(stage => stage.has_sources_in(folder))
 }
 
+// The stages that a link feeds, and for which an edit of its target wouldn't be noticed.
+pub fn Plan.blind_to(self, link: Str, target: Str) -> List<Size> {
+  if @ignores(target) { return [] }
+  @stages_where(stage => {
+    is_known = stage.is_fed_by(target)
+      or stage.generates(target)
+      or stage.origins.any(origin => @stages[origin].generates(target))
+    stage.has_source(link) and not stage.links_to_inputs.has(link) and not is_known
+  })
+}
+
 pub fn Plan.makers(self, path: Str) -> List<Size> { @stages_where(stage => stage.generates(path)) }
 
 pub fn Plan.all_stages(self) -> List<Size> { @stages_where(_ => true) }

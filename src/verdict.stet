@@ -14,6 +14,8 @@ pub table Cause     | description: Str {
   writable_late     | "open for writing after it was first opened"
   unplaced_reader   | "changed around the time it was first opened"
   unreported_change | "changed with no write reported"
+  unseen_uses       | "changed, and as a link it can be used without being seen"
+  link_leaves       | "leads outside the stage's inputs (list its target, or ignore it)"
   events_lost       | "the kernel dropped events (see fs.inotify.max_queued_events)"
   out_of_watches    | "no watches were left (see fs.inotify.max_user_watches)"
   watched_late      | "appeared and changed before it could be watched"

@@ -6,7 +6,7 @@ import system
 import unix
 import ./disk
 import ./inotify { Inotify, Record }
-import ./ledger { Ledger, Stamp }
+import ./ledger { Ledger, Sighting, Stamp }
 import ./places
 import ./plan { Plan }
 import ./verdict { Cause }
@@ -39,10 +39,8 @@ pub fn Watcher.start(take plan: Plan) -> Watcher {
 pub fn Watcher.catch_up(edit self) {
   for record in Inotify.take_records() { @handle(record) }
   for path in @ledger.take_stale() {
-    @ledger.restamp(path, current_stamp(path) catch _ {
-      @record_missed_sources(:unwatchable, path)
-      continue
-    })
+    sighting = @look_at(path)
+    @ledger.restamp(path, sighting)
   }
 }
 
@@ -50,12 +48,7 @@ pub fn Watcher.catch_up(edit self) {
 pub fn Watcher.audit(edit self) {
   var changed = Set<Text>()
   for (path, expected) in @ledger.expected_stamps() {
-    stamp = current_stamp(path) catch _ {
-      @record_missed_sources(:unwatchable, path)
-      continue
-    }
-
-    if stamp != expected { changed.add(path) }
+    if @look_at(path)?.stamp != expected { changed.add(path) }
   }
 
   // People go on editing while this runs, and an edit after the build's end does no harm.
@@ -67,13 +60,34 @@ pub fn Watcher.audit(edit self) {
   for path in changed { @record_missed_sources(:unreported_change, path) }
 }
 
-fn current_stamp(path: Str) -> Stamp? {
-  found = try disk.metadata(path)
-  if found.kind is :folder { none } else { stamp_of(found) }
+// Returns none if there's no file at the path.
+fn Watcher.look_at(edit self, path: Str) -> Sighting? {
+  {
+    found = try disk.metadata(path)
+    if found.kind is :folder { none } else { @inspect(path, found) }
+  } catch _ {
+    @record_missed_sources(:unwatchable, path)
+    none
+  }
 }
 
-fn stamp_of(found: unix.Metadata) -> Stamp {
-  Stamp { device: found.device, inode: found.inode, size: found.size, changed: found.changed }
+// Links aren't followed to set watches, since a firmware's root folder has links to such places as
+// /tmp and /proc. So one that leaves its stage's inputs is a gap.
+fn Watcher.inspect(edit self, path: Str, found: unix.Metadata) -> Sighting {
+  stamp = Stamp {
+    device: found.device,
+    inode: found.inode,
+    size: found.size,
+    changed: found.changed,
+  }
+
+  if found.kind is :link and disk.target_of(path) is some(target) {
+    stages = @ledger.plan.blind_to(path, target)
+    if not stages.is_empty() { @ledger.record_gap(:link_leaves, path, stages) }
+    return Sighting { stamp, has_unseen_uses: true }
+  }
+
+  Sighting { stamp, has_unseen_uses: found.links > 1 }
 }
 
 // A watch that was given up may still have events on the way, and they have no path.
@@ -192,12 +206,16 @@ fn Watcher.look_inside(edit self, folder: Str, edit pending: List<Text>) {
     found = disk.metadata(path) else continue
     if found.kind is :folder {
       pending.push(path)
-    } else if @has_started {
+      continue
+    }
+
+    sighting = @inspect(path, found)
+    if @has_started {
       @ledger.note_output(path)
-      @ledger.restamp(path, stamp_of(found))
+      @ledger.restamp(path, sighting)
       if not is_new_with_sources { @record_missed_sources(:watched_late, path) }
     } else {
-      @ledger.record_existing(path, stamp_of(found))
+      @ledger.record_existing(path, sighting)
     }
   }
 }

@@ -1,0 +1,45 @@
+#!/bin/sh
+# Tests symbolic and hard links among the sources, with the real kernel.
+set -eu
+. "$(dirname "$0")/helpers"
+
+scenario 'a source that is used through a link'
+ln -s net/ip.c linux/alias.c
+ln -s . linux/self
+ln -s loop linux/loop
+ln -s ../out/kernel rootfs/boot
+expect_verdict clean '' 'cat linux/self/alias.c'
+expect_verdict mixed 'kernel apps image' 'cat linux/self/alias.c; echo new > linux/net/ip.c'
+
+scenario 'a link that is pointed elsewhere'
+echo other > rootfs/other
+ln -s motd rootfs/issue
+expect_verdict unknown image 'cat rootfs/issue; ln -sf other rootfs/issue'
+
+scenario "an editor's lock, which is a link to nothing"
+expect_verdict clean '' 'ln -s me@here.1 "apps/.#httpd.c"; sleep 0.2; rm "apps/.#httpd.c"'
+
+scenario "a link that leaves its stage's inputs"
+ln -s ../apps rootfs/src
+expect_verdict unknown image true
+expect_error "warning: rootfs/src: leads outside the stage's inputs"
+sed -i 's|"ignore": \[|&"rootfs/src", |' stages.json
+expect_verdict clean '' true
+
+scenario 'a link whose target appears during the build'
+ln -s ../notes rootfs/notes
+expect_verdict unknown image 'echo 1 > notes'
+
+scenario 'an input that is a link'
+mv apps apps-1
+cp -r apps-1 apps-2
+ln -s apps-1 apps
+expect_verdict clean '' 'cat apps/httpd.c'
+expect_verdict mixed 'apps image' 'cat apps/httpd.c; echo new > apps-1/httpd.c'
+expect_verdict unknown 'apps image' 'ln -sfn apps-2 apps; cat apps/httpd.c; ln -sfn apps-1 apps'
+
+scenario 'a source that is used through a hard link'
+ln rootfs/motd staged
+expect_verdict clean '' 'cat staged'
+expect_verdict unknown image 'cat staged; sleep 0.1; echo new > rootfs/motd'
+expect_verdict unknown image 'ln Makefile copy; cat copy; sleep 0.1; echo new > Makefile'
