@@ -1,6 +1,8 @@
 // Runs the user's build command, and keeps the watcher up to date until it ends.
 import exec
+import sockets
 import tasks
+import unix
 import ./inotify { Inotify }
 import ./watcher { Watcher }
 
@@ -8,19 +10,35 @@ pub type Ending = exited(Int) | killed(Int)
 
 pub data CannotRun { reason: Text }
 
+// A request to stop goes to the build, and there's still a report once the build has ended.
 pub fn follow(edit watcher: Watcher, program: Str, arguments: [Text]) -> Ending {
-  child = launch(program, arguments)
+  sockets.receive_signals([:int, :quit, :term, :hup], signals => {
+    follow_child(edit watcher, launch(program, arguments), signals)
+  })
+}
+
+fn follow_child(edit watcher: Watcher, child: exec.Child, signals: sockets.SignalQueue) -> Ending {
   loop {
-    (_, status) = tasks.race(() => { _ = Inotify.wait() }, () => exec.wait_for_end(child))
+    (_, status, received) =
+      tasks.race(() => { _ = Inotify.wait() }, () => exec.wait_for_end(child), () => signals.next())
 
     // This comes after the build is seen to end too, so that its last events are counted.
     watcher.catch_up()
     match status {
       :exited(code) => return :exited(code)
       :killed(signal) => return :killed(signal)
-      :timed_out => {}
+      :timed_out => if received is some(signal) { pass_on(child, signal) }
       :gone => panic("nothing else waits for the build")
     }
+  }
+}
+
+// A terminal sends Ctrl-C and Ctrl-\ to the build itself, and a second could cut its cleanup short.
+fn pass_on(child: exec.Child, signal: unix.SignalKind) {
+  has_terminal = Terminal.is_terminal(:input) or Terminal.is_terminal(:output)
+  if has_terminal and signal is :int | :quit { return }
+  if Exec.signal(child, signal, false) is :failed(cause) {
+    Log.line("holdstill: can't signal the build: {cause}")
   }
 }
 

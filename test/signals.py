@@ -1,0 +1,54 @@
+#!/usr/bin/env python3
+"""Tests that a request to stop reaches the build once, and that a report still follows."""
+import os
+import pty
+import signal
+import subprocess
+import sys
+
+os.mkdir("src")
+with open("stages.json", "w") as file:
+    file.write('{"stages": [{"name": "all", "inputs": ["src"]}]}')
+
+# This build prints each signal that it gets, and edits a used source as it cleans up.
+BUILD = """
+import signal, sys
+stops = {signal.SIGINT, signal.SIGQUIT, signal.SIGTERM, signal.SIGHUP}
+signal.pthread_sigmask(signal.SIG_BLOCK, stops)
+open("src/a.c", "w").close()
+open("src/a.c").close()
+print("ready", flush=True)
+received = signal.sigtimedwait(stops, 30)
+while received:
+    print("got", received.si_signo)
+    received = signal.sigtimedwait(stops, 0.3)
+with open("src/a.c", "w") as file:
+    file.write("new")
+sys.exit(9)
+"""
+COMMAND = [os.environ["PROGRAM"], "stages.json", sys.executable, "-c", BUILD]
+
+
+def check(output, exit_code, number):
+    lines = output.decode().splitlines()
+    assert sum(line.endswith(f"got {number}") for line in lines) == 1, lines
+    assert "The build failed with exit code 9." in lines, lines
+    assert lines[-2:] == ["verdict: mixed", "repeat: all"] and exit_code == 1, (lines, exit_code)
+
+
+for stop in [signal.SIGINT, signal.SIGQUIT, signal.SIGTERM, signal.SIGHUP]:
+    watcher = subprocess.Popen(COMMAND, stdin=subprocess.DEVNULL, stdout=subprocess.PIPE)
+    assert watcher.stdout.readline() == b"ready\n"
+    watcher.send_signal(stop)
+    check(watcher.stdout.read(), watcher.wait(), stop.value)
+
+pid, terminal = pty.fork()
+if pid == 0:
+    os.execv(COMMAND[0], COMMAND)
+output = b""
+while b"ready" not in output:
+    output += os.read(terminal, 4096)
+os.write(terminal, b"\x03")
+while b"repeat: all" not in output:
+    output += os.read(terminal, 4096)
+check(output, os.waitstatus_to_exitcode(os.waitpid(pid, 0)[1]), signal.SIGINT.value)
