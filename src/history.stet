@@ -2,7 +2,7 @@
 //
 // An edit in place begins with an opening too, and the kernel doesn't say who opened a file or
 // why. So an opening stays unexplained until what follows shows what it was for. Every opening
-// is a use, except one through which the file was written and not read.
+// is a use, except one through which the file was written before anything was read.
 
 pub type Event =
   | opened
@@ -36,7 +36,9 @@ pub fn History.was_opened(self) -> Bool { @is_used or @unexplained > 0 }
 pub fn History.record(edit self, event: Event) {
   self = match event {
     :opened => History { ..self, unexplained: @unexplained + 1 }
-    :read_from => @after_reading()
+    // Assemblers and linkers read back what they've written. If this was another reader after all,
+    // its close will show that.
+    :read_from => if @has_writer and @unexplained == 0 { self } else { @after_reading() }
     :closed_read_only => History { ..@after_reading(), unexplained: max(@unexplained - 1, 0) }
     :closed_writable => @after_writable_close()
     :written => History {
@@ -89,7 +91,12 @@ fn History.after_writable_close(self) -> History {
   }
 }
 
-spec fn is_reading(event: Event) -> Bool { event is :read_from | :closed_read_only }
+// Somebody other than a writer has finished with the file, or has opened it and started to read.
+spec fn is_reading(events: [Event], at: Int) -> Bool {
+  events.get(at) == :closed_read_only
+    or (events.get(at) == :read_from and events.get(at - 1) == :opened)
+}
+
 spec fn is_edit(event: Event) -> Bool { event is :written | :created | :replaced }
 
 // The program records events one at a time. This states the rules about a whole series of them.
@@ -97,7 +104,7 @@ pub fn replay(events: [Event]) -> History {
   // An edit after a reading is late whatever else happens, such as an edit that undoes it.
   claim every change in 0..events.size {
     every reading in 0..change {
-      if is_reading(events[reading]) and is_edit(events[change]) { result.was_edited_late }
+      if is_reading(events, reading) and is_edit(events[change]) { result.was_edited_late }
     }
   }
 
@@ -107,13 +114,14 @@ pub fn replay(events: [Event]) -> History {
 
   var history = History.new()
   for at, event in events {
+    invariant if events.get(at - 1) == :opened { history.unexplained > 0 }
     invariant every reading in 0..at {
-      if is_reading(events[reading]) { history.is_used }
+      if is_reading(events, reading) { history.is_used }
     }
 
     invariant every change in 0..at {
       every reading in 0..change {
-        if is_reading(events[reading]) and is_edit(events[change]) { history.was_edited_late }
+        if is_reading(events, reading) and is_edit(events[change]) { history.was_edited_late }
       }
     }
 

@@ -31,13 +31,29 @@ test "an opening for writing after the first use is suspect, though no write is 
   expect history.was_writable_late and not history.was_edited_late
 }
 
+test "a writer that reads back its own work hasn't used the file" {
+  link: List<Event> = [:created, :opened, :written, :read_from, :written, :closed_writable]
+  expect not replay(link + compile).is_suspect()
+  expect replay(link + [:closed_read_only]).was_edited_late
+}
+
+test "a process that reads a file and then writes it has used it first" {
+  expect replay([:opened, :read_from, :written, :closed_writable]).was_edited_late
+}
+
 test "an editor's empty probe file isn't a use" {
   expect not replay([:created, :opened, :closed_writable, :replaced]).is_suspect()
 }
 
 // The model knows what the kernel doesn't report: which process each event came from.
 type Process = first | second | third
-type Step = start_reading(Process) | start_writing(Process) | work(Process) | finish(Process)
+
+type Step =
+  | start_reading(Process)
+  | start_writing(Process)
+  | work(Process)
+  | read_back(Process)
+  | finish(Process)
 
 data Run {
   events: List<Event> = [],
@@ -68,6 +84,7 @@ fn run_model(steps: [Step]) -> Run {
         if writes and has_had_reader { run.is_mixed = true }
         run.events.push(if writes { :written } else { :read_from })
       }
+      :read_back(process) => if is_writer.get(process) == true { run.events.push(:read_from) }
       :finish(process) => if is_writer.swap_remove(process) is some(writes) {
         run.events.push(if writes { :closed_writable } else { :closed_read_only })
       }
