@@ -25,6 +25,8 @@ pub type History {
   unexplained: Size = 0,
   // The opening that the latest write went through is still open.
   has_writer: Bool = false,
+  // It was read while only its writer seemed to have it open.
+  was_read_while_written: Bool = false,
   // It was created, and hasn't been written or closed since.
   is_new: Bool = false,
 }
@@ -38,7 +40,11 @@ pub fn History.record(edit self, event: Event) {
     :opened => History { ..self, unexplained: @unexplained + 1 }
     // Assemblers and linkers read back what they've written. If this was another reader after all,
     // its close will show that.
-    :read_from => if @has_writer and @unexplained == 0 { self } else { @after_reading() }
+    :read_from => if @has_writer and @unexplained == 0 {
+      History { ..self, was_read_while_written: true }
+    } else {
+      @after_reading()
+    }
     :closed_read_only => History { ..@after_reading(), unexplained: max(@unexplained - 1, 0) }
     :closed_writable => @after_writable_close()
     :written => History {
@@ -67,14 +73,15 @@ fn History.after_edit(self, is_late: Bool) -> History {
 
 // The kernel merges two openings in a row into one event, so a reader's can hide in the writer's.
 // If nobody has opened the file since the edit, this reader had it open before. If somebody has,
-// its opening could have been merged on either side of the edit.
+// its opening could have been merged on either side of the edit. Parallel readers' openings merge
+// all the time, so that's only suspect if a read came before the writer had finished.
 fn History.after_reading(self) -> History {
   is_unmatched = @was_edited and @unexplained == 0
   History {
     ..self,
     is_used: true,
     was_edited_late: @was_edited_late or (is_unmatched and not @is_used),
-    had_unplaced_reader: @had_unplaced_reader or (is_unmatched and @is_used),
+    had_unplaced_reader: @had_unplaced_reader or (is_unmatched and @was_read_while_written),
   }
 }
 

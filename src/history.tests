@@ -23,7 +23,12 @@ test "an opening counts before anything is read through it" {
 
 test "a reader whose opening was merged with the writer's is found when it reads" {
   expect replay(save + [:read_from]).was_edited_late
-  expect replay(save + compile + [:closed_read_only]).had_unplaced_reader
+  overlap: List<Event> = [:opened, :written, :read_from, :written, :closed_writable]
+  expect replay(overlap + compile + [:closed_read_only]).had_unplaced_reader
+}
+
+test "parallel readers whose openings were merged don't make an early edit suspect" {
+  expect not replay(save + compile + [:read_from, :closed_read_only]).is_suspect()
 }
 
 test "an opening for writing after the first use is suspect, though no write is seen" {
@@ -59,33 +64,40 @@ data Run {
   events: List<Event> = [],
   // A write came after some reader's opening.
   is_mixed: Bool = false,
+  // A write came after some reader had read or closed the file.
+  saw_old_bytes: Bool = false,
+  reader_count: Int = 0,
   // No writer overlapped another process or came after a reader.
   is_orderly: Bool = true,
 }
 
 // A writer truncates the file as it opens it. A reader that never works has mapped the file.
 fn run_model(steps: [Step]) -> Run {
-  var run = Run {}, is_writer = Map<Process, Bool>(), has_had_reader = false
+  var run = Run {}, is_writer = Map<Process, Bool>(), has_been_read = false
   for step in steps + Process.all.map(process => Step.finish(process)) {
     match step {
       :start_reading(process) => if not is_writer.has(process) {
         if is_writer.any((_, writes) => writes) { run.is_orderly = false }
         is_writer[process] = false
-        has_had_reader = true
+        run.reader_count += 1
         run.events.push(:opened)
       }
       :start_writing(process) => if not is_writer.has(process) {
-        if has_had_reader or not is_writer.is_empty() { run.is_orderly = false }
+        if run.reader_count > 0 or not is_writer.is_empty() { run.is_orderly = false }
         is_writer[process] = true
-        if has_had_reader { run.is_mixed = true }
+        if run.reader_count > 0 { run.is_mixed = true }
+        if has_been_read { run.saw_old_bytes = true }
         run.events.extend([:opened, :written])
       }
       :work(process) => if is_writer.get(process) is some(writes) {
-        if writes and has_had_reader { run.is_mixed = true }
+        if writes and run.reader_count > 0 { run.is_mixed = true }
+        if writes and has_been_read { run.saw_old_bytes = true }
+        if not writes { has_been_read = true }
         run.events.push(if writes { :written } else { :read_from })
       }
       :read_back(process) => if is_writer.get(process) == true { run.events.push(:read_from) }
       :finish(process) => if is_writer.swap_remove(process) is some(writes) {
+        if not writes { has_been_read = true }
         run.events.push(if writes { :closed_writable } else { :closed_read_only })
       }
     }
@@ -101,12 +113,21 @@ test "agrees with a model that knows who did what" (steps: List<Step>) {
   if run.is_orderly { expect not history.is_suspect() }
 }
 
-test "merged openings never hide a write that followed a reader's opening" (steps: List<Step>) {
+test "merged openings neither hide a write that followed a reading, nor invent one" (
+  steps: List<Step>,
+) {
   run = run_model(steps)
   var merged = List<Event>()
   for event in run.events {
     if not (event is :opened and merged.last() == :opened) { merged.push(event) }
   }
 
-  if run.is_mixed { expect replay(merged).is_suspect() }
+  history = replay(merged)
+  if run.saw_old_bytes or (run.is_mixed and run.reader_count == 1) { expect history.is_suspect() }
+  if run.is_orderly { expect not history.was_edited_late }
+
+  // A writer's reading back looks just like a hidden reader's read, so it may leave a doubt.
+  if run.is_orderly and not steps.any(step => step is :read_back(_)) {
+    expect not history.is_suspect()
+  }
 }
