@@ -72,6 +72,22 @@ expect_verdict unknown 'kernel apps image' '
   flood() { for _ in $(seq "$1"); do : < linux/main.c; done; }
   paused flood "$(cat /proc/sys/fs/inotify/max_queued_events)"'
 
+scenario 'the end of the build is noticed while events keep coming'
+cat > flood.py <<'END'
+import os, time
+while not os.path.exists("stop"):
+    open("linux/main.c").close()
+    time.sleep(0.00001)
+open("stopped", "w").close()
+END
+timeout 60 python3 flood.py &
+code=0
+timeout 30 "$PROGRAM" stages.json sh -c 'cat Makefile; echo new > Makefile; sleep 0.3' \
+  > stdout 2> stderr || code=$?
+: > stop
+wait
+[ $code = 1 ] && [ -e stopped ] || give_up "expected exit code 1, but got $code"
+
 scenario 'the build keeps its arguments and streams'
 echo typed | expect_exit 0 stages.json -- sh -c 'cat; echo "$1" >&2' sh '--help me'
 expect_line typed
