@@ -5,6 +5,7 @@
 import system
 import unix
 import ./disk
+import ./history { Event }
 import ./inotify { Inotify, Record }
 import ./ledger { Ledger, Sighting, Stamp }
 import ./places
@@ -108,7 +109,7 @@ fn Watcher.handle(edit self, record: Record) {
 
   path = @path_of(record) else return
   match notice {
-    :file(event) => @ledger.record(path, event)
+    :file(event) => @handle_file_event(path, event)
     :folder_arrived => if @ledger.plan.needs_watch(path) { @watch_tree(path) }
     :folder_removed => @handle_removal(path)
     :folder_moved_away => @handle_move(path)
@@ -116,6 +117,15 @@ fn Watcher.handle(edit self, record: Record) {
     :unmounted => @record_blind_spot(:unwatchable, path)
     :metadata_changed => @ledger.expect_new_stamp(path)
     :overflowed | :irrelevant => {}
+  }
+}
+
+fn Watcher.handle_file_event(edit self, path: Str, event: Event) {
+  @ledger.record(path, event)
+
+  // A link in place of a folder above a tree puts that tree somewhere that isn't watched.
+  if event is :created | :replaced and not @ledger.plan.steps_below(path).is_empty() {
+    @record_missed_sources(:unwatchable, path)
   }
 }
 

@@ -38,6 +38,11 @@ expect_verdict clean '' 'cat apps/httpd.c'
 expect_verdict mixed 'apps image' 'cat apps/httpd.c; echo new > apps-1/httpd.c'
 expect_verdict unknown 'apps image' 'ln -sfn apps-2 apps; cat apps/httpd.c; ln -sfn apps-1 apps'
 
+scenario 'a link that appears above an input'
+mv out scratch
+expect_verdict unknown image '
+  ln -s scratch out; echo 1 > out/apps/httpd; cat out/apps/httpd; echo 2 > out/apps/httpd'
+
 scenario 'a source that is used through a hard link'
 ln rootfs/motd staged
 expect_verdict clean '' 'cat staged'
