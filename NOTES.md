@@ -16,3 +16,26 @@
 3. I'm told to repeat every stage that's in question and every stage built from one, and no other.
 4. A stage's declared generated files never taint that stage.
 5. If events were lost, the build is never called clean.
+
+## Other rules
+- Mixed outranks unknown. A mixed build's stages to repeat include those that are only in doubt.
+- An overflow of the kernel's queue puts every stage in doubt. A folder that can't be watched or
+  listed, or that's unmounted, puts in doubt the stages that have a tree there.
+- A new folder that changes before it can be watched puts in doubt the stages that it feeds, and so
+  does one that's moved in. If it feeds no stage, as with most output folders, nothing was lost.
+- Moving a folder replaces every file in it. A file that's created, read and removed among a stage's
+  sources taints the stage, unless it's generated or ignored.
+- Listing a folder, or looking at a file's time, isn't a use.
+- An opening for writing after a source's first use puts its stages in doubt even if no write is
+  seen. So does a change of its mode or times then, or a new hard link to it at any time.
+- A symbolic link that leads to something outside its stage's inputs puts that stage in doubt,
+  unless either end is ignored, or the stage or one in its `from` generates the target.
+- Changing a source that's a working symbolic link, or that has other hard links, puts its stages in
+  doubt even if it wasn't seen to be opened. So does changing a link on the way to an input.
+- Doubts that are known before the build starts are printed as warnings, and the build still runs.
+- The list of stages is refused if it has an unknown key, a name that's repeated or isn't one word, a
+  stage with neither `inputs` nor `from`, a tree that's ignored, an input that its own stage wholly
+  generates, or a missing input that no stage makes. If the list is a link, its paths start from
+  its target's folder.
+- The build runs in the current folder, with the caller's streams. SIGTERM and SIGHUP are passed on
+  to it, and so are SIGINT and SIGQUIT if there's no terminal to do that. The report still follows.
