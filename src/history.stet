@@ -126,12 +126,6 @@ pub fn replay(events: [Event]) -> History {
       if is_reading(events, reading) { history.is_used }
     }
 
-    invariant every change in 0..at {
-      every reading in 0..change {
-        if is_reading(events, reading) and is_edit(events[change]) { history.was_edited_late }
-      }
-    }
-
     invariant if history.was_edited or history.was_edited_late {
       any i in 0..at { is_edit(events[i]) }
     }

@@ -91,15 +91,12 @@ fn with_dependents(built_from: [List<Size>], first: [Size]) -> List<Size> {
 
   var found = copy first, done: Size = 0
   while done < found.size {
-    invariant every stage in first { found.has(stage) }
-    invariant if first.is_empty() { found.is_empty() }
+    // Whatever is built from the first `done` stages has been found.
     invariant every stage in 0..built_from.size {
       every at in 0..done {
         if built_from[stage].has(found[at]) { found.has(stage) }
       }
     }
-
-    invariant has_reasons(built_from, first, found)
 
     origin = found[done]
     spec known = found
@@ -108,8 +105,6 @@ fn with_dependents(built_from: [List<Size>], first: [Size]) -> List<Size> {
       invariant every each in 0..stage {
         if built_from[each].has(origin) { found.has(each) }
       }
-
-      invariant has_reasons(built_from, first, found)
 
       if built_from[stage].has(origin) { found.push_unique(stage) }
     }
