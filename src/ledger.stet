@@ -92,11 +92,22 @@ pub fn Ledger.record_move_of(edit self, folder: Str) {
   for path in moved { @record(path, :replaced) }
 }
 
-// Records that events may have been missed at `path`, which puts these stages in doubt.
-pub fn Ledger.record_gap(edit self, cause: Cause, path: Str, take stages: List<Size>) {
-  claim @gaps.has((cause, Text(path)))
+// Whether the stage is in doubt because of a gap with this cause and path.
+pub spec fn Ledger.has_gap(self, cause: Cause, path: Text, stage: Size) -> Bool {
+  @gaps.get((cause, path)) is some(stages) and stages.has(stage)
+}
 
-  @gaps[(cause, Text(path))] = stages
+// Records that events may have been missed at `path`, which puts these stages in doubt.
+pub fn Ledger.record_gap(edit self, cause: Cause, path: Str, stages: [Size]) {
+  claim @gaps.has((cause, Text(path)))
+  claim every stage: Size {
+    @has_gap(cause, Text(path), stage)
+      == (stages.has(stage) or (old self).has_gap(cause, Text(path), stage))
+  }
+
+  edit in_doubt = @gaps.get_or_insert((cause, Text(path)), [])
+  for stage in stages { in_doubt.push_unique(stage) }
+  in_doubt.sort()
 }
 
 pub fn Ledger.note_output(edit self, path: Str) {

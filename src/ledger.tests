@@ -56,6 +56,13 @@ test "moving a folder changes the files in it" {
   expect ledger.findings() == [late_edit("/fw/linux/net/ip.c", [0])]
 }
 
+test "gaps with the same cause and path add up" {
+  var ledger = Ledger.new(firmware())
+  ledger.record_gap(:unwatchable, "/fw/out", [1, 2])
+  ledger.record_gap(:unwatchable, "/fw/out", [0, 2])
+  expect ledger.findings() == [Finding { cause: :unwatchable, path: "/fw/out", stages: [0, 1, 2] }]
+}
+
 test "a gap is reported once" {
   var ledger = Ledger.new(firmware())
   for _ in 0..2 { ledger.record_gap(:events_lost, "/", [0, 1, 2]) }

@@ -79,6 +79,13 @@ test "a closed folder above the trees is passed over, unless a tree may yet appe
   expect watcher.findings() == [Finding { cause: :unwatchable, path: "/fw/out", stages: [0, 1, 2] }]
 }
 
+test "a later, smaller doubt about a folder doesn't clear any of its stages" {
+  Inotify.refusals["/fw/out"] = eacces
+  var watcher = Watcher.start(firmware())
+  Inotify.send("/fw/out", [in_create])
+  expect watcher.findings() == [Finding { cause: :unwatchable, path: "/fw/out", stages: [0, 1, 2] }]
+}
+
 test "a change with no event is found at the end" {
   var watcher = Watcher.start(firmware())
   save("/fw/apps/httpd.c")
