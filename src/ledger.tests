@@ -18,6 +18,33 @@ test "a late edit is held against every stage that the file feeds" {
   expect ledger.findings() == [late_edit("/fw/include/board.h", [0, 1])]
 }
 
+test "an opening for writing after the first use leaves a doubt, until a write settles it" {
+  var ledger = Ledger.new(firmware())
+  path = "/fw/include/board.h"
+  ledger.compile(path)
+  for event in [Event.opened, :closed_writable] { ledger.record(path, event) }
+  expect ledger.findings() == [Finding { cause: :writable_late, path, stages: [0, 1] }]
+
+  ledger.save(path)
+  expect ledger.findings() == [late_edit(path, [0, 1])]
+}
+
+test "a reader that may have overlapped a save leaves a doubt" {
+  var ledger = Ledger.new(firmware())
+  path = "/fw/apps/httpd.c"
+  for event in [Event.opened, :written, :read_from, :written, :closed_writable] {
+    ledger.record(path, event)
+  }
+
+  ledger.compile(path)
+  expect ledger.findings() == []
+
+  // This close has no opening of its own, so that may have been merged with the writer's.
+  ledger.record(path, :closed_read_only)
+  expect ledger.findings() == [Finding { cause: :unplaced_reader, path, stages: [1] }]
+  expect ledger.summary().early_edits == []
+}
+
 test "one file's use doesn't make another's edit late" {
   var ledger = Ledger.new(firmware())
   ledger.compile("/fw/linux/a.c")

@@ -43,6 +43,20 @@ expect_verdict clean '' 'chmod +x rootfs/motd; touch Makefile; cat rootfs/motd M
 expect_verdict unknown image 'cat rootfs/motd; sleep 0.1; chmod -x rootfs/motd'
 expect_line '  rootfs/motd: changed with no write reported [image]'
 
+scenario 'an opening for writing after the first use'
+expect_verdict unknown image 'cat rootfs/motd; : <> rootfs/motd'
+expect_line '  rootfs/motd: open for writing after it was first opened [image]'
+
+scenario 'a reader whose opening is merged with the one that a save goes through'
+expect_verdict unknown image '
+  overlap() {
+    exec 3< rootfs/motd 4>> rootfs/motd
+    echo new >&4; cat <&3; echo newer >&4
+    exec 4>&-; cat rootfs/motd; cat Makefile; exec 3<&-
+  }
+  paused overlap'
+expect_line '  rootfs/motd: changed around the time it was first opened [image]'
+
 scenario 'a write through a mapping'
 cat > poke.py <<'END'
 import mmap
