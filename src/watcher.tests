@@ -3,8 +3,8 @@ import system { FakeDisk }
 import ./fake_inotify { FakeInotify }
 import ./fixtures { firmware }
 import ./inotify {
-  in_access, in_close_nowrite, in_close_write, in_create, in_delete, in_isdir, in_modify,
-  in_moved_from, in_open,
+  in_access, in_attrib, in_close_nowrite, in_close_write, in_create, in_delete, in_isdir, in_modify,
+  in_moved_from, in_moved_to, in_open,
 }
 import ./verdict { Finding }
 
@@ -94,6 +94,58 @@ test "a change with no event is found at the end" {
   Fs.write_file("/fw/apps/httpd.c", "from another machine")
   watcher.audit()
   expect watcher.findings()
+    == [Finding { cause: :unreported_change, path: "/fw/apps/httpd.c", stages: [1] }]
+}
+
+test "using a file after the build's end doesn't excuse a change that had no event" {
+  var watcher = Watcher.start(firmware())
+  compile("/fw/apps/httpd.c")
+  watcher.catch_up()
+  Fs.write_file("/fw/apps/httpd.c", "from another machine")
+  Inotify.send("/fw/apps/httpd.c", [each(in_open, in_access, in_close_nowrite, in_close_write)])
+  save("/fw/include/board.h")  // Nor does an edit of another file.
+  watcher.audit()
+  expect watcher.ledger.findings()
+    == [Finding { cause: :unreported_change, path: "/fw/apps/httpd.c", stages: [1] }]
+}
+
+test "any kind of change after the build's end explains a new stamp" {
+  var watcher = Watcher.start(firmware())
+  compile("/fw/apps/httpd.c")
+  watcher.catch_up()
+  Fs.write_file("/fw/apps/httpd.c", "newer")
+  Inotify.send("/fw/apps/httpd.c", [each(in_modify, in_create, in_moved_to, in_delete, in_attrib)])
+  watcher.audit()
+  expect watcher.ledger.findings() == []
+}
+
+test "a source that went, came or can't be looked at with no event is in doubt at the end" {
+  var watcher = Watcher.start(firmware())
+  for path in ["/fw/apps/httpd.c", "/fw/apps/new.c"] { compile(path) }
+  watcher.catch_up()
+  io.remove("/fw/apps/httpd.c")
+  Fs.write_file("/fw/apps/new.c", "from another machine")
+  Fs.denied = ["/fw/linux/net/ip.c"]
+  watcher.audit()
+  expect watcher.ledger.findings().map(finding => (finding.path, finding.cause.name)).sorted() == [
+    ("/fw/apps/httpd.c", "unreported_change"),
+    ("/fw/apps/new.c", "unreported_change"),
+    ("/fw/linux/net/ip.c", "unreported_change"),
+    ("/fw/linux/net/ip.c", "unwatchable"),
+  ]
+}
+
+test "a change of mode explains a new stamp only before the first use" {
+  var watcher = Watcher.start(firmware())
+  compile("/fw/apps/httpd.c")
+  for path in ["/fw/apps/httpd.c", "/fw/include/board.h"] {
+    Fs.write_file(path, "restamped")
+    Inotify.send(path, [in_attrib])
+  }
+
+  watcher.catch_up()
+  watcher.audit()
+  expect watcher.ledger.findings()
     == [Finding { cause: :unreported_change, path: "/fw/apps/httpd.c", stages: [1] }]
 }
 
