@@ -31,11 +31,19 @@ pub type History {
   is_new: Bool = false,
 }
 
-pub fn History.new() -> History { History {} }
+pub fn History.new() -> History {
+  claim result.sums_up([])
+
+  History {}
+}
 
 pub fn History.was_opened(self) -> Bool { @is_used or @unexplained > 0 }
 
 pub fn History.record(edit self, event: Event) {
+  claim every earlier: [Event] {
+    if (old self).sums_up(earlier) { @sums_up(earlier + [event]) }
+  }
+
   self = match event {
     :opened => History { ..self, unexplained: @unexplained + 1 }
     // Assemblers and linkers read back what they've written. If this was another reader after all,
@@ -106,32 +114,24 @@ spec fn is_reading(events: [Event], at: Int) -> Bool {
 
 spec fn is_edit(event: Event) -> Bool { event is :written | :created | :replaced }
 
-// The program records events one at a time. This states the rules about a whole series of them.
-pub fn replay(events: [Event]) -> History {
-  // An edit after a reading is late whatever else happens, such as an edit that undoes it.
-  claim every change in 0..events.size {
-    every reading in 0..change {
-      if is_reading(events, reading) and is_edit(events[change]) { result.was_edited_late }
-    }
+// The file was changed after a reading. What comes later, such as an edit that undoes it, makes no
+// difference.
+pub spec fn has_edit_after_reading(events: [Event]) -> Bool {
+  any change in 0..events.size {
+    is_edit(events[change]) and any reading in 0..change { is_reading(events, reading) }
   }
+}
 
-  claim if result.was_edited_late {
-    any event in events { is_edit(event) }
-  }
+pub spec fn has_edit(events: [Event]) -> Bool {
+  any event in events { is_edit(event) }
+}
 
-  var history = History.new()
-  for at, event in events {
-    invariant if events.get(at - 1) == :opened { history.unexplained > 0 }
-    invariant every reading in 0..at {
-      if is_reading(events, reading) { history.is_used }
+// What a history says about the events that it has recorded, which it doesn't keep.
+pub spec fn History.sums_up(self, events: [Event]) -> Bool {
+  (if has_edit_after_reading(events) { @was_edited_late })
+    and (if @was_edited or @was_edited_late { has_edit(events) })
+    and (if events.last() == :opened { @unexplained > 0 })
+    and every reading in 0..events.size {
+      if is_reading(events, reading) { @is_used }
     }
-
-    invariant if history.was_edited or history.was_edited_late {
-      any i in 0..at { is_edit(events[i]) }
-    }
-
-    history.record(event)
-  }
-
-  history
 }

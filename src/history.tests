@@ -1,3 +1,9 @@
+fn replay(events: [Event]) -> History {
+  var history = History.new()
+  for event in events { history.record(event) }
+  history
+}
+
 fn History.is_suspect(self) -> Bool {
   @was_edited_late or @was_writable_late or @had_unplaced_reader
 }

@@ -1,6 +1,6 @@
 // Everything that's known about the build's files so far. It uses no ports.
 import system
-import ./history { Event, History }
+import ./history { Event, History, has_edit, has_edit_after_reading }
 import ./places
 import ./plan { Plan }
 import ./verdict { Cause, Finding }
@@ -19,6 +19,13 @@ type Source {
   // As of the start, or of its latest change before its first use. It's none if there's no file.
   sighting: Sighting? = none,
   existed_at_start: Bool = false,
+  events: ProofOnly<List<Event>> = proof_only([]),
+}
+  claim @history.sums_up(@events)
+
+fn Source.record(edit self, event: Event) {
+  @history.record(event)
+  @events = proof_only(@events + [event])
 }
 
 pub type Ledger {
@@ -32,6 +39,11 @@ pub type Ledger {
   // What was found by other means than a source's history.
   gaps: Map<(Cause, Text), List<Size>> = Map(),
 }
+  claim every path, source in @sources {
+    every stage: Size {
+      source.consumers.has(stage) == @plan.is_source_of(path, stage)
+    }
+  }
 
 pub data Activity { sources_opened: Int = 0, outputs_written: Int = 0 }
 
@@ -45,13 +57,27 @@ pub data Summary {
   activity: List<Activity>,
 }
 
+// Every event that has been recorded for a source, in order.
+pub spec fn Ledger.events_at(self, path: Text) -> [Event] {
+  if @sources.get(path) is some(source) { source.events } else { [] }
+}
+
 pub fn Ledger.new(take plan: Plan) -> Ledger { Ledger { plan } }
 
 pub fn Ledger.record(edit self, path: Str, event: Event) {
+  // A source's event is added to its own history, and to no other.
+  claim every stage: Size {
+    if @plan.is_source_of(path, stage) { @events_at(path) == (old self).events_at(path) + [event] }
+  }
+
+  claim every other: Text {
+    other == path or @events_at(other) == (old self).events_at(other)
+  }
+
   if event is :written | :created | :replaced { @note_output(path) }
   if event is :written | :created | :replaced | :closed_writable { @expect_new_stamp(path) }
   edit source = @source(path) else return
-  source.history.record(event)
+  source.record(event)
 }
 
 // Once a source has been used, its stamp has to stay as it is.
@@ -138,6 +164,16 @@ pub fn Ledger.findings(self) -> List<Finding> {
   claim every path, source in @sources {
     if source.history.was_edited_late {
       result.has(Finding { cause: :late_edit, path, stages: source.consumers })
+    }
+  }
+
+  claim every path: Text {
+    every stage: Size {
+      if @plan.is_source_of(path, stage) and has_edit_after_reading(@events_at(path)) {
+        any finding in result {
+          finding.cause is :late_edit and finding.path == path and finding.stages.has(stage)
+        }
+      }
     }
   }
 

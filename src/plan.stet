@@ -41,6 +41,14 @@ fn Stage.is_fed_by_stage(self, other: Stage) -> Bool {
 
 pub fn Plan.ignores(self, path: Str) -> Bool { @ignored.any(place => place.covers(path)) }
 
+// The path feeds the stage, and is neither generated by it nor ignored.
+pub spec fn Plan.is_source_of(self, path: Str, stage: Size) -> Bool {
+  stage < @stages.size
+    and @stages[stage].is_fed_by(path)
+    and not @stages[stage].generates(path)
+    and not @ignores(path)
+}
+
 // The stages that a late edit of this path taints directly.
 pub fn Plan.consumers(self, path: Str) -> List<Size> {
   claim every stage in result { stage < @stages.size and not @stages[stage].generates(path) }
