@@ -39,6 +39,10 @@ pub fn History.new() -> History {
 
 pub fn History.was_opened(self) -> Bool { @is_used or @unexplained > 0 }
 
+pub fn History.is_suspect(self) -> Bool {
+  @was_edited_late or @was_writable_late or @had_unplaced_reader
+}
+
 pub fn History.record(edit self, event: Event) {
   claim every earlier: [Event] {
     if (old self).sums_up(earlier) { @sums_up(earlier + [event]) }
@@ -122,6 +126,44 @@ pub spec fn has_edit_after_reading(events: [Event]) -> Bool {
   }
 }
 
+// The file was opened again, removed or replaced straight after an opening, so that opening wasn't
+// one that an edit went through alone.
+spec fn is_overlap(events: [Event], at: Int) -> Bool {
+  events.get(at - 1) == :opened and events.get(at) is some(:opened | :created | :replaced)
+}
+
+// An opening counts even if nothing has been read through it yet.
+pub spec fn has_edit_after_overlap(events: [Event]) -> Bool {
+  any change in 0..events.size {
+    is_edit(events[change]) and any overlap in 0..=change { is_overlap(events, overlap) }
+  }
+}
+
+// How far a file has got in a harmless life: it's saved any number of times, one save after
+// another, and from then on it's only read, by any number of readers at once.
+type Phase = at_rest | made | open_new | open | saving | in_use | disorderly
+
+table next_phase(phase: Phase, event: Event) -> Phase {
+  :at_rest or :made             | :replaced        => :at_rest
+  :at_rest                      | :written         => :at_rest
+  :at_rest                      | :created         => :made
+  :at_rest                      | :opened          => :open
+  :made                         | :opened          => :open_new
+  :open or :open_new or :saving | :written         => :saving
+  :open_new or :saving          | :closed_writable => :at_rest
+  :open or :open_new or :in_use | :opened or :read_from or :closed_read_only => :in_use
+  _                             | _                => :disorderly
+}
+
+spec fn phase_after(events: [Event]) -> Phase {
+  last = events.last() else return :at_rest
+  next_phase(phase_after(events[..events.size - 1]), last)
+}
+
+pub spec fn is_only_saved_before_use(events: [Event]) -> Bool {
+  phase_after(events) is not :disorderly
+}
+
 pub spec fn has_edit(events: [Event]) -> Bool {
   any event in events { is_edit(event) }
 }
@@ -129,9 +171,28 @@ pub spec fn has_edit(events: [Event]) -> Bool {
 // What a history says about the events that it has recorded, which it doesn't keep.
 pub spec fn History.sums_up(self, events: [Event]) -> Bool {
   (if has_edit_after_reading(events) { @was_edited_late })
+    and (if has_edit_after_overlap(events) { @is_suspect() })
+    and (if is_only_saved_before_use(events) { not @is_suspect() })
     and (if @was_edited or @was_edited_late { has_edit(events) })
-    and (if events.last() == :opened { @unexplained > 0 })
-    and every reading in 0..events.size {
-      if is_reading(events, reading) { @is_used }
-    }
+    and @remembers_uses(events)
+    and @fits(phase_after(events))
+}
+
+spec fn History.remembers_uses(self, events: [Event]) -> Bool {
+  (if events.last() == :opened { @unexplained > 0 }) and every at in 0..events.size {
+    (if is_reading(events, at) { @is_used })
+      and (if is_overlap(events, at) { @is_used or @unexplained > 1 or @is_suspect() })
+  }
+}
+
+spec fn History.fits(self, phase: Phase) -> Bool {
+  if phase is :disorderly { return true }
+  if @was_read_while_written or @has_writer != (phase is :saving) { return false }
+  match phase {
+    :at_rest | :saving => not @was_opened()
+    :made => not @was_opened() and @is_new
+    :open_new => not @is_used and @unexplained == 1 and @is_new
+    :open => not @is_used and @unexplained == 1
+    else => @was_opened()
+  }
 }

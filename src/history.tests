@@ -4,10 +4,6 @@ fn replay(events: [Event]) -> History {
   history
 }
 
-fn History.is_suspect(self) -> Bool {
-  @was_edited_late or @was_writable_late or @had_unplaced_reader
-}
-
 const compile: List<Event> = [:opened, :read_from, :closed_read_only]
 const save: List<Event> = [:opened, :written, :written, :closed_writable]
 
@@ -136,4 +132,16 @@ test "merged openings neither hide a write that followed a reading, nor invent o
   if run.is_orderly and not steps.any(step => step is :read_back(_)) {
     expect not history.is_suspect()
   }
+}
+
+test "the usual ways to save a file, and then to read it, count as a harmless life" {
+  first_save: List<Event> = [:created] + save
+  empty_save: List<Event> = [:created, :opened, :closed_writable]
+  in_parallel: List<Event> = [:opened, :opened, :read_from, :closed_read_only, :closed_read_only]
+  var phase = Phase.at_rest
+  for event in first_save + [:replaced] + empty_save + save + [:written] + in_parallel + compile {
+    phase = next_phase(phase, event)
+  }
+
+  expect phase == :in_use
 }

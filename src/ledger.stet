@@ -1,6 +1,6 @@
 // Everything that's known about the build's files so far. It uses no ports.
 import system
-import ./history { Event, History, has_edit, has_edit_after_reading }
+import ./history { Event, History }
 import ./places
 import ./plan { Plan }
 import ./verdict { Cause, Finding }
@@ -158,23 +158,57 @@ fn Source.cause(self) -> Cause? {
   if @history.had_unplaced_reader { :unplaced_reader } else { none }
 }
 
+// Whether one of the findings holds this path against this stage.
+pub spec fn blames(findings: [Finding], cause: Cause, path: Text, stage: Size) -> Bool {
+  any finding in findings {
+    finding.cause == cause and finding.path == path and finding.stages.has(stage)
+  }
+}
+
+// The finding is about a source that wasn't just saved early, and names only the stages that it's a
+// source of. So it names none that generates the file.
+spec fn Ledger.has_events_for(self, finding: Finding) -> Bool {
+  events = @events_at(finding.path)
+  not history.is_only_saved_before_use(events)
+    and (if finding.cause is :late_edit { history.has_edit(events) })
+    and every stage in finding.stages { @plan.is_source_of(finding.path, stage) }
+}
+
 pub fn Ledger.findings(self) -> List<Finding> {
   // Nothing that was noticed is left out.
-  claim if not @gaps.is_empty() { not result.is_empty() }
+  claim every (cause, path), stages in @gaps { result.has(Finding { cause, path, stages }) }
   claim every path, source in @sources {
     if source.history.was_edited_late {
       result.has(Finding { cause: :late_edit, path, stages: source.consumers })
     }
   }
 
+  claim every path, source in @sources {
+    if source.history.is_suspect() {
+      any finding in result { finding.path == path and finding.stages == source.consumers }
+    }
+  }
+
+  // The same, from a source's events and the list of stages.
   claim every path: Text {
     every stage: Size {
-      if @plan.is_source_of(path, stage) and has_edit_after_reading(@events_at(path)) {
-        any finding in result {
-          finding.cause is :late_edit and finding.path == path and finding.stages.has(stage)
-        }
+      if @plan.is_source_of(path, stage) and history.has_edit_after_reading(@events_at(path)) {
+        blames(result, :late_edit, path, stage)
       }
     }
+  }
+
+  claim every path: Text {
+    every stage: Size {
+      if @plan.is_source_of(path, stage) and history.has_edit_after_overlap(@events_at(path)) {
+        any finding in result { finding.path == path and finding.stages.has(stage) }
+      }
+    }
+  }
+
+  // Nothing is made up.
+  claim every finding in result {
+    @gaps.get((finding.cause, finding.path)) == finding.stages or @has_events_for(finding)
   }
 
   var found = List<Finding>()
