@@ -3,7 +3,7 @@ import system
 import ./history { Event, History }
 import ./places
 import ./plan { Plan }
-import ./verdict { Cause, Finding }
+import ./verdict { Cause, Finding, Judgment }
 
 // A file's identity and its time of last change (ctime), which unlike its time of modification
 // can't be put back. Comparing stamps finds the writes that have no event, such as those through
@@ -44,6 +44,17 @@ pub type Ledger {
       source.consumers.has(stage) == @plan.is_source_of(path, stage)
     }
   }
+  claim every (cause, _), _ in @gaps { cause is not :late_edit }
+  claim every pub method { @remembers(old self) }
+
+// No gap is ever withdrawn or narrowed, and no event is forgotten.
+pub spec fn Ledger.remembers(self, earlier: Ledger) -> Bool {
+  identical(@plan, earlier.plan)
+    and (every key, stages in earlier.gaps {
+      @gaps.get(key) is some(now) and every stage in stages { now.has(stage) }
+    })
+    and every path: Text { earlier.events_at(path).is_prefix_of(@events_at(path)) }
+}
 
 pub data Activity { sources_opened: Int = 0, outputs_written: Int = 0 }
 
@@ -125,6 +136,8 @@ pub spec fn Ledger.has_gap(self, cause: Cause, path: Text, stage: Size) -> Bool 
 
 // Records that events may have been missed at `path`, which puts these stages in doubt.
 pub fn Ledger.record_gap(edit self, cause: Cause, path: Str, stages: [Size]) {
+  proved require cause is not :late_edit
+
   claim @gaps.has((cause, Text(path)))
   claim every stage: Size {
     @has_gap(cause, Text(path), stage)
@@ -220,6 +233,50 @@ pub fn Ledger.findings(self) -> List<Finding> {
 
   for (cause, path), stages in @gaps { found.push(Finding { cause, path, stages }) }
   found
+}
+
+pub fn Ledger.judge(self) -> Judgment {
+  // An edit after a reading makes the build mixed, and nothing but an edit of a source does.
+  claim every path: Text {
+    every stage: Size {
+      if @plan.is_source_of(path, stage) and history.has_edit_after_reading(@events_at(path)) {
+        result.verdict is :mixed and result.repeat.has(stage)
+      }
+    }
+  }
+
+  claim if result.verdict is :mixed {
+    any path, _ in @sources { history.has_edit(@events_at(path)) }
+  }
+
+  claim every path: Text {
+    every stage: Size {
+      if @plan.is_source_of(path, stage) and history.has_edit_after_overlap(@events_at(path)) {
+        result.verdict is not :clean and result.repeat.has(stage)
+      }
+    }
+  }
+
+  claim every _, stages in @gaps {
+    result.verdict is not :clean and every stage in stages {
+      if stage < @plan.stages.size { result.repeat.has(stage) }
+    }
+  }
+
+  // Saving sources before their first use does no harm, whatever happens to any other file.
+  claim if @gaps.is_empty()
+      and every path, _ in @sources { history.is_only_saved_before_use(@events_at(path)) } {
+    result.verdict is :clean and result.repeat.is_empty()
+  }
+
+  // No stage is kept if one in its `from` is repeated.
+  claim every at, stage in @plan.stages {
+    every origin in stage.origins {
+      if result.repeat.has(origin) { result.repeat.has(at) }
+    }
+  }
+
+  verdict.judge(@plan.built_from(), @findings())
 }
 
 pub fn Ledger.summary(self) -> Summary {

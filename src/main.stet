@@ -38,7 +38,7 @@ fn run(stages: Path, program: Str, arguments: [Text]) -> u8 {
   ending = build.follow(edit watcher, program, arguments)
   watcher.audit()
   summary = watcher.ledger.summary()
-  judgment = verdict.judge(plan.built_from(), summary.findings)
+  judgment = watcher.ledger.judge()
   io.write_stdout("\n{describe(ending)}\n{report.render(plan, folder, summary, judgment)}")
   exit_code(judgment.verdict, ending)
 }

@@ -90,6 +90,11 @@ fn Plan.stages_where(self, is_wanted: fn(Stage) -> Bool) -> List<Size> {
 
 // For each stage, those that it's declared to be built from, and those whose files feed it.
 pub fn Plan.built_from(self) -> List<List<Size>> {
+  claim result.size == @stages.size
+  claim every at, stage in @stages {
+    every origin in stage.origins { result[at].has(origin) }
+  }
+
   @stages.map(stage => stage.origins + @stages_where(other => stage.is_fed_by_stage(other)))
 }
 

@@ -27,6 +27,7 @@ pub type Watcher {
   // The trees have been listed once, so any other folder arrived during the build.
   has_started: Bool = false,
 }
+  claim every method { @ledger.remembers(old @ledger) }
 
 pub fn Watcher.start(take plan: Plan) -> Watcher {
   Inotify.start()
@@ -236,12 +237,16 @@ fn Watcher.entries(self, folder: Str) -> List<Text> {
 
 // Nothing that happens at or below this folder will be seen.
 fn Watcher.record_blind_spot(edit self, cause: Cause, folder: Str) {
+  proved require cause is not :late_edit
+
   @ledger.record_gap(cause, folder, @ledger.plan.stages_touching(folder))
 }
 
 // Builds fill new output folders faster than anything could watch them. That's no gap, unless
 // what's in them feeds another stage.
 fn Watcher.record_missed_sources(edit self, cause: Cause, path: Str) {
+  proved require cause is not :late_edit
+
   stages = @ledger.plan.consumers_in(path)
   if not stages.is_empty() { @ledger.record_gap(cause, path, stages) }
 }
