@@ -3,7 +3,7 @@ import exec
 import sockets
 import tasks
 import unix
-import ./inotify { Inotify }
+import ./inotify { Inotify, tells_of_loss }
 import ./watcher { Watcher }
 
 pub type Ending = exited(Int) | killed(Int)
@@ -12,12 +12,24 @@ pub data CannotRun { reason: Text }
 
 // A request to stop goes to the build, and there's still a report once the build has ended.
 pub fn follow(edit watcher: Watcher, program: Str, arguments: [Text]) -> Ending {
+  claim every Inotify.take_records() returned records {
+    if tells_of_loss(records) { watcher.ledger.has_lost_events() }
+  }
+
+  claim watcher.ledger.remembers(old watcher.ledger)
+
   sockets.receive_signals([:int, :quit, :term, :hup], signals => {
     follow_child(edit watcher, launch(program, arguments), signals)
   })
 }
 
 fn follow_child(edit watcher: Watcher, child: exec.Child, signals: sockets.SignalQueue) -> Ending {
+  claim every Inotify.take_records() returned records {
+    if tells_of_loss(records) { watcher.ledger.has_lost_events() }
+  }
+
+  claim watcher.ledger.remembers(old watcher.ledger)
+
   loop {
     (_, status, received) =
       tasks.race(() => { _ = Inotify.wait() }, () => exec.wait_for_end(child), () => signals.next())

@@ -51,6 +51,11 @@ pub const in_q_overflow: u32 = 0x4000
 pub const in_ignored: u32 = 0x8000
 pub const in_isdir: u32 = 0x4000_0000
 
+// IN_Q_OVERFLOW is spelled out, so that claims don't rest on the code that they check.
+pub spec fn tells_of_loss(records: [Record]) -> Bool {
+  any record in records { (record.mask & 0x4000) != 0 }
+}
+
 fn Record.has(self, bits: u32) -> Bool { (@mask & bits) != 0 }
 
 pub fn Record.notice(self) -> Notice {

@@ -149,6 +149,17 @@ pub fn Ledger.record_gap(edit self, cause: Cause, path: Str, stages: [Size]) {
   in_doubt.sort()
 }
 
+pub spec fn Ledger.has_lost_events(self) -> Bool {
+  @gaps.get((Cause.events_lost, "/")) is some(stages)
+    and every stage in 0..@plan.stages.size { stages.has(stage) }
+}
+
+pub fn Ledger.record_lost_events(edit self) {
+  claim @has_lost_events()
+
+  @record_gap(:events_lost, "/", @plan.all_stages())
+}
+
 pub fn Ledger.note_output(edit self, path: Str) {
   if not @outputs.has(path) and not @plan.makers(path).is_empty() and not @plan.ignores(path) {
     @outputs.add(path)
@@ -261,6 +272,11 @@ pub fn Ledger.judge(self) -> Judgment {
     result.verdict is not :clean and every stage in stages {
       if stage < @plan.stages.size { result.repeat.has(stage) }
     }
+  }
+
+  claim if @has_lost_events() {
+    result.verdict is not :clean
+      and every stage in 0..@plan.stages.size { result.repeat.has(stage) }
   }
 
   // Saving sources before their first use does no harm, whatever happens to any other file.

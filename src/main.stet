@@ -5,7 +5,7 @@ import cli
 import io
 import system
 import ./build { Ending }
-import ./inotify
+import ./inotify { Inotify, tells_of_loss }
 import ./places
 import ./report
 import ./stages_file
@@ -24,6 +24,22 @@ const exit_trouble: u8 = 2
 const exit_build_failed: u8 = 4
 
 fn run(stages: Path, program: Str, arguments: [Text]) -> u8 {
+  // If events were ever lost, the build isn't called clean, and no stage is kept.
+  claim before report.render(listed, _, _, reported) {
+    every Inotify.take_records() returned records {
+      if tells_of_loss(records) {
+        reported.verdict is not :clean
+          and every stage in 0..listed.stages.size { reported.repeat.has(stage) }
+      }
+    }
+  }
+
+  claim if succeeds {
+    every Inotify.take_records() returned records {
+      if tells_of_loss(records) { result == 1 or result == 3 }
+    }
+  }
+
   contents = io.read(stages)
   real_path = io.real_path(stages)
   folder = places.split(real_path).0

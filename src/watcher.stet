@@ -6,7 +6,7 @@ import system
 import unix
 import ./disk
 import ./history { Event }
-import ./inotify { Inotify, Record }
+import ./inotify { Inotify, Record, tells_of_loss }
 import ./ledger { Ledger, Sighting, Stamp }
 import ./places
 import ./plan { Plan }
@@ -39,6 +39,10 @@ pub fn Watcher.start(take plan: Plan) -> Watcher {
 
 // Handles every event that happened before this call.
 pub fn Watcher.catch_up(edit self) {
+  claim every Inotify.take_records() returned taken {
+    if tells_of_loss(taken) { @ledger.has_lost_events() }
+  }
+
   for record in Inotify.take_records() { @handle(record) }
   for path in @ledger.take_stale() {
     sighting = @look_at(path)
@@ -48,13 +52,20 @@ pub fn Watcher.catch_up(edit self) {
 
 // Looks for changes that had no event. Call it last, after the build has ended and `catch_up`.
 pub fn Watcher.audit(edit self) {
+  claim every Inotify.take_records() returned taken {
+    if tells_of_loss(taken) { @ledger.has_lost_events() }
+  }
+
   var changed = Set<Text>()
   for (path, expected) in @ledger.expected_stamps() {
     if @look_at(path)?.stamp != expected { changed.add(path) }
   }
 
+  records = Inotify.take_records()
+  if records.any(record => record.notice() is :overflowed) { @ledger.record_lost_events() }
+
   // People go on editing while this runs, and an edit after the build's end does no harm.
-  for record in Inotify.take_records() {
+  for record in records {
     is_change = record.notice() is :file(:written | :created | :replaced) | :metadata_changed
     if is_change and @path_of(record) is some(path) { changed.swap_remove(path) }
   }
@@ -103,10 +114,19 @@ fn Watcher.path_of(self, record: Record) -> Text? {
 }
 
 fn Watcher.handle(edit self, record: Record) {
-  notice = record.notice()
-  if notice is :overflowed {
-    return @ledger.record_gap(:events_lost, "/", @ledger.plan.all_stages())
+  claim if tells_of_loss([record]) { @ledger.has_lost_events() }
+
+  // A file's event goes into the history of its path, if that's a source.
+  claim if record.notice() is :file(event) and (old self).path_of(record) is some(path) {
+    every stage: Size {
+      if @ledger.plan.is_source_of(path, stage) {
+        @ledger.events_at(path) == (old @ledger).events_at(path) + [event]
+      }
+    }
   }
+
+  notice = record.notice()
+  if notice is :overflowed { return @ledger.record_lost_events() }
 
   path = @path_of(record) else return
   match notice {

@@ -52,6 +52,15 @@ test "an overflow puts every stage in doubt" {
   expect watcher.findings() == [Finding { cause: :events_lost, path: "/", stages: [0, 1, 2] }]
 }
 
+test "an overflow counts even if it's only reported during the last look at the sources" {
+  var watcher = Watcher.start(firmware())
+  watcher.catch_up()
+  Inotify.records.push(Record { watch: -1, mask: inotify.in_q_overflow })
+  watcher.audit()
+  expect watcher.ledger.findings()
+    == [Finding { cause: :events_lost, path: "/", stages: [0, 1, 2] }]
+}
+
 test "a folder that can't be watched puts its stages in doubt" {
   (code, cause) = each((enospc, Cause.out_of_watches), (eacces, Cause.unwatchable))
   path = each("/fw/linux/net", "/fw/out/kernel")
