@@ -32,6 +32,7 @@ fn Stage.has_sources_in(self, folder: Str) -> Bool {
 
 // Whether something that `other` makes could be a source of this stage.
 fn Stage.is_fed_by_stage(self, other: Stage) -> Bool {
+  if @links_to_inputs.any(link => other.generates(link) and not @generates(link)) { return true }
   other.outputs.any(output => @has_sources_in(output)) or other.generated.any(place => {
     not @generated.any(own => own.is_same_as(place))
       and not @generates(place.base)

@@ -30,6 +30,77 @@ test "a stage is built from those it names, and those that make its inputs" {
   expect firmware().built_from() == [[], [0], [0, 1]]
 }
 
+test "a stage is built from the one that generates a link on the way to its input" {
+  generated = each(Place.at("/fw/sdk"), Place.matching("/fw", "sd?"))
+  tools = Stage { name: "tools", inputs: ["/fw/tools"], generated: [generated] }
+  apps = Stage { name: "apps", inputs: ["/opt/sdk-2/include"], links_to_inputs: ["/fw/sdk"] }
+  expect Plan { stages: [tools, apps] }.built_from() == [[], [0]]
+  expect Plan { stages: [tools, Stage { ..apps, generated: [generated] }] }.built_from() == [[], []]
+}
+
+// So few names make trees and patterns that often overlap.
+type Name = a | b
+type Spot = List<Name> where it.size <= 3
+type Spots = List<Spot> where it.size <= 2
+
+table Wildcard | text: Str {
+  no_pattern   | ""
+  any_name     | "*"
+  any_depth    | "**/a"
+  second_level | "*/b"
+}
+
+data DrawnStage { inputs: Spots, links: Spots, outputs: Spots, generated: List<(Spot, Wildcard)> }
+  where generated.size <= 2
+
+fn path_at(spot: [Name]) -> Text { "/fw" + spot.map(name => "/{name.name}").join("") }
+
+fn DrawnStage.stage(self) -> Stage {
+  var generated = List<Place>()
+  for (spot, wildcard) in @generated {
+    base = path_at(spot)
+    generated.push(
+      if wildcard is :no_pattern { Place.at(base) } else { Place.matching(base, wildcard.text) }
+    )
+  }
+
+  Stage {
+    name: "drawn",
+    inputs: @inputs.map(spot => path_at(spot)),
+    links_to_inputs: @links.map(spot => path_at(spot)),
+    outputs: @outputs.map(spot => path_at(spot)),
+    generated,
+  }
+}
+
+// Each path of up to five names.
+fn all_paths() -> List<Text> {
+  var paths: List<Text> = ["/fw"]
+  for at in 0..31 {
+    for name in Name.all { paths.push("{paths[at]}/{name.name}") }
+  }
+
+  paths
+}
+
+test "no source is missed by what's watched, by a doubt about a folder, or by what's built from what" (
+  maker: DrawnStage,
+  user: DrawnStage,
+) {
+  plan = Plan { stages: [maker.stage(), user.stage()] }
+  is_built_from_maker = plan.built_from()[1].has(0)
+  for path in all_paths().filter(path => plan.consumers(path).has(1)) {
+    if plan.makers(path).has(0) { expect is_built_from_maker }
+
+    var folder = copy path
+    while folder != "/" {
+      folder = copy places.split(folder).0
+      expect plan.needs_watch(folder)
+      expect plan.consumers_in(folder).has(1) and plan.stages_touching(folder).has(1)
+    }
+  }
+}
+
 test "two stages that both declare a file aren't built from each other" {
   stage = Stage { name: "a", inputs: ["/fw"], generated: [Place.at("/fw/version.h")] }
   expect Plan { stages: [stage, Stage { ..stage, name: "b" }] }.built_from() == [[], []]
