@@ -1,4 +1,5 @@
 // Stands in for the kernel, where a test needs a watch to fail or to come too late.
+import sim
 import ./inotify { Inotify, Record, SystemFailure }
 import ./places
 
@@ -22,7 +23,10 @@ pub FakeInotify is Inotify {
 
   fn unwatch(edit self, id: Int) { @ids.retain((_, each_id) => each_id != id) }
 
-  fn wait(self) -> Inotify.wait { :ok }
+  fn wait(self) -> Inotify.wait {
+    Sim.delay(100)
+    :ok
+  }
 
   fn take_records(edit self) -> List<Record> { replace(edit @records, []) }
 }

@@ -1,0 +1,283 @@
+// Draws a list of stages and what happens during the build, runs the whole command on them, and
+// compares its verdict with a model that's written from SPEC.md and shares no code with it.
+import exec { FakeExec, FakeStreams, Script, Scripts }
+import json { Json }
+import sim
+import sockets { FakeSignals }
+import system { FakeDisk, FakeStdout }
+import tasks
+import ./fake_inotify { FakeInotify }
+import ./inotify {
+  Record, in_access, in_close_nowrite, in_close_write, in_create, in_delete, in_modify,
+  in_moved_from, in_moved_to, in_open, in_q_overflow,
+}
+
+with Fs, Disk, FileInfo, FileControl = FakeDisk.new(), Inotify = FakeInotify {}
+with Exec, Scripts = FakeExec.new(), Net = FakeStreams.new(), Stdout, Console = FakeStdout.new()
+with Signals = FakeSignals.new()
+
+// One folder is inside another, and one's name starts with another's.
+table Folder | path: Str {
+  lib        | "lib"
+  lib_net    | "lib/net"
+  libc       | "libc"
+  out_0      | "out/s0"
+  out_1      | "out/s1"
+}
+
+table Name     | text: Str {
+  source       | "a.c"
+  object       | "a.o"
+  other_object | "b.o"
+  swap         | "a.swp"
+}
+
+data File { folder: Folder, name: Name }
+
+fn File.path(self) -> Text { "/fw/{@folder.path}/{@name.text}" }
+
+fn all_files() -> List<File> {
+  Folder.all.flat_map(folder => Name.all.map(name => File { folder, name }))
+}
+
+type Generated = nothing | objects_in(Folder) | one_object_in(Folder)
+
+// The stage at position n is named sn, and its output tree is out/sn.
+data DrawnStage { inputs: List<Folder>, generated: Generated, from: List<Position> }
+  where inputs.size <= 2 and from.size <= 2
+
+type Position = Int where 0 <= it <= 2
+type DrawnStages = List<DrawnStage> where 1 <= it.size <= 4
+
+// A step names one of three files, so that steps often meet.
+type Step =
+  | compile(Position)
+  | start_reading(Position)
+  | save(Position)
+  | save_by_renaming(Position)
+  | remove(Position)
+  | write_with_no_event(Position)
+  | lose_events
+  | pause
+
+type Steps = List<Step> where it.size <= 12
+
+data Entry {
+  name: Text,
+  inputs: List<Text>,
+  outputs: List<Text>,
+  generated: List<Text>,
+  from: List<Text>,
+}
+
+data Listing is Json { stages: List<Entry>, ignore: List<Text> }
+
+// Leaves out what a list is refused for: a later stage in `from`, or its own output as an input.
+// Each stage is also fed by an empty folder of its own, since it has to have some input.
+fn listing(stages: [DrawnStage]) -> Listing {
+  var entries = List<Entry>()
+  for at, stage in stages {
+    entries.push(Entry {
+      name: "s{at}",
+      inputs: stage.inputs.map(input => Text(input.path)).filter(input => input != "out/s{at}")
+        + ["own/s{at}"],
+      outputs: ["out/s{at}"],
+      generated: match stage.generated {
+        :nothing => []
+        :objects_in(folder) => ["{folder.path}/*.o"]
+        :one_object_in(folder) => ["{folder.path}/a.o"]
+      },
+      from: stage.from.filter(origin => origin < at).map(origin => "s{origin}"),
+    })
+  }
+
+  Listing { stages: entries, ignore: ["**/*.swp"] }
+}
+
+fn generates(stages: [DrawnStage], at: Int, file: File) -> Bool {
+  file.folder.path == "out/s{at}" or match stages[at].generated {
+    :nothing => false
+    :objects_in(folder) => file.folder == folder and file.name is :object | :other_object
+    :one_object_in(folder) => file.folder == folder and file.name is :object
+  }
+}
+
+fn is_source(stages: [DrawnStage], at: Int, file: File) -> Bool {
+  inputs = stages[at].inputs
+  is_fed = inputs.has(file.folder) or (file.folder is :lib_net and inputs.has(:lib))
+  is_fed and file.name is not :swap and not generates(stages, at, file)
+}
+
+fn is_built_from(stages: [DrawnStage], at: Int, origin: Int) -> Bool {
+  (origin < at and stages[at].from.any(named => named == origin))
+    or all_files().any(file => generates(stages, origin, file) and is_source(stages, at, file))
+}
+
+// What really happened, as somebody who saw everything would tell it.
+data Truth {
+  missing: Set<File> = Set(),
+  opened: Set<File> = Set(),
+  edited_late: Set<File> = Set(),
+  edited_unseen: Set<File> = Set(),
+  has_lost_events: Bool = false,
+}
+
+fn Truth.note_edit(edit self, file: File) {
+  if @opened.has(file) { @edited_late.add(file) } else { @edited_unseen.swap_remove(file) }
+}
+
+data Outcome { last_lines: List<Text>, exit_code: u8 }
+
+fn expected_outcome(stages: [DrawnStage], truth: Truth, has_succeeded: Bool) -> Outcome {
+  var is_mixed = false, repeat = Set<Int>()
+  for at in 0..stages.size {
+    is_tainted = truth.edited_late.any(file => is_source(stages, at, file))
+    is_in_doubt =
+      truth.has_lost_events or truth.edited_unseen.any(file => is_source(stages, at, file))
+    if is_tainted { is_mixed = true }
+    if is_tainted or is_in_doubt { repeat.add(at) }
+  }
+
+  for _ in stages {
+    for at in 0..stages.size {
+      if repeat.any(origin => is_built_from(stages, at, origin)) { repeat.add(at) }
+    }
+  }
+
+  names = repeat.keys().sorted().map(at => " s{at}").join("")
+  if is_mixed {
+    return Outcome { last_lines: ["verdict: mixed", "repeat:{names}"], exit_code: 1 }
+  }
+
+  if not repeat.is_empty() {
+    return Outcome { last_lines: ["verdict: unknown", "repeat:{names}"], exit_code: 3 }
+  }
+
+  Outcome {
+    last_lines: ["verdict: clean", "repeat:"],
+    exit_code: if has_succeeded { 0 } else { 4 },
+  }
+}
+
+// Takes the steps on the disk, and sends the events that Linux would.
+fn play(files: [File], steps: [Step]) -> Truth {
+  var truth = Truth {}
+  for number, step in steps {
+    contents = "x".repeat(number + 1)
+    match step {
+      :compile(at) | :start_reading(at) => if not truth.missing.has(files[at]) {
+        Inotify.send(files[at].path(), [in_open])
+        if step is :compile(_) {
+          Inotify.send(files[at].path(), [in_access, in_close_nowrite])
+        }
+
+        truth.opened.add(files[at])
+      }
+      :save(at) => {
+        if truth.missing.swap_remove(files[at]) { Inotify.send(files[at].path(), [in_create]) }
+        Fs.write_file(files[at].path(), contents)
+        Inotify.send(files[at].path(), [in_open, in_modify, in_close_write])
+        truth.note_edit(files[at])
+      }
+      :save_by_renaming(at) => {
+        truth.missing.swap_remove(files[at])
+        Fs.write_file(files[at].path(), contents)
+        Inotify.send("{files[at].path()}~", [
+          in_create,
+          in_open,
+          in_modify,
+          in_close_write,
+          in_moved_from,
+        ])
+        Inotify.send(files[at].path(), [in_moved_to])
+        truth.note_edit(files[at])
+      }
+      :remove(at) => if truth.missing.add(files[at]) {
+        io.remove(system.any_path(files[at].path()))
+        Inotify.send(files[at].path(), [in_delete])
+        truth.note_edit(files[at])
+      }
+      :write_with_no_event(at) => {
+        // README.md says that such a write can be missed within moments of an early edit.
+        _ = tasks.sleep(1s)
+        if not truth.missing.has(files[at]) {
+          Fs.write_file(files[at].path(), contents)
+          truth.edited_unseen.add(files[at])
+        }
+      }
+      :lose_events => {
+        Inotify.records.push(Record { watch: -1, mask: in_q_overflow })
+        truth.has_lost_events = true
+      }
+      :pause => { _ = tasks.sleep(1s) }
+    }
+  }
+
+  truth
+}
+
+fn check_against_model(
+  stages: [DrawnStage],
+  files: [File],
+  steps: [Step],
+  has_succeeded: Bool,
+) -> Outcome {
+  for file in all_files() { Fs.write_file(file.path(), "") }
+  for at in 0..stages.size { io.make_folders("/fw/own/s{at}") }
+  Fs.write_file("/fw/stages.json", json.encode(listing(stages)))
+
+  // The steps stand for the build, so they have to fall between its start and its end. It ends just
+  // after the last, before the watcher would next have woken.
+  sim.set_max_delay(0ms)
+  pauses = steps.count(step => step is :pause | :write_with_no_event(_))
+  code = if has_succeeded { 0 } else { 2 }
+  Exec.register("make", Script { code, steps: [:sleep(1s * pauses + 20ms)] })
+  (exit_code, truth) = tasks.all(
+    () => run("/fw/stages.json", "make", []),
+    () => {
+      _ = tasks.sleep(10ms)
+      expect Exec.calls == [["make"]]
+      play(files, steps)
+    },
+  )
+
+  lines = Stdout.out.utf8_lossy().lines().map(line => Text(line))
+  outcome = Outcome { last_lines: copy lines.last_items(2), exit_code }
+  expect outcome == expected_outcome(stages, truth, has_succeeded)
+  outcome
+}
+
+test "the verdict, the stages to repeat and the exit code agree with a model" (
+  stages: DrawnStages,
+  files: [File; 3],
+  steps: Steps,
+  has_succeeded: Bool,
+) {
+  _ = check_against_model(stages, files, steps, has_succeeded)
+}
+
+test "the model and the command both follow a late edit through an output to the last stage" {
+  stages = [
+    DrawnStage { inputs: [:lib], generated: :objects_in(:lib), from: [] },
+    DrawnStage { inputs: [:libc], generated: :nothing, from: [] },
+    DrawnStage { inputs: [:out_0], generated: :nothing, from: [] },
+    DrawnStage { inputs: [], generated: :nothing, from: [2] },
+  ]
+
+  files = [
+    File { folder: :lib_net, name: :source },
+    File { folder: :lib, name: :object },
+    File { folder: :libc, name: :source },
+  ]
+
+  harmless: List<Step> = [:save(2), :compile(2), :compile(1), :save(1), :compile(0), :pause]
+  (last, verdict_line, repeat_line) = each(
+    (Step.pause, "verdict: clean", "repeat:"),
+    (Step.save(0), "verdict: mixed", "repeat: s0 s2 s3"),
+    (Step.write_with_no_event(2), "verdict: unknown", "repeat: s1"),
+    (Step.lose_events, "verdict: unknown", "repeat: s0 s1 s2 s3"),
+  )
+
+  outcome = check_against_model(stages, files, harmless + [last], true)
+  expect outcome.last_lines == [verdict_line, repeat_line]
+}
