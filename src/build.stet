@@ -30,6 +30,9 @@ fn follow_child(edit watcher: Watcher, child: exec.Child, signals: sockets.Signa
 
   claim watcher.ledger.remembers(old watcher.ledger)
 
+  // The events up to the build's very end are taken.
+  claim after exec.wait_for_end(_) returned _ { Watcher.catch_up called }
+
   loop {
     (_, status, received) =
       tasks.race(() => { _ = Inotify.wait() }, () => exec.wait_for_end(child), () => signals.next())

@@ -59,6 +59,15 @@ pub spec fn tells_of_loss(records: [Record]) -> Bool {
 fn Record.has(self, bits: u32) -> Bool { (@mask & bits) != 0 }
 
 pub fn Record.notice(self) -> Notice {
+  // No change to a file is passed over: IN_MODIFY, IN_MOVED_FROM, IN_MOVED_TO, IN_CREATE or
+  // IN_DELETE, without IN_UNMOUNT, IN_Q_OVERFLOW, IN_IGNORED or IN_ISDIR.
+  claim (result is :file(:written | :created | :replaced))
+    == ((@mask & 0x3c2) != 0 and (@mask & 0x4000_e000) == 0)
+  claim if @mask == 0x20 { result == :file(:opened) }
+  claim if @mask == 0x1 { result == :file(:read_from) }
+  claim if @mask == 0x8 { result == :file(:closed_writable) }
+  claim if @mask == 0x10 { result == :file(:closed_read_only) }
+
   if @has(in_q_overflow) { return :overflowed }
   if @has(in_unmount) { return :unmounted }
   if @has(in_ignored) { return :watch_ended }

@@ -85,6 +85,8 @@ pub fn Ledger.record(edit self, path: Str, event: Event) {
     other == path or @events_at(other) == (old self).events_at(other)
   }
 
+  claim identical(@gaps, old @gaps)
+
   if event is :written | :created | :replaced { @note_output(path) }
   if event is :written | :created | :replaced | :closed_writable { @expect_new_stamp(path) }
   edit source = @source(path) else return

@@ -8,7 +8,14 @@ pub fn below(folder: Str, path: Str) -> Str? {
   if rest.is_empty() or folder == "/" { rest } else { rest.strip_prefix("/") }
 }
 
-pub fn is_within(path: Str, folder: Str) -> Bool { below(folder, path) is not none }
+pub fn is_within(path: Str, folder: Str) -> Bool {
+  // A longer name isn't inside a shorter one, as /src2 isn't inside /src.
+  claim result
+    == (path.starts_with(folder)
+      and (folder == "/" or path.size == folder.size or path.get(folder.size) == '/'))
+
+  below(folder, path) is not none
+}
 
 pub fn join(folder: Str, name: Str) -> Text {
   if folder == "/" { "/{name}" } else { "{folder}/{name}" }
