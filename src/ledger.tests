@@ -67,6 +67,13 @@ test "a rewritten generated file taints only the other stages that it feeds" {
   expect ledger.findings() == [late_edit("/fw/include/version.h", [1])]
 }
 
+test "a file that one stage makes for another isn't listed as an edit" {
+  var ledger = Ledger.new(firmware())
+  ledger.save("/fw/include/version.h")
+  ledger.compile("/fw/include/version.h")
+  expect ledger.summary().early_edits == []
+}
+
 test "ignored and unlisted files don't count" {
   var ledger = Ledger.new(firmware())
   path = each("/fw/linux/.git/index", "/fw/README", "/fw/out/kernel/.git/index")

@@ -106,6 +106,30 @@ test "two stages that both declare a file aren't built from each other" {
   expect Plan { stages: [stage, Stage { ..stage, name: "b" }] }.built_from() == [[], []]
 }
 
+test "a stage isn't built from another for files that it generates itself" {
+  maker = Stage {
+    name: "a",
+    inputs: ["/fw/a"],
+    generated: [each(Place.at("/fw/b/gen/x.h"), Place.at("/fw/b"))],
+  }
+
+  user = Stage { name: "b", inputs: ["/fw/b/gen"], generated: [Place.at("/fw/b/gen")] }
+  expect Plan { stages: [maker, user] }.built_from() == [[], []]
+  expect Plan { stages: [maker, user] }.consumers_in("/fw/b") == []
+}
+
+test "a stage is blind to a link's target, unless that's watched for it, made for it or ignored" {
+  plan = firmware()
+  expect plan.blind_to("/fw/include/link.h", "/opt/a.h") == [0, 1]
+  expect plan.blind_to("/fw/include/link.h", "/fw/apps/a.h") == [0]
+  expect plan.blind_to("/fw/apps/link", "/fw/out/kernel/vmlinux") == [1]
+
+  expect plan.blind_to("/fw/rootfs/boot", "/fw/out/kernel/vmlinux") == []
+  expect plan.blind_to("/fw/linux/link", "/fw/out/kernel/vmlinux") == []
+  expect plan.blind_to("/fw/linux/link", "/fw/docs/.git/HEAD") == []
+  expect plan.blind_to("/fw/linux/link.o", "/opt/a.o") == []
+}
+
 test "the trees and the folders above them are watched, unless they're ignored" {
   expect firmware().needs_watch(each("/", "/fw", "/fw/out", "/fw/out/kernel/net", "/fw/linux"))
   expect not firmware().needs_watch(each("/tmp", "/fw/docs", "/fw/linux/.git/objects"))

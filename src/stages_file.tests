@@ -70,6 +70,11 @@ test "mistakes are refused" {
   }
 }
 
+test "an output tree that's ignored is refused" {
+  text = `{"stages": [{"name": "a", "inputs": ["linux"], "outputs": ["out/a"]}], "ignore": ["out"]}`
+  expect parse("/fw", text) fails Mistake { message: "stage a lists /fw/out/a, which is ignored" }
+}
+
 test "any text is read as a place or refused" (text: PathText) {
   _ = read_place("/fw", text) catch _ { return }
 }

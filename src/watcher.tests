@@ -1,3 +1,4 @@
+import file_details
 import io
 import system { FakeDisk }
 import ./fake_inotify { FakeInotify }
@@ -169,6 +170,37 @@ test "neither an early edit nor one after the build's end is an unreported chang
   expect watcher.findings() == []
 }
 
+test "a write through a mapping before the first use is harmless, and that opening is a use" {
+  var watcher = Watcher.start(firmware())
+  Fs.write_file("/fw/apps/httpd.c", "newer")
+  Inotify.send("/fw/apps/httpd.c", [in_open, in_close_write])
+  watcher.catch_up()
+  watcher.audit()
+  expect watcher.findings() == []
+
+  save("/fw/apps/httpd.c")
+  expect watcher.findings()
+    == [Finding { cause: :late_edit, path: "/fw/apps/httpd.c", stages: [1] }]
+}
+
+test "a link among the sources is in doubt once it's removed or replaced, though it had no opening" {
+  if each(true, false) {
+    file_details.make_symlink("httpd.c", "/fw/apps/alias.c")
+  } else {
+    file_details.make_hard_link("/fw/docs/a", "/fw/apps/alias.c")
+  }
+
+  var watcher = Watcher.start(firmware())
+  Inotify.send("/fw/apps/alias.c", [in_attrib])  // This leaves its stamp as it was.
+  expect watcher.findings() == []
+
+  io.remove("/fw/apps/alias.c")
+  Inotify.send("/fw/apps/alias.c", [in_delete])
+  if each(true, false) { save("/fw/apps/alias.c") }
+  expect watcher.findings()
+    == [Finding { cause: :unseen_uses, path: "/fw/apps/alias.c", stages: [1] }]
+}
+
 fn announce_folder(path: Str) { Inotify.send(path, [in_create | in_isdir]) }
 
 fn watched_late(path: Str, stages: [Size]) -> Finding {
@@ -208,7 +240,8 @@ test "an output folder that fills before it's watched is a gap only for the stag
 test "a folder that was replaced before it was watched is a gap" {
   var watcher = Watcher.start(firmware())
   io.make_folders("/fw/apps/ssh")
-  Inotify.send("/fw/apps/ssh", [in_create | in_isdir, in_delete | in_isdir, in_create | in_isdir])
+  went = each(in_delete, in_moved_from)
+  Inotify.send("/fw/apps/ssh", [in_create | in_isdir, went | in_isdir, in_create | in_isdir])
   expect watcher.findings() == [watched_late("/fw/apps/ssh", [1])]
 }
 
@@ -218,4 +251,40 @@ test "a folder that moves away is no longer watched" {
   Inotify.send("/fw/linux", [in_moved_from | in_isdir])
   expect watcher.findings() == []
   expect not Inotify.ids.has("/fw/linux") and not Inotify.ids.has("/fw/linux/net")
+}
+
+test "a folder that's gone or has become a file before it's watched is a gap" {
+  var watcher = Watcher.start(firmware())
+  Inotify.refusals["/fw/apps/ssh"] = each(enoent, enotdir)
+  announce_folder("/fw/apps/ssh")
+  expect watcher.findings() == [watched_late("/fw/apps/ssh", [1])]
+}
+
+test "an input that's a file is in doubt if it's there before its folder is watched" {
+  var plan = firmware()
+  plan.stages[2].inputs = ["/fw/out/apps/httpd"]
+  var watcher = Watcher.start(plan)
+  save("/fw/out/apps/httpd")
+  announce_folder("/fw/out/apps")
+  watcher.catch_up()
+  watcher.audit()
+  expect watcher.findings() == [watched_late("/fw/out/apps/httpd", [2])]
+}
+
+test "a link that's made or moved in above an input is a gap" {
+  io.remove_tree("/fw/out")
+  var watcher = Watcher.start(firmware())
+  Inotify.send("/fw/out", [each(in_create, in_moved_to)])
+  expect watcher.findings() == [Finding { cause: :unwatchable, path: "/fw/out", stages: [2] }]
+}
+
+test "the end of an old watch doesn't disturb a newer one on the same path" {
+  io.make_folders("/fw/apps/ssh")
+  var watcher = Watcher.start(firmware())
+  old_id = Inotify.ids.swap_remove("/fw/apps/ssh") else panic("it's watched")
+  Inotify.send("/fw/apps/ssh", [in_delete | in_isdir, in_create | in_isdir])
+  Inotify.records.push(Record { watch: old_id, mask: inotify.in_ignored })
+  expect watcher.findings() == []
+  expect not watcher.folders.has(old_id)
+  expect watcher.ids.get("/fw/apps/ssh") == Inotify.ids["/fw/apps/ssh"]
 }

@@ -46,3 +46,9 @@ expect_verdict unknown image 'mv etc rootfs; watched rootfs/etc; cat rootfs/etc/
 
 scenario 'an ignored folder'
 expect_verdict clean '' 'paused sh -c "mkdir apps/.git; cd apps/.git; echo 1 > a; cat a; echo 2 > a"'
+
+scenario 'a folder whose name is not text'
+mkdir "rootfs/$(printf 'a\377')"
+echo old > "rootfs/$(printf 'a\377')/motd"
+expect_verdict clean '' 'cat rootfs/a*/motd'
+expect_verdict mixed image 'for file in rootfs/a*/motd; do cat "$file"; echo new > "$file"; done'

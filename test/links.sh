@@ -48,3 +48,12 @@ ln rootfs/motd staged
 expect_verdict clean '' 'cat staged'
 expect_verdict unknown image 'cat staged; sleep 0.1; echo new > rootfs/motd'
 expect_verdict unknown image 'ln Makefile copy; cat copy; sleep 0.1; echo new > Makefile'
+
+scenario 'a link that takes the place of a new folder before it is watched'
+expect_verdict unknown image 'paused sh -c "mkdir rootfs/etc; rmdir rootfs/etc; ln -s ../apps rootfs/etc"'
+
+scenario 'a list of stages that is a link'
+mkdir elsewhere
+ln -s ../stages.json elsewhere/list.json
+expect_exit 1 elsewhere/list.json sh -c 'cat Makefile; echo new > Makefile'
+expect_line 'repeat: image'

@@ -33,6 +33,11 @@ done
 scenario 'an edit while the build has the file open'
 expect_verdict mixed image 'exec 3< rootfs/motd; echo new >> rootfs/motd; cat <&3'
 
+scenario 'a write to a file that has been replaced already'
+expect_verdict clean '' '
+  exec 3>> rootfs/motd; echo early >&3
+  echo new > new; mv new rootfs/motd; cat rootfs/motd; echo late >&3'
+
 scenario 'edits to files that are never opened'
 expect_verdict clean '' 'echo new > apps/.saving; mv apps/.saving apps/httpd.c; rm rootfs/motd'
 [ "$(sed -n '/^Edited and never opened:/,/^Stages:/p' stdout | tr -d '\n')" = \
