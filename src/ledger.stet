@@ -94,8 +94,14 @@ pub fn Ledger.record(edit self, path: Str, event: Event) {
 }
 
 // Once a source has been used, its stamp has to stay as it is.
-pub fn Ledger.expect_new_stamp(edit self, path: Str) {
+fn Ledger.expect_new_stamp(edit self, path: Str) {
   if @source(path) is some(source) and not source.history.is_used { @stale.add(path) }
+}
+
+// A change of mode or times is harmless only before any opening. If the opening was that of
+// `touch`, its close accounts for the new stamp.
+pub fn Ledger.record_metadata_change(edit self, path: Str) {
+  if @source(path) is some(source) and not source.history.was_opened() { @stale.add(path) }
 }
 
 pub fn Ledger.take_stale(edit self) -> List<Text> { replace(edit @stale, Set()).keys() }

@@ -136,7 +136,7 @@ fn Watcher.handle(edit self, record: Record) {
     :folder_moved_away => @handle_move(path)
     :watch_ended => @forget(record.watch)
     :unmounted => @record_blind_spot(:unwatchable, path)
-    :metadata_changed => @ledger.expect_new_stamp(path)
+    :metadata_changed => @ledger.record_metadata_change(path)
     :overflowed | :irrelevant => {}
   }
 }

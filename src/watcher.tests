@@ -147,7 +147,12 @@ test "a source that went, came or can't be looked at with no event is in doubt a
 
 test "a change of mode explains a new stamp only before the first use" {
   var watcher = Watcher.start(firmware())
-  compile("/fw/apps/httpd.c")
+  if each(true, false) {
+    compile("/fw/apps/httpd.c")
+  } else {
+    Inotify.send("/fw/apps/httpd.c", [in_open])
+  }
+
   for path in ["/fw/apps/httpd.c", "/fw/include/board.h"] {
     Fs.write_file(path, "restamped")
     Inotify.send(path, [in_attrib])
