@@ -74,11 +74,11 @@ pub fn follow(start: Str, path: Str) -> Route {
   route
 }
 
-// Returns where a link leads, or none if it leads to nothing that this user can reach.
-pub fn target_of(link: Str) -> Text? {
+// Follows a link, or returns none if it leads to nothing that this user can reach.
+pub fn route_from(link: Str) -> Route? {
   {
-    end = follow("/", link).end
-    if metadata(end) is none { none } else { end }
+    route = follow("/", link)
+    if metadata(route.end) is none { none } else { route }
   } catch io.Error { reason: :invalid | :denied, .. } {
     none
   }

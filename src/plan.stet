@@ -65,15 +65,21 @@ pub fn Plan.consumers_in(self, folder: Str) -> List<Size> {
   @stages_where(stage => stage.has_sources_in(folder))
 }
 
-// The stages that a link feeds, and for which an edit of its target wouldn't be noticed.
-pub fn Plan.blind_to(self, link: Str, target: Str) -> List<Size> {
+// The stages that a link feeds, and for which an edit of its target, or of a link on the way there,
+// wouldn't be noticed.
+pub fn Plan.blind_to(self, link: Str, target: Str, via: [Text] = []) -> List<Size> {
   if @ignores(target) { return [] }
   @stages_where(stage => {
-    is_known = stage.is_fed_by(target)
-      or stage.generates(target)
-      or stage.origins.any(origin => @stages[origin].generates(target))
+    is_known =
+      @is_known_to(stage, target) and via.all(hop => @ignores(hop) or @is_known_to(stage, hop))
     stage.has_source(link) and not stage.links_to_inputs.has(link) and not is_known
   })
+}
+
+fn Plan.is_known_to(self, stage: Stage, path: Str) -> Bool {
+  stage.is_fed_by(path)
+    or stage.generates(path)
+    or stage.origins.any(origin => @stages[origin].generates(path))
 }
 
 pub fn Plan.makers(self, path: Str) -> List<Size> { @stages_where(stage => stage.generates(path)) }

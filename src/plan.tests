@@ -130,6 +130,17 @@ test "a stage is blind to a link's target, unless that's watched for it, made fo
   expect plan.blind_to("/fw/linux/link.o", "/opt/a.o") == []
 }
 
+test "a stage is blind to a link on the way to a target in the same way" {
+  (hop, target, blind) = each(
+    ("/fw/current", "/fw/apps/a.c", true),
+    ("/fw/apps/current", "/fw/apps/a.c", false),
+    ("/fw/.git/current", "/fw/apps/a.c", false),
+    ("/fw/current", "/fw/.git/HEAD", false),
+  )
+
+  expect firmware().blind_to("/fw/apps/link", target, via: [hop]).has(1) == blind
+}
+
 test "the trees and the folders above them are watched, unless they're ignored" {
   expect firmware().needs_watch(each("/", "/fw", "/fw/out", "/fw/out/kernel/net", "/fw/linux"))
   expect not firmware().needs_watch(each("/tmp", "/fw/docs", "/fw/linux/.git/objects"))

@@ -94,8 +94,8 @@ fn Watcher.inspect(edit self, path: Str, found: unix.Metadata) -> Sighting {
     changed: found.changed,
   }
 
-  if found.kind is :link and disk.target_of(path) is some(target) {
-    stages = @ledger.plan.blind_to(path, target)
+  if found.kind is :link and disk.route_from(path) is some(route) {
+    stages = @ledger.plan.blind_to(path, route.end, via: route.links)
     if not stages.is_empty() { @ledger.record_gap(:link_leaves, path, stages) }
     return Sighting { stamp, has_unseen_uses: true }
   }

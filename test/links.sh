@@ -26,6 +26,14 @@ expect_error "warning: rootfs/src: leads outside the stage's inputs"
 sed -i 's|"ignore": \[|&"rootfs/src", |' stages.json
 expect_verdict clean '' true
 
+scenario "a link that comes back to its stage's inputs by a link outside them"
+echo other > rootfs/other
+ln -s rootfs/motd hop
+ln -s ../hop rootfs/issue
+expect_verdict unknown image 'cat rootfs/issue; ln -sf rootfs/other hop'
+sed -i 's|"ignore": \[|&"hop", |' stages.json
+expect_verdict clean '' 'cat rootfs/issue'
+
 scenario 'a link whose target appears during the build'
 ln -s ../notes rootfs/notes
 expect_verdict unknown image 'echo 1 > notes'
