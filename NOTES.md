@@ -8,6 +8,12 @@
 - **Should an edit to a file that the build never opens taint?** By SPEC.md it doesn't. But `make`
   may have judged the file up to date from its time alone, just before the edit. The report lists
   such files apart, and the verdict ignores them.
+- **Is a hard link that's made during the build a use?** It should put the source's stages in doubt,
+  but Linux reports it only to a watch on the file itself, and there's one watch for each folder. So
+  it's found from the file's link count or change time, and is missed if the source is then
+  replaced, or is edited once the link has gone. A build that stages its sources with `cp -al` can be
+  called clean that way, with the file listed as never opened. A watch on every source would close
+  this, at the cost of many more watches.
 
 ## Rules that must always hold
 1. If I change a source after it was first opened, its stage is tainted, even if I put the bytes
@@ -19,17 +25,20 @@
 
 ## Other rules
 - Mixed outranks unknown. A mixed build's stages to repeat include those that are only in doubt.
-- An overflow of the kernel's queue puts every stage in doubt. A folder that can't be watched or
-  listed, or that's unmounted, puts in doubt the stages that have a tree there.
+- An overflow of the kernel's queue puts every stage in doubt, even one that's reported just after
+  the build's end. A folder that can't be watched or listed, or that's unmounted, puts in doubt the
+  stages that have a tree there.
 - A new folder that changes before it can be watched puts in doubt the stages that it feeds, and so
   does one that's moved in. If it feeds no stage, as with most output folders, nothing was lost.
 - Moving a folder replaces every file in it. A file that's created, read and removed among a stage's
   sources taints the stage, unless it's generated or ignored.
 - Listing a folder, or looking at a file's time, isn't a use.
 - An opening for writing after a source's first use puts its stages in doubt even if no write is
-  seen. So does a change of its mode or times then, or a new hard link to it at any time.
+  seen. So does a change of its mode or times then, or a new hard link to it at any time (but see
+  the open question).
 - A symbolic link that leads to something outside its stage's inputs puts that stage in doubt,
-  unless either end is ignored, or the stage or one in its `from` generates the target.
+  unless either end is ignored, or the stage or one in its `from` generates the target. Each link
+  on the way to the target counts as a target too.
 - Changing a source that's a working symbolic link, or that has other hard links, puts its stages in
   doubt even if it wasn't seen to be opened. So does changing a link on the way to an input.
 - Doubts that are known before the build starts are printed as warnings, and the build still runs.

@@ -73,25 +73,57 @@ sources, so rewriting one after it's been read, as `strip` does, taints it. So p
   that loaded the file during the build, is late even if the build hadn't reached the file.
 - **What follows the command's exit,** such as work that it left in the background.
 - **Writes with no event,** as from another machine. The files' change times are compared at the
-  end, which gives unknown. That can miss a write within moments of the start or of an early edit.
+  end, which gives unknown. That can miss a write within moments of the start or of an early edit,
+  or one to a file that's edited again within moments of the end.
+- **A use through a link that it never saw.** That's a hard link made during the build, if the source
+  is then replaced, or is edited once the link has gone. It's also a symbolic link that comes and
+  goes within moments.
 - **Some overlaps of a few microseconds,** since the kernel merges two like events in a row. A
-  reader that opens a file together with its writer can be missed if a second reader overlaps it.
+  reader that opens a file together with its writer can be missed if a second reader overlaps it,
+  or if the file is then replaced before it has read anything.
 
 It takes one inotify watch for each folder. If the report says that watches or events ran out, raise
 the `fs.inotify` setting that it names. A tree of 100,000 sources adds about half a second and takes
 about 45 MB.
 
 ## What's proved
-- In a file's events, a write, replacement or removal that follows a reading is marked late,
-  whatever else happens. A reading is a read-only close, or a read straight after an opening.
-- Every edit that's marked late becomes a finding, and so does at least one of any recorded gaps.
-- The verdict is clean exactly when there are no findings, and mixed exactly when one is a late edit.
-- The stages to repeat are exactly those that a finding names and those built from them.
-- The stages that are picked for a path are exactly those that it feeds and that don't generate it.
-- A verdict and the build's result give exit code 0 only if one is clean and the other a success.
+For any list of stages and any series of events:
 
-The rest is only tested: that early edits are harmless, that an opening counts before anything is
-read, matching paths to stages, working out what's built from what, noticing lost events and other
-gaps, passing each part's answer to the next, the report, and the C that calls inotify. That C runs
-inside the program, and the proofs assume that it leaves the program's memory alone. The scripts in
-test/ use the real kernel, with a real overflow, signals, a compiler and a large parallel build.
+- **Lost events rule out clean.** If any record that the program takes tells of an overflow, the
+  verdict that it reports isn't clean, every stage is to be repeated, and the exit code isn't 0. The
+  proof starts at the records that the C hands over, and stops before the report is worded.
+- **A late edit taints.** If a source is written, replaced or removed after a reading, the verdict is
+  mixed and each stage that it feeds is repeated, whatever happens later. A reading is a read-only
+  close, or a read straight after an opening.
+- **An opening counts before anything is read.** If it's followed at once by a second opening or by
+  the file's replacement, an edit from then on rules out clean and repeats those stages.
+- **Early saves are harmless.** A source that's saved, one save after another, and from then on only
+  read, is never held against a stage for its events. If all the sources are like that and there's
+  no gap, the verdict is clean. A gap is any other doubt, such as a folder that can't be watched.
+- **Generated files don't taint their stage.** A file's events are held only against stages that it
+  feeds and that don't generate it, and only an edit of a source makes a build mixed.
+- **Nothing that was noticed is dropped.** An event or a gap is never forgotten. Every gap, and every
+  source that's in doubt, rules out clean and has its stages repeated.
+- **The stages to repeat** are exactly those in question and those built from them, which includes
+  every `from`.
+- Exit code 0 is given for a verdict only if it's clean and the build succeeded.
+
+The rules about a source's events are proved in two parts: that a record's mask is read rightly and
+its event is added to the history of the path that the watcher has for it, and that the verdict
+follows from those histories. It's also proved that events are taken once more after the build ends.
+
+## What's only tested
+- That the watcher has the right path for each record, and handles the records in order. That the
+  command reports the ledger's own verdict, when no events were lost.
+- Which folders are watched, and noticing gaps other than an overflow: new and moved folders, links,
+  and changes that have no event. That no gap is recorded needlessly.
+- Matching patterns, and working out which stages are built from each other's files.
+- Other orders of events, such as a writer that reads back its work, or openings that were merged.
+- Reading the list of stages, passing on signals, and the report's words.
+- The C that calls inotify, including that it reports what it loses itself. That C runs inside the
+  program, and the proofs assume that it leaves the program's memory alone.
+
+src/main.tests draws lists of stages and builds, runs the command on a fake kernel, and compares the
+verdict, the stages to repeat and the exit code with a model. The scripts in test/ use the real
+kernel, with a real overflow, calls that fail in the C, signals, a compiler and a large parallel
+build. The proofs don't rule out a panic, and no rule relies on a check at run time.
