@@ -91,7 +91,8 @@ For any list of stages and any series of events:
 
 - **Lost events rule out clean.** If any record that the program takes tells of an overflow, the
   verdict that it reports isn't clean, every stage is to be repeated, and the exit code isn't 0. The
-  proof starts at the records that the C hands over, and stops before the report is worded.
+  proof starts at the records that the C hands over, and stops at the verdict and the exit code
+  that are worked out. Printing and returning them are only tested.
 - **A late edit taints.** If a source is written, replaced or removed after a reading, the verdict is
   mixed and each stage that it feeds is repeated, whatever happens later. A reading is a read-only
   close, or a read straight after an opening.

@@ -63,6 +63,9 @@ pub fn Record.notice(self) -> Notice {
   // IN_DELETE, without IN_UNMOUNT, IN_Q_OVERFLOW, IN_IGNORED or IN_ISDIR.
   claim (result is :file(:written | :created | :replaced))
     == ((@mask & 0x3c2) != 0 and (@mask & 0x4000_e000) == 0)
+  claim if @mask == 0x2 { result == :file(:written) }
+  claim if @mask == 0x100 { result == :file(:created) }
+  claim if @mask is 0x40 | 0x80 | 0x200 { result == :file(:replaced) }
   claim if @mask == 0x20 { result == :file(:opened) }
   claim if @mask == 0x1 { result == :file(:read_from) }
   claim if @mask == 0x8 { result == :file(:closed_writable) }

@@ -300,6 +300,9 @@ pub fn Ledger.judge(self) -> Judgment {
     }
   }
 
+  // So all that's claimed of the findings and of verdict.judge holds of this answer.
+  claim result == verdict.judge(@plan.built_from(), @findings())
+
   verdict.judge(@plan.built_from(), @findings())
 }
 

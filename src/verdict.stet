@@ -102,6 +102,8 @@ fn with_dependents(built_from: [List<Size>], first: [Size]) -> List<Size> {
     spec known = found
     for stage in 0..built_from.size {
       invariant found.size >= known.size and every at in 0..known.size { found[at] == known[at] }
+
+      // The stages so far that are built from `origin` have been found.
       invariant every each in 0..stage {
         if built_from[each].has(origin) { found.has(each) }
       }
