@@ -118,6 +118,12 @@ test "a stage isn't built from another for files that it generates itself" {
   expect Plan { stages: [maker, user] }.consumers_in("/fw/b") == []
 }
 
+test "nor for a file in a generated folder among its sources" {
+  maker = Stage { name: "a", inputs: ["/fw/a"], generated: [Place.at("/fw/b/gen/x.h")] }
+  user = Stage { name: "b", inputs: ["/fw/b"], generated: [Place.at("/fw/b/gen")] }
+  expect Plan { stages: [maker, user] }.built_from() == [[], []]
+}
+
 test "a stage is blind to a link's target, unless that's watched for it, made for it or ignored" {
   plan = firmware()
   expect plan.blind_to("/fw/include/link.h", "/opt/a.h") == [0, 1]
