@@ -38,6 +38,11 @@ scenario 'a link whose target appears during the build'
 ln -s ../notes rootfs/notes
 expect_verdict unknown image 'echo 1 > notes'
 
+scenario 'a link that begins to work during the build, and is then replaced'
+ln -s ../out/kernel/vmlinux rootfs/boot
+expect_verdict unknown image '
+  echo 1 > out/kernel/vmlinux; cat rootfs/boot; rm rootfs/boot; echo 2 > rootfs/boot'
+
 scenario 'an input that is a link'
 mv apps apps-1
 cp -r apps-1 apps-2
