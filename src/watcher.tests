@@ -206,6 +206,84 @@ test "a link among the sources is in doubt once it's removed or replaced, though
     == [Finding { cause: :unseen_uses, path: "/fw/apps/alias.c", stages: [1] }]
 }
 
+fn remove(path: Str) {
+  io.remove(system.any_path(path))
+  Inotify.send(path, [in_delete])
+}
+
+fn Watcher.questions_stage(edit self, stage: Size) -> Bool {
+  @catch_up()
+  @audit()
+  @ledger.judge().repeat.has(stage)
+}
+
+// Where /fw/linux/link points, and the file that the build reads by way of it.
+table Target       | text: Str         | file: Str {
+  source_beside    | "b.c"             | "/fw/linux/b.c"
+  generated_beside | "b.o"             | "/fw/linux/b.o"
+  folder_beside    | "v2"              | "/fw/linux/v2/b.o"
+  source_below     | "net/b.c"         | "/fw/linux/net/b.c"
+  output           | "../out/kernel/b" | "/fw/out/kernel/b"
+  ignored          | ".git/b"          | "/fw/linux/.git/b"
+  outside          | "../docs/b"       | "/fw/docs/b"
+}
+
+type LinkStep = make_target | remove_target | follow | remove_link | save_over_link | catch_up
+type LinkSteps = List<LinkStep> where it.size <= 8
+
+test "a link that the build has followed can't be changed unnoticed, whenever its target was made" (
+  target: Target,
+  steps: LinkSteps,
+) {
+  link = "/fw/linux/link"
+  file_details.make_symlink(system.any_path(target.text), system.any_path(link))
+  var watcher = Watcher.start(firmware())
+  var has_target = false, has_link = true, was_followed = false
+  for step in steps {
+    match step {
+      :make_target => if not has_target {
+        if target is :folder_beside and not disk.is_folder("/fw/linux/v2") {
+          io.make_folders("/fw/linux/v2")
+          announce_folder("/fw/linux/v2")
+          watcher.catch_up()
+        }
+
+        Inotify.send(target.file, [in_create])
+        save(target.file)
+        has_target = true
+      }
+      :remove_target => if replace(edit has_target, false) {
+        remove(target.file)
+        if target is :folder_beside {
+          io.remove("/fw/linux/v2")
+          Inotify.send("/fw/linux/v2", [in_delete | in_isdir])
+          Inotify.ids.retain((folder, _) => folder != "/fw/linux/v2")
+        }
+      }
+      :follow => if has_link and has_target {
+        compile(target.file)
+        was_followed = true
+      }
+      :remove_link | :save_over_link => if replace(edit has_link, false) {
+        remove(link)
+        if step is :save_over_link { save(link) }
+      }
+      :catch_up => watcher.catch_up()
+    }
+  }
+
+  if was_followed and not has_link { expect watcher.questions_stage(0) }
+}
+
+test "an editor's lock, whose target never appears, can go while the build reads the files beside it" {
+  file_details.make_symlink("me@here.1", "/fw/apps/.#httpd.c")
+  var watcher = Watcher.start(firmware())
+  save("/fw/apps/httpd.c")
+  compile("/fw/apps/httpd.c")
+  remove("/fw/apps/.#httpd.c")
+  expect not watcher.questions_stage(1)
+}
+
 fn announce_folder(path: Str) { Inotify.send(path, [in_create | in_isdir]) }
 
 fn watched_late(path: Str, stages: [Size]) -> Finding {
