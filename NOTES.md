@@ -39,8 +39,9 @@
 - A symbolic link that leads to something outside its stage's inputs puts that stage in doubt,
   unless either end is ignored, or the stage or one in its `from` generates the target. Each link
   on the way to the target counts as a target too.
-- Changing a source that's a working symbolic link, or that has other hard links, puts its stages in
-  doubt even if it wasn't seen to be opened. So does changing a link on the way to an input.
+- Changing a source that's a symbolic link, or that has other hard links, puts its stages in doubt
+  even if it wasn't seen to be opened. So does changing a link on the way to an input. A link to a
+  name in its own folder that hasn't existed, such as an editor's lock, is let off.
 - Doubts that are known before the build starts are printed as warnings, and the build still runs.
 - The list of stages is refused if it has an unknown key, a name that's repeated or isn't one word, a
   stage with neither `inputs` nor `from`, a tree that's ignored, an input that its own stage wholly

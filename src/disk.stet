@@ -74,11 +74,12 @@ pub fn follow(start: Str, path: Str) -> Route {
   route
 }
 
-// Follows a link, or returns none if it leads to nothing that this user can reach.
-pub fn route_from(link: Str) -> Route? {
+// Follows a link, and says whether anything is at its end. Returns none if this user can't get
+// there.
+pub fn route_from(link: Str) -> (Route, Bool)? {
   {
     route = follow("/", link)
-    if metadata(route.end) is none { none } else { route }
+    (route, metadata(route.end) is not none)
   } catch io.Error { reason: :invalid | :denied, .. } {
     none
   }

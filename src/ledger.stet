@@ -11,7 +11,8 @@ import ./verdict { Cause, Finding, Judgment }
 pub data Stamp { device: Int, inode: Int, size: Int, changed: system.FileTime }
 
 // A use through another hard link has no event here, and neither does following a symbolic link.
-pub data Sighting { stamp: Stamp, has_unseen_uses: Bool = false }
+// A link with a `missing_target` has no uses for as long as that stays missing.
+pub data Sighting { stamp: Stamp, has_unseen_uses: Bool = false, missing_target: Text? = none }
 
 type Source {
   consumers: List<Size>,
@@ -36,6 +37,8 @@ pub type Ledger {
   outputs: Set<Text> = Set(),
   // The sources that have changed harmlessly since they were stamped.
   stale: Set<Text> = Set(),
+  // Whether each link's missing target has appeared since.
+  has_appeared: Map<Text, Bool> = Map(),
   // What was found by other means than a source's history.
   gaps: Map<(Cause, Text), List<Size>> = Map(),
 }
@@ -112,13 +115,24 @@ pub fn Ledger.record_existing(edit self, path: Str, sighting: Sighting) {
   source.existed_at_start = true
 }
 
+pub fn Ledger.await_target(edit self, path: Str) { _ = @has_appeared.get_or_insert(path, false) }
+
+pub fn Ledger.note_arrival(edit self, path: Str) {
+  if @has_appeared.has(path) { @has_appeared[path] = true }
+}
+
 pub fn Ledger.restamp(edit self, path: Str, sighting: Sighting?) {
   edit source = @source(path) else return
   before = replace(edit source.sighting, sighting) else return
   if before.stamp != sighting?.stamp
-      and (before.has_unseen_uses or sighting?.has_unseen_uses == true) {
-    @record_gap(:unseen_uses, path, copy source.consumers)
+      and (@could_be_used_unseen(before) or sighting?.has_unseen_uses == true) {
+    @record_gap(:unseen_uses, path, @plan.consumers(path))
   }
+}
+
+fn Ledger.could_be_used_unseen(self, sighting: Sighting) -> Bool {
+  sighting.has_unseen_uses
+    or (sighting.missing_target is some(target) and @has_appeared.get(target) == true)
 }
 
 // The stamps that the sources should still have, apart from those that are in question already.

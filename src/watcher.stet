@@ -94,13 +94,19 @@ fn Watcher.inspect(edit self, path: Str, found: unix.Metadata) -> Sighting {
     changed: found.changed,
   }
 
-  if found.kind is :link and disk.route_from(path) is some(route) {
-    stages = @ledger.plan.blind_to(path, route.end, via: route.links)
-    if not stages.is_empty() { @ledger.record_gap(:link_leaves, path, stages) }
-    return Sighting { stamp, has_unseen_uses: true }
+  if found.kind is not :link { return Sighting { stamp, has_unseen_uses: found.links > 1 } }
+  if disk.route_from(path) is some((route, is_working)) {
+    if is_working {
+      stages = @ledger.plan.blind_to(path, route.end, via: route.links)
+      if not stages.is_empty() { @ledger.record_gap(:link_leaves, path, stages) }
+    } else if route.links.size == 1 and places.split(route.end).0 == places.split(path).0 {
+      // An editor's lock is like this. Its folder is watched, so the target can't appear unseen.
+      @ledger.await_target(route.end)
+      return Sighting { stamp, missing_target: route.end }
+    }
   }
 
-  Sighting { stamp, has_unseen_uses: found.links > 1 }
+  Sighting { stamp, has_unseen_uses: true }
 }
 
 // A watch that was given up may still have events on the way, and they have no path.
@@ -129,6 +135,7 @@ fn Watcher.handle(edit self, record: Record) {
   if notice is :overflowed { return @ledger.record_lost_events() }
 
   path = @path_of(record) else return
+  if notice is :file(:created | :replaced) | :folder_arrived { @ledger.note_arrival(path) }
   match notice {
     :file(event) => @handle_file_event(path, event)
     :folder_arrived => if @ledger.plan.needs_watch(path) { @watch_tree(path) }
