@@ -62,6 +62,14 @@ expect_verdict clean '' 'cat staged'
 expect_verdict unknown image 'cat staged; sleep 0.1; echo new > rootfs/motd'
 expect_verdict unknown image 'ln Makefile copy; cat copy; sleep 0.1; echo new > Makefile'
 
+scenario 'sources that are staged by hard links in an output tree'
+expect_verdict unknown 'apps image' '
+  cp -al apps out/kernel/staged; watched out/kernel/staged; cat out/kernel/staged/httpd.c
+  rm -r out/kernel/staged; echo new > apps/httpd.c'
+expect_verdict unknown 'apps image' '
+  ln apps/httpd.c out/kernel; cat out/kernel/httpd.c
+  watched out/kernel; echo new > new; mv new apps/httpd.c'
+
 scenario 'a link that takes the place of a new folder before it is watched'
 expect_verdict unknown image 'paused sh -c "mkdir rootfs/etc; rmdir rootfs/etc; ln -s ../apps rootfs/etc"'
 
