@@ -284,6 +284,63 @@ test "an editor's lock, whose target never appears, can go while the build reads
   expect not watcher.questions_stage(1)
 }
 
+// A second name for /fw/apps/httpd.c, in each kind of folder that's watched.
+table OtherName | path: Str {
+  output        | "/fw/out/kernel/httpd.c"
+  in_new_folder | "/fw/out/kernel/staged/httpd.c"
+  generated     | "/fw/linux/httpd.o"
+  other_source  | "/fw/linux/httpd.c"
+  above_trees   | "/fw/httpd.c"
+}
+
+type NameStep = link | link_by_renaming | unlink | compile_link | save | save_by_renaming | remove
+type NameSteps = List<(NameStep, Bool)> where it.size <= 8
+
+test "a source that was used by another name can't be changed unnoticed, and otherwise it can" (
+  other: OtherName,
+  steps: NameSteps,
+) {
+  source = "/fw/apps/httpd.c"
+  var watcher = Watcher.start(firmware())
+  var was_linked = false, was_used = false, is_mixed = false
+  for number, (step, is_prompt) in steps {
+    has_source = disk.metadata(source) is not none
+    has_other = disk.metadata(other.path) is not none
+    match step {
+      :link | :link_by_renaming => if has_source and not has_other {
+        if other is :in_new_folder and not was_linked {
+          io.make_folders("/fw/out/kernel/staged")
+          announce_folder("/fw/out/kernel/staged")
+        }
+
+        file_details.make_hard_link("/fw/apps/httpd.c", system.any_path(other.path))
+        Inotify.send(other.path, [if step is :link { in_create } else { in_moved_to }])
+        watcher.catch_up()  // README.md says that a link can be missed if it lasts only moments.
+        was_linked = true
+      }
+      :unlink => if has_other { remove(other.path) }
+      :compile_link => if has_other {
+        compile(other.path)
+        was_used = true
+      }
+      :save | :save_by_renaming | :remove => if has_source {
+        if step is not :save { remove(source) }
+        if step is not :remove {
+          Fs.write_file(source, "x".repeat(10 + number))
+          Inotify.send(source, if step is :save { [in_modify] } else { [in_moved_to] })
+        }
+
+        if was_used { is_mixed = true }
+      }
+    }
+
+    if is_prompt { watcher.catch_up() }
+  }
+
+  if is_mixed { expect watcher.questions_stage(1) }
+  if not was_linked { expect not watcher.questions_stage(1) }
+}
+
 fn announce_folder(path: Str) { Inotify.send(path, [in_create | in_isdir]) }
 
 fn watched_late(path: Str, stages: [Size]) -> Finding {
