@@ -8,12 +8,11 @@
 - **Should an edit to a file that the build never opens taint?** By SPEC.md it doesn't. But `make`
   may have judged the file up to date from its time alone, just before the edit. The report lists
   such files apart, and the verdict ignores them.
-- **Is a hard link that's made during the build a use?** It should put the source's stages in doubt,
-  but Linux reports it only to a watch on the file itself, and there's one watch for each folder. So
-  it's found from the file's link count or change time, and is missed if the source is then
-  replaced, or is edited once the link has gone. A build that stages its sources with `cp -al` can be
-  called clean that way, with the file listed as never opened. A watch on every source would close
-  this, at the cost of many more watches.
+- **Is it worth a watch on every source to see all hard links?** One that the build makes outside
+  the watched folders, as by `ln a.c /tmp`, is missed if the source is then replaced, or is edited
+  once the link has gone. The build can be called clean that way, with the file listed as never
+  opened. Listing that folder in `outputs` closes this. So would a watch on every source, but a large
+  tree would often run out of watches.
 
 ## Rules that must always hold
 1. If I change a source after it was first opened, its stage is tainted, even if I put the bytes

@@ -75,9 +75,10 @@ sources, so rewriting one after it's been read, as `strip` does, taints it. So p
 - **Writes with no event,** as from another machine. The files' change times are compared at the
   end, which gives unknown. That can miss a write within moments of the start or of an early edit,
   or one to a file that's edited again within moments of the end.
-- **A use through a link that it never saw.** That's a hard link made during the build, if the source
-  is then replaced, or is edited once the link has gone. It's also a symbolic link that comes and
-  goes within moments.
+- **A use through a link that it never saw.** That's a hard link that the build makes outside the
+  watched folders, if the source is then replaced, or is edited once the link has gone. So list the
+  folder that it stages sources in under `outputs`. It's also any link that's made and then changed,
+  or whose file is replaced, within moments.
 - **Some overlaps of a few microseconds,** since the kernel merges two like events in a row. A
   reader that opens a file together with its writer can be missed if a second reader overlaps it,
   or if the file is then replaced before it has read anything.

@@ -5,10 +5,12 @@ import ./places
 import ./plan { Plan }
 import ./verdict { Cause, Finding, Judgment }
 
+pub data FileId { device: Int, inode: Int }
+
 // A file's identity and its time of last change (ctime), which unlike its time of modification
 // can't be put back. Comparing stamps finds the writes that have no event, such as those through
 // a mapping or from another machine.
-pub data Stamp { device: Int, inode: Int, size: Int, changed: system.FileTime }
+pub data Stamp { file: FileId, size: Int, changed: system.FileTime }
 
 // A use through another hard link has no event here, and neither does following a symbolic link.
 // A link with a `missing_target` has no uses for as long as that stays missing.
@@ -119,6 +121,20 @@ pub fn Ledger.await_target(edit self, path: Str) { _ = @has_appeared.get_or_inse
 
 pub fn Ledger.note_arrival(edit self, path: Str) {
   if @has_appeared.has(path) { @has_appeared[path] = true }
+}
+
+// A source stays marked even if its other names go again.
+pub fn Ledger.note_hard_links(edit self, files: Set<FileId>) {
+  if files.is_empty() { return }
+  linked = @sources.filter_map((path, source) => {
+    if source.sighting is some(seen) and files.has(seen.stamp.file) { copy path } else { none }
+  })
+
+  for path in linked {
+    if edit @source(path) is some(source) and edit source.sighting is some(seen) {
+      seen.has_unseen_uses = true
+    }
+  }
 }
 
 pub fn Ledger.restamp(edit self, path: Str, sighting: Sighting?) {

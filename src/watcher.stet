@@ -7,7 +7,7 @@ import unix
 import ./disk
 import ./history { Event }
 import ./inotify { Inotify, Record, tells_of_loss }
-import ./ledger { Ledger, Sighting, Stamp }
+import ./ledger { FileId, Ledger, Sighting, Stamp }
 import ./places
 import ./plan { Plan }
 import ./verdict { Cause }
@@ -24,6 +24,8 @@ pub type Watcher {
   folders: Map<Int, Text> = Map(),
   // The latest watch that was set on each path.
   ids: Map<Text, Int> = Map(),
+  // The files that have got another name since the last `catch_up`.
+  hard_linked: Set<FileId> = Set(),
   // The trees have been listed once, so any other folder arrived during the build.
   has_started: Bool = false,
 }
@@ -44,6 +46,7 @@ pub fn Watcher.catch_up(edit self) {
   }
 
   for record in Inotify.take_records() { @handle(record) }
+  @ledger.note_hard_links(replace(edit @hard_linked, Set()))
   for path in @ledger.take_stale() {
     sighting = @look_at(path)
     @ledger.restamp(path, sighting)
@@ -87,13 +90,7 @@ fn Watcher.look_at(edit self, path: Str) -> Sighting? {
 // Links aren't followed to set watches, since a firmware's root folder has links to such places as
 // /tmp and /proc. So one that leaves its stage's inputs is a gap.
 fn Watcher.inspect(edit self, path: Str, found: unix.Metadata) -> Sighting {
-  stamp = Stamp {
-    device: found.device,
-    inode: found.inode,
-    size: found.size,
-    changed: found.changed,
-  }
-
+  stamp = Stamp { file: id_of(found), size: found.size, changed: found.changed }
   if found.kind is not :link { return Sighting { stamp, has_unseen_uses: found.links > 1 } }
   if disk.route_from(path) is some((route, is_working)) {
     if is_working {
@@ -107,6 +104,15 @@ fn Watcher.inspect(edit self, path: Str, found: unix.Metadata) -> Sighting {
   }
 
   Sighting { stamp, has_unseen_uses: true }
+}
+
+fn id_of(found: unix.Metadata) -> FileId { FileId { device: found.device, inode: found.inode } }
+
+// A new name may be a hard link to a source, which gets no event of its own for that.
+fn Watcher.look_for_hard_link(edit self, path: Str) {
+  // The build runs as the same user, so it can't use a name that can't be looked at.
+  found = (disk.metadata(path) catch _ { none }) else return
+  if found.kind is not :folder and found.links > 1 { @hard_linked.add(id_of(found)) }
 }
 
 // A watch that was given up may still have events on the way, and they have no path.
@@ -150,11 +156,11 @@ fn Watcher.handle(edit self, record: Record) {
 
 fn Watcher.handle_file_event(edit self, path: Str, event: Event) {
   @ledger.record(path, event)
+  if event is not :created | :replaced { return }
+  @look_for_hard_link(path)
 
   // A link in place of a folder above a tree puts that tree somewhere that isn't watched.
-  if event is :created | :replaced and not @ledger.plan.steps_below(path).is_empty() {
-    @record_missed_sources(:unwatchable, path)
-  }
+  if not @ledger.plan.steps_below(path).is_empty() { @record_missed_sources(:unwatchable, path) }
 }
 
 // If events are handled late, the watch that was meant for a folder can land on a later one of the
@@ -249,6 +255,7 @@ fn Watcher.look_inside(edit self, folder: Str, edit pending: List<Text>) {
 
     sighting = @inspect(path, found)
     if @has_started {
+      @look_for_hard_link(path)
       @ledger.note_output(path)
       @ledger.restamp(path, sighting)
       if not is_new_with_sources { @record_missed_sources(:watched_late, path) }

@@ -70,6 +70,11 @@ expect_verdict unknown 'apps image' '
   ln apps/httpd.c out/kernel; cat out/kernel/httpd.c
   watched out/kernel; echo new > new; mv new apps/httpd.c'
 
+scenario 'a new source that gets the inode of a file that had hard links'
+expect_verdict clean '' '
+  echo 1 > linux/a.o; ln linux/a.o linux/b.o; watched linux; rm linux/a.o linux/b.o
+  echo 1 > linux/new.c; watched linux; echo 2 >> linux/new.c; cat linux/new.c'
+
 scenario 'a link that takes the place of a new folder before it is watched'
 expect_verdict unknown image 'paused sh -c "mkdir rootfs/etc; rmdir rootfs/etc; ln -s ../apps rootfs/etc"'
 
