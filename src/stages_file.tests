@@ -75,6 +75,17 @@ test "an output tree that's ignored is refused" {
   expect parse("/fw", text) fails Mistake { message: "stage a lists /fw/out/a, which is ignored" }
 }
 
+test "an input is refused if a pattern covers all that's in it" {
+  pattern = each("linux/**", "linux/*", "**", "l*/**/*")
+  expect refusal("\{\"name\": \"a\", \"inputs\": [\"linux\"], \"generated\": [\"{pattern}\"]}")
+    == "stage a generates all of its own input /fw/linux"
+
+  stages = `[{"name": "a", "inputs": ["linux"]}]`
+  expect parse("/fw", "\{\"stages\": {stages}, \"ignore\": [\"{pattern}\"]}") fails Mistake {
+    message: "stage a lists /fw/linux, which is ignored",
+  }
+}
+
 test "any text is read as a place or refused" (text: PathText) {
   _ = read_place("/fw", text) catch _ { return }
 }

@@ -47,6 +47,16 @@ expect_verdict unknown image 'mv etc rootfs; watched rootfs/etc; cat rootfs/etc/
 scenario 'an ignored folder'
 expect_verdict clean '' 'paused sh -c "mkdir apps/.git; cd apps/.git; echo 1 > a; cat a; echo 2 > a"'
 
+for pattern in 'linux/gen/**' 'linux/gen/*' '**/gen/**/*'; do
+  for key in generated ignore; do
+    scenario "a new folder whose contents are all in $key, as $pattern"
+    sed -i "s|\"$key\": \[|&\"$pattern\", |" stages.json
+    expect_verdict clean '' 'paused sh -c "mkdir -p linux/gen/asm; echo 1 > linux/gen/asm/a.h"'
+    expect_verdict mixed 'kernel apps image' '
+      rm -r linux/gen; echo 1 > linux/gen; cat linux/gen; rm linux/gen'
+  done
+done
+
 scenario 'a folder whose name is not text'
 mkdir "rootfs/$(printf 'a\377')"
 echo old > "rootfs/$(printf 'a\377')/motd"
