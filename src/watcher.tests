@@ -377,6 +377,38 @@ test "an output folder that fills before it's watched is a gap only for the stag
   expect watcher.findings() == [watched_late("/fw/out/apps", [2])]
 }
 
+// The ways that a pattern can go on after a folder's name.
+table Tail          | text: Str {
+  no_tail           | ""
+  any_name          | "/*"
+  any_depth         | "/**"
+  any_depth_name    | "/**/*"
+  second_level      | "/*/*"
+  objects           | "/*.o"
+  objects_any_depth | "/**/*.o"
+}
+
+test "a new folder is a gap exactly if a source could have been in it" (
+  tail: Tail,
+  is_ignored: Bool,
+  is_gone: Bool,
+) {
+  var plan = firmware()
+  place =
+    places.Place.matching("/fw", each("linux/gen", "**/gen", "*/g?n", "linux/lib") + tail.text)
+  if is_ignored { plan.ignored.push(place) } else { plan.stages[0].generated.push(place) }
+  var watcher = Watcher.start(plan)
+  if is_gone { Inotify.refusals["/fw/linux/gen"] = enoent } else { save("/fw/linux/gen/a/b.c") }
+  announce_folder("/fw/linux/gen")
+
+  could_hold_source = ["a.c", "a/b.c", "a/b/c.c"].any(name => {
+    path = "/fw/linux/gen/{name}"
+    plan.consumers(path).has(0) and not plan.ignores(path)
+  })
+
+  expect watcher.questions_stage(0) == could_hold_source
+}
+
 test "a folder that was replaced before it was watched is a gap" {
   var watcher = Watcher.start(firmware())
   io.make_folders("/fw/apps/ssh")
