@@ -53,6 +53,13 @@ pub fn Place.covers(self, path: Str) -> Bool {
   false
 }
 
+// A pattern such as gen/** covers all that's in a folder, though not the folder's own name, which
+// could be a file's.
+pub fn Place.covers_all_in(self, folder: Str) -> Bool {
+  ends_in_any_name = @pattern_text.split('/').last() is some("*" | "**")
+  @covers(folder) or (ends_in_any_name and @covers(join(folder, "any")))
+}
+
 // Returns false only if this covers nothing at or below `folder`.
 pub fn Place.may_overlap(self, folder: Str) -> Bool {
   if is_within(@base, folder) or @covers(folder) { return true }

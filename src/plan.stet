@@ -24,11 +24,21 @@ pub fn Stage.generates(self, path: Str) -> Bool {
 
 fn Stage.has_source(self, path: Str) -> Bool { @is_fed_by(path) and not @generates(path) }
 
-// Whether a source of this stage could be at or below `folder`.
-fn Stage.has_sources_in(self, folder: Str) -> Bool {
-  @has_source(folder)
-    or (@inputs + @links_to_inputs).any(input => is_within(input, folder) and not @generates(input))
+pub fn Stage.generates_all_in(self, folder: Str) -> Bool {
+  @generates(folder) or @generated.any(place => place.covers_all_in(folder))
 }
+
+// Whether the folder is among this stage's inputs, and a file in it could be a source.
+fn Stage.has_source_folder(self, folder: Str) -> Bool {
+  @is_fed_by(folder) and not @generates_all_in(folder)
+}
+
+fn Stage.has_input_in(self, folder: Str) -> Bool {
+  (@inputs + @links_to_inputs).any(input => is_within(input, folder) and not @generates(input))
+}
+
+// Whether a source of this stage could be at or below `path`, which may be a file or a folder.
+fn Stage.has_sources_in(self, path: Str) -> Bool { @has_source(path) or @has_input_in(path) }
 
 // Whether something that `other` makes could be a source of this stage.
 fn Stage.is_fed_by_stage(self, other: Stage) -> Bool {
@@ -41,6 +51,10 @@ fn Stage.is_fed_by_stage(self, other: Stage) -> Bool {
 }
 
 pub fn Plan.ignores(self, path: Str) -> Bool { @ignored.any(place => place.covers(path)) }
+
+pub fn Plan.ignores_all_in(self, folder: Str) -> Bool {
+  @ignored.any(place => place.covers_all_in(folder))
+}
 
 // The path feeds the stage, and is neither generated by it nor ignored.
 pub spec fn Plan.is_source_of(self, path: Str, stage: Size) -> Bool {
@@ -60,9 +74,19 @@ pub fn Plan.consumers(self, path: Str) -> List<Size> {
   @stages_where(stage => stage.has_source(path))
 }
 
-// The stages that a late edit at or below this folder could taint directly.
-pub fn Plan.consumers_in(self, folder: Str) -> List<Size> {
-  @stages_where(stage => stage.has_sources_in(folder))
+// The stages that a late edit at or below this path could taint directly.
+pub fn Plan.consumers_in(self, path: Str) -> List<Size> {
+  @stages_where(stage => stage.has_sources_in(path))
+}
+
+// The same, for a path that's known to be a folder.
+pub fn Plan.consumers_below(self, folder: Str) -> List<Size> {
+  if @ignores_all_in(folder) { return [] }
+  @stages_where(stage => stage.has_source_folder(folder) or stage.has_input_in(folder))
+}
+
+pub fn Plan.is_source_folder(self, folder: Str) -> Bool {
+  @stages.any(stage => stage.has_source_folder(folder)) and not @ignores_all_in(folder)
 }
 
 // The stages that a link feeds, and for which an edit of its target, or of a link on the way there,

@@ -48,6 +48,7 @@ table Wildcard | text: Str {
   any_name     | "*"
   any_depth    | "**/a"
   second_level | "*/b"
+  all_inside   | "*/**"
 }
 
 data DrawnStage { inputs: Spots, links: Spots, outputs: Spots, generated: List<(Spot, Wildcard)> }
@@ -97,6 +98,7 @@ test "no source is missed by what's watched, by a doubt about a folder, or by wh
       folder = copy places.split(folder).0
       expect plan.needs_watch(folder)
       expect plan.consumers_in(folder).has(1) and plan.stages_touching(folder).has(1)
+      expect plan.consumers_below(folder).has(1)
     }
   }
 }

@@ -66,7 +66,12 @@ fn check_roots(plan: Plan, stage: Stage) {
   }
 
   for input in stage.inputs {
-    if stage.generates(input) {
+    is_folder = disk.is_folder(input)
+    if is_folder and plan.ignores_all_in(input) {
+      fail mistake(stage.name, "lists {input}, which is ignored")
+    }
+
+    if stage.generates(input) or (is_folder and stage.generates_all_in(input)) {
       fail mistake(stage.name, "generates all of its own input {input}")
     }
 

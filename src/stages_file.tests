@@ -86,6 +86,10 @@ test "an input is refused if a pattern covers all that's in it" {
   }
 }
 
+test "an input that's a file isn't refused for a pattern about folders" {
+  expect refusal(`{"name": "a", "inputs": ["Makefile"], "generated": ["M*/**"]}`) == "accepted"
+}
+
 test "any text is read as a place or refused" (text: PathText) {
   _ = read_place("/fw", text) catch _ { return }
 }

@@ -168,7 +168,7 @@ fn Watcher.handle_file_event(edit self, path: Str, event: Event) {
 fn Watcher.handle_removal(edit self, folder: Str) {
   id = copy (@ids.get(folder) else return)
   current_id = Inotify.watch(system.raw_name_bytes(folder)) catch _ { return }
-  if current_id == id { @record_missed_sources(:watched_late, folder) }
+  if current_id == id { @record_missed_folder(:watched_late, folder) }
 }
 
 // A watch would follow its folder to the new name. If that name matters, it gets a new one.
@@ -201,7 +201,7 @@ fn Watcher.watch(edit self, folder: Str) -> Bool {
   id = Inotify.watch(system.raw_name_bytes(folder)) catch failure {
     if failure.code == eacces and @can_pass_over(folder) { return true }
     if failure.code == enoent or failure.code == enotdir {
-      @record_missed_sources(:watched_late, folder)
+      @record_missed_folder(:watched_late, folder)
     } else {
       @record_blind_spot(
         if failure.code == enospc { :out_of_watches } else { :unwatchable },
@@ -217,8 +217,8 @@ fn Watcher.watch(edit self, folder: Str) -> Bool {
   if @folders.get(id) is some(known) {
     other = copy known
     if other != folder {
-      @record_missed_sources(:unwatchable, other)
-      @record_missed_sources(:unwatchable, folder)
+      @record_missed_folder(:unwatchable, other)
+      @record_missed_folder(:unwatchable, folder)
     }
 
     return false
@@ -238,11 +238,11 @@ fn Watcher.can_pass_over(self, folder: Str) -> Bool {
 // A new folder is watched only once its event has been handled. If it has changed by then, a
 // source in it may have been opened and written unseen.
 fn Watcher.look_inside(edit self, folder: Str, edit pending: List<Text>) {
-  is_new_with_sources = @has_started and not @ledger.plan.consumers(folder).is_empty()
+  is_new_with_sources = @has_started and @ledger.plan.is_source_folder(folder)
   had_changed = is_new_with_sources and disk.has_changed_since_creation(folder)
   entries = @entries(folder)
   if had_changed or (is_new_with_sources and not entries.is_empty()) {
-    @record_missed_sources(:watched_late, folder)
+    @record_missed_folder(:watched_late, folder)
   }
 
   for path in entries {
@@ -278,6 +278,14 @@ fn Watcher.record_blind_spot(edit self, cause: Cause, folder: Str) {
 
 // Builds fill new output folders faster than anything could watch them. That's no gap, unless
 // what's in them feeds another stage.
+fn Watcher.record_missed_folder(edit self, cause: Cause, folder: Str) {
+  proved require cause is not :late_edit
+
+  stages = @ledger.plan.consumers_below(folder)
+  if not stages.is_empty() { @ledger.record_gap(cause, folder, stages) }
+}
+
+// The same, for a file, or for a link that may stand for a folder.
 fn Watcher.record_missed_sources(edit self, cause: Cause, path: Str) {
   proved require cause is not :late_edit
 
