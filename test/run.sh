@@ -80,6 +80,15 @@ expect_verdict clean '' '
   for file in linux/net/ip.o out/kernel/vmlinux; do echo 1 > $file; cat $file; echo 2 > $file; done
   echo 1 > include/version.h; cat include/version.h'
 
+for key in generated ignore; do
+  scenario "a source whose name fits a pattern for folders in $key"
+  mkdir linux/build-arm
+  echo old | tee linux/build.sh > linux/build-arm/a.c
+  sed -i "s|\"$key\": \[|&\"linux/build*/\", |" stages.json
+  expect_verdict clean '' 'cat linux/build-arm/a.c; echo new > linux/build-arm/a.c'
+  expect_verdict mixed 'kernel apps image' 'cat linux/build.sh; echo new > linux/build.sh'
+done
+
 scenario 'a generated file that feeds another stage'
 expect_verdict mixed image 'echo 1 > out/apps/httpd; cat out/apps/httpd; echo 2 > out/apps/httpd'
 
