@@ -90,6 +90,39 @@ test "an input that's a file isn't refused for a pattern about folders" {
   expect refusal(`{"name": "a", "inputs": ["Makefile"], "generated": ["M*/**"]}`) == "accepted"
 }
 
+// One name of a pattern, and which of the names `a` and `ab` it stands for.
+table Part     | text: Str | fits_a: Bool | fits_ab: Bool {
+  plain        | "a"       | true         | false
+  any_name     | "*"       | true         | true
+  any_ending   | "a*"      | true         | true
+  one_more     | "a?"      | false        | true
+  alternatives | "\{a,c}"  | true         | false
+}
+
+type Parts = List<Part> where 1 <= it.size <= 3
+type IsLongName = List<Bool> where 1 <= it.size <= 4
+
+test "a pattern covers a file only as a shell would name it or a folder above it" (
+  parts: Parts,
+  names: IsLongName,
+) {
+  ending = each("", "/", "//")
+  is_pattern = parts.any(part => part is not :plain)
+  var is_named = names.size >= parts.size
+  for at, part in parts {
+    if names.get(at) is some(is_long) and not (if is_long { part.fits_ab } else { part.fits_a }) {
+      is_named = false
+    }
+  }
+
+  // Without a wildcard it names one thing, which may be a link to a folder.
+  if is_pattern and ending != "" and names.size == parts.size { is_named = false }
+
+  place = read_place("/fw", parts.map(part => part.text).join("/") + ending)
+  file = "/fw" + names.map(is_long => if is_long { "/ab" } else { "/a" }).join("")
+  expect place.covers(file) == is_named
+}
+
 test "any text is read as a place or refused" (text: PathText) {
   _ = read_place("/fw", text) catch _ { return }
 }
