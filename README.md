@@ -63,7 +63,8 @@ List the stages in build order. Paths start from the folder that the list is in.
 | `generated` | Paths or patterns for what it writes among its sources. These don't taint it |
 | `ignore` | Beside `stages`: paths or patterns that aren't watched at all |
 
-A pattern may use `*`, `?`, `[a-z]`, `{a,b}`, and `**` for any number of folders.
+A pattern may use `*`, `?`, `[a-z]`, `{a,b}`, and `**` for any number of folders. One that ends in
+`/` matches only folders.
 
 A stage is also built from any other whose files are among its inputs. Those files are then its
 sources, so rewriting one after it's been read, as `strip` does, taints it. So prefer `from`.

@@ -62,16 +62,13 @@ fn read_stage(folder: Str, entry: Entry, earlier: [Stage]) -> Stage {
 
 fn check_roots(plan: Plan, stage: Stage) {
   for root in stage.inputs + stage.outputs {
-    if plan.ignores(root) { fail mistake(stage.name, "lists {root}, which is ignored") }
+    if plan.ignores(root) or (plan.ignores_all_in(root) and not is_file(root)) {
+      fail mistake(stage.name, "lists {root}, which is ignored")
+    }
   }
 
   for input in stage.inputs {
-    is_folder = disk.is_folder(input)
-    if is_folder and plan.ignores_all_in(input) {
-      fail mistake(stage.name, "lists {input}, which is ignored")
-    }
-
-    if stage.generates(input) or (is_folder and stage.generates_all_in(input)) {
+    if stage.generates(input) or (stage.generates_all_in(input) and not is_file(input)) {
       fail mistake(stage.name, "generates all of its own input {input}")
     }
 
@@ -79,6 +76,11 @@ fn check_roots(plan: Plan, stage: Stage) {
       fail mistake(stage.name, "is fed by {input}, which doesn't exist and which no stage makes")
     }
   }
+}
+
+// What doesn't exist yet may turn out to be a folder.
+fn is_file(path: Str) -> Bool {
+  disk.metadata(path) is some(found) and found.kind is not :folder
 }
 
 fn mistake(stage: Str, problem: Str) -> Mistake { Mistake { message: "stage {stage} {problem}" } }
@@ -102,7 +104,9 @@ fn read_place(folder: Str, written: Str) -> Place {
   base = disk.follow(folder, text[..at]).end
   rest = text[at..]
   if wildcard is not none {
-    Place.matching(base, rest) catch e { fail Mistake { message: "{written}: {e}" } }
+    // As in a shell, a pattern that ends in a slash matches only folders.
+    pattern = if written.ends_with("/") { "{rest}/**" } else { Text(rest) }
+    Place.matching(base, pattern) catch e { fail Mistake { message: "{written}: {e}" } }
   } else if rest is "" | "." | ".." {
     Place.at(disk.follow(base, rest).end)
   } else {

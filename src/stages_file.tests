@@ -71,7 +71,8 @@ test "mistakes are refused" {
 }
 
 test "an output tree that's ignored is refused" {
-  text = `{"stages": [{"name": "a", "inputs": ["linux"], "outputs": ["out/a"]}], "ignore": ["out"]}`
+  stages = `[{"name": "a", "inputs": ["linux"], "outputs": ["out/a"]}]`
+  text = "\{\"stages\": {stages}, \"ignore\": [\"{each("out", "out/a*/", "out/a/**")}\"]}"
   expect parse("/fw", text) fails Mistake { message: "stage a lists /fw/out/a, which is ignored" }
 }
 
