@@ -135,6 +135,9 @@ expect_exit 2 stages.json no-such-program
 expect_error "can't run no-such-program"
 expect_exit 2 missing.json touch ran
 expect_error 'missing.json: no such file or folder'
+sed 's|"outputs": \["out/apps"|"outputs": ["out/a*"|' stages.json > pattern.json
+expect_exit 2 pattern.json touch ran
+expect_error 'stage apps lists out/a* in "outputs", but patterns go in "generated"'
 rm -r apps
 expect_exit 2 stages.json touch ran
 expect_error "apps, which doesn't exist"
