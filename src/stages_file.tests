@@ -124,6 +124,27 @@ test "a pattern covers a file only as a shell would name it or a folder above it
   expect place.covers(file) == is_named
 }
 
+test "whichever key a pattern is under, it's either followed or refused" (parts: Parts) {
+  pattern = "linux/" + parts.map(part => part.text).join("/")
+  file = "/fw/linux" + parts.map(part => if part.fits_a { "/a" } else { "/ab" }).join("")
+  Fs.write_file(file, "")
+  key = each("inputs", "outputs", "generated")
+  first = `{"name": "first", "inputs": ["Makefile"]}`
+  second = "\{\"name\": \"second\", \"from\": [\"first\"], \"{key}\": [\"{pattern}\"]}"
+  plan = with_stages("{first}, {second}") catch Mistake(_) {
+    expect key != "generated" and parts.any(part => part is not :plain)
+    return
+  }
+
+  expect (if key == "inputs" { plan.consumers(file) } else { plan.makers(file) }) == [1]
+}
+
+test "an output tree can have an odd name if it exists" {
+  Fs.write_file("/fw/out[1]/a.o", "")
+  plan = with_stages(`{"name": "a", "inputs": ["linux"], "outputs": ["out[1]", "out[1]/new"]}`)
+  expect plan.makers("/fw/out[1]/a.o") == [0]
+}
+
 test "any text is read as a place or refused" (text: PathText) {
   _ = read_place("/fw", text) catch _ { return }
 }
