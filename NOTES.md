@@ -44,7 +44,7 @@
 - Doubts that are known before the build starts are printed as warnings, and the build still runs.
 - The list of stages is refused if it has an unknown key, a name that's repeated or isn't one word, a
   stage with neither `inputs` nor `from`, a tree that's ignored, an input that its own stage wholly
-  generates, or a missing input that no stage makes. If the list is a link, its paths start from
-  its target's folder.
+  generates, a missing input that no stage makes, or a pattern in `outputs`. If the list is a link,
+  its paths start from its target's folder.
 - The build runs in the current folder, with the caller's streams. SIGTERM and SIGHUP are passed on
   to it, and so are SIGINT and SIGQUIT if there's no terminal to do that. The report still follows.

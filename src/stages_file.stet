@@ -56,8 +56,23 @@ fn read_stage(folder: Str, entry: Entry, earlier: [Stage]) -> Stage {
     stage.links_to_inputs.extend(route.links)
   }
 
-  for output in entry.outputs { stage.outputs.push(disk.follow(folder, output).end) }
+  for output in entry.outputs {
+    if is_meant_as_pattern(folder, output) {
+      fail mistake(name, "lists {output} in \"outputs\", but patterns go in \"generated\"")
+    }
+
+    stage.outputs.push(disk.follow(folder, output).end)
+  }
+
   stage
+}
+
+// It has a wildcard, and nothing is really called that.
+fn is_meant_as_pattern(folder: Str, path: Str) -> Bool {
+  names = path.split('/').list()
+  last =
+    names.find_last_where(name => name.find_in(pattern_characters) is not none) else return false
+  disk.metadata(disk.follow(folder, names[..last + 1].join("/")).end) is none
 }
 
 fn check_roots(plan: Plan, stage: Stage) {
