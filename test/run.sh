@@ -92,6 +92,12 @@ done
 scenario 'a generated file that feeds another stage'
 expect_verdict mixed image 'echo 1 > out/apps/httpd; cat out/apps/httpd; echo 2 > out/apps/httpd'
 
+scenario "an input that is one of another stage's source files"
+echo '{"stages": [
+  {"name": "kernel", "inputs": ["linux"], "generated": ["linux/**/*.o"]},
+  {"name": "manual", "inputs": ["linux/main.c"]}]}' > stages.json
+expect_verdict mixed kernel 'cat linux/net/ip.c; echo new > linux/net/ip.c'
+
 scenario 'a name that is not text'
 expect_verdict mixed image 'file=rootfs/$(printf "a\377\nb"); echo 1 > "$file"; cat "$file"; rm "$file"'
 
