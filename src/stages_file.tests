@@ -139,6 +139,18 @@ test "whichever key a pattern is under, it's either followed or refused" (parts:
   expect (if key == "inputs" { plan.consumers(file) } else { plan.makers(file) }) == [1]
 }
 
+test "a stage that's fed by one file is built from another exactly if that makes the file" (
+  parts: Parts,
+  names: IsLongName,
+) {
+  file = "linux" + names.map(is_long => if is_long { "/ab" } else { "/a" }).join("")
+  Fs.write_file("/fw/{file}", "")
+  made = each("linux/", "linux/**/") + parts.map(part => part.text).join("/")
+  maker = "\{\"name\": \"maker\", \"inputs\": [\"/opt\"], \"generated\": [\"{made}\"]}"
+  plan = with_stages("{maker}, \{\"name\": \"user\", \"inputs\": [\"{file}\"]}")
+  expect plan.built_from()[1] == plan.makers("/fw/{file}")
+}
+
 test "an output tree can have an odd name if it exists" {
   Fs.write_file("/fw/out[1]/a.o", "")
   plan = with_stages(`{"name": "a", "inputs": ["linux"], "outputs": ["out[1]", "out[1]/new"]}`)
