@@ -4,6 +4,8 @@ import ./places { Place, is_within }
 pub data Stage {
   name: Text,
   inputs: List<Text>,
+  // The inputs that were files at the start, and so have nothing inside them.
+  file_inputs: List<Text> = [],
   // Pointing one of these links elsewhere changes the stage's sources too.
   links_to_inputs: List<Text> = [],
   outputs: List<Text> = [],
@@ -42,11 +44,13 @@ fn Stage.has_sources_in(self, path: Str) -> Bool { @has_source(path) or @has_inp
 
 // Whether something that `other` makes could be a source of this stage.
 fn Stage.is_fed_by_stage(self, other: Stage) -> Bool {
-  if @links_to_inputs.any(link => other.generates(link) and not @generates(link)) { return true }
+  files = @links_to_inputs + @file_inputs
+  if files.any(file => other.generates(file) and not @generates(file)) { return true }
+  folders = @inputs.filter(input => not @file_inputs.has(input))
   other.outputs.any(output => @has_sources_in(output)) or other.generated.any(place => {
     not @generated.any(own => own.is_same_as(place))
       and not @generates(place.base)
-      and @inputs.any(input => place.may_overlap(input) and not @generates(input))
+      and folders.any(input => place.may_overlap(input) and not @generates(input))
   })
 }
 

@@ -53,6 +53,7 @@ fn read_stage(folder: Str, entry: Entry, earlier: [Stage]) -> Stage {
   for input in entry.inputs {
     route = disk.follow(folder, input)
     stage.inputs.push(route.end)
+    if is_file(route.end) { stage.file_inputs.push(route.end) }
     stage.links_to_inputs.extend(route.links)
   }
 
