@@ -44,6 +44,15 @@ mkdir etc
 echo 1 > etc/a
 expect_verdict unknown image 'mv etc rootfs; watched rootfs/etc; cat rootfs/etc/a'
 
+scenario 'an unused folder that is swapped for another in one step, and then edited where it went'
+cp -r apps spare
+cat > swap.py <<'END'
+import ctypes
+AT_FDCWD, RENAME_EXCHANGE = -100, 2
+assert ctypes.CDLL(None).renameat2(AT_FDCWD, b"spare", AT_FDCWD, b"apps", RENAME_EXCHANGE) == 0
+END
+expect_verdict unknown 'apps image' 'python3 swap.py; cat spare/httpd.c; echo new > spare/httpd.c'
+
 scenario 'an ignored folder'
 expect_verdict clean '' 'paused sh -c "mkdir apps/.git; cd apps/.git; echo 1 > a; cat a; echo 2 > a"'
 
