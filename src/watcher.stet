@@ -173,6 +173,11 @@ fn Watcher.handle_removal(edit self, folder: Str) {
 
 // A watch would follow its folder to the new name. If that name matters, it gets a new one.
 fn Watcher.handle_move(edit self, top: Str) {
+  // No later event from the folders that left can pass for one at their old paths.
+  claim if @ledger.plan.needs_watch(top) {
+    every _, folder in @folders { not places.is_within(folder, top) }
+  }
+
   if not @ledger.plan.needs_watch(top) { return }
   @handle_removal(top)
   @ledger.record_move_of(top)
