@@ -181,10 +181,14 @@ fn Watcher.handle_move(edit self, top: Str) {
   if not @ledger.plan.needs_watch(top) { return }
   @handle_removal(top)
   @ledger.record_move_of(top)
-  for id in @ids.filter_map((folder, id) => if places.is_within(folder, top) { id } else { none }) {
-    Inotify.unwatch(id)
-    @forget(id)
+
+  // A swap reports the new folder's arrival first, so a path can have two watches.
+  for id, folder in @folders {
+    if places.is_within(folder, top) { Inotify.unwatch(id) }
   }
+
+  @folders.retain((_, folder) => not places.is_within(folder, top))
+  @ids.retain((folder, _) => not places.is_within(folder, top))
 }
 
 fn Watcher.forget(edit self, id: Int) {
