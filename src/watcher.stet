@@ -264,14 +264,18 @@ fn Watcher.look_inside(edit self, folder: Str, edit pending: List<Text>) {
 
     sighting = @inspect(path, found)
     if @has_started {
-      @look_for_hard_link(path)
-      @ledger.note_output(path)
-      @ledger.restamp(path, sighting)
+      @record_new_file(path, sighting)
       if not is_new_with_sources { @record_missed_sources(:watched_late, path) }
     } else {
       @ledger.record_existing(path, sighting)
     }
   }
+}
+
+fn Watcher.record_new_file(edit self, path: Str, sighting: Sighting) {
+  @look_for_hard_link(path)
+  @ledger.note_output(path)
+  @ledger.restamp(path, sighting)
 }
 
 fn Watcher.entries(self, folder: Str) -> List<Text> {
