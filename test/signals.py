@@ -5,6 +5,7 @@ import pty
 import signal
 import subprocess
 import sys
+import time
 
 os.mkdir("src")
 with open("stages.json", "w") as file:
@@ -20,7 +21,7 @@ open("src/a.c").close()
 print("ready", flush=True)
 received = signal.sigtimedwait(stops, 30)
 while received:
-    print("got", received.si_signo)
+    print("got", received.si_signo, flush=True)
     received = signal.sigtimedwait(stops, 0.3)
 with open("src/a.c", "w") as file:
     file.write("new")
@@ -42,6 +43,38 @@ for stop in [signal.SIGINT, signal.SIGQUIT, signal.SIGTERM, signal.SIGHUP]:
     watcher.send_signal(stop)
     check(watcher.stdout.read(), watcher.wait(), stop.value)
 
+
+def wait_for(word):
+    deadline = time.monotonic() + 30
+    while True:
+        with open("log", "rb") as log:
+            if word in log.read():
+                return
+        assert time.monotonic() < deadline, word
+        time.sleep(0.01)
+
+
+def try_ctrl_c(redirected):
+    """Runs in a terminal, with these of its streams led elsewhere. The build writes to a log."""
+    open("log", "w").close()
+    pid, terminal = pty.fork()
+    if pid == 0:
+        for stream in redirected:
+            os.dup2(os.open(os.devnull, os.O_RDWR), stream)
+        os.execv(COMMAND[0], COMMAND[:2] + ["sh", "-c", 'exec "$@" > log', "sh"] + COMMAND[2:])
+    wait_for(b"ready")
+
+    # Two signals that are pending together count as one, so the build takes the terminal's first.
+    os.kill(pid, signal.SIGSTOP)
+    os.write(terminal, b"\x03")
+    wait_for(b"got")
+    os.kill(pid, signal.SIGCONT)
+    exit_code = os.waitstatus_to_exitcode(os.waitpid(pid, 0)[1])
+    os.close(terminal)
+    with open("log") as log:
+        assert (log.read(), exit_code) == ("ready\ngot 2\n", 1), redirected
+
+
 pid, terminal = pty.fork()
 if pid == 0:
     os.execv(COMMAND[0], COMMAND)
@@ -52,3 +85,5 @@ os.write(terminal, b"\x03")
 while b"repeat: all" not in output:
     output += os.read(terminal, 4096)
 check(output, os.waitstatus_to_exitcode(os.waitpid(pid, 0)[1]), signal.SIGINT.value)
+
+try_ctrl_c([0, 1])
