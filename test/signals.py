@@ -54,25 +54,41 @@ def wait_for(word):
         time.sleep(0.01)
 
 
-def try_ctrl_c(redirected):
-    """Runs in a terminal, with these of its streams led elsewhere. The build writes to a log."""
+def play_shell():
+    """Returns in a background job, and exits as that does."""
+    job = os.fork()
+    if job != 0:
+        os._exit(os.waitstatus_to_exitcode(os.waitpid(job, 0)[1]))
+    os.setpgid(0, 0)
+    with open("job", "w") as file:
+        file.write(str(os.getpid()))
+
+
+def try_interrupt(redirected, is_in_foreground):
+    """Runs as a terminal's job, with these of its streams led elsewhere. The build writes to a log."""
     open("log", "w").close()
     pid, terminal = pty.fork()
     if pid == 0:
+        if not is_in_foreground:
+            play_shell()
         for stream in redirected:
             os.dup2(os.open(os.devnull, os.O_RDWR), stream)
         os.execv(COMMAND[0], COMMAND[:2] + ["sh", "-c", 'exec "$@" > log', "sh"] + COMMAND[2:])
     wait_for(b"ready")
 
-    # Two signals that are pending together count as one, so the build takes the terminal's first.
-    os.kill(pid, signal.SIGSTOP)
-    os.write(terminal, b"\x03")
-    wait_for(b"got")
-    os.kill(pid, signal.SIGCONT)
+    if is_in_foreground:
+        # Two signals that are pending together count as one, so the build takes the terminal's first.
+        os.kill(pid, signal.SIGSTOP)
+        os.write(terminal, b"\x03")
+        wait_for(b"got")
+        os.kill(pid, signal.SIGCONT)
+    else:
+        with open("job") as job:
+            os.kill(int(job.read()), signal.SIGINT)
     exit_code = os.waitstatus_to_exitcode(os.waitpid(pid, 0)[1])
     os.close(terminal)
     with open("log") as log:
-        assert (log.read(), exit_code) == ("ready\ngot 2\n", 1), redirected
+        assert (log.read(), exit_code) == ("ready\ngot 2\n", 1), (redirected, is_in_foreground)
 
 
 pid, terminal = pty.fork()
@@ -86,4 +102,6 @@ while b"repeat: all" not in output:
     output += os.read(terminal, 4096)
 check(output, os.waitstatus_to_exitcode(os.waitpid(pid, 0)[1]), signal.SIGINT.value)
 
-try_ctrl_c([0, 1])
+for is_in_foreground in [True, False]:
+    for redirected in [[], [0], [1], [2], [0, 1], [0, 2], [1, 2], [0, 1, 2]]:
+        try_interrupt(redirected, is_in_foreground)
