@@ -47,4 +47,5 @@
   generates, a missing input that no stage makes, or a pattern in `outputs`. If the list is a link,
   its paths start from its target's folder.
 - The build runs in the current folder, with the caller's streams. SIGTERM and SIGHUP are passed on
-  to it, and so are SIGINT and SIGQUIT if there's no terminal to do that. The report still follows.
+  to it, and so are SIGINT and SIGQUIT unless this is a terminal's foreground job, where the terminal
+  does that. The report still follows.

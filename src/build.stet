@@ -1,5 +1,6 @@
 // Runs the user's build command, and keeps the watcher up to date until it ends.
 import exec
+import io
 import sockets
 import tasks
 import unix
@@ -50,11 +51,22 @@ fn follow_child(edit watcher: Watcher, child: exec.Child, signals: sockets.Signa
 
 // A terminal sends Ctrl-C and Ctrl-\ to the build itself, and a second could cut its cleanup short.
 fn pass_on(child: exec.Child, signal: unix.SignalKind) {
-  has_terminal = Terminal.is_terminal(:input) or Terminal.is_terminal(:output)
-  if has_terminal and signal is :int | :quit { return }
+  if signal is :int | :quit and is_in_foreground() { return }
   if Exec.signal(child, signal, false) is :failed(cause) {
     Log.line("holdstill: can't signal the build: {cause}")
   }
+}
+
+// A terminal signals its foreground job, wherever that job's streams lead.
+fn is_in_foreground() -> Bool {
+  // If there's no telling, a second signal is better than none.
+  status = io.read("/proc/self/stat") catch _ { return false }
+
+  // These follow the program's name, which may hold anything. See proc_pid_stat(5).
+  (_, some(fields)) = status.cut_last(')') else return false
+  [_state, _parent, group, _session, _terminal, foreground_group, ..] =
+    fields.words().list() else return false
+  group == foreground_group
 }
 
 // The build gets the terminal and the descriptors that it would get from a shell, so that its
