@@ -6,6 +6,7 @@ import io
 import system
 import ./build { Ending }
 import ./inotify { Inotify, tells_of_loss }
+import ./ledger { Ledger }
 import ./places
 import ./report
 import ./stages_file
@@ -38,6 +39,13 @@ fn run(stages: Path, program: Str, arguments: [Text]) -> u8 {
     every Inotify.take_records() returned records {
       if tells_of_loss(records) { result == 1 or result == 3 }
     }
+  }
+
+  // Success takes a last look at the sources, the ledger's word and a build that succeeded.
+  claim if succeeds and result == 0 {
+    Watcher.audit called
+      and (last Ledger.judge returned judged and judged.verdict is :clean)
+      and build.follow returned :exited(0)
   }
 
   contents = io.read(stages)

@@ -41,6 +41,7 @@ pub fn Watcher.start(take plan: Plan) -> Watcher {
 
 // Handles every event that happened before this call.
 pub fn Watcher.catch_up(edit self) {
+  claim Inotify.take_records called
   claim every Inotify.take_records() returned taken {
     if tells_of_loss(taken) { @ledger.has_lost_events() }
   }
@@ -55,6 +56,7 @@ pub fn Watcher.catch_up(edit self) {
 
 // Looks for changes that had no event. Call it last, after the build has ended and `catch_up`.
 pub fn Watcher.audit(edit self) {
+  claim Inotify.take_records called
   claim every Inotify.take_records() returned taken {
     if tells_of_loss(taken) { @ledger.has_lost_events() }
   }
