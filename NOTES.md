@@ -7,12 +7,24 @@
   own edit a late one. That can cost a needless repeat, but never hides a mixed build.
 - **Should an edit to a file that the build never opens taint?** By SPEC.md it doesn't. But `make`
   may have judged the file up to date from its time alone, just before the edit. The report lists
-  such files apart, and the verdict ignores them.
+  such files apart, and the verdict ignores them. So an incremental build can be called clean with
+  an old a.o beside a new b.o. Giving unknown for such edits would close this.
 - **Is it worth a watch on every source to see all hard links?** One that the build makes outside
   the watched folders, as by `ln a.c /tmp`, is missed if the source is then replaced, or is edited
   once the link has gone. The build can be called clean that way, with the file listed as never
   opened. Listing that folder in `outputs` closes this. So would a watch on every source, but a large
   tree would often run out of watches.
+- **Should what's too quick to tell apart give unknown?** Today it gives clean. README.md's "What it
+  can't see" has the cases: a link that lasts moments, a write with no event just after an early
+  edit, and a reader that's taken for a writer. Doubting them would also doubt harmless things that
+  have the same events, such as `ln -sf`, or two early saves in a row.
+- **Should a pattern reach through a link?** Only the links before its first wildcard are followed.
+  So if `linux` is a link, `linux/**/*.o` covers its objects and `**/*.o` doesn't. They're then
+  sources, which can make a build mixed, and the stage isn't known to make them.
+- **Are there too many doubts about folders?** A build is unknown if it makes and quickly fills a
+  folder among its sources, unless all that could be in it is generated or ignored. So is one that
+  nests folders beyond the longest path, even in an output tree, as configure's `confdir3` test
+  does. Today the cure is to list such folders in `generated` or `ignore`.
 
 ## Rules that must always hold
 1. If I change a source after it was first opened, its stage is tainted, even if I put the bytes
@@ -29,12 +41,14 @@
   stages that have a tree there.
 - A new folder that changes before it can be watched puts in doubt the stages that it feeds, and so
   does one that's moved in. If it feeds no stage, as with most output folders, nothing was lost.
+- A stage is built from any other whose patterns could match in one of its input folders, whether or
+  not they do.
 - Moving a folder replaces every file in it. A file that's created, read and removed among a stage's
   sources taints the stage, unless it's generated or ignored.
 - Listing a folder, or looking at a file's time, isn't a use.
 - An opening for writing after a source's first use puts its stages in doubt even if no write is
   seen. So does a change of its mode or times then, or a new hard link to it at any time (but see
-  the open question).
+  the open question). Linux reports `touch -m` as a write, so that's an edit.
 - A symbolic link that leads to something outside its stage's inputs puts that stage in doubt,
   unless either end is ignored, or the stage or one in its `from` generates the target. Each link
   on the way to the target counts as a target too.
@@ -46,6 +60,7 @@
   stage with neither `inputs` nor `from`, a tree that's ignored, an input that its own stage wholly
   generates, a missing input that no stage makes, or a pattern in `outputs`. If the list is a link,
   its paths start from its target's folder.
-- The build runs in the current folder, with the caller's streams. SIGTERM and SIGHUP are passed on
-  to it, and so are SIGINT and SIGQUIT unless this is a terminal's foreground job, where the terminal
-  does that. The report still follows.
+- The build runs in the current folder, with the caller's streams, and its variables apart from those
+  that begin with `STET_`. A script needs a `#!` line.
+- SIGTERM and SIGHUP are passed on to the build, and so are SIGINT and SIGQUIT unless this is a
+  terminal's foreground job, where the terminal does that. The report still follows.

@@ -64,7 +64,8 @@ List the stages in build order. Paths start from the folder that the list is in.
 | `ignore` | Beside `stages`: paths or patterns that aren't watched at all |
 
 A pattern may use `*`, `?`, `[a-z]`, `{a,b}`, and `**` for any number of folders. One that ends in
-`/` matches only folders.
+`/` matches only folders. A wildcard doesn't follow links, so if `linux` is a link, write
+`linux/**/*.o` and not `**/*.o`.
 
 A stage is also built from any other whose files are among its inputs. Those files are then its
 sources, so rewriting one after it's been read, as `strip` does, taints it. So prefer `from`.
@@ -72,17 +73,24 @@ sources, so rewriting one after it's been read, as `strip` does, taints it. So p
 ## What it can't see
 - **Who opened a file.** Any program's opening counts as a use. An edit by `sed -i`, or in an editor
   that loaded the file during the build, is late even if the build hadn't reached the file.
+- **A file that `make` skips.** Looking at a file's time isn't an opening. If an incremental build
+  finds a file up to date and you then edit it, the verdict is still clean. So read the report's
+  "Edited and never opened", and build again if it lists a source.
 - **What follows the command's exit,** such as work that it left in the background.
 - **Writes with no event,** as from another machine. The files' change times are compared at the
   end, which gives unknown. That can miss a write within moments of the start or of an early edit,
   or one to a file that's edited again within moments of the end.
-- **A use through a link that it never saw.** That's a hard link that the build makes outside the
-  watched folders, if the source is then replaced, or is edited once the link has gone. So list the
-  folder that it stages sources in under `outputs`. It's also any link that's made and then changed,
-  or whose file is replaced, within moments.
+- **A hard link that the build makes outside the watched folders,** if the source is then replaced,
+  or is edited once the link has gone. So list the folder that it stages sources in under `outputs`.
+- **A link that changes within moments of being made.** For a hard link, that includes its source
+  being replaced.
+- **A link's target outside the inputs** that's there for only part of the build.
 - **Some overlaps of a few microseconds,** since the kernel merges two like events in a row. A
   reader that opens a file together with its writer can be missed if a second reader overlaps it,
-  or if the file is then replaced before it has read anything.
+  or if the file is then replaced before it has closed it.
+- **A reader that's taken for a writer.** If a file is cut short by its name, with no opening, while
+  a reader has it open but hasn't read yet, that looks like an early save. It's missed if the file is
+  replaced before the reader closes it.
 
 It takes one inotify watch for each folder. If the report says that watches or events ran out, raise
 the `fs.inotify` setting that it names. A tree of 100,000 sources adds about half a second and takes
@@ -109,7 +117,7 @@ For any list of stages and any series of events:
   source that's in doubt, rules out clean and has its stages repeated.
 - **The stages to repeat** are exactly those in question and those built from them, which includes
   every `from`.
-- Exit code 0 is given for a verdict only if it's clean and the build succeeded.
+- **Exit code 0** is worked out only if the verdict is clean and the build succeeded.
 
 The rules about a source's events are proved in two parts: that a record's mask is read rightly and
 its event is added to the history of the path that the watcher has for it, and that the verdict
@@ -117,7 +125,7 @@ follows from those histories. It's also proved that events are taken once more a
 
 ## What's only tested
 - That the watcher has the right path for each record, and handles the records in order. That the
-  command reports the ledger's own verdict, when no events were lost.
+  report shows the ledger's own verdict, when no events were lost.
 - Which folders are watched, and noticing gaps other than an overflow: new and moved folders, links,
   and changes that have no event. That no gap is recorded needlessly.
 - Matching patterns, and working out which stages are built from each other's files.
