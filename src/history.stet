@@ -168,6 +168,18 @@ pub spec fn has_edit(events: [Event]) -> Bool {
   any event in events { is_edit(event) }
 }
 
+// The file was read, or the opening before this event was neither written through nor one that
+// made an empty file.
+spec fn shows_use(events: [Event], at: Int) -> Bool {
+  made_empty_file = events.get(at - 2) == :created and events.get(at) == :closed_writable
+  events.get(at) is some(:read_from | :closed_read_only)
+    or (events.get(at - 1) == :opened and events.get(at) != :written and not made_empty_file)
+}
+
+pub spec fn is_only_opened_to_write(events: [Event]) -> Bool {
+  events.last() != :opened and every at in 0..events.size { not shows_use(events, at) }
+}
+
 // What a history says about the events that it has recorded, which it doesn't keep.
 pub spec fn History.sums_up(self, events: [Event]) -> Bool {
   (if has_edit_after_reading(events) { @was_edited_late })

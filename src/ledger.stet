@@ -78,6 +78,12 @@ pub spec fn Ledger.events_at(self, path: Text) -> [Event] {
   if @sources.get(path) is some(source) { source.events } else { [] }
 }
 
+// The file was there neither at the start nor at the end, or some stage generates it.
+spec fn Ledger.lets_off(self, path: Text, source: Source) -> Bool {
+  (not source.existed_at_start and source.sighting is none)
+    or any stage in @plan.stages { stage.generates(path) }
+}
+
 pub fn Ledger.new(take plan: Plan) -> Ledger { Ledger { plan } }
 
 pub fn Ledger.record(edit self, path: Str, event: Event) {
@@ -302,6 +308,19 @@ pub fn Ledger.judge(self) -> Judgment {
     every stage: Size {
       if @plan.is_source_of(path, stage) and history.has_edit_after_overlap(@events_at(path)) {
         result.verdict is not :clean and result.repeat.has(stage)
+      }
+    }
+  }
+
+  // If a source is changed and nothing opens it except to write it, no stage that it feeds is kept.
+  claim every path, source in @sources {
+    if history.has_edit(source.events)
+        and history.is_only_opened_to_write(source.events)
+        and not @lets_off(path, source) {
+      every stage: Size {
+        if @plan.is_source_of(path, stage) {
+          result.verdict is not :clean and result.repeat.has(stage)
+        }
       }
     }
   }

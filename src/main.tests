@@ -1,5 +1,5 @@
 // Draws a list of stages and what happens during the build, runs the whole command on them, and
-// compares its verdict with a model that's written from SPEC.md and shares no code with it.
+// compares its verdict with a model that's written from the rules and shares no code with it.
 import exec { FakeExec, FakeStreams, Script, Scripts }
 import json { Json }
 import sim
@@ -25,8 +25,10 @@ table Folder | path: Str {
   out_1      | "out/s1"
 }
 
+// Every file is there at the start, except a new source.
 table Name     | text: Str {
   source       | "a.c"
+  new_source   | "b.c"
   object       | "a.o"
   other_object | "b.o"
   swap         | "a.swp"
@@ -115,15 +117,23 @@ fn is_built_from(stages: [DrawnStage], at: Int, origin: Int) -> Bool {
 
 // What really happened, as somebody who saw everything would tell it.
 data Truth {
-  missing: Set<File> = Set(),
+  missing: Set<File>,
   opened: Set<File> = Set(),
+  edited: Set<File> = Set(),
   edited_late: Set<File> = Set(),
   edited_unseen: Set<File> = Set(),
   has_lost_events: Bool = false,
 }
 
 fn Truth.note_edit(edit self, file: File) {
+  @edited.add(file)
   if @opened.has(file) { @edited_late.add(file) } else { @edited_unseen.swap_remove(file) }
+}
+
+fn Truth.may_have_skipped(self, stages: [DrawnStage], file: File) -> Bool {
+  came_and_went = file.name is :new_source and @missing.has(file)
+  is_generated = any at in 0..stages.size { generates(stages, at, file) }
+  @edited.has(file) and not @opened.has(file) and not came_and_went and not is_generated
 }
 
 data Outcome { last_lines: List<Text>, exit_code: u8 }
@@ -132,8 +142,11 @@ fn expected_outcome(stages: [DrawnStage], truth: Truth, has_succeeded: Bool) -> 
   var is_mixed = false, repeat = Set<Int>()
   for at in 0..stages.size {
     is_tainted = truth.edited_late.any(file => is_source(stages, at, file))
-    is_in_doubt =
-      truth.has_lost_events or truth.edited_unseen.any(file => is_source(stages, at, file))
+    is_in_doubt = truth.has_lost_events or all_files().any(file => {
+      is_source(stages, at, file)
+        and (truth.edited_unseen.has(file) or truth.may_have_skipped(stages, file))
+    })
+
     if is_tainted { is_mixed = true }
     if is_tainted or is_in_doubt { repeat.add(at) }
   }
@@ -161,7 +174,7 @@ fn expected_outcome(stages: [DrawnStage], truth: Truth, has_succeeded: Bool) -> 
 
 // Takes the steps on the disk, and sends the events that Linux would.
 fn play(files: [File], steps: [Step]) -> Truth {
-  var truth = Truth {}
+  var truth = Truth { missing: Set.of(files.filter(file => file.name is :new_source)) }
   for number, step in steps {
     contents = "x".repeat(number + 1)
     match step {
@@ -222,7 +235,10 @@ fn check_against_model(
   steps: [Step],
   has_succeeded: Bool,
 ) -> Outcome {
-  for file in all_files() { Fs.write_file(file.path(), "") }
+  for file in all_files() {
+    if file.name is not :new_source { Fs.write_file(file.path(), "") }
+  }
+
   for at in 0..stages.size { io.make_folders("/fw/own/s{at}") }
   Fs.write_file("/fw/stages.json", json.encode(listing(stages)))
 
