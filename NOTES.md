@@ -5,10 +5,6 @@
   ordinary user who opened a file. So anyone's opening counts, apart from the one that an edit is
   written through. An editor that loads a file during the build, or `sed -i`, therefore makes its
   own edit a late one. That can cost a needless repeat, but never hides a mixed build.
-- **Should an edit to a file that the build never opens taint?** By SPEC.md it doesn't. But `make`
-  may have judged the file up to date from its time alone, just before the edit. The report lists
-  such files apart, and the verdict ignores them. So an incremental build can be called clean with
-  an old a.o beside a new b.o. Giving unknown for such edits would close this.
 - **Is it worth a watch on every source to see all hard links?** One that the build makes outside
   the watched folders, as by `ln a.c /tmp`, is missed if the source is then replaced, or is edited
   once the link has gone. The build can be called clean that way, with the file listed as never
@@ -29,10 +25,12 @@
 ## Rules that must always hold
 1. If I change a source after it was first opened, its stage is tainted, even if I put the bytes
    back.
-2. If I only save a source before its first use, nothing is tainted.
+2. If I only save a source before its first use, and it's opened afterwards, nothing is tainted.
 3. I'm told to repeat every stage that's in question and every stage built from one, and no other.
 4. A stage's declared generated files never taint that stage.
 5. If events were lost, the build is never called clean.
+6. If I change a source during the build and nothing ever opens it, the build isn't called clean, and
+   no stage that it feeds is kept. That alone never makes a build mixed.
 
 ## Other rules
 - Mixed outranks unknown. A mixed build's stages to repeat include those that are only in doubt.
@@ -54,7 +52,8 @@
   on the way to the target counts as a target too.
 - Changing a source that's a symbolic link, or that has other hard links, puts its stages in doubt
   even if it wasn't seen to be opened. So does changing a link on the way to an input. A link to a
-  name in its own folder that hasn't existed, such as an editor's lock, is let off.
+  name in its own folder that hasn't existed, such as an editor's lock, is let off this doubt. If
+  it's there at the start or the end, changing it is still an unopened edit.
 - Doubts that are known before the build starts are printed as warnings, and the build still runs.
 - The list of stages is refused if it has an unknown key, a name that's repeated or isn't one word, a
   stage with neither `inputs` nor `from`, a tree that's ignored, an input that its own stage wholly

@@ -46,11 +46,21 @@ The report follows the build's own output, and always ends with those two lines.
 
 | Exit code | Meaning |
 |-|-|
-| 0 | **clean:** no source changed after its first opening, and the build succeeded |
+| 0 | **clean:** no source changed after its first opening or without one, and the build succeeded |
 | 1 | **mixed:** a source was written, replaced or removed after its first opening |
-| 3 | **unknown:** no late edit was seen, but one could have been missed. The report says why |
+| 3 | **unknown:** no late edit was seen, but the build may have skipped an edit, or a late one could have been missed. The report says why |
 | 4 | clean, but the build failed |
 | 2 | the build couldn't be started, or the report couldn't be written |
+
+An early save is harmless only if the source is opened afterwards, since `make` may already have
+found it up to date. So a source that's written, added, replaced or removed, and never opened except
+to be written, puts the stages that it feeds in doubt, even if its bytes are put back:
+
+    src/a.c: changed and never opened, so the build may have skipped it [apps]
+
+A file is let off if it's there neither at the start nor at the end, if any stage generates it, or if
+it's ignored. **So list documents, and editors' backups, swap files and locks, in `ignore`,** as in
+`["**/*.md", "**/*~", "**/*.swp", "**/.#*"]`, or saving one will make the build unknown.
 
 ## The list of stages
 List the stages in build order. Paths start from the folder that the list is in.
@@ -73,9 +83,9 @@ sources, so rewriting one after it's been read, as `strip` does, taints it. So p
 ## What it can't see
 - **Who opened a file.** Any program's opening counts as a use. An edit by `sed -i`, or in an editor
   that loaded the file during the build, is late even if the build hadn't reached the file.
-- **A file that `make` skips.** Looking at a file's time isn't an opening. If an incremental build
-  finds a file up to date and you then edit it, the verdict is still clean. So read the report's
-  "Edited and never opened", and build again if it lists a source.
+- **A file that `make` skips, if it's opened later.** Looking at a file's time isn't an opening. If
+  `make` skips a file, you edit it, and something opens it afterwards, as another stage does with a
+  shared header, the verdict is still clean. Even `touch` opens it.
 - **What follows the command's exit,** such as work that it left in the background.
 - **Writes with no event,** as from another machine. The files' change times are compared at the
   end, which gives unknown. That can miss a write within moments of the start or of an early edit,
@@ -108,9 +118,13 @@ For any list of stages and any series of events:
   close, or a read straight after an opening.
 - **An opening counts before anything is read.** If it's followed at once by a second opening or by
   the file's replacement, an edit from then on rules out clean and repeats those stages.
-- **Early saves are harmless.** A source that's saved, one save after another, and from then on only
-  read, is never held against a stage for its events. If all the sources are like that and there's
+- **An unopened edit rules out clean.** If a source has an event for a change, is never opened except
+  to be written, and isn't let off, the verdict isn't clean and each stage that it feeds is repeated.
+- **Early saves are harmless once the source is opened.** A source that's saved, one save after
+  another, then opened, and from then on only read, is never held against a stage for its events. Nor
+  is one that's only read, or that's saved and let off. If all the sources are like that and there's
   no gap, the verdict is clean. A gap is any other doubt, such as a folder that can't be watched.
+  Such saves never make a build mixed, even if no opening follows.
 - **Generated files don't taint their stage.** A file's events are held only against stages that it
   feeds and that don't generate it, and only an edit of a source makes a build mixed.
 - **Nothing that was noticed is dropped.** An event or a gap is never forgotten. Every gap, and every
@@ -128,6 +142,7 @@ follows from those histories. It's also proved that events are taken once more a
   report shows the ledger's own verdict, when no events were lost.
 - Which folders are watched, and noticing gaps other than an overflow: new and moved folders, links,
   and changes that have no event. That no gap is recorded needlessly.
+- Whether a file was there at the start or at the end, and which cause a doubt is given.
 - Matching patterns, and working out which stages are built from each other's files.
 - Other orders of events, such as a writer that reads back its work, or openings that were merged.
 - Reading the list of stages, passing on signals, and the report's words.

@@ -43,6 +43,11 @@ pub fn History.is_suspect(self) -> Bool {
   @was_edited_late or @was_writable_late or @had_unplaced_reader
 }
 
+// A late edit followed an opening, even one that has left no other trace.
+pub fn History.has_unopened_edit(self) -> Bool {
+  @was_edited and not @was_edited_late and not @was_opened()
+}
+
 pub fn History.record(edit self, event: Event) {
   claim every earlier: [Event] {
     if (old self).sums_up(earlier) { @sums_up(earlier + [event]) }
@@ -164,6 +169,10 @@ pub spec fn is_only_saved_before_use(events: [Event]) -> Bool {
   phase_after(events) is not :disorderly
 }
 
+pub spec fn is_opened_after_saves(events: [Event]) -> Bool {
+  phase_after(events) is :open | :open_new | :in_use
+}
+
 pub spec fn has_edit(events: [Event]) -> Bool {
   any event in events { is_edit(event) }
 }
@@ -185,8 +194,10 @@ pub spec fn History.sums_up(self, events: [Event]) -> Bool {
   (if has_edit_after_reading(events) { @was_edited_late })
     and (if has_edit_after_overlap(events) { @is_suspect() })
     and (if is_only_saved_before_use(events) { not @is_suspect() })
-    and (if @was_edited or @was_edited_late { has_edit(events) })
+    and @was_edited == has_edit(events)
+    and (if @was_edited_late { @was_edited })
     and @remembers_uses(events)
+    and @invents_no_use(events)
     and @fits(phase_after(events))
 }
 
@@ -195,6 +206,14 @@ spec fn History.remembers_uses(self, events: [Event]) -> Bool {
     (if is_reading(events, at) { @is_used })
       and (if is_overlap(events, at) { @is_used or @unexplained > 1 or @is_suspect() })
   }
+}
+
+spec fn History.invents_no_use(self, events: [Event]) -> Bool {
+  if any at in 0..events.size { shows_use(events, at) } { return true }
+  openings = if events.last() == :opened { 1 } else { 0 }
+  not @is_used
+    and @unexplained == openings
+    and (if events.get(events.size - 1 - openings) == :created { @is_new and not @has_writer })
 }
 
 spec fn History.fits(self, phase: Phase) -> Bool {

@@ -67,8 +67,6 @@ pub data Summary {
   findings: List<Finding> = [],
   // The sources that were edited only before their first use.
   early_edits: List<Text> = [],
-  // The sources that were edited and never opened.
-  unused_edits: List<Text> = [],
   // There's one for each stage.
   activity: List<Activity>,
 }
@@ -82,6 +80,12 @@ pub spec fn Ledger.events_at(self, path: Text) -> [Event] {
 spec fn Ledger.lets_off(self, path: Text, source: Source) -> Bool {
   (not source.existed_at_start and source.sighting is none)
     or any stage in @plan.stages { stage.generates(path) }
+}
+
+spec fn Ledger.is_edited_and_never_opened(self, path: Text, source: Source) -> Bool {
+  history.has_edit(source.events)
+    and history.is_only_opened_to_write(source.events)
+    and not @lets_off(path, source)
 }
 
 pub fn Ledger.new(take plan: Plan) -> Ledger { Ledger { plan } }
@@ -226,6 +230,16 @@ fn Source.cause(self) -> Cause? {
   if @history.had_unplaced_reader { :unplaced_reader } else { none }
 }
 
+// `make` judges a file by its time alone, so it may have skipped this one just before the edit.
+fn Ledger.may_have_skipped(self, path: Str, source: Source) -> Bool {
+  claim if @is_edited_and_never_opened(path, source) { result or source.history.was_edited_late }
+  claim if result { not @is_harmless(path, source) }
+
+  source.history.has_unopened_edit()
+    and (source.existed_at_start or source.sighting is not none)
+    and @plan.makers(path).is_empty()
+}
+
 // Whether one of the findings holds this path against this stage.
 pub spec fn blames(findings: [Finding], cause: Cause, path: Text, stage: Size) -> Bool {
   any finding in findings {
@@ -233,12 +247,22 @@ pub spec fn blames(findings: [Finding], cause: Cause, path: Text, stage: Size) -
   }
 }
 
-// The finding is about a source that wasn't just saved early, and names only the stages that it's a
-// source of. So it names none that generates the file.
+// The source was only saved before its first use. If it was saved at all, it was then opened, or
+// it's let off.
+spec fn Ledger.is_harmless(self, path: Text, source: Source) -> Bool {
+  history.is_only_saved_before_use(source.events)
+    and (not history.has_edit(source.events)
+      or history.is_opened_after_saves(source.events)
+      or @lets_off(path, source))
+}
+
+// The finding is about a source that isn't harmless, and names only the stages that it's a source
+// of. So it names none that generates the file.
 spec fn Ledger.has_events_for(self, finding: Finding) -> Bool {
-  events = @events_at(finding.path)
-  not history.is_only_saved_before_use(events)
-    and (if finding.cause is :late_edit { history.has_edit(events) })
+  source = @sources.get(finding.path) else return false
+  not @is_harmless(finding.path, source)
+    and (if finding.cause is :late_edit { history.has_edit(source.events) })
+    and (if history.is_only_saved_before_use(source.events) { finding.cause is :unopened_edit })
     and every stage in finding.stages { @plan.is_source_of(finding.path, stage) }
 }
 
@@ -274,6 +298,12 @@ pub fn Ledger.findings(self) -> List<Finding> {
     }
   }
 
+  claim every path, source in @sources {
+    if @is_edited_and_never_opened(path, source) {
+      any finding in result { finding.path == path and finding.stages == source.consumers }
+    }
+  }
+
   // Nothing is made up.
   claim every finding in result {
     @gaps.get((finding.cause, finding.path)) == finding.stages or @has_events_for(finding)
@@ -281,8 +311,14 @@ pub fn Ledger.findings(self) -> List<Finding> {
 
   var found = List<Finding>()
   for path, source in @sources {
+    invariant every finding in found { @has_events_for(finding) }
+
     if source.cause() is some(cause) {
       found.push(Finding { cause, path, stages: source.consumers })
+    }
+
+    if @may_have_skipped(path, source) {
+      found.push(Finding { cause: :unopened_edit, path, stages: source.consumers })
     }
   }
 
@@ -314,9 +350,7 @@ pub fn Ledger.judge(self) -> Judgment {
 
   // If a source is changed and nothing opens it except to write it, no stage that it feeds is kept.
   claim every path, source in @sources {
-    if history.has_edit(source.events)
-        and history.is_only_opened_to_write(source.events)
-        and not @lets_off(path, source) {
+    if @is_edited_and_never_opened(path, source) {
       every stage: Size {
         if @plan.is_source_of(path, stage) {
           result.verdict is not :clean and result.repeat.has(stage)
@@ -336,10 +370,14 @@ pub fn Ledger.judge(self) -> Judgment {
       and every stage in 0..@plan.stages.size { result.repeat.has(stage) }
   }
 
-  // Saving sources before their first use does no harm, whatever happens to any other file.
-  claim if @gaps.is_empty()
-      and every path, _ in @sources { history.is_only_saved_before_use(@events_at(path)) } {
+  // Saving sources before their first use does no harm if they're opened afterwards, whatever
+  // happens to any other file. Even if they aren't, it never makes the build mixed.
+  claim if @gaps.is_empty() and every path, source in @sources { @is_harmless(path, source) } {
     result.verdict is :clean and result.repeat.is_empty()
+  }
+
+  claim if every path, _ in @sources { history.is_only_saved_before_use(@events_at(path)) } {
+    result.verdict is not :mixed
   }
 
   // No stage is kept if one in its `from` is repeated.
@@ -366,15 +404,12 @@ pub fn Ledger.summary(self) -> Summary {
       for stage in source.consumers { summary.activity[stage].sources_opened += 1 }
     }
 
-    // A generated file is expected to be written, and an editor's temporary file isn't news.
-    if not source.history.was_edited or source.cause() is not none or @outputs.has(path) {
-      continue
-    }
-
-    if source.history.was_opened() {
+    // A generated file is expected to be written.
+    if source.history.was_edited
+        and source.history.was_opened()
+        and source.cause() is none
+        and not @outputs.has(path) {
       summary.early_edits.push(path)
-    } else if source.existed_at_start or source.sighting is not none {
-      summary.unused_edits.push(path)
     }
   }
 

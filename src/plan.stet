@@ -110,7 +110,11 @@ fn Plan.is_known_to(self, stage: Stage, path: Str) -> Bool {
     or stage.origins.any(origin => @stages[origin].generates(path))
 }
 
-pub fn Plan.makers(self, path: Str) -> List<Size> { @stages_where(stage => stage.generates(path)) }
+pub fn Plan.makers(self, path: Str) -> List<Size> {
+  claim result.is_empty() == not any stage in @stages { stage.generates(path) }
+
+  @stages_where(stage => stage.generates(path))
+}
 
 pub fn Plan.all_stages(self) -> List<Size> { @stages_where(_ => true) }
 

@@ -21,10 +21,6 @@ pub fn render(plan: Plan, folder: Str, summary: Summary, judgment: Judgment) -> 
   repeat = names(plan, judgment.repeat.sorted()).map(name => " {name}").join("")
 
   section("Edited before first use", summary.early_edits.map(path => shown(folder, path)).sorted())
-    + section(
-      "Edited and never opened",
-      summary.unused_edits.map(path => shown(folder, path)).sorted(),
-    )
     + section("Edited too late", late.map(finding => describe(plan, folder, finding)).sorted())
     + section("In doubt", doubts.map(finding => describe(plan, folder, finding)).sorted())
     + section("Stages", stages)

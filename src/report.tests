@@ -12,9 +12,9 @@ test "a report has the edits, the doubts, the stages and the verdict" {
     findings: [
       Finding { cause: :writable_late, path: "/opt/sdk/a.h", stages: [1, 2] },
       Finding { cause: :late_edit, path: "/fw/apps/httpd.c", stages: [1] },
+      Finding { cause: :unopened_edit, path: "/fw/rootfs/motd", stages: [2] },
     ],
     early_edits: ["/fw/linux/b.c", "/fw/linux/a.c"],
-    unused_edits: ["/fw/rootfs/motd"],
     activity: [
       Activity { sources_opened: 12, outputs_written: 3 },
       Activity { sources_opened: 1, outputs_written: 1 },
@@ -26,12 +26,11 @@ test "a report has the edits, the doubts, the stages and the verdict" {
     Edited before first use:
       linux/a.c
       linux/b.c
-    Edited and never opened:
-      rootfs/motd
     Edited too late:
       apps/httpd.c: changed after it was first opened [apps]
     In doubt:
       /opt/sdk/a.h: open for writing after it was first opened [apps, image]
+      rootfs/motd: changed and never opened, so the build may have skipped it [image]
     Stages:
       kernel  keep    12 sources opened, 3 outputs written
       apps    repeat  1 source opened, 1 output written

@@ -33,6 +33,10 @@ fn Watcher.findings(edit self) -> List<Finding> {
   @ledger.findings()
 }
 
+fn unopened_edit(path: Str, stages: [Size]) -> Finding {
+  Finding { cause: :unopened_edit, path, stages }
+}
+
 test "the trees are watched, along with the folders above them" {
   _ = Watcher.start(firmware())
   expect Inotify.ids.keys().sorted().join(" ")
@@ -105,6 +109,18 @@ test "a change with no event is found at the end" {
   watcher.audit()
   expect watcher.findings()
     == [Finding { cause: :unreported_change, path: "/fw/apps/httpd.c", stages: [1] }]
+}
+
+test "an unopened edit doesn't hide a later change that had no event" {
+  var watcher = Watcher.start(firmware())
+  save("/fw/apps/httpd.c")
+  watcher.catch_up()
+  Fs.write_file("/fw/apps/httpd.c", "from another machine")
+  watcher.audit()
+  expect watcher.findings() == [
+    unopened_edit("/fw/apps/httpd.c", [1]),
+    Finding { cause: :unreported_change, path: "/fw/apps/httpd.c", stages: [1] },
+  ]
 }
 
 test "using a file after the build's end doesn't excuse a change that had no event" {
@@ -202,8 +218,10 @@ test "a link among the sources is in doubt once it's removed or replaced, though
   io.remove("/fw/apps/alias.c")
   Inotify.send("/fw/apps/alias.c", [in_delete])
   if each(true, false) { save("/fw/apps/alias.c") }
-  expect watcher.findings()
-    == [Finding { cause: :unseen_uses, path: "/fw/apps/alias.c", stages: [1] }]
+  expect watcher.findings() == [
+    unopened_edit("/fw/apps/alias.c", [1]),
+    Finding { cause: :unseen_uses, path: "/fw/apps/alias.c", stages: [1] },
+  ]
 }
 
 fn remove(path: Str) {
@@ -211,10 +229,12 @@ fn remove(path: Str) {
   Inotify.send(path, [in_delete])
 }
 
+// This leaves out the doubt about an unopened edit, which would hide the lack of any other.
 fn Watcher.questions_stage(edit self, stage: Size) -> Bool {
   @catch_up()
   @audit()
-  @ledger.judge().repeat.has(stage)
+  others = @ledger.findings().filter(finding => finding.cause is not :unopened_edit)
+  verdict.judge(@ledger.plan.built_from(), others).repeat.has(stage)
 }
 
 // Where /fw/linux/link points, and the file that the build reads by way of it.
@@ -275,13 +295,25 @@ test "a link that the build has followed can't be changed unnoticed, whenever it
   if was_followed and not has_link { expect watcher.questions_stage(0) }
 }
 
-test "an editor's lock, whose target never appears, can go while the build reads the files beside it" {
-  file_details.make_symlink("me@here.1", "/fw/apps/.#httpd.c")
+test "an editor's lock, whose target never appears, is in doubt only if it was there at the start" {
+  lock = "/fw/apps/.#httpd.c"
+  was_there = each(true, false)
+  if was_there {
+    file_details.make_symlink("me@here.1", system.any_path(lock))
+  }
+
   var watcher = Watcher.start(firmware())
+  if not was_there {
+    file_details.make_symlink("me@here.1", system.any_path(lock))
+    Inotify.send(lock, [in_create])
+    watcher.catch_up()
+  }
+
   save("/fw/apps/httpd.c")
   compile("/fw/apps/httpd.c")
-  remove("/fw/apps/.#httpd.c")
+  remove(lock)
   expect not watcher.questions_stage(1)
+  expect watcher.findings() == if was_there { [unopened_edit(lock, [1])] } else { [] }
 }
 
 // A second name for /fw/apps/httpd.c, in each kind of folder that's watched.
@@ -421,7 +453,7 @@ test "a folder that moves away is no longer watched" {
   var watcher = Watcher.start(firmware())
   Inotify.refusals["/fw/linux"] = enoent
   Inotify.send("/fw/linux", [in_moved_from | in_isdir])
-  expect watcher.findings() == []
+  expect watcher.findings() == [unopened_edit("/fw/linux/net/ip.c", [0])]
   expect not Inotify.ids.has("/fw/linux") and not Inotify.ids.has("/fw/linux/net")
 }
 

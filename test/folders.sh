@@ -34,7 +34,10 @@ scenario 'a used folder that is moved away and back'
 expect_verdict mixed 'apps image' 'cat apps/httpd.c; mv apps away; mv away apps'
 
 scenario 'an unused folder that is moved away'
-expect_verdict clean '' 'mv apps away; cat away/httpd.c; echo new > away/httpd.c'
+expect_verdict unknown 'apps image' 'mv apps away; cat away/httpd.c; echo new > away/httpd.c'
+[ "$(grep '^  apps[/:]' stdout)" = \
+  '  apps/httpd.c: changed and never opened, so the build may have skipped it [apps]' ] ||
+  give_up 'expected just that doubt'
 
 scenario 'a folder above a used file is moved'
 expect_verdict mixed image 'echo 1 > out/apps/httpd; cat out/apps/httpd; mv out out.old'
@@ -52,6 +55,7 @@ AT_FDCWD, RENAME_EXCHANGE = -100, 2
 assert ctypes.CDLL(None).renameat2(AT_FDCWD, b"spare", AT_FDCWD, b"apps", RENAME_EXCHANGE) == 0
 END
 expect_verdict unknown 'apps image' 'python3 swap.py; cat spare/httpd.c; echo new > spare/httpd.c'
+expect_line '  apps: appeared and changed before it could be watched [apps]'
 
 scenario 'an ignored folder'
 expect_verdict clean '' 'paused sh -c "mkdir apps/.git; cd apps/.git; echo 1 > a; cat a; echo 2 > a"'

@@ -49,6 +49,10 @@ repeat:${2:+ $2}" ] || give_up "expected $1, and to repeat '$2'"
 expect_line() { grep -qxF -- "$1" stdout || give_up "expected the line '$1'"; }
 expect_error() { grep -qF -- "$1" stderr || give_up "expected the message '$1'"; }
 
+# expect_unopened PATH STAGES, and the same for the doubt about a link.
+expect_unopened() { expect_line "  $1: changed and never opened, so the build may have skipped it [$2]"; }
+expect_unseen_uses() { expect_line "  $1: changed, and as a link it can be used without being seen [$2]"; }
+
 # For a build's script: `watched FOLDER` waits until the program has a watch on the folder and has
 # gone back to waiting, and `paused COMMAND...` runs a command while the program is stopped.
 tools='

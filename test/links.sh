@@ -15,6 +15,8 @@ scenario 'a link that is pointed elsewhere'
 echo other > rootfs/other
 ln -s motd rootfs/issue
 expect_verdict unknown image 'cat rootfs/issue; ln -sf other rootfs/issue'
+expect_unseen_uses rootfs/issue image
+expect_unopened rootfs/issue image
 
 scenario "an editor's lock, which is a link to nothing"
 expect_verdict clean '' 'ln -s me@here.1 "apps/.#httpd.c"; sleep 0.2; rm "apps/.#httpd.c"'
@@ -42,6 +44,7 @@ scenario 'a link that begins to work during the build, and is then replaced'
 ln -s ../out/kernel/vmlinux rootfs/boot
 expect_verdict unknown image '
   echo 1 > out/kernel/vmlinux; cat rootfs/boot; rm rootfs/boot; echo 2 > rootfs/boot'
+expect_unseen_uses rootfs/boot image
 
 scenario 'an input that is a link'
 mv apps apps-1
@@ -50,6 +53,7 @@ ln -s apps-1 apps
 expect_verdict clean '' 'cat apps/httpd.c'
 expect_verdict mixed 'apps image' 'cat apps/httpd.c; echo new > apps-1/httpd.c'
 expect_verdict unknown 'apps image' 'ln -sfn apps-2 apps; cat apps/httpd.c; ln -sfn apps-1 apps'
+expect_unseen_uses apps apps
 
 scenario 'a link that appears above an input'
 mv out scratch
@@ -60,15 +64,19 @@ scenario 'a source that is used through a hard link'
 ln rootfs/motd staged
 expect_verdict clean '' 'cat staged'
 expect_verdict unknown image 'cat staged; sleep 0.1; echo new > rootfs/motd'
+expect_unseen_uses rootfs/motd image
 expect_verdict unknown image 'ln Makefile copy; cat copy; sleep 0.1; echo new > Makefile'
+expect_unseen_uses Makefile image
 
 scenario 'sources that are staged by hard links in an output tree'
 expect_verdict unknown 'apps image' '
   cp -al apps out/kernel/staged; watched out/kernel/staged; cat out/kernel/staged/httpd.c
   rm -r out/kernel/staged; echo new > apps/httpd.c'
+expect_unseen_uses apps/httpd.c apps
 expect_verdict unknown 'apps image' '
   ln apps/httpd.c out/kernel; cat out/kernel/httpd.c
   watched out/kernel; echo new > new; mv new apps/httpd.c'
+expect_unseen_uses apps/httpd.c apps
 
 scenario 'a new source that gets the inode of a file that had hard links'
 expect_verdict clean '' '
@@ -77,6 +85,7 @@ expect_verdict clean '' '
 
 scenario 'a link that takes the place of a new folder before it is watched'
 expect_verdict unknown image 'paused sh -c "mkdir rootfs/etc; rmdir rootfs/etc; ln -s ../apps rootfs/etc"'
+expect_line '  rootfs/etc: appeared and changed before it could be watched [image]'
 
 scenario 'a list of stages that is a link'
 mkdir elsewhere

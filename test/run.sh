@@ -39,9 +39,10 @@ expect_verdict clean '' '
   echo new > new; mv new rootfs/motd; cat rootfs/motd; echo late >&3'
 
 scenario 'edits to files that are never opened'
-expect_verdict clean '' 'echo new > apps/.saving; mv apps/.saving apps/httpd.c; rm rootfs/motd'
-[ "$(sed -n '/^Edited and never opened:/,/^Stages:/p' stdout | tr -d '\n')" = \
-  'Edited and never opened:  apps/httpd.c  rootfs/motdStages:' ] || give_up 'expected two edits'
+expect_verdict unknown 'apps image' 'echo new > apps/.saving; mv apps/.saving apps/httpd.c; rm rootfs/motd'
+expect_unopened apps/httpd.c apps
+expect_unopened rootfs/motd image
+[ "$(grep -c 'never opened' stdout)" = 2 ] || give_up 'expected two edits'
 
 scenario 'a change of mode or time'
 expect_verdict clean '' 'chmod +x rootfs/motd; touch Makefile; cat rootfs/motd Makefile'
