@@ -44,8 +44,11 @@ expect_verdict mixed image 'echo 1 > out/apps/httpd; cat out/apps/httpd; mv out 
 
 scenario 'a folder that is moved in'
 mkdir etc
-echo 1 > etc/a
+echo 1 | tee etc/a > etc/b
 expect_verdict unknown image 'mv etc rootfs; watched rootfs/etc; cat rootfs/etc/a'
+expect_line '  rootfs/etc: appeared and changed before it could be watched [image]'
+expect_unopened rootfs/etc/b image
+[ "$(grep -c 'never opened' stdout)" = 1 ] || give_up 'expected one unopened source'
 
 scenario 'an unused folder that is swapped for another in one step, and then edited where it went'
 cp -r apps spare

@@ -45,6 +45,7 @@ expect_unopened rootfs/motd image
 [ "$(grep -c 'never opened' stdout)" = 2 ] || give_up 'expected two edits'
 
 scenario 'a change of mode or time'
+expect_verdict clean '' 'chmod +x apps/httpd.c; touch linux/main.c; : >> Makefile'
 expect_verdict clean '' 'chmod +x rootfs/motd; touch Makefile; cat rootfs/motd Makefile'
 expect_verdict unknown image 'cat rootfs/motd; sleep 0.1; chmod -x rootfs/motd'
 expect_line '  rootfs/motd: changed with no write reported [image]'
@@ -70,6 +71,9 @@ with open("rootfs/motd", "r+b") as file, mmap.mmap(file.fileno(), 0) as contents
     contents[:3] = b"new"
 END
 expect_verdict unknown image 'cat rootfs/motd; python3 poke.py'
+expect_verdict clean '' 'python3 poke.py; cat rootfs/motd'
+expect_verdict unknown image 'sleep 0.1; python3 poke.py'
+expect_unopened rootfs/motd image
 
 scenario 'a write that has no event here, with the bytes and the time put back'
 cp -p rootfs/motd saved
