@@ -375,6 +375,58 @@ test "a source that was used by another name can't be changed unnoticed, and oth
 
 fn announce_folder(path: Str) { Inotify.send(path, [in_create | in_isdir]) }
 
+// What may be done to a source before its first use, and whether that's an edit.
+table Deed        | is_edit: Bool {
+  saving          | true
+  renaming_over   | true
+  mapped_writing  | true
+  adding          | true
+  adding_a_folder | true
+  changing_mode   | false
+  touching        | false
+  opening_idly    | false
+}
+
+fn Deed.carry_out(self) -> Text {
+  path = match self {
+    :adding => "/fw/apps/new.c"
+    :adding_a_folder => "/fw/apps/ssh/new.c"
+    else => "/fw/apps/httpd.c"
+  }
+
+  if self is not :opening_idly { Fs.write_file(path, "restamped") }
+  match self {
+    :saving => Inotify.send(path, [in_open, in_modify, in_close_write])
+    :renaming_over => Inotify.send(path, [in_moved_to])
+    :mapped_writing | :opening_idly => Inotify.send(path, [in_open, in_close_write])
+    :adding => Inotify.send(path, [in_create, in_open, in_close_write])
+    :adding_a_folder => announce_folder("/fw/apps/ssh")
+    :changing_mode => Inotify.send(path, [in_attrib])
+    :touching => Inotify.send(path, [in_open, in_attrib, in_close_write])
+  }
+
+  path
+}
+
+test "a source is listed as never opened exactly if it was edited, by any means, and then left" (
+  deed: Deed,
+  had_new_mode: Bool,
+) {
+  var watcher = Watcher.start(firmware())
+  if had_new_mode {
+    Fs.write_file("/fw/apps/httpd.c", "a new stamp")
+    Inotify.send("/fw/apps/httpd.c", [in_attrib])
+    watcher.catch_up()
+  }
+
+  path = deed.carry_out()
+  watcher.catch_up()
+  afterwards = each<List<u32>>([], [in_open], [in_open, in_access, in_close_nowrite])
+  Inotify.send(path, afterwards)
+  expect watcher.findings().filter(finding => finding.cause is not :watched_late)
+    == if deed.is_edit and afterwards.is_empty() { [unopened_edit(path, [1])] } else { [] }
+}
+
 fn watched_late(path: Str, stages: [Size]) -> Finding {
   Finding { cause: :watched_late, path, stages }
 }
