@@ -43,6 +43,8 @@
   not they do.
 - Moving a folder replaces every file in it. A file that's created, read and removed among a stage's
   sources taints the stage, unless it's generated or ignored.
+- A file that's found in a new folder counts as added. Unless it's then seen to be opened, it's listed
+  as never opened, beside the doubt about its folder.
 - Listing a folder, or looking at a file's time, isn't a use.
 - An opening for writing after a source's first use puts its stages in doubt even if no write is
   seen. So does a change of its mode or times then, or a new hard link to it at any time (but see

@@ -85,7 +85,8 @@ sources, so rewriting one after it's been read, as `strip` does, taints it. So p
   that loaded the file during the build, is late even if the build hadn't reached the file.
 - **A file that `make` skips, if it's opened later.** Looking at a file's time isn't an opening. If
   `make` skips a file, you edit it, and something opens it afterwards, as another stage does with a
-  shared header, the verdict is still clean. Even `touch` opens it.
+  shared header, the verdict is still clean. Even `touch` opens it. A write through a mapping is taken
+  for such an opening if it follows another edit, or comes within moments of a change of mode or times.
 - **What follows the command's exit,** such as work that it left in the background.
 - **Writes with no event,** as from another machine. The files' change times are compared at the
   end, which gives unknown. That can miss a write within moments of the start or of an early edit,
@@ -118,8 +119,9 @@ For any list of stages and any series of events:
   close, or a read straight after an opening.
 - **An opening counts before anything is read.** If it's followed at once by a second opening or by
   the file's replacement, an edit from then on rules out clean and repeats those stages.
-- **An unopened edit rules out clean.** If a source has an event for a change, is never opened except
-  to be written, and isn't let off, the verdict isn't clean and each stage that it feeds is repeated.
+- **An unopened edit rules out clean.** If a source is seen to change, isn't let off, and has no
+  opening but those that a write straight away goes through or that make an empty file, the verdict
+  isn't clean and each stage that it feeds is repeated.
 - **Early saves are harmless once the source is opened.** A source that's saved, one save after
   another, then opened, and from then on only read, is never held against a stage for its events. Nor
   is one that's only read, or that's saved and let off. If all the sources are like that and there's
@@ -142,7 +144,8 @@ follows from those histories. It's also proved that events are taken once more a
   report shows the ledger's own verdict, when no events were lost.
 - Which folders are watched, and noticing gaps other than an overflow: new and moved folders, links,
   and changes that have no event. That no gap is recorded needlessly.
-- Whether a file was there at the start or at the end, and which cause a doubt is given.
+- Whether a file was there at the start or at the end, and which cause a doubt is given. Finding an
+  unopened edit that has no event: a write through a mapping, or a file that came inside a folder.
 - Matching patterns, and working out which stages are built from each other's files.
 - Other orders of events, such as a writer that reads back its work, or openings that were merged.
 - Reading the list of stages, passing on signals, and the report's words.

@@ -21,6 +21,8 @@ pub type History {
   pub readonly was_writable_late: Bool = false,
   // It had a reader whose opening wasn't reported, and so may have come before the edit.
   pub readonly had_unplaced_reader: Bool = false,
+  // It was read, or closed by a reader. Any other use was an opening for writing.
+  was_read: Bool = false,
   // The openings since the latest edit that are still open.
   unexplained: Size = 0,
   // The opening that the latest write went through is still open.
@@ -38,6 +40,9 @@ pub fn History.new() -> History {
 }
 
 pub fn History.was_opened(self) -> Bool { @is_used or @unexplained > 0 }
+
+// An opening that's still open may be a reader's.
+pub fn History.may_have_reader(self) -> Bool { @was_read or @unexplained > 0 }
 
 pub fn History.is_suspect(self) -> Bool {
   @was_edited_late or @was_writable_late or @had_unplaced_reader
@@ -97,6 +102,7 @@ fn History.after_reading(self) -> History {
   History {
     ..self,
     is_used: true,
+    was_read: true,
     was_edited_late: @was_edited_late or (is_unmatched and not @is_used),
     had_unplaced_reader: @had_unplaced_reader or (is_unmatched and @was_read_while_written),
   }
@@ -212,6 +218,7 @@ spec fn History.invents_no_use(self, events: [Event]) -> Bool {
   if any at in 0..events.size { shows_use(events, at) } { return true }
   openings = if events.last() == :opened { 1 } else { 0 }
   not @is_used
+    and not @was_read
     and @unexplained == openings
     and (if events.get(events.size - 1 - openings) == :created { @is_new and not @has_writer })
 }
@@ -224,6 +231,6 @@ spec fn History.fits(self, phase: Phase) -> Bool {
     :made => not @was_opened() and @is_new
     :open_new => not @is_used and @unexplained == 1 and @is_new
     :open => not @is_used and @unexplained == 1
-    else => @was_opened()
+    else => @was_opened() and @may_have_reader()
   }
 }

@@ -22,6 +22,10 @@ type Source {
   // As of the start, or of its latest change before its first use. It's none if there's no file.
   sighting: Sighting? = none,
   existed_at_start: Bool = false,
+  // Its mode or times were set since it was stamped, which explains a new stamp.
+  has_new_metadata: Bool = false,
+  // It once got a new stamp that wasn't explained in that way.
+  has_new_contents: Bool = false,
   events: ProofOnly<List<Event>> = proof_only([]),
 }
   claim @history.sums_up(@events)
@@ -82,8 +86,10 @@ spec fn Ledger.lets_off(self, path: Text, source: Source) -> Bool {
     or any stage in @plan.stages { stage.generates(path) }
 }
 
+spec fn Source.was_changed(self) -> Bool { history.has_edit(@events) or @has_new_contents }
+
 spec fn Ledger.is_edited_and_never_opened(self, path: Text, source: Source) -> Bool {
-  history.has_edit(source.events)
+  source.was_changed()
     and history.is_only_opened_to_write(source.events)
     and not @lets_off(path, source)
 }
@@ -116,7 +122,9 @@ fn Ledger.expect_new_stamp(edit self, path: Str) {
 // A change of mode or times is harmless only before any opening. If the opening was that of
 // `touch`, its close accounts for the new stamp.
 pub fn Ledger.record_metadata_change(edit self, path: Str) {
-  if @source(path) is some(source) and not source.history.was_opened() { @stale.add(path) }
+  edit source = @source(path) else return
+  source.has_new_metadata = true
+  if not source.history.was_opened() { @stale.add(path) }
 }
 
 pub fn Ledger.take_stale(edit self) -> List<Text> { replace(edit @stale, Set()).keys() }
@@ -149,6 +157,11 @@ pub fn Ledger.note_hard_links(edit self, files: Set<FileId>) {
 
 pub fn Ledger.restamp(edit self, path: Str, sighting: Sighting?) {
   edit source = @source(path) else return
+  is_explained = replace(edit source.has_new_metadata, false)
+  if source.sighting?.stamp != sighting?.stamp and not is_explained {
+    source.has_new_contents = true
+  }
+
   before = replace(edit source.sighting, sighting) else return
   if before.stamp != sighting?.stamp
       and (@could_be_used_unseen(before) or sighting?.has_unseen_uses == true) {
@@ -230,12 +243,22 @@ fn Source.cause(self) -> Cause? {
   if @history.had_unplaced_reader { :unplaced_reader } else { none }
 }
 
+// Only the stamp tells of a file that came inside a folder, or of a write through a mapping, whose
+// opening looks like a use.
+fn Source.has_unopened_edit(self) -> Bool {
+  if @history.was_edited {
+    @history.has_unopened_edit()
+  } else {
+    @has_new_contents and not @history.may_have_reader()
+  }
+}
+
 // `make` judges a file by its time alone, so it may have skipped this one just before the edit.
 fn Ledger.may_have_skipped(self, path: Str, source: Source) -> Bool {
   claim if @is_edited_and_never_opened(path, source) { result or source.history.was_edited_late }
   claim if result { not @is_harmless(path, source) }
 
-  source.history.has_unopened_edit()
+  source.has_unopened_edit()
     and (source.existed_at_start or source.sighting is not none)
     and @plan.makers(path).is_empty()
 }
@@ -251,7 +274,7 @@ pub spec fn blames(findings: [Finding], cause: Cause, path: Text, stage: Size) -
 // it's let off.
 spec fn Ledger.is_harmless(self, path: Text, source: Source) -> Bool {
   history.is_only_saved_before_use(source.events)
-    and (not history.has_edit(source.events)
+    and (not source.was_changed()
       or history.is_opened_after_saves(source.events)
       or @lets_off(path, source))
 }

@@ -191,13 +191,18 @@ test "neither an early edit nor one after the build's end is an unreported chang
   expect watcher.findings() == []
 }
 
-test "a write through a mapping before the first use is harmless, and that opening is a use" {
+test "a write through a mapping before the first use is harmless once read, and that opening is a use" {
   var watcher = Watcher.start(firmware())
   Fs.write_file("/fw/apps/httpd.c", "newer")
   Inotify.send("/fw/apps/httpd.c", [in_open, in_close_write])
   watcher.catch_up()
   watcher.audit()
-  expect watcher.findings() == []
+  expect watcher.findings() == [unopened_edit("/fw/apps/httpd.c", [1])]
+
+  if each(true, false) {
+    compile("/fw/apps/httpd.c")
+    expect watcher.findings() == []
+  }
 
   save("/fw/apps/httpd.c")
   expect watcher.findings()
@@ -444,9 +449,11 @@ test "a new empty folder is watched from then on" {
 
 test "a source folder that fills or goes before it's watched is a gap" {
   var watcher = Watcher.start(firmware())
-  if each(true, false) { save("/fw/apps/ssh/main.c") }
+  added = each<List<Text>>(["/fw/apps/ssh/main.c"], [])
+  for path in added { save(path) }
   announce_folder("/fw/apps/ssh")
-  expect watcher.findings() == [watched_late("/fw/apps/ssh", [1])]
+  expect watcher.findings()
+    == added.map(path => unopened_edit(path, [1])) + [watched_late("/fw/apps/ssh", [1])]
 }
 
 test "an output folder that fills before it's watched is a gap only for the stages it feeds" {
