@@ -17,6 +17,10 @@ pub FakeInotify is Inotify {
   fn watch(edit self, folder: [u8]) -> Int fails SystemFailure {
     path = folder.utf8_lossy()
     if @refusals.get(path) is some(code) { fail SystemFailure { message: "refused", code } }
+    if folder.size >= 4096 {
+      fail SystemFailure { message: "File name too long", code: 36 }
+    }
+
     @last_id += 1
     @ids.get_or_insert(path, @last_id)
   }

@@ -500,6 +500,60 @@ test "a new folder is a gap exactly if a source could have been in it" (
   expect watcher.questions_stage(0) == could_hold_source
 }
 
+// The kinds of tree that a path may be in.
+table Tree      | top: Str {
+  sources       | "/fw/linux"
+  unused_output | "/fw/out/kernel"
+  used_output   | "/fw/out/apps"
+}
+
+type Arrival = before_start | with_parent | alone
+
+// Makes folders below `top`, down to one whose path has this size.
+fn make_deep_folder(top: Str, size: Int) -> Text {
+  var path = Text(top)
+  while size - path.size > 250 { path.add("/" + "d".repeat(200)) }
+  path.add("/" + "d".repeat(size - path.size - 1))
+  io.make_folders(system.any_path(path))
+  path
+}
+
+// Its whole path may be too long to name it by.
+fn make_entry(parent: Str, name: Str, is_folder: Bool) {
+  folder = io.Folder.open_to_edit(system.any_path(parent))
+  if is_folder { folder.make_folders(name) } else { folder.save(name, "new") }
+}
+
+test "a folder that's too long to watch is a doubt exactly if a source could be in it" (
+  tree: Tree,
+  tail: Tail,
+  is_ignored: Bool,
+  arrival: Arrival,
+) {
+  var plan = firmware()
+  place = places.Place.matching("/fw", each("**/gen", "**/lib") + tail.text)
+  if is_ignored { plan.ignored.push(place) } else { plan.stages[0].generated.push(place) }
+
+  parent = make_deep_folder(tree.top, 4092)
+  deep = "{parent}/gen"
+  if arrival is :with_parent { io.remove(system.any_path(parent)) }
+  if arrival is :before_start { make_entry(parent, "gen", true) }
+  var watcher = Watcher.start(plan)
+  if arrival is not :before_start {
+    io.make_folders(system.any_path(parent))
+    make_entry(parent, "gen", true)
+    announce_folder(if arrival is :alone { deep } else { parent })
+  }
+
+  could_hold_source = ["a.c", "a/b.c", "a/b/c.c"].any(name => {
+    not plan.consumers("{deep}/{name}").is_empty() and not plan.ignores("{deep}/{name}")
+  })
+
+  stages = plan.stages_touching(deep)
+  expect watcher.findings().filter(finding => finding.cause is :unwatchable).map(it => it.stages)
+    == if could_hold_source { [stages] } else { [] }
+}
+
 test "a folder that was replaced before it was watched is a gap" {
   var watcher = Watcher.start(firmware())
   io.make_folders("/fw/apps/ssh")
