@@ -17,10 +17,6 @@
 - **Should a pattern reach through a link?** Only the links before its first wildcard are followed.
   So if `linux` is a link, `linux/**/*.o` covers its objects and `**/*.o` doesn't. They're then
   sources, which can make a build mixed, and the stage isn't known to make them.
-- **Are there too many doubts about folders?** A build is unknown if it makes and quickly fills a
-  folder among its sources, unless all that could be in it is generated or ignored. So is one that
-  nests folders beyond the longest path, even in an output tree, as configure's `confdir3` test
-  does. Today the cure is to list such folders in `generated` or `ignore`.
 
 ## Rules that must always hold
 1. If I change a source after it was first opened, its stage is tainted, even if I put the bytes
@@ -36,9 +32,11 @@
 - Mixed outranks unknown. A mixed build's stages to repeat include those that are only in doubt.
 - An overflow of the kernel's queue puts every stage in doubt, even one that's reported just after
   the build's end. A folder that can't be watched or listed, or that's unmounted, puts in doubt the
-  stages that have a tree there.
+  stages that have a tree there. But a folder whose path is too long to watch is no doubt if nothing
+  in it could be a source of any stage, and neither is a file with such a path that isn't a source.
 - A new folder that changes before it can be watched puts in doubt the stages that it feeds, and so
-  does one that's moved in. If it feeds no stage, as with most output folders, nothing was lost.
+  does one that's moved in. If it feeds no stage, as with most output folders, nothing was lost. So
+  a folder that the build makes and quickly fills among its sources belongs in `generated` or `ignore`.
 - A stage is built from any other whose patterns could match in one of its input folders, whether or
   not they do.
 - Moving a folder replaces every file in it. A file that's created, read and removed among a stage's

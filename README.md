@@ -142,8 +142,8 @@ follows from those histories. It's also proved that events are taken once more a
 ## What's only tested
 - That the watcher has the right path for each record, and handles the records in order. That the
   report shows the ledger's own verdict, when no events were lost.
-- Which folders are watched, and noticing gaps other than an overflow: new and moved folders, links,
-  and changes that have no event. That no gap is recorded needlessly.
+- Which folders are watched, and noticing gaps other than an overflow: new and moved folders, paths
+  that are too long, links, and changes that have no event. That no gap is recorded needlessly.
 - Whether a file was there at the start or at the end, and which cause a doubt is given. Finding an
   unopened edit that has no event: a write through a mapping, or a file that came inside a folder.
 - Matching patterns, and working out which stages are built from each other's files.

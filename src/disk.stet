@@ -13,6 +13,12 @@ pub fn metadata(path: Str) -> unix.Metadata? { file_details.metadata(path_of(pat
 
 pub fn is_folder(path: Str) -> Bool { metadata(path)?.kind == :folder }
 
+// Like `is_folder`, but only the parent's path has to be short enough.
+pub fn holds_folder(parent: Str, name: Str) -> Bool {
+  folder = io.Folder.open_to_read(path_of(parent))
+  folder.stat(name)?.kind == :folder
+}
+
 // Returns the paths of a folder's entries, or none at all if the folder has gone.
 pub fn list(folder: Str) -> List<Text> {
   names = io.list_names(path_of(folder)) catch io.Error { reason: :missing | :not_folder, .. } {

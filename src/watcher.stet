@@ -17,6 +17,7 @@ const enoent = 2
 const eacces = 13
 const enotdir = 20
 const enospc = 28
+const enametoolong = 36
 
 pub type Watcher {
   pub readonly ledger: Ledger,
@@ -211,6 +212,10 @@ fn Watcher.watch_tree(edit self, top: Str) {
 fn Watcher.watch(edit self, folder: Str) -> Bool {
   id = Inotify.watch(system.raw_name_bytes(folder)) catch failure {
     if failure.code == eacces and @can_pass_over(folder) { return true }
+    if failure.code == enametoolong and @ledger.plan.consumers_below(folder).is_empty() {
+      return false
+    }
+
     if failure.code == enoent or failure.code == enotdir {
       @record_missed_folder(:watched_late, folder)
     } else {
@@ -258,7 +263,7 @@ fn Watcher.look_inside(edit self, folder: Str, edit pending: List<Text>) {
 
   for path in entries {
     if @ledger.plan.ignores(path) { continue }
-    found = disk.metadata(path) else continue
+    found = @metadata_of_entry(path) else continue
     if found.kind is :folder {
       pending.push(path)
       continue
@@ -271,6 +276,18 @@ fn Watcher.look_inside(edit self, folder: Str, edit pending: List<Text>) {
     } else {
       @ledger.record_existing(path, sighting)
     }
+  }
+}
+
+// Some configure scripts nest folders beyond the longest path. An entry whose path is too long is
+// `:invalid`, and is passed over if it can neither be a source nor hold one.
+fn Watcher.metadata_of_entry(self, path: Str) -> unix.Metadata? {
+  disk.metadata(path) catch failure {
+    if failure.reason is not :invalid { fail failure }
+    (parent, name) = places.split(path)
+    is_harmless = @ledger.plan.consumers_in(path).is_empty()
+      or (@ledger.plan.consumers_below(path).is_empty() and disk.holds_folder(parent, name))
+    if is_harmless { none } else { fail failure }
   }
 }
 

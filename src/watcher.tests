@@ -554,6 +554,26 @@ test "a folder that's too long to watch is a doubt exactly if a source could be 
     == if could_hold_source { [stages] } else { [] }
 }
 
+test "a file that's too long to look at is a doubt if it's a source, whatever a folder there would be" {
+  var plan = firmware()
+  plan.stages[0].generated.push(places.Place.matching("/fw/linux", "**/gen/**"))
+  parent = make_deep_folder("/fw/linux", 4092)
+  (name, is_source) = each(("gen", true), ("a.c", true), ("a.o", false))
+  make_entry(parent, name, false)
+  var watcher = Watcher.start(plan)
+  expect watcher.findings()
+    == if is_source { [Finding { cause: :unwatchable, path: parent, stages: [0] }] } else { [] }
+}
+
+test "what's beside a folder that's too long is still watched, and in doubt if that fails" {
+  parent = make_deep_folder("/fw/out/kernel", 4000)
+  for name in ["a".repeat(100), "zz"] { make_entry(parent, name, true) }
+  (code, cause) = each((enospc, Cause.out_of_watches), (eacces, Cause.unwatchable))
+  Inotify.refusals["{parent}/zz"] = code
+  var watcher = Watcher.start(firmware())
+  expect watcher.findings() == [Finding { cause, path: "{parent}/zz", stages: [0] }]
+}
+
 test "a folder that was replaced before it was watched is a gap" {
   var watcher = Watcher.start(firmware())
   io.make_folders("/fw/apps/ssh")

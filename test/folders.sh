@@ -73,6 +73,30 @@ for pattern in 'linux/gen/**' 'linux/gen/*' '**/gen/**/*'; do
   done
 done
 
+# nest.py TOP NAME SIZE makes folders down to a path of that size, and goes on beyond it.
+cat > "$top/nest.py" <<'END'
+import os, sys, time
+top, name, size = sys.argv[1], os.fsencode(sys.argv[2]), int(sys.argv[3])
+os.chdir(top)
+while size - len(os.getcwdb()) > 250:
+    os.mkdir(name * 200)
+    os.chdir(name * 200)
+for step in [name * (size - len(os.getcwdb()) - 1), name, name]:
+    time.sleep(0.05)
+    os.mkdir(step)
+    os.chdir(step)
+END
+for size in 4094 4095 4096; do
+  for name in d "$(printf '\377')"; do
+    scenario "folders that go on beyond a path of $size bytes"
+    expect_verdict clean '' "python3 '$top/nest.py' out/kernel $name $size"
+    expect_verdict clean '' true
+    expect_verdict unknown 'apps image' "python3 '$top/nest.py' out/apps $name $size"
+    grep -aq "^  out/apps/.*: couldn't be watched \[apps, image]$" stdout || give_up 'expected that doubt'
+    rm -r out/kernel/* out/apps/*
+  done
+done
+
 scenario 'a folder whose name is not text'
 mkdir "rootfs/$(printf 'a\377')"
 echo old > "rootfs/$(printf 'a\377')/motd"
