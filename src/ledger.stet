@@ -156,6 +156,15 @@ pub fn Ledger.note_hard_links(edit self, files: Set<FileId>) {
 }
 
 pub fn Ledger.restamp(edit self, path: Str, sighting: Sighting?) {
+  // A change to a source that had another name at either look puts its stages in doubt.
+  claim if (old @sources).get(path)?.sighting is some(earlier)
+      and earlier.stamp != sighting?.stamp
+      and (earlier.has_unseen_uses or (sighting is some(later) and later.has_unseen_uses)) {
+    every stage: Size {
+      if @plan.is_source_of(path, stage) { @has_gap(:unseen_uses, Text(path), stage) }
+    }
+  }
+
   edit source = @source(path) else return
   is_explained = replace(edit source.has_new_metadata, false)
   if source.sighting?.stamp != sighting?.stamp and not is_explained {

@@ -378,6 +378,26 @@ test "a source that was used by another name can't be changed unnoticed, and oth
   if not was_linked { expect not watcher.questions_stage(1) }
 }
 
+test "a source that's saved while it has another name is in doubt, wherever and whenever that was made" {
+  source = "/fw/apps/httpd.c"
+  other = each("/fw/docs/httpd.c", "/fw/linux/.git/httpd.c", "/fw/out/kernel/httpd.c")
+  was_there = each(true, false)
+  if was_there {
+    file_details.make_hard_link("/fw/apps/httpd.c", system.any_path(other))
+  }
+
+  var watcher = Watcher.start(firmware())
+  if not was_there {
+    file_details.make_hard_link("/fw/apps/httpd.c", system.any_path(other))
+    Inotify.send(other, [in_create])
+  }
+
+  compile(other)
+  save(source)
+  compile(source)
+  expect watcher.findings() == [Finding { cause: :unseen_uses, path: source, stages: [1] }]
+}
+
 fn announce_folder(path: Str) { Inotify.send(path, [in_create | in_isdir]) }
 
 // What may be done to a source before its first use, and whether that's an edit.

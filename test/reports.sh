@@ -126,3 +126,20 @@ Stages:
 verdict: clean
 repeat:
 END
+
+small_scenario 'a source that gets a hard link in an unwatched folder, and is then saved and opened'
+expect_report 3 '
+  mkdir stage; ln src/a.c stage/a.c; cat stage/a.c > out/a.o
+  echo new > src/a.c; cat src/a.c > out/b.o' <<'END'
+The build succeeded.
+Edited before first use:
+  src/a.c
+In doubt:
+  src/a.c: changed, and as a link it can be used without being seen [apps]
+Stages:
+  kernel  keep    0 sources opened, 0 outputs written
+  apps    repeat  1 source opened, 2 outputs written
+  image   repeat  0 sources opened, 0 outputs written
+verdict: unknown
+repeat: apps image
+END
