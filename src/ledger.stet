@@ -56,11 +56,14 @@ pub type Ledger {
   claim every (cause, _), _ in @gaps { cause is not :late_edit }
   claim every pub method { @remembers(old self) }
 
-// No gap is ever withdrawn or narrowed, and no event is forgotten.
+// No gap is ever withdrawn or narrowed, and no event or arrival is forgotten.
 pub spec fn Ledger.remembers(self, earlier: Ledger) -> Bool {
   identical(@plan, earlier.plan)
     and (every key, stages in earlier.gaps {
       @gaps.get(key) is some(now) and every stage in stages { now.has(stage) }
+    })
+    and (every target, had_appeared in earlier.has_appeared {
+      @has_appeared.get(target) is some(now) and (now or not had_appeared)
     })
     and every path: Text { earlier.events_at(path).is_prefix_of(@events_at(path)) }
 }
@@ -135,6 +138,9 @@ pub fn Ledger.record_existing(edit self, path: Str, sighting: Sighting) {
   source.existed_at_start = true
 }
 
+// Whether a link's missing target has appeared, or none if no link has waited for this path.
+pub spec fn Ledger.has_target_appeared(self, path: Text) -> Bool? { @has_appeared.get(path) }
+
 pub fn Ledger.await_target(edit self, path: Str) { _ = @has_appeared.get_or_insert(path, false) }
 
 pub fn Ledger.note_arrival(edit self, path: Str) {
@@ -156,10 +162,13 @@ pub fn Ledger.note_hard_links(edit self, files: Set<FileId>) {
 }
 
 pub fn Ledger.restamp(edit self, path: Str, sighting: Sighting?) {
-  // A change to a source that had another name at either look puts its stages in doubt.
+  // A change puts a source's stages in doubt if it had another name at either look, or was a link
+  // whose target has appeared.
   claim if (old @sources).get(path)?.sighting is some(earlier)
       and earlier.stamp != sighting?.stamp
-      and (earlier.has_unseen_uses or (sighting is some(later) and later.has_unseen_uses)) {
+      and (earlier.has_unseen_uses
+        or (sighting is some(later) and later.has_unseen_uses)
+        or (earlier.missing_target is some(target) and @has_target_appeared(target) == true)) {
     every stage: Size {
       if @plan.is_source_of(path, stage) { @has_gap(:unseen_uses, Text(path), stage) }
     }

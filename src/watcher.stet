@@ -140,6 +140,13 @@ fn Watcher.handle(edit self, record: Record) {
     }
   }
 
+  // A link's missing target is seen to appear, as a file or a folder, by IN_CREATE or IN_MOVED_TO.
+  claim if record.mask is 0x100 | 0x80 | 0x4000_0100 | 0x4000_0080
+      and (old self).path_of(record) is some(path)
+      and (old @ledger).has_target_appeared(path) is not none {
+    @ledger.has_target_appeared(path) == true
+  }
+
   notice = record.notice()
   if notice is :overflowed { return @ledger.record_lost_events() }
 

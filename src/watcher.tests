@@ -300,6 +300,26 @@ test "a link that the build has followed can't be changed unnoticed, whenever it
   if was_followed and not has_link { expect watcher.questions_stage(0) }
 }
 
+test "a link is in doubt once it's changed, however its target arrived, and even if that has gone" {
+  link = "/fw/linux/link"
+  target = "/fw/linux/b.o"
+  file_details.make_symlink("b.o", system.any_path(link))
+  var watcher = Watcher.start(firmware())
+  kind = each(0, in_isdir)
+  Inotify.send(target, [each(in_create, in_moved_to) | kind])
+  if each(true, false) {
+    Inotify.send(target, [in_delete | kind])
+  } else if kind == in_isdir {
+    io.make_folders(system.any_path(target))
+  } else {
+    Fs.write_file(target, "new")
+  }
+
+  if each(true, false) { watcher.catch_up() }
+  remove(link)
+  expect watcher.findings().has(Finding { cause: :unseen_uses, path: link, stages: [0] })
+}
+
 test "an editor's lock, whose target never appears, is in doubt only if it was there at the start" {
   lock = "/fw/apps/.#httpd.c"
   was_there = each(true, false)

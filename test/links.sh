@@ -46,6 +46,14 @@ expect_verdict unknown image '
   echo 1 > out/kernel/vmlinux; cat rootfs/boot; rm rootfs/boot; echo 2 > rootfs/boot'
 expect_unseen_uses rootfs/boot image
 
+for arrival in 'mkdir linux/v2' 'mkdir v2; mv v2 linux'; do
+  scenario "a short-lived link to a folder that comes by $arrival"
+  expect_verdict unknown 'kernel apps image' "
+    ln -s v2 linux/current; sleep 1; $arrival; watched linux/v2
+    echo 1 > linux/v2/a.c; cat linux/current/a.c; rm linux/current"
+  expect_unseen_uses linux/current kernel
+done
+
 scenario 'an input that is a link'
 mv apps apps-1
 cp -r apps-1 apps-2

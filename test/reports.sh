@@ -143,3 +143,20 @@ Stages:
 verdict: unknown
 repeat: apps image
 END
+
+small_scenario 'a short-lived link whose target is renamed into place'
+expect_report 3 '
+  ln -s t.c src/l.c; sleep 1; echo new > new.c; mv new.c src/t.c
+  cat src/l.c > out/l.o; sleep 1; rm src/l.c' <<'END'
+The build succeeded.
+Edited before first use:
+  src/t.c
+In doubt:
+  src/l.c: changed, and as a link it can be used without being seen [apps]
+Stages:
+  kernel  keep    0 sources opened, 0 outputs written
+  apps    repeat  1 source opened, 1 output written
+  image   repeat  0 sources opened, 0 outputs written
+verdict: unknown
+repeat: apps image
+END
