@@ -1,22 +1,7 @@
 # Notes
 
 ## Open questions
-- **Whose opening counts?** SPEC.md says "first observed opening", and Linux doesn't tell an
-  ordinary user who opened a file. So anyone's opening counts, apart from the one that an edit is
-  written through. An editor that loads a file during the build, or `sed -i`, therefore makes its
-  own edit a late one. That can cost a needless repeat, but never hides a mixed build.
-- **Is it worth a watch on every source to see all hard links?** One that the build makes outside
-  the watched folders, as by `ln a.c /tmp`, is missed if the source is then replaced, or is edited
-  once the link has gone. The build can be called clean that way, with the file listed as never
-  opened. Listing that folder in `outputs` closes this. So would a watch on every source, but a large
-  tree would often run out of watches.
-- **Should what's too quick to tell apart give unknown?** Today it gives clean. README.md's "What it
-  can't see" has the cases: a link that lasts moments, a write with no event just after an early
-  edit, and a reader that's taken for a writer. Doubting them would also doubt harmless things that
-  have the same events, such as `ln -sf`, or two early saves in a row.
-- **Should a pattern reach through a link?** Only the links before its first wildcard are followed.
-  So if `linux` is a link, `linux/**/*.o` covers its objects and `**/*.o` doesn't. They're then
-  sources, which can make a build mixed, and the stage isn't known to make them.
+None.
 
 ## Rules that must always hold
 1. If I change a source after it was first opened, its stage is tainted, even if I put the bytes
@@ -32,11 +17,10 @@
 - Mixed outranks unknown. A mixed build's stages to repeat include those that are only in doubt.
 - An overflow of the kernel's queue puts every stage in doubt, even one that's reported just after
   the build's end. A folder that can't be watched or listed, or that's unmounted, puts in doubt the
-  stages that have a tree there. But a folder whose path is too long to watch is no doubt if nothing
-  in it could be a source of any stage, and neither is a file with such a path that isn't a source.
+  stages that have a tree there. README.md has the exception for a folder whose path is too long.
+  A file with such a path is a doubt only if it's a source.
 - A new folder that changes before it can be watched puts in doubt the stages that it feeds, and so
-  does one that's moved in. If it feeds no stage, as with most output folders, nothing was lost. So
-  a folder that the build makes and quickly fills among its sources belongs in `generated` or `ignore`.
+  does one that's moved in. If it feeds no stage, as with most output folders, nothing was lost.
 - A stage is built from any other whose patterns could match in one of its input folders, whether or
   not they do.
 - Moving a folder replaces every file in it. A file that's created, read and removed among a stage's
@@ -46,7 +30,7 @@
 - Listing a folder, or looking at a file's time, isn't a use.
 - An opening for writing after a source's first use puts its stages in doubt even if no write is
   seen. So does a change of its mode or times then, or a new hard link to it at any time (but see
-  the open question). Linux reports `touch -m` as a write, so that's an edit.
+  README.md's "What it can't see"). Linux reports `touch -m` as a write, so that's an edit.
 - A symbolic link that leads to something outside its stage's inputs puts that stage in doubt,
   unless either end is ignored, or the stage or one in its `from` generates the target. Each link
   on the way to the target counts as a target too.

@@ -74,15 +74,20 @@ List the stages in build order. Paths start from the folder that the list is in.
 | `ignore` | Beside `stages`: paths or patterns that aren't watched at all |
 
 A pattern may use `*`, `?`, `[a-z]`, `{a,b}`, and `**` for any number of folders. One that ends in
-`/` matches only folders. A wildcard doesn't follow links, so if `linux` is a link, write
-`linux/**/*.o` and not `**/*.o`.
+`/` matches only folders. A wildcard doesn't reach through a link, so if `linux` is a link, write
+`linux/**/*.o` and not `**/*.o`, or its objects will count as sources.
+
+A folder that the build makes and quickly fills among its sources puts their stages in doubt, unless
+all that could be in it is generated or ignored. A folder whose path is too long to watch, as some
+configure scripts make, is a doubt only if something in it could be a source of any stage.
 
 A stage is also built from any other whose files are among its inputs. Those files are then its
 sources, so rewriting one after it's been read, as `strip` does, taints it. So prefer `from`.
 
 ## What it can't see
-- **Who opened a file.** Any program's opening counts as a use. An edit by `sed -i`, or in an editor
-  that loaded the file during the build, is late even if the build hadn't reached the file.
+- **Who opened a file.** Anyone's opening counts as a use, apart from the one that an edit is written
+  through. An edit by `sed -i`, or in an editor that loaded the file during the build, is late even if
+  the build hadn't reached the file.
 - **A file that `make` skips, if it's opened later.** Looking at a file's time isn't an opening. If
   `make` skips a file, you edit it, and something opens it afterwards, as another stage does with a
   shared header, the verdict is still clean. Even `touch` opens it. A write through a mapping is taken
@@ -90,9 +95,11 @@ sources, so rewriting one after it's been read, as `strip` does, taints it. So p
 - **What follows the command's exit,** such as work that it left in the background.
 - **Writes with no event,** as from another machine. The files' change times are compared at the
   end, which gives unknown. That can miss a write within moments of the start or of an early edit,
-  or one to a file that's edited again within moments of the end.
+  one before an early change of mode or times, or one to a file that's edited again within moments of
+  the end.
 - **A hard link that the build makes outside the watched folders,** if the source is then replaced,
-  or is edited once the link has gone. So list the folder that it stages sources in under `outputs`.
+  or is edited once the link has gone, and is opened afterwards. Seeing it would take a watch on every
+  source, and there's none. So list the folder that it stages sources in under `outputs`.
 - **A link that changes within moments of being made.** For a hard link, that includes its source
   being replaced.
 - **A link's target outside the inputs** that's there for only part of the build.
@@ -102,6 +109,9 @@ sources, so rewriting one after it's been read, as `strip` does, taints it. So p
 - **A reader that's taken for a writer.** If a file is cut short by its name, with no opening, while
   a reader has it open but hasn't read yet, that looks like an early save. It's missed if the file is
   replaced before the reader closes it.
+
+What's too quick to tell apart isn't doubted, since harmless things have the same events, such as
+`ln -sf`, or two early saves in a row.
 
 It takes one inotify watch for each folder. If the report says that watches or events ran out, raise
 the `fs.inotify` setting that it names. A tree of 100,000 sources adds about half a second and takes
@@ -119,14 +129,14 @@ For any list of stages and any series of events:
   close, or a read straight after an opening.
 - **An opening counts before anything is read.** If it's followed at once by a second opening or by
   the file's replacement, an edit from then on rules out clean and repeats those stages.
-- **An unopened edit rules out clean.** If a source is seen to change, isn't let off, and has no
-  opening but those that a write straight away goes through or that make an empty file, the verdict
-  isn't clean and each stage that it feeds is repeated.
+- **An unopened edit rules out clean.** If a source that isn't let off is seen to change, is never
+  read, and each opening is written through at once or makes an empty file, the verdict isn't clean
+  and each stage that it feeds is repeated.
 - **Early saves are harmless once the source is opened.** A source that's saved, one save after
-  another, then opened, and from then on only read, is never held against a stage for its events. Nor
-  is one that's only read, or that's saved and let off. If all the sources are like that and there's
-  no gap, the verdict is clean. A gap is any other doubt, such as a folder that can't be watched.
-  Such saves never make a build mixed, even if no opening follows.
+  another, and from then on only read, is never held against a stage for its events, if it's opened
+  after the saves, is let off, or was never seen to change. If all the sources are like that and
+  there's no gap, the verdict is clean. A gap is any other doubt, such as a folder that can't be
+  watched. Such saves never make a build mixed, even if no opening follows.
 - **Generated files don't taint their stage.** A file's events are held only against stages that it
   feeds and that don't generate it, and only an edit of a source makes a build mixed.
 - **Nothing that was noticed is dropped.** An event or a gap is never forgotten. Every gap, and every
@@ -145,7 +155,8 @@ follows from those histories. It's also proved that events are taken once more a
 - Which folders are watched, and noticing gaps other than an overflow: new and moved folders, paths
   that are too long, links, and changes that have no event. That no gap is recorded needlessly.
 - Whether a file was there at the start or at the end, and which cause a doubt is given. Finding an
-  unopened edit that has no event: a write through a mapping, or a file that came inside a folder.
+  unopened edit that has no event, such as a write through a mapping or a file that came inside a
+  folder, and telling that from a change of mode or times.
 - Matching patterns, and working out which stages are built from each other's files.
 - Other orders of events, such as a writer that reads back its work, or openings that were merged.
 - Reading the list of stages, passing on signals, and the report's words.
