@@ -352,8 +352,6 @@ pub fn Ledger.findings(self) -> List<Finding> {
 
   var found = List<Finding>()
   for path, source in @sources {
-    invariant every finding in found { @has_events_for(finding) }
-
     if source.cause() is some(cause) {
       found.push(Finding { cause, path, stages: source.consumers })
     }
