@@ -1,7 +1,11 @@
 # Notes
 
 ## Open questions
-None.
+- **Whose is an opening in a stage's last instant?** Linux doesn't put a process's exit in order with
+  file events, so the last events that are taken could always be from just after it. Assuming the
+  worse of them all would doubt, at random, a stage whose last command reads an edited source, which
+  the ticket's second case keeps. So they count as the stage's if they're taken within 0.1 s of its
+  last being seen to run, and otherwise the worse is assumed. Is that short enough?
 
 ## Rules that must always hold
 1. If I change a source after it was first opened, its stage is tainted, even if I put the bytes
@@ -12,6 +16,14 @@ None.
 5. If events were lost, the build is never called clean.
 6. If I change a source during the build and nothing ever opens it, the build isn't called clean, and
    no stage that it feeds is kept. That alone never makes a build mixed.
+
+When the stages are run one by one, rules 1, 2 and 6 hold for each stage from its own start, with
+only the openings made while it runs. A stage that failed or didn't run is in question. Also:
+
+7. If I change a source after its stage starts, that stage is kept only if it then opened the source
+   while running, and hadn't before, or the file is let off.
+8. An edit that I finish before a stage starts never counts as an edit of that stage's sources,
+   whichever editor I use.
 
 ## Other rules
 - Mixed outranks unknown. A mixed build's stages to repeat include those that are only in doubt.
@@ -47,3 +59,16 @@ None.
   that begin with `STET_`. A script needs a `#!` line.
 - SIGTERM and SIGHUP are passed on to the build, and so are SIGINT and SIGQUIT unless this is a
   terminal's foreground job, where the terminal does that. The report still follows.
+
+When the stages are run one by one:
+- A stage starts just before its `holdstill: running` line. Its sources are listed afresh then, so
+  even an earlier change that had no event isn't held against it.
+- An opening that may have come after a stage's end is a use if the source is changed later, but
+  doesn't excuse an earlier change.
+- An opening for writing puts a finished stage in doubt if the stage had used that source.
+- The inputs are those that the list named when the build began. If a link on the way to one leads
+  somewhere else by the time its stage starts, it leads outside the inputs, unless that's listed too.
+- A stage's "outputs written" counts its files that were written at any time in the build.
+- If the first stage's shell can't be started, the exit code is 2. If a later one's can't, that's
+  printed, no other stage starts, and the report follows.
+- An empty `run`, or one with a zero byte, is refused even with a COMMAND.
