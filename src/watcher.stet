@@ -7,9 +7,10 @@ import unix
 import ./disk
 import ./history { Event }
 import ./inotify { Inotify, Record, tells_of_loss }
-import ./ledger { FileId, Ledger, Sighting, Stamp }
+import ./ledger { Ledger }
 import ./places
 import ./plan { Plan }
+import ./turn { FileId, Sighting, Stamp }
 import ./verdict { Cause }
 
 // Values of errno.
@@ -49,9 +50,9 @@ pub fn Watcher.catch_up(edit self) {
 
   for record in Inotify.take_records() { @handle(record) }
   @ledger.note_hard_links(replace(edit @hard_linked, Set()))
-  for path in @ledger.take_stale() {
+  for path, turns in @ledger.take_stale() {
     sighting = @look_at(path)
-    @ledger.restamp(path, sighting)
+    for turn in turns { @ledger.restamp(turn, path, sighting) }
   }
 }
 
@@ -63,8 +64,10 @@ pub fn Watcher.audit(edit self) {
   }
 
   var changed = Set<Text>()
-  for (path, expected) in @ledger.expected_stamps() {
-    if @look_at(path)?.stamp != expected { changed.add(path) }
+  for turn in 0..@ledger.turns.size {
+    for (path, expected) in @ledger.turns[turn].expected_stamps() {
+      if @look_at(path)?.stamp != expected { changed.add(path) }
+    }
   }
 
   records = Inotify.take_records()
@@ -133,18 +136,17 @@ fn Watcher.handle(edit self, record: Record) {
 
   // A file's event goes into the history of its path, if that's a source.
   claim if record.notice() is :file(event) and (old self).path_of(record) is some(path) {
-    every stage: Size {
-      if @ledger.plan.is_source_of(path, stage) {
-        @ledger.events_at(path) == (old @ledger).events_at(path) + [event]
-      }
-    }
+    every at, turn in @ledger.turns { turn.has_recorded((old @ledger).turns[at], path, event) }
   }
 
   // A link's missing target is seen to appear, as a file or a folder, by IN_CREATE or IN_MOVED_TO.
   claim if record.mask is 0x100 | 0x80 | 0x4000_0100 | 0x4000_0080
-      and (old self).path_of(record) is some(path)
-      and (old @ledger).has_target_appeared(path) is not none {
-    @ledger.has_target_appeared(path) == true
+      and (old self).path_of(record) is some(path) {
+    every at, turn in @ledger.turns {
+      if (old @ledger).turns[at].has_target_appeared(path) is not none {
+        turn.has_target_appeared(path) == true
+      }
+    }
   }
 
   notice = record.notice()
@@ -281,7 +283,7 @@ fn Watcher.look_inside(edit self, folder: Str, edit pending: List<Text>) {
       @record_new_file(path, sighting)
       if not is_new_with_sources { @record_missed_sources(:watched_late, path) }
     } else {
-      @ledger.record_existing(path, sighting)
+      for turn in 0..@ledger.turns.size { @ledger.record_existing(turn, path, sighting) }
     }
   }
 }
@@ -301,7 +303,7 @@ fn Watcher.metadata_of_entry(self, path: Str) -> unix.Metadata? {
 fn Watcher.record_new_file(edit self, path: Str, sighting: Sighting) {
   @look_for_hard_link(path)
   @ledger.note_output(path)
-  @ledger.restamp(path, sighting)
+  for turn in 0..@ledger.turns.size { @ledger.restamp(turn, path, sighting) }
 }
 
 fn Watcher.entries(self, folder: Str) -> List<Text> {
