@@ -13,6 +13,8 @@ pub type Event =
   | created
   | replaced  // The file was removed or renamed, or another was renamed over it.
 
+pub fn Event.changes_file(self) -> Bool { self is :written | :created | :replaced }
+
 pub type History {
   pub readonly is_used: Bool = false,
   pub readonly was_edited: Bool = false,

@@ -1,11 +1,12 @@
 // Everything that's known about the build's files so far. It uses no ports.
 import ./history { Event }
 import ./plan { Plan }
-import ./turn { FileId, Sighting, Turn }
+import ./turn { FileId, Progress, Sighting, Turn }
 import ./verdict { Cause, Finding, Judgment }
 
 pub type Ledger {
   pub readonly plan: Frozen<Plan>,
+  // There's one for the whole build, or else one for each stage.
   pub readonly turns: List<Turn>,
   // Every generated path that was written.
   outputs: Set<Text> = Set(),
@@ -40,6 +41,13 @@ pub fn Ledger.new(take plan: Plan) -> Ledger {
   frozen = Frozen.of(plan)
   Ledger { plan: frozen, turns: [Turn.of_whole_build(frozen)] }
 }
+
+pub fn Ledger.by_stage(take plan: Plan) -> Ledger {
+  frozen = Frozen.of(plan)
+  Ledger { plan: frozen, turns: frozen.all_stages().map(stage => Turn.of_stage(frozen, stage)) }
+}
+
+pub fn Ledger.advance(edit self, turn: Size, progress: Progress) { @turns[turn].advance(progress) }
 
 pub fn Ledger.record(edit self, path: Str, event: Event) {
   claim every at, turn in @turns { turn.has_recorded((old @turns)[at], path, event) }
@@ -228,12 +236,21 @@ pub fn Ledger.summary(self) -> Summary {
     activity: List.filled(@plan.stages.size, Activity {}),
   }
 
+  var early = Set<Text>()
+  named = Set.of(summary.findings.map(finding => finding.path))
   for turn in @turns {
     turn.count_openings(stage => { summary.activity[stage].sources_opened += 1 })
 
-    // A generated file is expected to be written.
-    summary.early_edits.append(turn.early_edits().filter(path => not @outputs.has(path)))
+    for path in turn.early_edits() {
+      // A generated file is expected to be written. An edit can be early for one stage and not for
+      // another, and then only the harm is listed.
+      if @plan.makers(path).is_empty() and (turn.stage is none or not named.has(path)) {
+        early.add(path)
+      }
+    }
   }
+
+  summary.early_edits = early.keys()
 
   for path in @outputs {
     for stage in @plan.makers(path) { summary.activity[stage].outputs_written += 1 }

@@ -1,4 +1,6 @@
+import system
 import ./fixtures { firmware }
+import ./turn { Stamp }
 import ./verdict { Finding }
 
 fn Ledger.compile(edit self, path: Str) {
@@ -101,4 +103,97 @@ test "a gap is reported once" {
   var ledger = Ledger.new(firmware())
   for _ in 0..2 { ledger.record_gap(:events_lost, "/", [0, 1, 2]) }
   expect ledger.findings() == [Finding { cause: :events_lost, path: "/", stages: [0, 1, 2] }]
+}
+
+// In the firmware, this feeds the kernel and the apps.
+const header = "/fw/include/board.h"
+
+// Each stage's turn is waiting, and the header is there.
+fn ledger_by_stage() -> Ledger {
+  var ledger = Ledger.by_stage(firmware())
+  stamp = Stamp {
+    file: FileId { device: 1, inode: 1 },
+    size: 0,
+    changed: system.FileTime.from_seconds(0),
+  }
+
+  for turn in 0..3 { ledger.record_existing(turn, header, Sighting { stamp }) }
+  ledger
+}
+
+fn unopened(stage: Size) -> Finding {
+  Finding { cause: :unopened_in_stage, path: header, stages: [stage] }
+}
+
+test "nothing that happens before a stage starts is held against it" (events: List<Event>) {
+  var ledger = ledger_by_stage()
+  for event in events { ledger.record(header, event) }
+  ledger.advance(1, :running)
+  is_used = each(true, false)
+  if is_used { ledger.compile(header) }
+  summary = ledger.summary()
+  expect summary.findings == []
+  expect summary.activity.map(it => it.sources_opened) == [0, if is_used { 1 } else { 0 }, 0]
+  was_edited = events.any(event => event is :written | :created | :replaced)
+  expect summary.early_edits == if is_used and was_edited { [header] } else { [] }
+}
+
+test "an edit is late for a stage that has finished, and early for the one that opens it next" {
+  var ledger = ledger_by_stage()
+  ledger.advance(0, :running)
+  ledger.compile(header)
+  ledger.advance(0, :finished)
+  ledger.advance(1, :running)
+  ledger.save(header)
+  ledger.compile(header)
+  expect ledger.findings() == [late_edit(header, [0])]
+  expect ledger.summary().early_edits == []
+}
+
+test "no opening after a stage's end makes up for an edit" (later: List<Event>) {
+  var ledger = ledger_by_stage()
+  ledger.advance(0, :running)
+  is_during = each(true, false)
+  if is_during { ledger.save(header) }
+  ledger.advance(0, :finished)
+  if not is_during { ledger.save(header) }
+  for event in later { ledger.record(header, event) }
+  expect ledger.findings() == [unopened(0)]
+  expect ledger.summary().activity[0].sources_opened == 0
+}
+
+test "an opening that outlasts its stage is still a use" {
+  var ledger = ledger_by_stage()
+  ledger.advance(0, :running)
+  ledger.record(header, :opened)
+  ledger.advance(0, :finished)
+  ledger.save(header)
+  expect ledger.findings() == [late_edit(header, [0])]
+}
+
+test "an opening for writing after a stage's end is a doubt only if the stage used the source" {
+  var ledger = ledger_by_stage()
+  for turn in 0..2 {
+    ledger.advance(turn, :running)
+    if turn == 1 { ledger.compile(header) }
+    ledger.advance(turn, :finished)
+  }
+
+  for event in [Event.opened, :closed_writable] { ledger.record(header, event) }
+  expect ledger.findings() == [Finding { cause: :writable_late, path: header, stages: [1] }]
+}
+
+test "an opening that may have followed a stage's end can do harm, but no good" {
+  var ledger = ledger_by_stage()
+  ledger.advance(0, :running)
+  is_saved_in_time = each(true, false)
+  if is_saved_in_time { ledger.save(header) }
+  ledger.advance(0, :ending)
+  if not is_saved_in_time { ledger.save(header) }
+  ledger.compile(header)
+  ledger.advance(0, :finished)
+  expect ledger.findings() == [unopened(0)]
+
+  ledger.save(header)
+  expect ledger.findings() == [late_edit(header, [0])]
 }

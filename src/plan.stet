@@ -24,7 +24,7 @@ pub fn Stage.generates(self, path: Str) -> Bool {
   @outputs.any(output => is_within(path, output)) or @generated.any(place => place.covers(path))
 }
 
-fn Stage.has_source(self, path: Str) -> Bool { @is_fed_by(path) and not @generates(path) }
+pub fn Stage.has_source(self, path: Str) -> Bool { @is_fed_by(path) and not @generates(path) }
 
 pub fn Stage.generates_all_in(self, folder: Str) -> Bool {
   @generates(folder) or @generated.any(place => place.covers_all_in(folder))

@@ -1,4 +1,6 @@
 // What has happened to the sources of the stages that one command builds. It uses no ports.
+//
+// A COMMAND builds every stage in one turn. Without one, each stage has a turn of its own.
 import system
 import ./history { Event, History }
 import ./places
@@ -26,6 +28,10 @@ type Source {
   has_new_metadata: Bool = false,
   // It once got a new stamp that wasn't explained in that way.
   has_new_contents: Bool = false,
+  // This is only for the report.
+  was_edited_before_start: Bool = false,
+  // It had a change that the stage hadn't opened by its end, so no opening can make up for it.
+  was_missed: Bool = false,
   events: ProofOnly<List<Event>> = proof_only([]),
 }
   claim @history.sums_up(@events)
@@ -35,8 +41,19 @@ fn Source.record(edit self, event: Event) {
   @events = proof_only(@events + [event])
 }
 
+// How far a turn has got, in order.
+pub type Progress =
+  | waiting
+  | starting  // Its sources are being listed afresh.
+  | running
+  | ending  // The events that are being handled may be from either side of its end.
+  | finished
+
 pub type Turn {
   pub readonly plan: Frozen<Plan>,
+  // It's none if the turn is that of the whole build.
+  pub readonly stage: Size?,
+  pub readonly progress: Progress,
   // Every path seen so far that feeds one of its stages.
   sources: Map<Text, Source> = Map(),
   // The sources that have changed harmlessly since they were stamped.
@@ -60,7 +77,7 @@ pub spec fn Turn.remembers(self, earlier: Turn) -> Bool {
 
 // The stage is one of this turn's, and the path is its source.
 pub spec fn Turn.has_source(self, path: Str, stage: Size) -> Bool {
-  @plan.is_source_of(path, stage)
+  @builds(stage) and @plan.is_source_of(path, stage)
 }
 
 // Every event that has been recorded for a source, in order.
@@ -82,12 +99,40 @@ spec fn Turn.is_edited_and_never_opened(self, path: Text, source: Source) -> Boo
     and not @lets_off(path, source)
 }
 
-pub fn Turn.of_whole_build(take plan: Frozen<Plan>) -> Turn { Turn { plan } }
+pub fn Turn.of_whole_build(take plan: Frozen<Plan>) -> Turn {
+  Turn { plan, stage: none, progress: :running }
+}
 
-// A source's event was added to its own history, and to no other.
+pub fn Turn.of_stage(take plan: Frozen<Plan>, stage: Size) -> Turn {
+  Turn { plan, stage, progress: :waiting }
+}
+
+pub fn Turn.builds(self, stage: Size) -> Bool { @stage is none or @stage == stage }
+
+pub fn Turn.has_reached(self, progress: Progress) -> Bool { Int(@progress) >= Int(progress) }
+
+// A turn never goes back.
+pub fn Turn.advance(edit self, progress: Progress) {
+  if @has_reached(progress) { return }
+  for _, edit source in @sources {
+    if progress is :starting {
+      source.sighting = none
+      source.existed_at_start = false
+    } else if @progress is :running and source.has_unopened_edit() {
+      source.was_missed = true
+    }
+  }
+
+  @progress = progress
+}
+
+// A source's event was added to its own history, and to no other. Openings count while the turn
+// runs, and changes count from its start on.
 pub spec fn Turn.has_recorded(self, earlier: Turn, path: Text, event: Event) -> Bool {
   (every stage: Size {
-    if @has_source(path, stage) { @events_at(path) == earlier.events_at(path) + [event] }
+    counts = @progress is :running | :ending
+      or (@progress is :finished and event is :written | :created | :replaced)
+    if counts and @has_source(path, stage) { @events_at(path) == earlier.events_at(path) + [event] }
   })
     and every other: Text {
       other == path or @events_at(other) == earlier.events_at(other)
@@ -97,9 +142,19 @@ pub spec fn Turn.has_recorded(self, earlier: Turn, path: Text, event: Event) -> 
 pub fn Turn.record(edit self, path: Str, event: Event) {
   claim @has_recorded(old self, path, event)
 
-  if event is :written | :created | :replaced | :closed_writable { @expect_new_stamp(path) }
+  may_change = event.changes_file() or event is :closed_writable
+  if may_change { @expect_new_stamp(path) }
+  progress = @progress
   edit source = @source(path) else return
-  source.record(event)
+  match progress {
+    :waiting | :starting => if event.changes_file() { source.was_edited_before_start = true }
+    :running => source.record(event)
+    :ending | :finished => {
+      // If the stage opened it, later openings still show whether a write is another process's.
+      if progress is :ending or may_change or source.history.was_opened() { source.record(event) }
+      if event.changes_file() { source.was_missed = true }
+    }
+  }
 }
 
 // Once a source has been used, its stamp has to stay as it is.
@@ -129,7 +184,7 @@ pub spec fn Turn.has_target_appeared(self, path: Text) -> Bool? { @has_appeared.
 pub fn Turn.await_target(edit self, path: Str) { _ = @has_appeared.get_or_insert(path, false) }
 
 pub fn Turn.note_arrival(edit self, path: Str) {
-  if @has_appeared.has(path) { @has_appeared[path] = true }
+  if @has_reached(:starting) and @has_appeared.has(path) { @has_appeared[path] = true }
 }
 
 // A source stays marked even if its other names go again.
@@ -149,7 +204,8 @@ pub fn Turn.note_hard_links(edit self, files: Set<FileId>) {
 // The source has changed, and it had another name at either look, or was a link whose target has
 // appeared.
 pub spec fn Turn.could_hide_use(self, path: Text, sighting: Sighting?) -> Bool {
-  @sources.get(path)?.sighting is some(earlier)
+  @has_reached(:running)
+    and @sources.get(path)?.sighting is some(earlier)
     and earlier.stamp != sighting?.stamp
     and (earlier.has_unseen_uses
       or (sighting is some(later) and later.has_unseen_uses)
@@ -164,10 +220,20 @@ pub fn Turn.restamp(edit self, path: Str, sighting: Sighting?) -> List<Size> {
     }
   }
 
+  (has_started, has_ended) = (@has_reached(:running), @has_reached(:ending))
   edit source = @source(path) else return []
   is_explained = replace(edit source.has_new_metadata, false)
-  if source.sighting?.stamp != sighting?.stamp and not is_explained {
+  has_changed = source.sighting?.stamp != sighting?.stamp and not is_explained
+  if not has_started {
+    if has_changed { source.was_edited_before_start = true }
+    source.existed_at_start = sighting is not none
+    source.sighting = sighting
+    return []
+  }
+
+  if has_changed {
     source.has_new_contents = true
+    if has_ended { source.was_missed = true }
   }
 
   before = replace(edit source.sighting, sighting) else return []
@@ -183,6 +249,7 @@ fn Turn.could_be_used_unseen(self, sighting: Sighting) -> Bool {
 
 // The stamps that the sources should still have, apart from those that are in question already.
 pub fn Turn.expected_stamps(self) -> List<(Text, Stamp?)> {
+  if not @has_reached(:running) { return [] }
   @sources.filter_map((path, source) => if source.cause() is none {
     (path, source.sighting?.stamp)
   } else {
@@ -194,7 +261,10 @@ pub fn Turn.paths_within(self, folder: Str) -> List<Text> {
   @sources.filter_map((path, _) => if places.is_within(path, folder) { copy path } else { none })
 }
 
-fn Turn.consumers(self, path: Str) -> List<Size> { @plan.consumers(path) }
+fn Turn.consumers(self, path: Str) -> List<Size> {
+  stage = @stage else return @plan.consumers(path)
+  if @plan.stages[stage].has_source(path) { [stage] } else { [] }
+}
 
 fn Turn.source(edit self, path: Str) -> edit Source? {
   if not @sources.has(path) {
@@ -227,7 +297,7 @@ fn Turn.may_have_skipped(self, path: Str, source: Source) -> Bool {
   claim if @is_edited_and_never_opened(path, source) { result or source.history.was_edited_late }
   claim if result { not @is_harmless(path, source) }
 
-  source.has_unopened_edit()
+  (source.has_unopened_edit() or (source.was_missed and not source.history.was_edited_late))
     and (source.existed_at_start or source.sighting is not none)
     and @plan.makers(path).is_empty()
 }
@@ -244,7 +314,7 @@ pub spec fn blames(findings: [Finding], cause: Cause, path: Text, stage: Size) -
 spec fn Turn.is_harmless(self, path: Text, source: Source) -> Bool {
   history.is_only_saved_before_use(source.events)
     and (not source.was_changed()
-      or history.is_opened_after_saves(source.events)
+      or (history.is_opened_after_saves(source.events) and not source.was_missed)
       or @lets_off(path, source))
 }
 
@@ -262,7 +332,9 @@ pub spec fn Turn.has_events_for(self, finding: Finding) -> Bool {
   source = @sources.get(finding.path) else return false
   not @is_harmless(finding.path, source)
     and (if finding.cause is :late_edit { history.has_edit(source.events) })
-    and (if history.is_only_saved_before_use(source.events) { finding.cause is :unopened_edit })
+    and (if history.is_only_saved_before_use(source.events) {
+      finding.cause is :unopened_edit | :unopened_in_stage
+    })
     and every stage in finding.stages { @has_source(finding.path, stage) }
 }
 
@@ -306,6 +378,7 @@ pub fn Turn.findings(self) -> List<Finding> {
   // Nothing is made up.
   claim every finding in result { @has_events_for(finding) }
 
+  unopened: Cause = if @stage is none { :unopened_edit } else { :unopened_in_stage }
   var found = List<Finding>()
   for path, source in @sources {
     if source.cause() is some(cause) {
@@ -313,7 +386,7 @@ pub fn Turn.findings(self) -> List<Finding> {
     }
 
     if @may_have_skipped(path, source) {
-      found.push(Finding { cause: :unopened_edit, path, stages: source.consumers })
+      found.push(Finding { cause: unopened, path, stages: source.consumers })
     }
   }
 
@@ -332,7 +405,10 @@ pub fn Turn.count_openings(self, count: fn(Size)) {
 // The sources that were edited only before their first use.
 pub fn Turn.early_edits(self) -> List<Text> {
   @sources.filter_map((path, source) => {
-    is_early = source.history.was_edited and source.history.was_opened() and source.cause() is none
+    was_edited = source.history.was_edited
+      or source.was_edited_before_start
+      or (source.has_new_contents and @stage is not none)
+    is_early = was_edited and source.history.was_opened() and source.cause() is none
     if is_early { copy path } else { none }
   })
 }

@@ -14,6 +14,7 @@ pub table Cause     | description: Str {
   writable_late     | "open for writing after it was first opened"
   unplaced_reader   | "changed around the time it was first opened"
   unopened_edit     | "changed and never opened, so the build may have skipped it"
+  unopened_in_stage | "changed and not opened while the stage ran, so it may have been skipped"
   unreported_change | "changed with no write reported"
   unseen_uses       | "changed, and as a link it can be used without being seen"
   link_leaves       | "leads outside the stage's inputs (list its target, or ignore it)"
