@@ -49,6 +49,11 @@ pub fn Ledger.by_stage(take plan: Plan) -> Ledger {
 
 pub fn Ledger.advance(edit self, turn: Size, progress: Progress) { @turns[turn].advance(progress) }
 
+// Those of the stages whose turns have got this far.
+pub fn Ledger.having_reached(self, progress: Progress, stages: [Size]) -> List<Size> {
+  stages.filter(stage => @turns.any(turn => turn.builds(stage) and turn.has_reached(progress)))
+}
+
 pub fn Ledger.record(edit self, path: Str, event: Event) {
   claim every at, turn in @turns { turn.has_recorded((old @turns)[at], path, event) }
   claim identical(@gaps, old @gaps)

@@ -10,7 +10,7 @@ import ./inotify { Inotify, Record, tells_of_loss }
 import ./ledger { Ledger }
 import ./places
 import ./plan { Plan }
-import ./turn { FileId, Sighting, Stamp }
+import ./turn { FileId, Progress, Sighting, Stamp }
 import ./verdict { Cause }
 
 // Values of errno.
@@ -33,12 +33,54 @@ pub type Watcher {
 }
   claim every method { @ledger.remembers(old @ledger) }
 
-pub fn Watcher.start(take plan: Plan) -> Watcher {
+pub fn Watcher.start(take plan: Plan, is_by_stage: Bool = false) -> Watcher {
   Inotify.start()
-  var watcher = Watcher { ledger: Ledger.new(plan) }
+  ledger = if is_by_stage { Ledger.by_stage(plan) } else { Ledger.new(plan) }
+  var watcher = Watcher { ledger }
   watcher.watch_tree("/")
   watcher.has_started = true
   watcher
+}
+
+// Takes a stage's sources as they are now for its starting point. Call `advance` once it has begun.
+pub fn Watcher.prepare(edit self, stage: Size) {
+  claim every Inotify.take_records() returned taken {
+    if tells_of_loss(taken) { @ledger.has_lost_events() }
+  }
+
+  @ledger.advance(stage, :starting)
+  var pending: List<Text> = ["/"]
+  while pending.pop() is some(folder) {
+    if not @ledger.plan.consumers_below(folder).has(stage) { continue }
+
+    // A folder that was moved into a new one may have been left without a watch.
+    @watch_tree(folder)
+    if not @ids.has(folder) and not @can_pass_over(folder) { continue }
+    @list_again(stage, folder, edit pending) catch _ { @record_blind_spot(:unwatchable, folder) }
+  }
+
+  // What's left over counts as after the start. The listing has made many events of its own, so a
+  // second, quick round leaves less.
+  @catch_up()
+  @catch_up()
+}
+
+fn Watcher.list_again(edit self, stage: Size, folder: Str, edit pending: List<Text>) {
+  for path in @entries(folder) {
+    if @ledger.plan.ignores(path) { continue }
+    found = @metadata_of_entry(path) else continue
+    if found.kind is :folder {
+      pending.push(path)
+      continue
+    }
+
+    sighting = @inspect(path, found)
+    @ledger.record_existing(stage, path, sighting)
+  }
+}
+
+pub fn Watcher.advance(edit self, stage: Size, progress: Progress) {
+  @ledger.advance(stage, progress)
 }
 
 // Handles every event that happened before this call.
@@ -63,10 +105,13 @@ pub fn Watcher.audit(edit self) {
     if tells_of_loss(taken) { @ledger.has_lost_events() }
   }
 
-  var changed = Set<Text>()
+  var changed = Map<Text, List<Size>>()
   for turn in 0..@ledger.turns.size {
     for (path, expected) in @ledger.turns[turn].expected_stamps() {
-      if @look_at(path)?.stamp != expected { changed.add(path) }
+      if @look_at(path)?.stamp != expected {
+        stages = @ledger.plan.consumers_in(path).filter(stage => @ledger.turns[turn].builds(stage))
+        changed.get_or_insert(path, []).append(stages)
+      }
     }
   }
 
@@ -76,10 +121,12 @@ pub fn Watcher.audit(edit self) {
   // People go on editing while this runs, and an edit after the build's end does no harm.
   for record in records {
     is_change = record.notice() is :file(:written | :created | :replaced) | :metadata_changed
-    if is_change and @path_of(record) is some(path) { changed.swap_remove(path) }
+    if is_change and @path_of(record) is some(path) { _ = changed.swap_remove(path) }
   }
 
-  for path in changed { @record_missed_sources(:unreported_change, path) }
+  for path, stages in changed {
+    @record_missed(:unreported_change, path, stages, since: :running)
+  }
 }
 
 // Returns none if there's no file at the path.
@@ -88,7 +135,7 @@ fn Watcher.look_at(edit self, path: Str) -> Sighting? {
     found = try disk.metadata(path)
     if found.kind is :folder { none } else { @inspect(path, found) }
   } catch _ {
-    @record_missed_sources(:unwatchable, path)
+    @record_missed_sources(:unwatchable, path, since: :starting)
     none
   }
 }
@@ -170,9 +217,14 @@ fn Watcher.handle_file_event(edit self, path: Str, event: Event) {
   @ledger.record(path, event)
   if event is not :created | :replaced { return }
   @look_for_hard_link(path)
+  @check_not_above_tree(path)
+}
 
-  // A link in place of a folder above a tree puts that tree somewhere that isn't watched.
-  if not @ledger.plan.steps_below(path).is_empty() { @record_missed_sources(:unwatchable, path) }
+// A link in place of a folder above a tree puts that tree somewhere that isn't watched.
+fn Watcher.check_not_above_tree(edit self, path: Str) {
+  if not @ledger.plan.steps_below(path).is_empty() {
+    @record_missed_sources(:unwatchable, path, since: :waiting)
+  }
 }
 
 // If events are handled late, the watch that was meant for a folder can land on a later one of the
@@ -180,7 +232,9 @@ fn Watcher.handle_file_event(edit self, path: Str, event: Event) {
 fn Watcher.handle_removal(edit self, folder: Str) {
   id = copy (@ids.get(folder) else return)
   current_id = Inotify.watch(system.raw_name_bytes(folder)) catch _ { return }
-  if current_id == id { @record_missed_folder(:watched_late, folder) }
+  if current_id == id {
+    @record_missed_folder(:watched_late, folder, since: :running)
+  }
 }
 
 // A watch would follow its folder to the new name. If that name matters, it gets a new one.
@@ -226,7 +280,7 @@ fn Watcher.watch(edit self, folder: Str) -> Bool {
     }
 
     if failure.code == enoent or failure.code == enotdir {
-      @record_missed_folder(:watched_late, folder)
+      @record_missed_folder(:watched_late, folder, since: :running)
     } else {
       @record_blind_spot(
         if failure.code == enospc { :out_of_watches } else { :unwatchable },
@@ -242,8 +296,10 @@ fn Watcher.watch(edit self, folder: Str) -> Bool {
   if @folders.get(id) is some(known) {
     other = copy known
     if other != folder {
-      @record_missed_folder(:unwatchable, other)
-      @record_missed_folder(:unwatchable, folder)
+      // A move is over by the time a later stage starts, and `prepare` finds a mount again.
+      since: Progress = if @has_started { :starting } else { :waiting }
+      @record_missed_folder(:unwatchable, other, since)
+      @record_missed_folder(:unwatchable, folder, since)
     }
 
     return false
@@ -267,7 +323,7 @@ fn Watcher.look_inside(edit self, folder: Str, edit pending: List<Text>) {
   had_changed = is_new_with_sources and disk.has_changed_since_creation(folder)
   entries = @entries(folder)
   if had_changed or (is_new_with_sources and not entries.is_empty()) {
-    @record_missed_folder(:watched_late, folder)
+    @record_missed_folder(:watched_late, folder, since: :running)
   }
 
   for path in entries {
@@ -281,7 +337,7 @@ fn Watcher.look_inside(edit self, folder: Str, edit pending: List<Text>) {
     sighting = @inspect(path, found)
     if @has_started {
       @record_new_file(path, sighting)
-      if not is_new_with_sources { @record_missed_sources(:watched_late, path) }
+      if not is_new_with_sources { @record_missed_sources(:watched_late, path, since: :running) }
     } else {
       for turn in 0..@ledger.turns.size { @ledger.record_existing(turn, path, sighting) }
     }
@@ -319,17 +375,23 @@ fn Watcher.record_blind_spot(edit self, cause: Cause, folder: Str) {
 
 // Builds fill new output folders faster than anything could watch them. That's no gap, unless
 // what's in them feeds another stage.
-fn Watcher.record_missed_folder(edit self, cause: Cause, folder: Str) {
+fn Watcher.record_missed_folder(edit self, cause: Cause, folder: Str, since: Progress) {
   proved require cause is not :late_edit
 
-  stages = @ledger.plan.consumers_below(folder)
-  if not stages.is_empty() { @ledger.record_gap(cause, folder, stages) }
+  @record_missed(cause, folder, @ledger.plan.consumers_below(folder), since)
 }
 
 // The same, for a file, or for a link that may stand for a folder.
-fn Watcher.record_missed_sources(edit self, cause: Cause, path: Str) {
+fn Watcher.record_missed_sources(edit self, cause: Cause, path: Str, since: Progress) {
   proved require cause is not :late_edit
 
-  stages = @ledger.plan.consumers_in(path)
-  if not stages.is_empty() { @ledger.record_gap(cause, path, stages) }
+  @record_missed(cause, path, @ledger.plan.consumers_in(path), since)
+}
+
+// What was missed is held only against the stages that have got as far as `since`.
+fn Watcher.record_missed(edit self, cause: Cause, path: Str, stages: [Size], since: Progress) {
+  proved require cause is not :late_edit
+
+  in_doubt = @ledger.having_reached(since, stages)
+  if not in_doubt.is_empty() { @ledger.record_gap(cause, path, in_doubt) }
 }

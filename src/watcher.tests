@@ -665,3 +665,149 @@ test "the end of an old watch doesn't disturb a newer one on the same path" {
   expect not watcher.folders.has(old_id)
   expect watcher.ids.get("/fw/apps/ssh") == Inotify.ids["/fw/apps/ssh"]
 }
+
+fn Watcher.begin(edit self, stage: Size) {
+  @prepare(stage)
+  @advance(stage, :running)
+}
+
+fn Watcher.finish(edit self, stage: Size) {
+  @catch_up()
+  @advance(stage, :finished)
+}
+
+fn Watcher.last_findings(edit self) -> List<Finding> {
+  @catch_up()
+  @audit()
+  @ledger.findings()
+}
+
+fn unopened_in_stage(path: Str, stage: Size) -> Finding {
+  Finding { cause: :unopened_in_stage, path, stages: [stage] }
+}
+
+test "nothing that's done to a source before its stage starts is held against it" (
+  deed: Deed,
+  was_read: Bool,
+  is_prompt: Bool,
+) {
+  var watcher = Watcher.start(firmware(), is_by_stage: true)
+  watcher.begin(0)
+  if was_read { compile("/fw/apps/httpd.c") }
+  path = deed.carry_out()
+  if is_prompt { watcher.catch_up() }
+  watcher.begin(1)
+  expect watcher.findings() == []
+
+  compile(path)
+  expect watcher.last_findings() == []
+  if is_prompt {
+    expect watcher.ledger.summary().early_edits == if deed.is_edit { [path] } else { [] }
+  }
+}
+
+test "an edit by any means after a stage's end puts it in doubt, whoever opens the source later" (
+  deed: Deed,
+) {
+  var watcher = Watcher.start(firmware(), is_by_stage: true)
+  watcher.begin(1)
+  is_during = each(true, false)
+  if not is_during { watcher.finish(1) }
+  path = deed.carry_out()
+  watcher.finish(1)
+  compile(path)
+  expect watcher.last_findings().filter(finding => finding.cause is not :watched_late)
+    == if deed.is_edit { [unopened_in_stage(path, 1)] } else { [] }
+}
+
+test "a change with no event is held only against the stages that had started" {
+  var watcher = Watcher.start(firmware(), is_by_stage: true)
+  watcher.begin(0)
+  watcher.finish(0)
+  for path in ["include/board.h", "apps/new.c"] { Fs.write_file("/fw/{path}", "from afar") }
+  io.remove("/fw/apps/httpd.c")
+  watcher.begin(1)
+  for path in ["include/board.h", "apps/new.c"] { compile("/fw/{path}") }
+  expect watcher.last_findings()
+    == [Finding { cause: :unreported_change, path: "/fw/include/board.h", stages: [0] }]
+}
+
+test "a file is let off if it's there neither at its stage's start nor at the end" {
+  var watcher = Watcher.start(firmware(), is_by_stage: true)
+  watcher.begin(0)
+  save("/fw/include/new.h")
+  remove("/fw/include/board.h")
+  watcher.finish(0)
+  watcher.begin(1)
+  save("/fw/include/board.h")
+  for name in ["board.h", "new.h"] { remove("/fw/include/{name}") }
+  expect watcher.last_findings()
+    == [unopened_in_stage("/fw/include/board.h", 0), unopened_in_stage("/fw/include/new.h", 1)]
+}
+
+test "a folder that fills before it's watched is a gap only for the stages that had started" {
+  var watcher = Watcher.start(firmware(), is_by_stage: true)
+  watcher.begin(0)
+  save("/fw/include/asm/io.h")
+  announce_folder("/fw/include/asm")
+  watcher.begin(1)
+  expect watcher.last_findings()
+    == [unopened_in_stage("/fw/include/asm/io.h", 0), watched_late("/fw/include/asm", [0])]
+}
+
+test "a link that's changed before its stage starts is no doubt, unless it led outside the inputs" {
+  link = "/fw/apps/alias.c"
+  file_details.make_symlink("httpd.c", "/fw/apps/alias.c")
+  var watcher = Watcher.start(firmware(), is_by_stage: true)
+  (target, leaves) = each(("../include/board.h", false), ("../docs/a", true))
+  remove(link)
+  file_details.make_symlink(system.any_path(target), "/fw/apps/alias.c")
+  watcher.catch_up()
+  if each(true, false) { remove(link) }
+  watcher.begin(1)
+  expect watcher.last_findings()
+    == if leaves { [Finding { cause: :link_leaves, path: link, stages: [1] }] } else { [] }
+}
+
+test "lost events and folders that can't be watched are doubts for stages that haven't started" {
+  var watcher = Watcher.start(firmware(), is_by_stage: true)
+  Inotify.records.push(Record { watch: -1, mask: inotify.in_q_overflow })
+  Inotify.refusals["/fw/apps/ssh"] = enospc
+  announce_folder("/fw/apps/ssh")
+  expect watcher.last_findings() == [
+    Finding { cause: :events_lost, path: "/", stages: [0, 1, 2] },
+    Finding { cause: :out_of_watches, path: "/fw/apps/ssh", stages: [1] },
+  ]
+}
+
+test "a folder that has two paths when its stage starts is a doubt, and one that had moved isn't" {
+  Fs.write_file("/fw/apps/ssh/main.c", "old")
+  var watcher = Watcher.start(firmware(), is_by_stage: true)
+  Fs.write_file("/fw/apps/new/ssh/main.c", "old")
+  Inotify.ids["/fw/apps/new/ssh"] = Inotify.ids["/fw/apps/ssh"]
+  announce_folder("/fw/apps/new")
+  has_moved = each(true, false)
+  if has_moved {
+    io.remove_tree("/fw/apps/ssh")
+    _ = Inotify.ids.swap_remove("/fw/apps/ssh")
+    Inotify.send("/fw/apps/ssh", [in_moved_from | in_isdir])
+  }
+
+  watcher.catch_up()
+  watcher.begin(1)
+  if has_moved {
+    compile("/fw/apps/new/ssh/main.c")
+    save("/fw/apps/new/ssh/main.c")
+  }
+
+  expect watcher.last_findings().map(finding => finding.cause)
+    == if has_moved { [:late_edit] } else { [:unwatchable, :unwatchable] }
+}
+
+test "a closed folder above the trees doesn't hide a stage's sources when it starts" {
+  Inotify.refusals["/"] = eacces
+  var watcher = Watcher.start(firmware(), is_by_stage: true)
+  watcher.begin(1)
+  remove("/fw/apps/httpd.c")
+  expect watcher.last_findings() == [unopened_in_stage("/fw/apps/httpd.c", 1)]
+}
