@@ -8,6 +8,8 @@ pub data Stage {
   file_inputs: List<Text> = [],
   // Pointing one of these links elsewhere changes the stage's sources too.
   links_to_inputs: List<Text> = [],
+  // The inputs as they were listed, made absolute, with no link followed and any `..` left in.
+  listed_inputs: List<Text> = [],
   outputs: List<Text> = [],
   generated: List<Place> = [],
   // The stages that it's declared to be built from.
@@ -101,6 +103,19 @@ pub fn Plan.blind_to(self, link: Str, target: Str, via: [Text] = []) -> List<Siz
     is_known =
       @is_known_to(stage, target) and via.all(hop => @ignores(hop) or @is_known_to(stage, hop))
     stage.has_source(link) and not stage.links_to_inputs.has(link) and not is_known
+  })
+}
+
+// Given where an input leads now, and by which links, returns the link that has led it astray since
+// the list was read, so that edits there wouldn't be noticed.
+pub fn Plan.stray_link(self, at: Size, end: Str, via: [Text]) -> Text? {
+  stage = @stages[at]
+  is_seen = not stage.links_to_inputs.any(link => is_within(end, link))
+    and @is_known_to(stage, end)
+    and via.all(hop => @ignores(hop) or @is_known_to(stage, hop))
+  if is_seen or @ignores(end) { return none }
+  copy try stage.links_to_inputs.first_where(link => {
+    (via.has(link) or is_within(end, link)) and not @ignores(link)
   })
 }
 

@@ -53,6 +53,9 @@ fn read_stage(folder: Str, entry: Entry, earlier: [Stage]) -> Stage {
   for input in entry.inputs {
     route = disk.follow(folder, input)
     stage.inputs.push(route.end)
+    stage.listed_inputs.push(
+      if input.starts_with("/") { input } else { places.join(folder, input) }
+    )
     if is_file(route.end) { stage.file_inputs.push(route.end) }
     stage.links_to_inputs.extend(route.links)
   }

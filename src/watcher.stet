@@ -63,6 +63,19 @@ pub fn Watcher.prepare(edit self, stage: Size) {
   // second, quick round leaves less.
   @catch_up()
   @catch_up()
+  for input in copy @ledger.plan.stages[stage].listed_inputs { @check_route(stage, input) }
+}
+
+// The watches are where the inputs were when the build began, and a link may lead elsewhere by now.
+fn Watcher.check_route(edit self, stage: Size, input: Str) {
+  route = disk.follow("/", input) catch _ {
+    return @ledger.record_gap(:unwatchable, input, [stage])
+  }
+
+  for link in route.links { @check_not_above_tree(link) }
+  if @ledger.plan.stray_link(stage, route.end, via: route.links) is some(link) {
+    @ledger.record_gap(:link_leaves, link, [stage])
+  }
 }
 
 fn Watcher.list_again(edit self, stage: Size, folder: Str, edit pending: List<Text>) {

@@ -7,6 +7,7 @@ import ./inotify {
   in_access, in_attrib, in_close_nowrite, in_close_write, in_create, in_delete, in_isdir, in_modify,
   in_moved_from, in_moved_to, in_open,
 }
+import ./stages_file
 import ./verdict { Finding }
 
 fn firmware_disk() -> FakeDisk {
@@ -810,4 +811,44 @@ test "a closed folder above the trees doesn't hide a stage's sources when it sta
   watcher.begin(1)
   remove("/fw/apps/httpd.c")
   expect watcher.last_findings() == [unopened_in_stage("/fw/apps/httpd.c", 1)]
+}
+
+fn watch_one_stage(inputs: Str) -> Watcher {
+  list = "\{\"stages\": [\{\"name\": \"a\", \"inputs\": [{inputs}]}]}"
+  Watcher.start(stages_file.parse("/fw", list), is_by_stage: true)
+}
+
+test "an input's link that's changed before the stage starts is a doubt if it has left the inputs" {
+  file_details.make_symlink("linux", "/fw/current")
+  var watcher = watch_one_stage(each(`"apps", "current"`, `"apps", "/fw/current/net"`))
+  remove("/fw/current")
+  (target, leaves) = each(("linux", false), ("apps", false), ("docs", true), ("", true))
+  if target == "" {
+    Fs.write_file("/fw/current/net/ip.c", "new")
+    announce_folder("/fw/current")
+  } else {
+    file_details.make_symlink(system.any_path(target), "/fw/current")
+    Inotify.send("/fw/current", [in_create])
+  }
+
+  watcher.begin(0)
+  expect watcher.last_findings()
+    == if leaves {
+      [Finding { cause: :link_leaves, path: "/fw/current", stages: [0] }]
+    } else {
+      []
+    }
+}
+
+test "a link that came above an input inside a new folder is a doubt when the stage starts" {
+  Fs.write_file("/fw/new/current/bin/sh", "old")
+  var watcher = watch_one_stage(`"new/current/bin"`)
+  io.remove_tree("/fw/new")
+  Inotify.ids.retain((folder, _) => not folder.starts_with("/fw/new"))
+  io.make_folders("/fw/new")
+  file_details.make_symlink("../docs", "/fw/new/current")
+  announce_folder("/fw/new")
+  watcher.begin(0)
+  expect watcher.last_findings()
+    == [Finding { cause: :unwatchable, path: "/fw/new/current", stages: [0] }]
 }
