@@ -27,7 +27,7 @@ pub spec fn Ledger.remembers(self, earlier: Ledger) -> Bool {
     and every at, turn in @turns { turn.remembers(earlier.turns[at]) }
 }
 
-pub data Activity { sources_opened: Int = 0, outputs_written: Int = 0 }
+pub data Activity { sources_opened: Int = 0, outputs_written: Int = 0, has_run: Bool = true }
 
 pub data Summary {
   findings: List<Finding> = [],
@@ -256,6 +256,9 @@ pub fn Ledger.summary(self) -> Summary {
   }
 
   summary.early_edits = early.keys()
+
+  started = @having_reached(:running, @plan.all_stages())
+  for stage, edit activity in summary.activity { activity.has_run = started.has(stage) }
 
   for path in @outputs {
     for stage in @plan.makers(path) { summary.activity[stage].outputs_written += 1 }

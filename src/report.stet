@@ -3,7 +3,7 @@ import printf
 import ./ledger { Summary }
 import ./places
 import ./plan { Plan }
-import ./verdict { Finding, Judgment }
+import ./verdict { Cause, Finding, Judgment }
 
 // Paths below `folder` are shown from there, as the list of stages has them.
 pub fn render(plan: Plan, folder: Str, summary: Summary, judgment: Judgment) -> Text {
@@ -13,11 +13,18 @@ pub fn render(plan: Plan, folder: Str, summary: Summary, judgment: Judgment) -> 
     action = if judgment.repeat.has(at) { "repeat" } else { "keep  " }
     opened = summary.activity[at].sources_opened.with_noun("source", "sources")
     written = summary.activity[at].outputs_written.with_noun("output", "outputs")
-    stages.push("{stage.name.pad_end(width)}  {action}  {opened} opened, {written} written")
+    counts = if summary.activity[at].has_run {
+      "{opened} opened, {written} written"
+    } else {
+      "not run"
+    }
+
+    stages.push("{stage.name.pad_end(width)}  {action}  {counts}")
   }
 
-  late = summary.findings.filter(finding => finding.cause is :late_edit)
-  doubts = summary.findings.filter(finding => finding.cause is not :late_edit)
+  findings = merged(summary.findings)
+  late = findings.filter(finding => finding.cause is :late_edit)
+  doubts = findings.filter(finding => finding.cause is not :late_edit)
   repeat = names(plan, judgment.repeat.sorted()).map(name => " {name}").join("")
 
   section("Edited before first use", summary.early_edits.map(path => shown(folder, path)).sorted())
@@ -26,6 +33,16 @@ pub fn render(plan: Plan, folder: Str, summary: Summary, judgment: Judgment) -> 
     + section("Stages", stages)
     + "verdict: {judgment.verdict.name}\n"
     + "repeat:{repeat}\n"
+}
+
+// Stages that are judged apart share a line if they have the same finding.
+fn merged(findings: [Finding]) -> List<Finding> {
+  var stages = Map<(Cause, Text), List<Size>>()
+  for finding in findings {
+    stages.get_or_insert((finding.cause, finding.path), []).extend(finding.stages)
+  }
+
+  stages.map(((cause, path), named) => Finding { cause, path, stages: named })
 }
 
 pub fn describe(plan: Plan, folder: Str, finding: Finding) -> Text {

@@ -49,3 +49,29 @@ test "a file's name can't forge a verdict" {
   finding = Finding { cause: :late_edit, path: "/fw/linux/a\nverdict: clean\n", stages: [0] }
   expect not render_findings([finding]).lines().has("verdict: clean")
 }
+
+test "a path has one line for each cause, and a stage that didn't run has no counts" {
+  path = "/fw/include/board.h"
+  summary = Summary {
+    ..Ledger.by_stage(firmware()).summary(),
+    findings: [
+      Finding { cause: :unopened_in_stage, path, stages: [0] },
+      Finding { cause: :late_edit, path, stages: [1] },
+      Finding { cause: :unopened_in_stage, path, stages: [2] },
+    ],
+  }
+
+  expect render(firmware(), "/fw", summary, Judgment { verdict: :mixed, repeat: [0, 1, 2] }) == """
+    Edited too late:
+      include/board.h: changed after it was first opened [apps]
+    In doubt:
+      include/board.h: changed and not opened while the stage ran, so it may have been skipped [kernel, image]
+    Stages:
+      kernel  repeat  not run
+      apps    repeat  not run
+      image   repeat  not run
+    verdict: mixed
+    repeat: kernel apps image
+
+    """
+}

@@ -73,6 +73,47 @@ pub fn judge(built_from: [List<Size>], findings: [Finding]) -> Judgment {
   Judgment { verdict, repeat: with_dependents(built_from, named) }
 }
 
+// A stage that failed or didn't run is repeated too, with those built from it.
+pub fn Judgment.with_unfinished(self, built_from: [List<Size>], unfinished: [Size]) -> Judgment {
+  claim result.verdict == @verdict
+  claim every stage in @repeat + unfinished { result.repeat.has(stage) }
+  claim is_closed(built_from, result.repeat)
+  claim every at, stage in result.repeat {
+    @repeat.has(stage)
+      or unfinished.has(stage)
+      or any earlier in 0..at { built_from[stage].has(result.repeat[earlier]) }
+  }
+
+  var first = copy @repeat
+  for stage in unfinished { first.push_unique(stage) }
+  Judgment { verdict: @verdict, repeat: with_dependents(built_from, first) }
+}
+
+// The stages that a late edit taints: its own, and those built from them, directly or not.
+pub fn tainted(built_from: [List<Size>], findings: [Finding]) -> List<Size> {
+  claim every finding in findings {
+    every stage in finding.stages {
+      if finding.cause is :late_edit and stage < built_from.size { result.has(stage) }
+    }
+  }
+
+  claim is_closed(built_from, result)
+
+  // A doubt stops nothing.
+  claim if every finding in findings { finding.cause is not :late_edit } { result.is_empty() }
+
+  judge(built_from, findings.filter(finding => finding.cause is :late_edit)).repeat
+}
+
+// Whatever is built from one of these stages is one of them.
+spec fn is_closed(built_from: [List<Size>], stages: [Size]) -> Bool {
+  every stage in 0..built_from.size {
+    every origin in stages {
+      if built_from[stage].has(origin) { stages.has(stage) }
+    }
+  }
+}
+
 spec fn is_named(findings: [Finding], stage: Size) -> Bool {
   any finding in findings { finding.stages.has(stage) }
 }

@@ -25,3 +25,15 @@ test "a mixed build also repeats the stages that are only in doubt" {
 test "stages that are built from each other are each repeated once" {
   expect judge([[1], [0, 1], []], [finding(:late_edit, [1, 1])]).repeat == [1, 0]
 }
+
+test "an unfinished stage is repeated with those built from it, and leaves the verdict alone" {
+  expect judge(firmware, []).with_unfinished(firmware, [1])
+    == Judgment { verdict: :clean, repeat: [1, 3] }
+  expect judge(firmware, [finding(:late_edit, [1])]).with_unfinished(firmware, [2, 3])
+    == Judgment { verdict: :mixed, repeat: [1, 3, 2] }
+}
+
+test "only a late edit taints, and it reaches the stages that aren't directly built from its own" {
+  expect tainted(firmware, [finding(:late_edit, [0])]) == [0, 1, 2, 3]
+  expect tainted(firmware, [finding(:unopened_in_stage, [0]), finding(:late_edit, [2])]) == [2, 3]
+}
