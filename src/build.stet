@@ -1,4 +1,4 @@
-// Runs the user's build command, and keeps the watcher up to date until it ends.
+// Runs the user's build command, or each stage's, and keeps the watcher up to date until it ends.
 import exec
 import io
 import sockets
@@ -11,7 +11,17 @@ pub type Ending = exited(Int) | killed(Int)
 
 pub data CannotRun { reason: Text }
 
+pub data Completion {
+  // That of the last command that was run.
+  ending: Ending = :exited(0),
+  failed_stage: Size? = none,
+  // The stages that failed or didn't run.
+  unfinished: List<Size> = [],
+}
+
 // A request to stop goes to the build, and there's still a report once the build has ended.
+const stop_signals: List<unix.SignalKind> = [:int, :quit, :term, :hup]
+
 pub fn follow(edit watcher: Watcher, program: Str, arguments: [Text]) -> Ending {
   claim every Inotify.take_records() returned records {
     if tells_of_loss(records) { watcher.ledger.has_lost_events() }
@@ -19,12 +29,56 @@ pub fn follow(edit watcher: Watcher, program: Str, arguments: [Text]) -> Ending 
 
   claim watcher.ledger.remembers(old watcher.ledger)
 
-  sockets.receive_signals([:int, :quit, :term, :hup], signals => {
-    follow_child(edit watcher, launch(program, arguments), signals)
+  sockets.receive_signals(stop_signals, signals => {
+    follow_child(edit watcher, launch(program, arguments), signals).0
   })
 }
 
-fn follow_child(edit watcher: Watcher, child: exec.Child, signals: sockets.SignalQueue) -> Ending {
+// Runs each stage's command line in turn. It fails only if nothing has run.
+pub fn follow_stages(edit watcher: Watcher, lines: [Text]) -> Completion {
+  sockets.receive_signals(stop_signals, signals => run_stages(edit watcher, lines, signals))
+}
+
+fn run_stages(edit watcher: Watcher, lines: [Text], signals: sockets.SignalQueue) -> Completion {
+  claim every Inotify.take_records() returned records {
+    if tells_of_loss(records) { watcher.ledger.has_lost_events() }
+  }
+
+  claim watcher.ledger.remembers(old watcher.ledger)
+
+  var completion = Completion { unfinished: watcher.ledger.plan.all_stages() }
+  for stage, line in lines {
+    watcher.prepare(stage)
+    if watcher.ledger.is_tainted(stage) { continue }
+    if signals.next(wait: 0s) is not none { break }
+
+    io.print_error("holdstill: running {watcher.ledger.plan.stages[stage].name}")
+    child = launch("sh", ["-c", line]) catch failure {
+      if stage == 0 { fail failure }
+      io.print_error("holdstill: can't run sh: {failure.reason}")
+      break
+    }
+
+    watcher.advance(stage, :running)
+    (ending, was_asked_to_stop) = follow_child(edit watcher, child, signals)
+    watcher.advance(stage, :finished)
+    if ending is not :exited(0) {
+      return Completion { ..completion, ending, failed_stage: stage }
+    }
+
+    completion.unfinished.retain(other => other != stage)
+    if was_asked_to_stop { break }
+  }
+
+  completion
+}
+
+// Also returns whether a signal asked the build to stop.
+fn follow_child(
+  edit watcher: Watcher,
+  child: exec.Child,
+  signals: sockets.SignalQueue,
+) -> (Ending, Bool) {
   claim every Inotify.take_records() returned records {
     if tells_of_loss(records) { watcher.ledger.has_lost_events() }
   }
@@ -34,15 +88,17 @@ fn follow_child(edit watcher: Watcher, child: exec.Child, signals: sockets.Signa
   // The events up to the build's very end are taken.
   claim after exec.wait_for_end(_) returned _ { Watcher.catch_up called }
 
+  var was_asked_to_stop = false
   loop {
     (_, status, received) =
       tasks.race(() => { _ = Inotify.wait() }, () => exec.wait_for_end(child), () => signals.next())
+    if received is not none { was_asked_to_stop = true }
 
     // This comes after the build is seen to end too, so that its last events are counted.
     watcher.catch_up()
     match status {
-      :exited(code) => return :exited(code)
-      :killed(signal) => return :killed(signal)
+      :exited(code) => return (:exited(code), was_asked_to_stop)
+      :killed(signal) => return (:killed(signal), was_asked_to_stop)
       :timed_out => if received is some(signal) { pass_on(child, signal) }
       :gone => panic("nothing else waits for the build")
     }

@@ -235,6 +235,11 @@ pub fn Ledger.judge(self) -> Judgment {
   verdict.judge(@plan.built_from(), @findings())
 }
 
+// Whether a late edit so far taints this stage, or one that it's built from.
+pub fn Ledger.is_tainted(self, stage: Size) -> Bool {
+  verdict.tainted(@plan.built_from(), @findings()).has(stage)
+}
+
 pub fn Ledger.summary(self) -> Summary {
   var summary = Summary {
     findings: @findings(),

@@ -1,13 +1,14 @@
-// holdstill STAGES COMMAND [ARGUMENT...]
+// holdstill STAGES [COMMAND [ARGUMENT...]]
 //
 // Runs a build, and says whether edits made during it could have mixed old and new sources.
 import cli
 import io
 import system
-import ./build { Ending }
+import ./build { Completion }
 import ./inotify { Inotify, tells_of_loss }
 import ./ledger { Ledger }
 import ./places
+import ./plan { Plan }
 import ./report
 import ./stages_file
 import ./verdict { Verdict }
@@ -16,7 +17,7 @@ import ./watcher { Watcher }
 // Runs a build, and says whether edits made during it could have mixed old and new sources.
 data Options {
   stages: cli.File,   // a JSON file that lists the folders that feed each stage
-  command: cli.Rest,  // the build command and its arguments
+  command: cli.Rest,  // one command for the whole build, in place of each stage's "run"
 }
 
 Options is cli.Cli { stages as "STAGES", command as "COMMAND" }
@@ -24,7 +25,8 @@ Options is cli.Cli { stages as "STAGES", command as "COMMAND" }
 const exit_trouble: u8 = 2
 const exit_build_failed: u8 = 4
 
-fn run(stages: Path, program: Str, arguments: [Text]) -> u8 {
+// If `command` is empty, the stages are run one by one.
+fn run(stages: Path, command: [Text]) -> u8 {
   // If events were ever lost, the build isn't called clean, and no stage is kept.
   claim before report.render(listed, _, _, reported) {
     every Inotify.take_records() returned records {
@@ -45,40 +47,52 @@ fn run(stages: Path, program: Str, arguments: [Text]) -> u8 {
   claim if succeeds and result == 0 {
     Watcher.audit called
       and (last Ledger.judge returned judged and judged.verdict is :clean)
-      and build.follow returned :exited(0)
+      and (build.follow returned :exited(0) or command.is_empty())
   }
 
   contents = io.read(stages)
   real_path = io.real_path(stages)
   folder = places.split(real_path).0
   plan = stages_file.parse(folder, contents)
-  var watcher = Watcher.start(plan)
+  lines = if command.is_empty() { stages_file.command_lines(plan) } else { [] }
+  var watcher = Watcher.start(plan, is_by_stage: command.is_empty())
 
   // It's better to hear of these now than in an hour.
   for finding in watcher.ledger.findings() {
     io.print_error("holdstill: warning: {report.describe(plan, folder, finding)}")
   }
 
-  ending = build.follow(edit watcher, program, arguments)
+  completion = if command.first() is some(program) {
+    Completion { ending: build.follow(edit watcher, program, command[1..]) }
+  } else {
+    build.follow_stages(edit watcher, lines)
+  }
+
   watcher.audit()
   summary = watcher.ledger.summary()
-  judgment = watcher.ledger.judge()
-  io.write_stdout("\n{describe(ending)}\n{report.render(plan, folder, summary, judgment)}")
-  exit_code(judgment.verdict, ending)
+  judgment = watcher.ledger.judge().with_unfinished(plan.built_from(), completion.unfinished)
+  io.write_stdout(
+    "\n{describe(plan, completion)}\n{report.render(plan, folder, summary, judgment)}"
+  )
+  exit_code(judgment.verdict, completion)
 }
 
-fn describe(ending: Ending) -> Text {
-  match ending {
-    :exited(0) => "The build succeeded."
-    :exited(code) => "The build failed with exit code {code}."
-    :killed(signal) => "The build was killed by signal {signal}."
+fn describe(plan: Plan, completion: Completion) -> Text {
+  subject = completion.failed_stage.map(stage => "Stage {plan.stages[stage].name}") else "The build"
+  match completion.ending {
+    :exited(0) if completion.unfinished.is_empty() => "The build succeeded."
+    :exited(0) => "The build stopped short."
+    :exited(code) => "{subject} failed with exit code {code}."
+    :killed(signal) => "{subject} was killed by signal {signal}."
   }
 }
 
-fn exit_code(outcome: Verdict, ending: Ending) -> u8 {
-  claim (result == 0) == (outcome is :clean and ending is :exited(0))
+fn exit_code(judged: Verdict, completion: Completion) -> u8 {
+  claim (result == 0)
+    == (judged is :clean and completion.ending is :exited(0) and completion.unfinished.is_empty())
 
-  if outcome is :clean and ending is not :exited(0) { exit_build_failed } else { outcome.exit_code }
+  has_succeeded = completion.ending is :exited(0) and completion.unfinished.is_empty()
+  if judged is :clean and not has_succeeded { exit_build_failed } else { judged.exit_code }
 }
 
 fn complain(message: Str) -> u8 {
@@ -89,14 +103,13 @@ fn main() -> u8 {
   options = cli.read<Options>("holdstill") catch e { return cli.report(e) }
   var command = options.command.texts()
   if command.first() == "--" { _ = command.remove(0) }
-  program = command.first() else return cli.report(cli.invalid("holdstill", "a command is needed"))
 
-  run(options.stages.path(), program, command[1..]) catch e {
+  run(options.stages.path(), command) catch e {
     complain(match e {
       io.Error(failure) => failure.unquoted()
       stages_file.Mistake(mistake) => "{options.stages.text()}: {mistake.message}"
       inotify.SystemFailure(failure) => "can't use inotify: {failure.message}"
-      build.CannotRun(failure) => "can't run {program}: {failure.reason}"
+      build.CannotRun(failure) => "can't run {command.first() else "sh"}: {failure.reason}"
     })
   }
 }

@@ -249,7 +249,7 @@ fn check_against_model(
   code = if has_succeeded { 0 } else { 2 }
   Exec.register("make", Script { code, steps: [:sleep(1s * pauses + 20ms)] })
   (exit_code, truth) = tasks.all(
-    () => run("/fw/stages.json", "make", []),
+    () => run("/fw/stages.json", ["make"]),
     () => {
       _ = tasks.sleep(10ms)
       expect Exec.calls == [["make"]]

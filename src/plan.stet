@@ -14,6 +14,8 @@ pub data Stage {
   generated: List<Place> = [],
   // The stages that it's declared to be built from.
   origins: List<Size> = [],
+  // The command line that builds it alone.
+  run: Text? = none,
 }
 
 pub data Plan { stages: List<Stage>, ignored: List<Place> = [] }

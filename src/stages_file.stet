@@ -13,10 +13,12 @@ data Entry {
   outputs: List<PathText> = [],
   generated: List<PathText> = [],
   from: List<Text> = [],
+  run: CommandLine? = none,
 }
 
 type Name = Text where is_one_word(it), "has to be one word"
 type PathText = Text where not it.is_empty() and not it.has(0), "has to be a path"
+type CommandLine = Text where not it.is_empty() and not it.has(0), "has to be a command line"
 
 fn is_one_word(text: Str) -> Bool {
   not text.is_empty() and text.char_list().all(c => not c.is_space() and not c.is_unsafe_to_print())
@@ -35,6 +37,21 @@ pub fn parse(folder: Str, contents: [u8]) -> Plan {
   plan
 }
 
+// Each stage's command line, which they all need if they're to be run one by one.
+pub fn command_lines(plan: Plan) -> List<Text> {
+  claim fails == any stage in plan.stages { stage.run is none }
+  claim if succeeds {
+    result.size == plan.stages.size and every at, line in result { plan.stages[at].run == line }
+  }
+
+  lacking = plan.stages.filter(stage => stage.run is none).map(stage => stage.name)
+  if not lacking.is_empty() {
+    fail Mistake { message: "a command is needed, or else \"run\" for {lacking.join(", ")}" }
+  }
+
+  plan.stages.map(stage => stage.run else panic("none lacks it"))
+}
+
 fn read_stage(folder: Str, entry: Entry, earlier: [Stage]) -> Stage {
   name = entry.name
   if earlier.any(stage => stage.name == name) { fail mistake(name, "is listed twice") }
@@ -42,7 +59,13 @@ fn read_stage(folder: Str, entry: Entry, earlier: [Stage]) -> Stage {
     fail mistake(name, "needs \"inputs\" or \"from\"")
   }
 
-  var stage = Stage { name, inputs: [], generated: read_places(folder, entry.generated) }
+  var stage = Stage {
+    name,
+    inputs: [],
+    generated: read_places(folder, entry.generated),
+    run: entry.run,
+  }
+
   for origin in entry.from {
     stage.origins.push(
       earlier.find_where(other => other.name == origin)

@@ -160,3 +160,16 @@ test "an output tree can have an odd name if it exists" {
 test "any text is read as a place or refused" (text: PathText) {
   _ = read_place("/fw", text) catch _ { return }
 }
+
+test "a stage's command line can't be empty, and is needed only to run the stages one by one" {
+  line = each(`""`, `"a\u0000"`)
+  expect refusal("\{\"name\": \"a\", \"inputs\": [\"linux\"], \"run\": {line}}")
+    .contains("has to be a command line")
+
+  first = `{"name": "a", "inputs": ["linux"], "run": "make a"}`
+  others = `{"name": "b", "from": ["a"]}, {"name": "c", "from": ["a"]}`
+  expect command_lines(with_stages(first)) == ["make a"]
+  expect command_lines(with_stages("{first}, {others}")) fails Mistake {
+    message: `a command is needed, or else "run" for b, c`,
+  }
+}

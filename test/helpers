@@ -22,6 +22,28 @@ scenario() {
 END
 }
 
+# staged_scenario TITLE KERNEL APPS IMAGE: starts a case whose stages have these command lines.
+staged_scenario() {
+  title=$1
+  shift
+  cd "$(mktemp -d "$top/case.XXXXXX")"
+  mkdir -p linux inc src out/kernel out/apps
+  for file in linux/main.c inc/board.h src/a.c src/b.c out/kernel/main.o out/apps/a.o; do
+    echo old > $file
+  done
+  python3 - "$@" > stages.json <<'END'
+import json, sys
+stages = [
+    {"name": "kernel", "inputs": ["linux", "inc"], "outputs": ["out/kernel"]},
+    {"name": "apps", "inputs": ["src", "inc"], "outputs": ["out/apps"]},
+    {"name": "image", "from": ["kernel", "apps"]},
+]
+for stage, line in zip(stages, sys.argv[1:]):
+    stage["run"] = line
+print(json.dumps({"stages": stages}))
+END
+}
+
 give_up() {
   echo "$title: $1"
   cat stdout stderr
@@ -44,6 +66,15 @@ expect_verdict() {
   expect_line 'The build succeeded.'
   [ "$(tail -n 2 stdout)" = "verdict: $1
 repeat:${2:+ $2}" ] || give_up "expected $1, and to repeat '$2'"
+}
+
+# expect_output CODE [COMMAND...]: standard input has all that should be printed.
+expect_output() {
+  cat > expected
+  wanted_code=$1
+  shift
+  expect_exit "$wanted_code" stages.json "$@"
+  diff expected stdout || give_up 'expected other output'
 }
 
 expect_line() { grep -qxF -- "$1" stdout || give_up "expected the line '$1'"; }
