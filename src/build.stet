@@ -30,7 +30,7 @@ pub fn follow(edit watcher: Watcher, program: Str, arguments: [Text]) -> Ending 
   claim watcher.ledger.remembers(old watcher.ledger)
 
   sockets.receive_signals(stop_signals, signals => {
-    follow_child(edit watcher, launch(program, arguments), signals).0
+    follow_child(edit watcher, launch(program, arguments), signals, none).0
   })
 }
 
@@ -53,6 +53,7 @@ fn run_stages(edit watcher: Watcher, lines: [Text], signals: sockets.SignalQueue
     if signals.next(wait: 0s) is not none { break }
 
     io.print_error("holdstill: running {watcher.ledger.plan.stages[stage].name}")
+    started = RunningStage { stage, time: Clock.monotonic() }
     child = launch("sh", ["-c", line]) catch failure {
       if stage == 0 { fail failure }
       io.print_error("holdstill: can't run sh: {failure.reason}")
@@ -60,7 +61,7 @@ fn run_stages(edit watcher: Watcher, lines: [Text], signals: sockets.SignalQueue
     }
 
     watcher.advance(stage, :running)
-    (ending, was_asked_to_stop) = follow_child(edit watcher, child, signals)
+    (ending, was_asked_to_stop) = follow_child(edit watcher, child, signals, started)
     watcher.advance(stage, :finished)
     if ending is not :exited(0) {
       return Completion { ..completion, ending, failed_stage: stage }
@@ -73,11 +74,20 @@ fn run_stages(edit watcher: Watcher, lines: [Text], signals: sockets.SignalQueue
   completion
 }
 
+// The stage hadn't ended at this time.
+data RunningStage { stage: Size, time: MonotonicTime }
+
+// Linux doesn't put a process's exit in order with file events. Those that are taken this soon
+// after a stage was last seen to run count as its own, or its last command's openings often
+// wouldn't.
+const max_end_delay = 100ms
+
 // Also returns whether a signal asked the build to stop.
 fn follow_child(
   edit watcher: Watcher,
   child: exec.Child,
   signals: sockets.SignalQueue,
+  started: RunningStage?,
 ) -> (Ending, Bool) {
   claim every Inotify.take_records() returned records {
     if tells_of_loss(records) { watcher.ledger.has_lost_events() }
@@ -86,16 +96,32 @@ fn follow_child(
   claim watcher.ledger.remembers(old watcher.ledger)
 
   // The events up to the build's very end are taken.
-  claim after exec.wait_for_end(_) returned _ { Watcher.catch_up called }
+  claim after exec.wait_for_end(_) returned _ { Inotify.take_records called }
+  claim after Inotify.take_records() returned taken { Watcher.handle_all(records: taken) called }
 
-  var was_asked_to_stop = false
+  // A quiet stage has to be seen to run well within `max_end_delay`.
+  max_wait_ms: u16 = if started is none { 100 } else { 10 }
+  var was_asked_to_stop = false, running = started
   loop {
-    (_, status, received) =
-      tasks.race(() => { _ = Inotify.wait() }, () => exec.wait_for_end(child), () => signals.next())
+    (_, status, received) = tasks.race(
+      () => { _ = Inotify.wait(max_wait_ms) },
+      () => exec.wait_for_end(child),
+      () => signals.next(),
+    )
     if received is not none { was_asked_to_stop = true }
 
     // This comes after the build is seen to end too, so that its last events are counted.
-    watcher.catch_up()
+    records = Inotify.take_records()
+    if edit running is some(seen) {
+      now = Clock.monotonic()
+      if not Exec.has_ended(child) {
+        seen.time = now
+      } else if now - seen.time > max_end_delay {
+        watcher.advance(seen.stage, :ending)
+      }
+    }
+
+    watcher.handle_all(records)
     match status {
       :exited(code) => return (:exited(code), was_asked_to_stop)
       :killed(signal) => return (:killed(signal), was_asked_to_stop)

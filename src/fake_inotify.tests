@@ -27,8 +27,8 @@ pub FakeInotify is Inotify {
 
   fn unwatch(edit self, id: Int) { @ids.retain((_, each_id) => each_id != id) }
 
-  fn wait(self) -> Inotify.wait {
-    Sim.delay(100)
+  fn wait(self, max_ms: u16) -> Inotify.wait {
+    Sim.delay(max_ms)
     :ok
   }
 

@@ -88,10 +88,10 @@ static StetOutcome inotify_watch(Bytes folder, StetOutcome ok(int64_t result)) {
 // This fails only if the kernel has ended the watch already.
 static void inotify_unwatch(int64_t id) { inotify_rm_watch(queue, id); }
 
-static void inotify_wait(void) {
+static void inotify_wait(uint16_t max_ms) {
   struct timespec deadline;
   clock_gettime(CLOCK_MONOTONIC, &deadline);
-  deadline.tv_nsec += 100000000;
+  deadline.tv_nsec += max_ms * 1000000L;
   deadline.tv_sec += deadline.tv_nsec / 1000000000;
   deadline.tv_nsec %= 1000000000;
 

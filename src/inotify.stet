@@ -16,9 +16,9 @@ pub port Inotify {
 
   unwatch(id: Int)
 
-  // Returns once there are records to take, or after a tenth of a second. It takes none, so none
-  // are lost if it's canceled.
-  wait() within forever
+  // Returns once there are records to take, or after this long. It takes none, so none are lost if
+  // it's canceled.
+  wait(max_ms: u16) within forever
 
   // Returns, in order, every event that happened before this call and wasn't returned already.
   take_records() -> List<Record>

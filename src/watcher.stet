@@ -103,7 +103,13 @@ pub fn Watcher.catch_up(edit self) {
     if tells_of_loss(taken) { @ledger.has_lost_events() }
   }
 
-  for record in Inotify.take_records() { @handle(record) }
+  @handle_all(Inotify.take_records())
+}
+
+pub fn Watcher.handle_all(edit self, records: [Record]) {
+  claim if tells_of_loss(records) { @ledger.has_lost_events() }
+
+  for record in records { @handle(record) }
   @ledger.note_hard_links(replace(edit @hard_linked, Set()))
   for path, turns in @ledger.take_stale() {
     sighting = @look_at(path)

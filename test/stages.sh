@@ -142,3 +142,25 @@ Stages:
 verdict: mixed
 repeat: kernel apps image
 END
+
+# Each of these stops the program, which then takes the stage's last events and later ones together.
+later='(sleep 0.3; cat src/a.c > /dev/null; kill -CONT $PPID) &'
+skipped='  src/a.c: changed and not opened while the stage ran, so it may have been skipped [apps]'
+for line in "echo new > src/a.c; sleep 0.2; kill -STOP \$PPID" "kill -STOP \$PPID; echo new > src/a.c"; do
+  staged_scenario "an opening that follows the stage's end unnoticed, after $line" true "$line; $later" true
+  expect_exit 3 stages.json
+  expect_line "$skipped"
+done
+
+staged_scenario "an opening that may have been the stage's, and then an edit" \
+  true "kill -STOP \$PPID; $later" 'echo new > src/a.c'
+expect_exit 1 stages.json
+expect_line '  src/a.c: changed after it was first opened [apps]'
+
+staged_scenario 'an opening that is handled late, but while the stage still runs' \
+  true "kill -STOP \$PPID; echo new > src/a.c; $later wait; sleep 1" true
+expect_exit 0 stages.json
+
+staged_scenario 'an opening in the last instant of a stage that has long been quiet' \
+  true 'sleep 0.5; echo new > src/a.c; : < src/a.c' true
+expect_exit 0 stages.json
