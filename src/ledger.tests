@@ -169,6 +169,7 @@ test "an opening that outlasts its stage is still a use" {
   ledger.advance(0, :finished)
   ledger.save(header)
   expect ledger.findings() == [late_edit(header, [0])]
+  expect ledger.summary().activity[0].sources_opened == 1
 }
 
 test "an opening for writing after a stage's end is a doubt only if the stage used the source" {

@@ -6,6 +6,7 @@ import sim
 import sockets { FakeSignals }
 import system { FakeDisk, FakeStdout }
 import tasks
+import unix { SignalKind }
 import ./fake_inotify { FakeInotify }
 import ./inotify {
   Record, in_access, in_close_nowrite, in_close_write, in_create, in_delete, in_modify,
@@ -70,6 +71,7 @@ data Entry {
   outputs: List<Text>,
   generated: List<Text>,
   from: List<Text>,
+  run: Text,
 }
 
 data Listing is Json { stages: List<Entry>, ignore: List<Text> }
@@ -90,6 +92,7 @@ fn listing(stages: [DrawnStage]) -> Listing {
         :one_object_in(folder) => ["{folder.path}/a.o"]
       },
       from: stage.from.filter(origin => origin < at).map(origin => "s{origin}"),
+      run: "make s{at}",
     })
   }
 
@@ -115,6 +118,8 @@ fn is_built_from(stages: [DrawnStage], at: Int, origin: Int) -> Bool {
     or all_files().any(file => generates(stages, origin, file) and is_source(stages, at, file))
 }
 
+type Fact = opened(File) | edited(File) | edited_unseen(File)
+
 // What really happened, as somebody who saw everything would tell it.
 data Truth {
   missing: Set<File>,
@@ -123,9 +128,11 @@ data Truth {
   edited_late: Set<File> = Set(),
   edited_unseen: Set<File> = Set(),
   has_lost_events: Bool = false,
+  facts: List<Fact> = [],
 }
 
 fn Truth.note_edit(edit self, file: File) {
+  @facts.push(:edited(file))
   @edited.add(file)
   if @opened.has(file) { @edited_late.add(file) } else { @edited_unseen.swap_remove(file) }
 }
@@ -172,11 +179,14 @@ fn expected_outcome(stages: [DrawnStage], truth: Truth, has_succeeded: Bool) -> 
   }
 }
 
+fn first_truth(files: [File]) -> Truth {
+  Truth { missing: Set.of(files.filter(file => file.name is :new_source)) }
+}
+
 // Takes the steps on the disk, and sends the events that Linux would.
-fn play(files: [File], steps: [Step]) -> Truth {
-  var truth = Truth { missing: Set.of(files.filter(file => file.name is :new_source)) }
-  for number, step in steps {
-    contents = "x".repeat(number + 1)
+fn play(take truth: Truth, files: [File], steps: [Step]) -> Truth {
+  for step in steps {
+    contents = "x".repeat(truth.facts.size + 1)
     match step {
       :compile(at) | :start_reading(at) => if not truth.missing.has(files[at]) {
         Inotify.send(files[at].path(), [in_open])
@@ -185,6 +195,7 @@ fn play(files: [File], steps: [Step]) -> Truth {
         }
 
         truth.opened.add(files[at])
+        truth.facts.push(:opened(files[at]))
       }
       :save(at) => {
         if truth.missing.swap_remove(files[at]) { Inotify.send(files[at].path(), [in_create]) }
@@ -216,6 +227,7 @@ fn play(files: [File], steps: [Step]) -> Truth {
         if not truth.missing.has(files[at]) {
           Fs.write_file(files[at].path(), contents)
           truth.edited_unseen.add(files[at])
+          truth.facts.push(:edited_unseen(files[at]))
         }
       }
       :lose_events => {
@@ -229,31 +241,38 @@ fn play(files: [File], steps: [Step]) -> Truth {
   truth
 }
 
-fn check_against_model(
-  stages: [DrawnStage],
-  files: [File],
-  steps: [Step],
-  has_succeeded: Bool,
-) -> Outcome {
+fn make_tree(stages: [DrawnStage]) {
   for file in all_files() {
     if file.name is not :new_source { Fs.write_file(file.path(), "") }
   }
 
   for at in 0..stages.size { io.make_folders("/fw/own/s{at}") }
   Fs.write_file("/fw/stages.json", json.encode(listing(stages)))
+}
+
+fn duration_of(steps: [Step]) -> Duration {
+  1s * steps.count(step => step is :pause | :write_with_no_event(_)) + 20ms
+}
+
+fn check_against_model(
+  stages: [DrawnStage],
+  files: [File],
+  steps: [Step],
+  has_succeeded: Bool,
+) -> Outcome {
+  make_tree(stages)
 
   // The steps stand for the build, so they have to fall between its start and its end. It ends just
   // after the last, before the watcher would next have woken.
   sim.set_max_delay(0ms)
-  pauses = steps.count(step => step is :pause | :write_with_no_event(_))
   code = if has_succeeded { 0 } else { 2 }
-  Exec.register("make", Script { code, steps: [:sleep(1s * pauses + 20ms)] })
+  Exec.register("make", Script { code, steps: [:sleep(duration_of(steps))] })
   (exit_code, truth) = tasks.all(
     () => run("/fw/stages.json", ["make"]),
     () => {
       _ = tasks.sleep(10ms)
       expect Exec.calls == [["make"]]
-      play(files, steps)
+      play(first_truth(files), files, steps)
     },
   )
 
@@ -296,4 +315,217 @@ test "the model and the command both follow a late edit through an output to the
 
   outcome = check_against_model(stages, files, harmless + [last], true)
   expect outcome.last_lines == [verdict_line, repeat_line]
+}
+
+// The rest is about stages that are run one by one.
+
+// What's done while a stage runs, and how it ends. Most succeed, so that later ones get to run.
+data Shift { steps: List<Step>, luck: Position, more_luck: Position } where steps.size <= 5
+
+fn Shift.is_failure(self) -> Bool { @luck == 2 and @more_luck == 2 }
+
+// The facts from while a stage ran, and the files that weren't there when it started.
+data Span { start: Size, end: Size, missing: Set<File> }
+
+// The words for each thing that's held against a stage on account of one file.
+fn charges(stages: [DrawnStage], truth: Truth, span: Span, file: File) -> List<Text> {
+  since_start = truth.facts[span.start..]
+  opening = truth.facts[span.start..span.end].find(:opened(file))
+  if opening is some(at) and since_start[at..].has(:edited(file)) {
+    return ["changed after it was first opened"]
+  }
+
+  var found = List<Text>()
+  is_let_off = (span.missing.has(file) and truth.missing.has(file))
+    or any at in 0..stages.size { generates(stages, at, file) }
+  if opening is none and since_start.has(:edited(file)) and not is_let_off {
+    found.push("changed and not opened while the stage ran, so it may have been skipped")
+  }
+
+  changes = since_start.filter(fact => fact == :edited(file) or fact == :edited_unseen(file))
+  if changes.last() == :edited_unseen(file) { found.push("changed with no write reported") }
+  found
+}
+
+// The stages that each path and charge are held against.
+fn all_charges(
+  stages: [DrawnStage],
+  truth: Truth,
+  spans: Map<Int, Span>,
+) -> Map<(File, Text), List<Int>> {
+  var found = Map<(File, Text), List<Int>>()
+  for at, span in spans {
+    for file in all_files().filter(file => is_source(stages, at, file)) {
+      for charge in charges(stages, truth, span, file) {
+        found.get_or_insert((file, charge), []).push(at)
+      }
+    }
+  }
+
+  found
+}
+
+fn and_those_built_from(stages: [DrawnStage], first: [Int]) -> List<Int> {
+  var found = Set.of(first)
+  for _ in stages {
+    for at in 0..stages.size {
+      if found.any(origin => is_built_from(stages, at, origin)) { found.add(at) }
+    }
+  }
+
+  found.keys().sorted()
+}
+
+fn tainted_stages(stages: [DrawnStage], truth: Truth, spans: Map<Int, Span>) -> List<Int> {
+  var late = List<Int>()
+  for (_, charge), named in all_charges(stages, truth, spans) {
+    if charge.starts_with("changed after") { late.extend(named) }
+  }
+
+  and_those_built_from(stages, late)
+}
+
+// The report, without its headings and the table of stages, and in no particular order.
+fn expected_lines(
+  stages: [DrawnStage],
+  truth: Truth,
+  spans: Map<Int, Span>,
+  failed: Int?,
+) -> (List<Text>, u8) {
+  all = List.filled_by(stages.size, at => at)
+  var charged = all_charges(stages, truth, spans), lines = List<Text>()
+  var in_question = all.filter(at => not spans.has(at) or failed == at or truth.has_lost_events)
+  for (file, charge), named in charged {
+    lines.push("  {file.folder.path}/{file.name.text}: {charge} {names_of(named)}")
+    in_question.extend(named)
+  }
+
+  if truth.has_lost_events {
+    lines.push("  /: the kernel dropped events (see fs.inotify.max_queued_events) {names_of(all)}")
+  }
+
+  for file in all_files() {
+    is_early = spans.any((at, span) => {
+      is_source(stages, at, file)
+        and truth.facts[span.start..span.end].has(:opened(file))
+        and truth.facts[..span.end].has(:edited(file))
+    })
+
+    if is_early
+        and not all.any(at => generates(stages, at, file))
+        and not charged.any(((other, _), _) => other == file) {
+      lines.push("  {file.folder.path}/{file.name.text}")
+    }
+  }
+
+  lines.push(
+    if failed is some(at) {
+      "Stage s{at} failed with exit code 7."
+    } else if spans.size < stages.size {
+      "The build stopped short."
+    } else {
+      "The build succeeded."
+    }
+  )
+
+  (name, code): (Str, u8) = if not tainted_stages(stages, truth, spans).is_empty() {
+    ("mixed", 1)
+  } else if truth.has_lost_events or not charged.is_empty() {
+    ("unknown", 3)
+  } else {
+    ("clean", if in_question.is_empty() { 0 } else { 4 })
+  }
+
+  lines.push("verdict: {name}")
+  lines.push("repeat:{and_those_built_from(stages, in_question).map(at => " s{at}").join("")}")
+  (lines.sorted(), code)
+}
+
+fn names_of(stages: [Int]) -> Text { "[{stages.map(at => "s{at}").join(", ")}]" }
+
+// Plays each stage that the model expects to start, once it has.
+fn play_shifts(
+  stages: [DrawnStage],
+  files: [File],
+  shifts: [Shift],
+) -> (Truth, Map<Int, Span>, Int?) {
+  var truth = first_truth(files), spans = Map<Int, Span>()
+  _ = tasks.sleep(5ms)
+  for at in 0..stages.size {
+    if tainted_stages(stages, truth, spans).has(at) { continue }
+    expect Exec.calls.last() == ["sh", "-c", "make s{at}"]
+    (start, missing) = (truth.facts.size, copy truth.missing)
+    truth = play(truth, files, shifts[at].steps)
+    spans[at] = Span { start, end: truth.facts.size, missing }
+    if shifts[at].is_failure() { return (truth, spans, at) }
+    _ = tasks.sleep(20ms)
+  }
+
+  (truth, spans, none)
+}
+
+fn check_stages_against_model(stages: [DrawnStage], files: [File], shifts: [Shift]) -> u8 {
+  make_tree(stages)
+  sim.set_max_delay(0ms)
+  for at in 0..stages.size {
+    code = if shifts[at].is_failure() { 7 } else { 0 }
+    script = Script { code, steps: [:sleep(duration_of(shifts[at].steps))] }
+    Exec.register("sh", script, ["-c", "make s{at}"])
+  }
+
+  (exit_code, (truth, spans, failed)) =
+    tasks.all(() => run("/fw/stages.json", []), () => play_shifts(stages, files, shifts))
+  expect Exec.calls.size == spans.size
+
+  lines = Stdout.out.utf8_lossy().lines().map(line => Text(line))
+  for at in 0..stages.size {
+    row = lines.first_where(line => line.starts_with("  s{at} ")) else panic("each has a row")
+    opened = spans.get(at).map(span => all_files().count(file => {
+      is_source(stages, at, file) and truth.facts[span.start..span.end].has(:opened(file))
+    }))
+
+    expect row.contains(if opened is some(count) { "  {count} source" } else { "  not run" })
+  }
+
+  told = lines.filter(
+    line => line == "repeat:" or not (line == "" or line.ends_with(":") or line.starts_with("  s"))
+  )
+  expect (told.sorted(), exit_code) == expected_lines(stages, truth, spans, failed)
+  exit_code
+}
+
+test "the report on stages that are run one by one agrees with a model" (
+  stages: DrawnStages,
+  files: [File; 3],
+  shifts: [Shift; 4],
+) {
+  _ = check_stages_against_model(stages, files, shifts)
+}
+
+// Drawn stages seldom share a source, so here they all do.
+test "the same holds for a source that feeds every stage" (shifts: [Shift; 3], is_new: Bool) {
+  alone = DrawnStage { inputs: [:lib], generated: :nothing, from: [] }
+  stages = [alone, alone, DrawnStage { ..alone, from: [0] }]
+  file = File { folder: :lib, name: if is_new { :new_source } else { :source } }
+  _ = check_stages_against_model(stages, [file, file, file], shifts)
+}
+
+test "a signal stops later stages from starting, even if the one that's running succeeds" {
+  make_tree(List.filled(2, DrawnStage { inputs: [], generated: :nothing, from: [] }))
+  sim.set_max_delay(0ms)
+  Exec.register("sh", Script { ignores_signals: true, steps: [:sleep(1s)] })
+  Signals.after(each(500ms, 999ms, 1s), each(SignalKind.int, :quit, :term, :hup))
+  expect run("/fw/stages.json", []) == 4
+  expect Exec.calls == [["sh", "-c", "make s0"]]
+  expect Stdout.out.starts_with("\nThe build stopped short.\n")
+  expect Stdout.out.ends_with("  s1  repeat  not run\nverdict: clean\nrepeat: s1\n")
+}
+
+test "a shell that can't be started loses the report only if no stage has run" {
+  make_tree(List.filled(3, DrawnStage { inputs: [], generated: :nothing, from: [] }))
+  expect run("/fw/stages.json", []) fails build.CannotRun { .. }
+
+  for at in [0, 2] { Exec.register("sh", Script {}, ["-c", "make s{at}"]) }
+  expect run("/fw/stages.json", []) == 4
+  expect Stdout.out.ends_with("verdict: clean\nrepeat: s1 s2\n")
 }

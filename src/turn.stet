@@ -396,7 +396,8 @@ pub fn Turn.findings(self) -> List<Finding> {
 // Calls `count` with a stage for each of its sources that was opened.
 pub fn Turn.count_openings(self, count: fn(Size)) {
   for _, source in @sources {
-    if source.history.was_opened() {
+    // A late edit can be the only trace of an opening that nothing was read through.
+    if source.history.was_opened() or (source.history.was_edited_late and @stage is not none) {
       for stage in source.consumers { count(stage) }
     }
   }
