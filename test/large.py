@@ -1,8 +1,9 @@
 #!/usr/bin/env python3
-"""Follows a busy parallel build of a large tree: large.py [FILES]"""
+"""Follows a busy parallel build of a large tree, whole and then stage by stage: large.py [FILES]"""
 import json
 import multiprocessing
 import os
+import shlex
 import subprocess
 import sys
 import time
@@ -33,13 +34,17 @@ def compile_one(number):
     write(f"out/{source(number)}.o", text)
 
 
-def build(files):
-    write("include/h0.h", "edited before its first use")
+def build(files, stage=None):
+    """Builds one stage, or else all of them."""
+    numbers = [n for n in range(files) if stage in (None, n // FILES_PER_FOLDER % STAGES)]
+    if not stage:
+        write("include/h0.h", "edited before its first use")
     with multiprocessing.get_context("fork").Pool(WORKERS) as pool:
-        for first in range(0, files, BURST):
-            pool.map(compile_one, range(first, min(first + BURST, files)))
+        for first in range(0, len(numbers), BURST):
+            pool.map(compile_one, numbers[first : first + BURST])
             time.sleep(0.1)
-    write(source(18 * FILES_PER_FOLDER), "edited too late")
+    if stage in (None, STAGES - 1):
+        write(source(18 * FILES_PER_FOLDER), "edited too late")
 
 
 def test(files):
@@ -47,6 +52,7 @@ def test(files):
         write(source(number), "old")
     for header in range(5):
         write(f"include/h{header}.h", "old")
+    builder = [sys.executable, __file__, "--build", str(files)]
     stages = [
         {
             "name": f"s{stage}",
@@ -54,12 +60,17 @@ def test(files):
             "outputs": [f"out/src/s{stage}"],
             "generated": [f"src/s{stage}/**/*.{{o,cmd}}"],
             "from": [f"s{stage - 1}"] if stage else [],
+            "run": shlex.join(builder + [str(stage)]),
         }
         for stage in range(STAGES)
     ]
     write("./stages.json", json.dumps({"stages": stages, "ignore": ["**/.git", "**/*.swp"]}))
 
-    command = [os.environ["PROGRAM"], "stages.json", sys.executable, __file__, "--build", str(files)]
+    check(files, [os.environ["PROGRAM"], "stages.json"] + builder)
+    check(files, [os.environ["PROGRAM"], "stages.json"])
+
+
+def check(files, command):
     lines = subprocess.run(command, stdout=subprocess.PIPE, text=True).stdout.splitlines()
     each = files // STAGES
     assert lines[-2:] == ["verdict: mixed", "repeat: s18 s19"], lines[:40]
@@ -68,6 +79,6 @@ def test(files):
 
 
 if sys.argv[1:2] == ["--build"]:
-    build(int(sys.argv[2]))
+    build(*map(int, sys.argv[2:]))
 else:
     test(int(sys.argv[1]) if sys.argv[1:] else 20_000)

@@ -164,3 +164,100 @@ expect_exit 0 stages.json
 staged_scenario 'an opening in the last instant of a stage that has long been quiet' \
   true 'sleep 0.5; echo new > src/a.c; : < src/a.c' true
 expect_exit 0 stages.json
+
+cat > "$top/poke.py" <<'END'
+import mmap
+with open("src/a.c", "r+b") as file, mmap.mmap(file.fileno(), 0) as contents:
+    contents[:3] = b"new"
+END
+while read -r edit; do
+  staged_scenario "an edit before the stage starts: $edit" "$edit" 'cat src/a.c' true
+  expect_exit 0 stages.json < /dev/null
+  expect_line '  src/a.c'
+
+  staged_scenario "an edit after the stage has ended: $edit" true true "sleep 0.1; $edit; cat src/a.c"
+  expect_exit 3 stages.json < /dev/null
+  expect_line "$skipped"
+done <<END
+cat src/a.c; mv src/a.c src/a.c~; echo new > src/a.c; chmod 644 src/a.c; rm src/a.c~
+cat src/a.c; ln src/a.c backup; echo new > src/a.c; rm backup
+ln -s me@here.1 'src/.#a.c'; echo new >> src/a.c; sleep 0.1; rm 'src/.#a.c'
+sleep 0.1; python3 '$top/poke.py'; sleep 0.1
+echo new > new; ln -f new src/a.c
+cp -r src new; mv src old; mv new src
+END
+
+if command -v vim > /dev/null; then
+  staged_scenario 'an edit in vim while an earlier stage runs' \
+    'vim -u NONE -N -es -c "set backup swapfile" -c s/old/new/ -c wq src/a.c' 'grep new src/a.c' true
+  expect_exit 0 stages.json < /dev/null
+fi
+
+staged_scenario 'a write with no event, between two stages that share the source' \
+  'cat inc/board.h; sleep 0.1; echo new > elsewhere' 'cat inc/board.h' true
+ln inc/board.h elsewhere
+expect_exit 3 stages.json
+expect_line '  inc/board.h: changed with no write reported [kernel]'
+
+staged_scenario 'a folder that is moved into a new one before the stage starts is still watched' \
+  "$tools paused sh -c 'mkdir src/new; mv src/net src/new'" 'cat src/new/net/a.c; echo new > src/new/net/a.c' true
+mkdir src/net
+echo old > src/net/a.c
+expect_output 1 <<'END'
+old
+
+The build stopped short.
+Edited too late:
+  src/new/net/a.c: changed after it was first opened [apps]
+Stages:
+  kernel  keep    0 sources opened, 0 outputs written
+  apps    repeat  1 source opened, 0 outputs written
+  image   repeat  not run
+verdict: mixed
+repeat: apps image
+END
+
+staged_scenario 'a source that becomes a link before the stage starts' 'ln -sf b.c src/a.c' 'cat src/a.c' true
+expect_exit 0 stages.json
+
+staged_scenario 'a link that leaves the inputs, made before the stage starts' 'ln -s ../linux src/os' true true
+expect_exit 3 stages.json
+expect_line "  src/os: leads outside the stage's inputs (list its target, or ignore it) [apps]"
+
+staged_scenario "an input's link that is pointed elsewhere before the stage starts" \
+  'ln -sfn src-2 src' 'cat src/a.c; echo new > src/a.c' true
+mv src src-1
+cp -r src-1 src-2
+ln -s src-1 src
+expect_exit 3 stages.json
+expect_line "  src: leads outside the stage's inputs (list its target, or ignore it) [apps]"
+
+staged_scenario 'events that are lost before a stage starts' "$tools"'
+  flood() { for _ in $(seq "$1"); do : < linux/main.c; done; }
+  paused flood "$(cat /proc/sys/fs/inotify/max_queued_events)"' true 'echo image built'
+expect_exit 3 stages.json
+expect_line 'image built'
+expect_line 'repeat: kernel apps image'
+
+staged_scenario 'a stage that is killed' true 'kill -KILL $$' true
+expect_exit 4 stages.json
+expect_line 'Stage apps was killed by signal 9.'
+
+for signal in TERM HUP; do
+  staged_scenario "a SIG$signal that the running stage outlives" "trap '' $signal; kill -$signal \$PPID" true true
+  expect_exit 4 stages.json
+  expect_line 'The build stopped short.'
+  expect_line 'repeat: apps image'
+done
+
+staged_scenario 'a signal that is passed on' true 'kill -TERM $PPID; exec sleep 30' true
+expect_exit 4 stages.json
+expect_line 'Stage apps was killed by signal 15.'
+
+staged_scenario "the stages keep the caller's streams and folder" 'read -r line; echo "1 $line"' 'cat' 'pwd -P'
+mkdir elsewhere
+cd elsewhere
+printf 'first\nsecond\n' | expect_exit 0 ../stages.json
+expect_line '1 first'
+expect_line second
+expect_line "$(pwd -P)"
