@@ -5,6 +5,7 @@ import sockets
 import tasks
 import unix
 import ./inotify { Inotify, tells_of_loss }
+import ./ledger { Ledger }
 import ./watcher { Watcher }
 
 pub type Ending = exited(Int) | killed(Int)
@@ -39,6 +40,12 @@ pub fn follow_stages(edit watcher: Watcher, lines: [Text]) -> Completion {
   sockets.receive_signals(stop_signals, signals => run_stages(edit watcher, lines, signals))
 }
 
+pub spec fn has_succeeded(stage: Size) -> Bool {
+  any follow_child(started: running) returned ended {
+    running?.stage == stage and ended.0 is :exited(0)
+  }
+}
+
 fn run_stages(edit watcher: Watcher, lines: [Text], signals: sockets.SignalQueue) -> Completion {
   claim every Inotify.take_records() returned records {
     if tells_of_loss(records) { watcher.ledger.has_lost_events() }
@@ -46,8 +53,31 @@ fn run_stages(edit watcher: Watcher, lines: [Text], signals: sockets.SignalQueue
 
   claim watcher.ledger.remembers(old watcher.ledger)
 
+  // No stage starts once one has failed or a signal has come, or while it's tainted.
+  claim before launch(_, _) {
+    (every follow_child() returned ended { ended.0 is :exited(0) and not ended.1 })
+      and (every sockets.SignalQueue.next() returned received { received is none })
+      and last Ledger.is_tainted returned false
+  }
+
+  // A stage is finished only if its own command has succeeded.
+  claim if succeeds {
+    every stage in 0..watcher.ledger.plan.stages.size {
+      result.unfinished.has(stage) or has_succeeded(stage)
+    }
+  }
+
   var completion = Completion { unfinished: watcher.ledger.plan.all_stages() }
   for stage, line in lines {
+    invariant watcher.ledger.remembers(old watcher.ledger)
+    invariant every each in 0..watcher.ledger.plan.stages.size {
+      completion.unfinished.has(each) or has_succeeded(each)
+    }
+
+    invariant every Inotify.take_records() returned records {
+      if tells_of_loss(records) { watcher.ledger.has_lost_events() }
+    }
+
     watcher.prepare(stage)
     if watcher.ledger.is_tainted(stage) { continue }
     if signals.next(wait: 0s) is not none { break }
@@ -99,10 +129,16 @@ fn follow_child(
   claim after exec.wait_for_end(_) returned _ { Inotify.take_records called }
   claim after Inotify.take_records() returned taken { Watcher.handle_all(records: taken) called }
 
+  claim every sockets.SignalQueue.next() returned received { received is none or result.1 }
+
   // A quiet stage has to be seen to run well within `max_end_delay`.
-  max_wait_ms: u16 = if started is none { 100 } else { 10 }
+  max_wait_ms: u16 = if started is none { 100 } else { 20 }
   var was_asked_to_stop = false, running = started
   loop {
+    invariant every Inotify.take_records() returned records {
+      if tells_of_loss(records) { watcher.ledger.has_lost_events() }
+    }
+
     (_, status, received) = tasks.race(
       () => { _ = Inotify.wait(max_wait_ms) },
       () => exec.wait_for_end(child),

@@ -14,6 +14,9 @@ pub type Ledger {
   gaps: Map<(Cause, Text), List<Size>> = Map(),
 }
   claim every turn in @turns { identical(turn.plan, @plan) }
+  claim every stage in 0..@plan.stages.size {
+    any turn in @turns { turn.builds(stage) }
+  }
   claim every (cause, _), _ in @gaps { cause is not :late_edit }
   claim every pub method { @remembers(old self) }
 
@@ -23,8 +26,9 @@ pub spec fn Ledger.remembers(self, earlier: Ledger) -> Bool {
     and (every key, stages in earlier.gaps {
       @gaps.get(key) is some(now) and every stage in stages { now.has(stage) }
     })
+    and (@has_lost_events() or not earlier.has_lost_events())
     and @turns.size == earlier.turns.size
-    and every at, turn in @turns { turn.remembers(earlier.turns[at]) }
+    and every at in 0..@turns.size { @turns[at].remembers(earlier.turns[at]) }
 }
 
 pub data Activity { sources_opened: Int = 0, outputs_written: Int = 0, has_run: Bool = true }
@@ -54,8 +58,13 @@ pub fn Ledger.having_reached(self, progress: Progress, stages: [Size]) -> List<S
   stages.filter(stage => @turns.any(turn => turn.builds(stage) and turn.has_reached(progress)))
 }
 
+pub spec fn Ledger.has_recorded(self, earlier: Ledger, path: Text, event: Event) -> Bool {
+  @turns.size == earlier.turns.size
+    and every at in 0..@turns.size { @turns[at].has_recorded(earlier.turns[at], path, event) }
+}
+
 pub fn Ledger.record(edit self, path: Str, event: Event) {
-  claim every at, turn in @turns { turn.has_recorded((old @turns)[at], path, event) }
+  claim @has_recorded(old self, path, event)
   claim identical(@gaps, old @gaps)
 
   if event is :written | :created | :replaced { @note_output(path) }
@@ -80,11 +89,22 @@ pub fn Ledger.record_existing(edit self, turn: Size, path: Str, sighting: Sighti
   @turns[turn].record_existing(path, sighting)
 }
 
+pub spec fn Ledger.has_same_events(self, earlier: Ledger) -> Bool {
+  @turns.size == earlier.turns.size and every at in 0..@turns.size {
+    @turns[at].progress == earlier.turns[at].progress and every path: Text {
+      @turns[at].events_at(path) == earlier.turns[at].events_at(path)
+    }
+  }
+}
+
 pub fn Ledger.await_target(edit self, path: Str) {
   for edit turn in @turns { turn.await_target(path) }
 }
 
 pub fn Ledger.note_arrival(edit self, path: Str) {
+  claim every at in 0..@turns.size { @turns[at].has_noted_arrival((old @turns)[at], path) }
+  claim @has_same_events(old self)
+
   for edit turn in @turns { turn.note_arrival(path) }
 }
 
@@ -194,6 +214,15 @@ pub fn Ledger.judge(self) -> Judgment {
   claim every turn in @turns {
     every path: Text, stage: Size {
       if turn.has_source(path, stage) and turn.has_unopened_edit(path) {
+        result.verdict is not :clean and result.repeat.has(stage)
+      }
+    }
+  }
+
+  // Nor is it if the change was unopened when the stage ended, or came after that.
+  claim every turn in @turns {
+    every path: Text, stage: Size {
+      if turn.has_source(path, stage) and turn.has_missed(path) and not turn.is_let_off(path) {
         result.verdict is not :clean and result.repeat.has(stage)
       }
     }

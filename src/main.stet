@@ -43,11 +43,23 @@ fn run(stages: Path, command: [Text]) -> u8 {
     }
   }
 
+  // When the stages are run one by one, none is kept unless its own command has succeeded.
+  claim before report.render(listed, _, _, reported) {
+    every stage in 0..listed.stages.size {
+      reported.repeat.has(stage) or build.has_succeeded(stage) or not command.is_empty()
+    }
+  }
+
   // Success takes a last look at the sources, the ledger's word and a build that succeeded.
   claim if succeeds and result == 0 {
     Watcher.audit called
       and (last Ledger.judge returned judged and judged.verdict is :clean)
-      and (build.follow returned :exited(0) or command.is_empty())
+      and if command.is_empty() {
+        last stages_file.parse returned listed
+          and every stage in 0..listed.stages.size { build.has_succeeded(stage) }
+      } else {
+        build.follow returned :exited(0)
+      }
   }
 
   contents = io.read(stages)

@@ -133,7 +133,11 @@ pub fn Plan.makers(self, path: Str) -> List<Size> {
   @stages_where(stage => stage.generates(path))
 }
 
-pub fn Plan.all_stages(self) -> List<Size> { @stages_where(_ => true) }
+pub fn Plan.all_stages(self) -> List<Size> {
+  claim every stage: Size { result.has(stage) == (stage < @stages.size) }
+
+  @stages_where(_ => true)
+}
 
 fn Plan.stages_where(self, is_wanted: fn(Stage) -> Bool) -> List<Size> {
   var found = List<Size>()

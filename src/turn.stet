@@ -35,6 +35,7 @@ type Source {
   events: ProofOnly<List<Event>> = proof_only([]),
 }
   claim @history.sums_up(@events)
+  claim if @was_missed { @was_changed() }
 
 fn Source.record(edit self, event: Event) {
   @history.record(event)
@@ -64,15 +65,25 @@ pub type Turn {
   claim every path, source in @sources {
     every stage: Size { source.consumers.has(stage) == @has_source(path, stage) }
   }
+  claim if @stage is none { @progress is :running }
+  // Nothing from before the start is on record, and nothing is missed before the end.
+  claim every _, source in @sources {
+    (@has_reached(:running) or (source.events == [] and not source.has_new_contents))
+      and (@has_reached(:ending) or not source.was_missed)
+  }
   claim every pub method { @remembers(old self) }
 
-// No event or arrival is forgotten.
+// No event, arrival or missed change is forgotten.
 pub spec fn Turn.remembers(self, earlier: Turn) -> Bool {
   identical(@plan, earlier.plan)
-    and (every target, had_appeared in earlier.has_appeared {
-      @has_appeared.get(target) is some(now) and (now or not had_appeared)
-    })
-    and every path: Text { earlier.events_at(path).is_prefix_of(@events_at(path)) }
+    and @stage == earlier.stage
+    and @has_reached(earlier.progress)
+    and every path: Text {
+      earlier.events_at(path).is_prefix_of(@events_at(path))
+        and (@has_missed(path) or not earlier.has_missed(path))
+        and (@has_target_appeared(path) is not none or earlier.has_target_appeared(path) is none)
+        and (@has_target_appeared(path) == true or earlier.has_target_appeared(path) != true)
+    }
 }
 
 // The stage is one of this turn's, and the path is its source.
@@ -89,6 +100,15 @@ pub spec fn Turn.events_at(self, path: Text) -> [Event] {
 spec fn Turn.lets_off(self, path: Text, source: Source) -> Bool {
   (not source.existed_at_start and source.sighting is none)
     or any stage in @plan.stages { stage.generates(path) }
+}
+
+// The source had a change that no opening can make up for.
+pub spec fn Turn.has_missed(self, path: Text) -> Bool {
+  @sources.get(path) is some(source) and (source.was_missed or source.history.was_edited_late)
+}
+
+pub spec fn Turn.is_let_off(self, path: Text) -> Bool {
+  @sources.get(path) is some(source) and @lets_off(path, source)
 }
 
 spec fn Source.was_changed(self) -> Bool { history.has_edit(@events) or @has_new_contents }
@@ -111,9 +131,24 @@ pub fn Turn.builds(self, stage: Size) -> Bool { @stage is none or @stage == stag
 
 pub fn Turn.has_reached(self, progress: Progress) -> Bool { Int(@progress) >= Int(progress) }
 
-// A turn never goes back.
+// A turn never goes back, and the whole build's runs throughout.
 pub fn Turn.advance(edit self, progress: Progress) {
-  if @has_reached(progress) { return }
+  claim @stage is none or @has_reached(progress)
+
+  // A stage starts with nothing against it, and its end alone holds nothing against it.
+  claim if not (old self).has_reached(:running) { @is_all_harmless() }
+  claim if (old self).is_all_harmless() { @is_all_harmless() }
+
+  // A change that's unopened when the stage ends stays so.
+  claim if old @progress is :running and @has_reached(:ending) {
+    every path, source in old @sources {
+      if source.was_changed() and history.is_only_opened_to_write(source.events) {
+        @has_missed(path)
+      }
+    }
+  }
+
+  if @stage is none or @has_reached(progress) { return }
   for _, edit source in @sources {
     if progress is :starting {
       source.sighting = none
@@ -141,6 +176,13 @@ pub spec fn Turn.has_recorded(self, earlier: Turn, path: Text, event: Event) -> 
 
 pub fn Turn.record(edit self, path: Str, event: Event) {
   claim @has_recorded(old self, path, event)
+
+  // No opening makes up for a change that may have followed the stage's end.
+  claim if @has_reached(:ending) and event is :written | :created | :replaced {
+    every stage: Size {
+      if @has_source(path, stage) { @has_missed(path) }
+    }
+  }
 
   may_change = event.changes_file() or event is :closed_writable
   if may_change { @expect_new_stamp(path) }
@@ -181,6 +223,13 @@ pub fn Turn.record_existing(edit self, path: Str, sighting: Sighting) {
 // Whether a link's missing target has appeared, or none if no link has waited for this path.
 pub spec fn Turn.has_target_appeared(self, path: Text) -> Bool? { @has_appeared.get(path) }
 
+// What comes and goes before a stage's sources are listed makes no difference to it.
+pub spec fn Turn.has_noted_arrival(self, earlier: Turn, path: Text) -> Bool {
+  if earlier.has_reached(:starting) and earlier.has_target_appeared(path) is not none {
+    @has_target_appeared(path) == true
+  }
+}
+
 pub fn Turn.await_target(edit self, path: Str) { _ = @has_appeared.get_or_insert(path, false) }
 
 pub fn Turn.note_arrival(edit self, path: Str) {
@@ -214,6 +263,7 @@ pub spec fn Turn.could_hide_use(self, path: Text, sighting: Sighting?) -> Bool {
 
 // Returns the stages that the change puts in doubt, since they could have used the source unseen.
 pub fn Turn.restamp(edit self, path: Str, sighting: Sighting?) -> List<Size> {
+  claim @has_reached(:running) or result.is_empty()
   claim if (old self).could_hide_use(path, sighting) {
     every stage: Size {
       if @has_source(path, stage) { result.has(stage) }
@@ -295,6 +345,10 @@ fn Source.has_unopened_edit(self) -> Bool {
 // `make` judges a file by its time alone, so it may have skipped this one just before the edit.
 fn Turn.may_have_skipped(self, path: Str, source: Source) -> Bool {
   claim if @is_edited_and_never_opened(path, source) { result or source.history.was_edited_late }
+  claim if source.was_missed and not @lets_off(path, source) {
+    result or source.history.was_edited_late
+  }
+
   claim if result { not @is_harmless(path, source) }
 
   (source.has_unopened_edit() or (source.was_missed and not source.history.was_edited_late))
@@ -372,6 +426,12 @@ pub fn Turn.findings(self) -> List<Finding> {
   claim every path, source in @sources {
     if @is_edited_and_never_opened(path, source) {
       any finding in result { finding.path == path and finding.stages == source.consumers }
+    }
+  }
+
+  claim every path: Text, stage: Size {
+    if @has_source(path, stage) and @has_missed(path) and not @is_let_off(path) {
+      any finding in result { finding.path == path and finding.stages.has(stage) }
     }
   }
 

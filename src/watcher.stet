@@ -111,10 +111,12 @@ pub fn Watcher.handle_all(edit self, records: [Record]) {
 
   for record in records { @handle(record) }
   @ledger.note_hard_links(replace(edit @hard_linked, Set()))
-  for path, turns in @ledger.take_stale() {
-    sighting = @look_at(path)
-    for turn in turns { @ledger.restamp(turn, path, sighting) }
-  }
+  for path, turns in @ledger.take_stale() { @restamp(path, turns) }
+}
+
+fn Watcher.restamp(edit self, path: Str, turns: [Size]) {
+  sighting = @look_at(path)
+  for turn in turns { @ledger.restamp(turn, path, sighting) }
 }
 
 // Looks for changes that had no event. Call it last, after the build has ended and `catch_up`.
@@ -202,16 +204,14 @@ fn Watcher.handle(edit self, record: Record) {
 
   // A file's event goes into the history of its path, if that's a source.
   claim if record.notice() is :file(event) and (old self).path_of(record) is some(path) {
-    every at, turn in @ledger.turns { turn.has_recorded((old @ledger).turns[at], path, event) }
+    @ledger.has_recorded(old @ledger, path, event)
   }
 
   // A link's missing target is seen to appear, as a file or a folder, by IN_CREATE or IN_MOVED_TO.
   claim if record.mask is 0x100 | 0x80 | 0x4000_0100 | 0x4000_0080
       and (old self).path_of(record) is some(path) {
-    every at, turn in @ledger.turns {
-      if (old @ledger).turns[at].has_target_appeared(path) is not none {
-        turn.has_target_appeared(path) == true
-      }
+    every at in 0..@ledger.turns.size {
+      @ledger.turns[at].has_noted_arrival((old @ledger).turns[at], path)
     }
   }
 
@@ -233,6 +233,8 @@ fn Watcher.handle(edit self, record: Record) {
 }
 
 fn Watcher.handle_file_event(edit self, path: Str, event: Event) {
+  claim @ledger.has_recorded(old @ledger, path, event)
+
   @ledger.record(path, event)
   if event is not :created | :replaced { return }
   @look_for_hard_link(path)
@@ -353,13 +355,7 @@ fn Watcher.look_inside(edit self, folder: Str, edit pending: List<Text>) {
       continue
     }
 
-    sighting = @inspect(path, found)
-    if @has_started {
-      @record_new_file(path, sighting)
-      if not is_new_with_sources { @record_missed_sources(:watched_late, path, since: :running) }
-    } else {
-      for turn in 0..@ledger.turns.size { @ledger.record_existing(turn, path, sighting) }
-    }
+    @record_listed_file(path, found, is_new_with_sources)
   }
 }
 
@@ -372,6 +368,21 @@ fn Watcher.metadata_of_entry(self, path: Str) -> unix.Metadata? {
     is_harmless = @ledger.plan.consumers_in(path).is_empty()
       or (@ledger.plan.consumers_below(path).is_empty() and disk.holds_folder(parent, name))
     if is_harmless { none } else { fail failure }
+  }
+}
+
+fn Watcher.record_listed_file(
+  edit self,
+  path: Str,
+  found: unix.Metadata,
+  is_in_source_folder: Bool,
+) {
+  sighting = @inspect(path, found)
+  if @has_started {
+    @record_new_file(path, sighting)
+    if not is_in_source_folder { @record_missed_sources(:watched_late, path, since: :running) }
+  } else {
+    for turn in 0..@ledger.turns.size { @ledger.record_existing(turn, path, sighting) }
   }
 }
 
