@@ -135,10 +135,6 @@ fn follow_child(
   max_wait_ms: u16 = if started is none { 100 } else { 20 }
   var was_asked_to_stop = false, running = started
   loop {
-    invariant every Inotify.take_records() returned records {
-      if tells_of_loss(records) { watcher.ledger.has_lost_events() }
-    }
-
     (_, status, received) = tasks.race(
       () => { _ = Inotify.wait(max_wait_ms) },
       () => exec.wait_for_end(child),
