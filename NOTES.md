@@ -61,6 +61,7 @@ only the openings made while it runs. A stage that failed or didn't run is in qu
   terminal's foreground job, where the terminal does that. The report still follows.
 
 When the stages are run one by one:
+- The rules above on new folders, changed links, modes and hard links hold only from a stage's start.
 - A stage starts just before its `holdstill: running` line. Its sources are listed afresh then, so
   even an earlier change that had no event isn't held against it.
 - An opening that may have come after a stage's end is a use if the source is changed later, but

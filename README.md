@@ -3,43 +3,44 @@ Runs a long build, and tells you whether edits made during it could have left th
 and new sources, and which stages to repeat. It's for Linux, and doesn't need root.
 
     stet build -o out/holdstill    # needs a C compiler. Keep out/holdstill.foreign beside it
-    holdstill STAGES COMMAND [ARGUMENT...]
+    holdstill STAGES                          # runs the stages one by one
+    holdstill STAGES COMMAND [ARGUMENT...]    # or one command for the whole build
 
-Try it in an empty folder. Here one script plays both the build and the engineer:
+Try it in an empty folder. Here the commands play the engineer too, who edits an app while the kernel
+compiles, and then a shared header once the kernel is done:
 
 ```sh
-mkdir linux apps rootfs
-echo old | tee linux/main.c apps/httpd.c rootfs/motd > /dev/null
+mkdir linux apps include
+echo old | tee linux/main.c apps/httpd.c include/board.h > /dev/null
 cat > stages.json <<'END'
 {
   "stages": [
-    {"name": "kernel", "inputs": ["linux"], "generated": ["linux/**/*.o"]},
-    {"name": "apps", "inputs": ["apps"], "outputs": ["out/apps"]},
-    {"name": "image", "inputs": ["rootfs"], "from": ["kernel", "apps"]}
+    {"name": "kernel", "inputs": ["linux", "include"], "generated": ["linux/**/*.o"],
+     "run": "cat include/board.h linux/main.c > linux/main.o; sed -i s/old/new/ apps/httpd.c"},
+    {"name": "apps", "inputs": ["apps", "include"], "outputs": ["out/apps"],
+     "run": "echo new > include/board.h; mkdir -p out/apps; cat include/* apps/* > out/apps/httpd"},
+    {"name": "image", "from": ["kernel", "apps"], "run": "cat linux/main.o out/apps/httpd > image"}
   ],
   "ignore": ["**/.git", "**/*.swp"]
 }
 END
-holdstill stages.json sh -c '
-  echo new > linux/main.c
-  cp linux/main.c linux/main.o
-  mkdir -p out/apps; cp apps/httpd.c out/apps/httpd
-  echo new > apps/httpd.c; echo old > apps/httpd.c
-  cat linux/main.o out/apps/httpd rootfs/motd > image'
+holdstill stages.json
 ```
 ```text
+holdstill: running kernel
+holdstill: running apps
 
-The build succeeded.
+The build stopped short.
 Edited before first use:
-  linux/main.c
+  apps/httpd.c
 Edited too late:
-  apps/httpd.c: changed after it was first opened [apps]
+  include/board.h: changed after it was first opened [kernel]
 Stages:
-  kernel  keep    1 source opened, 1 output written
-  apps    repeat  1 source opened, 1 output written
-  image   repeat  1 source opened, 0 outputs written
+  kernel  repeat  2 sources opened, 1 output written
+  apps    keep    2 sources opened, 1 output written
+  image   repeat  not run
 verdict: mixed
-repeat: apps image
+repeat: kernel image
 ```
 
 The report follows the build's own output, and always ends with those two lines.
@@ -49,24 +50,51 @@ The report follows the build's own output, and always ends with those two lines.
 | 0 | **clean:** no source changed after its first opening or without one, and the build succeeded |
 | 1 | **mixed:** a source was written, replaced or removed after its first opening |
 | 3 | **unknown:** no late edit was seen, but the build may have skipped an edit, or a late one could have been missed. The report says why |
-| 4 | clean, but the build failed |
+| 4 | clean, but the build failed, or a stage didn't run |
 | 2 | the build couldn't be started, or the report couldn't be written |
 
-An early save is harmless only if the source is opened afterwards, since `make` may already have
-found it up to date. So a source that's written, added, replaced or removed, and never opened except
-to be written, puts the stages that it feeds in doubt, even if its bytes are put back:
+## Stage by stage
+Each stage's `run` is given to `sh -c` in the current folder, in the order of the list. Once a stage
+fails, or a signal asks the build to stop, no other starts. A stage is left out if one that it's built
+from is tainted by then, but a doubt stops nothing. A stage that failed or didn't run is to be
+repeated, with those built from it.
 
-    src/a.c: changed and never opened, so the build may have skipped it [apps]
+Each stage is judged from its own start:
 
-A file is let off if it's there neither at the start nor at the end, if any stage generates it, or if
-it's ignored. **So list documents, and editors' backups, swap files and locks, in `ignore`,** as in
-`["**/*.md", "**/*~", "**/*.swp", "**/.#*"]`, or saving one will make the build unknown.
+- **Before it starts,** edit as you like, in any editor. New folders and links do no harm either.
+- **While it runs,** openings of its sources are its uses.
+- **From its start until the whole build ends,** a change after its opening taints it.
+
+A save in that time is harmless only if the stage opens the source afterwards, since `make` may
+already have found it up to date. So a source that's written, added, replaced or removed, and that the
+stage doesn't open except to write it, puts the stage in doubt, even if its bytes are put back:
+
+    inc/board.h: changed and not opened while the stage ran, so it may have been skipped [kernel]
+
+A file is let off if it's there neither at the stage's start nor at the end, if any stage generates
+it, or if it's ignored. **So list documents, and editors' backups, swap files and locks, in
+`ignore`,** as in `["**/*.md", "**/*~", "**/*.swp", "**/.#*"]`, or saving one will make the build
+unknown.
+
+Lost events, folders that can't be watched and links that lead outside a stage's inputs are doubts
+whenever they arise. There are two limits to keep in mind:
+
+- **Each command must build only its own stage.** If the kernel's command also builds some apps, an
+  edit between then and the apps' start isn't held against them.
+- **Anyone's opening still counts while a stage runs.** Editing that stage's own sources in vim or by
+  `sed -i` taints it, and a `grep` can pass for its reading a source that it skipped.
+
+## One command for the whole build
+With a COMMAND, `run` is unused. There's no telling when a stage runs, so all of them are judged from
+the command's start, and any opening until its end is a use by every stage that the file feeds. The
+doubt above then reads `changed and never opened, so the build may have skipped it`.
 
 ## The list of stages
 List the stages in build order. Paths start from the folder that the list is in.
 
 | Key | Meaning |
 |-|-|
+| `run` | The command line that builds it. Every stage needs one, unless there's a COMMAND |
 | `inputs` | The folders and files that feed the stage |
 | `from` | The earlier stages that it's built from |
 | `outputs` | The trees that it writes. Everything in them counts as generated |
@@ -78,21 +106,26 @@ A pattern may use `*`, `?`, `[a-z]`, `{a,b}`, and `**` for any number of folders
 `linux/**/*.o` and not `**/*.o`, or its objects will count as sources.
 
 A folder that the build makes and quickly fills among its sources puts their stages in doubt, unless
-all that could be in it is generated or ignored. A folder whose path is too long to watch, as some
-configure scripts make, is a doubt only if something in it could be a source of any stage.
+they have yet to start, or all that could be in it is generated or ignored. A folder whose path is too
+long to watch, as some configure scripts make, is a doubt only if something in it could be a source of
+any stage.
 
 A stage is also built from any other whose files are among its inputs. Those files are then its
 sources, so rewriting one after it's been read, as `strip` does, taints it. So prefer `from`.
 
 ## What it can't see
 - **Who opened a file.** Anyone's opening counts as a use, apart from the one that an edit is written
-  through. An edit by `sed -i`, or in an editor that loaded the file during the build, is late even if
-  the build hadn't reached the file.
+  through. An edit by `sed -i`, or in an editor that loaded the file while its stage or the COMMAND
+  ran, is late even if the build hadn't reached the file.
 - **A file that `make` skips, if it's opened later.** Looking at a file's time isn't an opening. If
-  `make` skips a file, you edit it, and something opens it afterwards, as another stage does with a
-  shared header, the verdict is still clean. Even `touch` opens it. A write through a mapping is taken
-  for such an opening if it follows another edit, or comes within moments of a change of mode or times.
-- **What follows the command's exit,** such as work that it left in the background.
+  `make` skips a file, you edit it, and something opens it before that stage or the COMMAND ends, the
+  verdict is still clean. Even `touch` opens it. A write through a mapping is taken for such an opening
+  if it follows another edit. Within moments of a change of mode or times, it's taken for `touch`.
+- **Just when a stage starts and ends.** An edit in the last moments before its `running` line may
+  count as after its start. An opening just after its end can count as its own: usually for about a
+  millisecond, and for at most 0.1 s. If the program is held up for longer, it assumes the worse.
+- **What follows a command's exit,** such as work that it left in the background. What that opens
+  isn't its stage's use, and nothing is seen once the last command has ended.
 - **Writes with no event,** as from another machine. The files' change times are compared at the
   end, which gives unknown. That can miss a write within moments of the start or of an early edit,
   one before an early change of mode or times, or one to a file that's edited again within moments of
@@ -108,17 +141,20 @@ sources, so rewriting one after it's been read, as `strip` does, taints it. So p
   or if the file is then replaced before it has closed it.
 - **A reader that's taken for a writer.** If a file is cut short by its name, with no opening, while
   a reader has it open but hasn't read yet, that looks like an early save. It's missed if the file is
-  replaced before the reader closes it.
+  replaced before the reader closes it. So is a write through an opening from before the start, which
+  is also missed if the writer closes the file before anything reads it, and a second reader follows.
 
 What's too quick to tell apart isn't doubted, since harmless things have the same events, such as
 `ln -sf`, or two early saves in a row.
 
 It takes one inotify watch for each folder. If the report says that watches or events ran out, raise
-the `fs.inotify` setting that it names. A tree of 100,000 sources adds about half a second and takes
-about 45 MB.
+the `fs.inotify` setting that it names. A tree of 100,000 sources in 20 stages adds about a second and
+takes about 45 MB. When the stages are run one by one, a source costs that again for each further
+stage that it feeds: if all 20 share the whole tree, it's 13 s and 500 MB.
 
 ## What's proved
-For any list of stages and any series of events:
+For any list of stages and any series of events. When the stages are run one by one, each has its own
+history of a source, with the events from while it ran and the changes from after that.
 
 - **Lost events rule out clean.** If any record that the program takes tells of an overflow, the
   verdict that it reports isn't clean, every stage is to be repeated, and the exit code isn't 0. The
@@ -134,20 +170,28 @@ For any list of stages and any series of events:
   and each stage that it feeds is repeated.
 - **Early saves are harmless once the source is opened.** A source that's saved, one save after
   another, and from then on only read, is never held against a stage for its events, if it's opened
-  after the saves, is let off, or was never seen to change. If all the sources are like that and
-  there's no gap, the verdict is clean. A gap is any other doubt, such as a folder that can't be
-  watched. Such saves never make a build mixed, even if no opening follows.
+  after the saves and in time for the stage, is let off, or was never seen to change. If all the
+  sources are like that and there's no gap, the verdict is clean. A gap is any other doubt, such as a
+  folder that can't be watched. Such saves never make a build mixed, even if no opening follows.
+- **A stage starts with nothing against it.** No event from before it's marked as started enters its
+  histories. Marking it as ended holds nothing against it if its sources were harmless until then.
+- **No later opening makes up for a change.** If a source that isn't let off has an unopened edit when
+  its stage is marked as ended, or is written, replaced or removed after that, the verdict isn't clean
+  and that stage is repeated.
+- **No stage starts** once one has failed, or once the program has received a signal to stop. No stage
+  is kept unless the command that was run for it succeeded.
 - **Generated files don't taint their stage.** A file's events are held only against stages that it
   feeds and that don't generate it, and only an edit of a source makes a build mixed.
 - **Nothing that was noticed is dropped.** An event or a gap is never forgotten. Every gap, and every
   source that's in doubt, rules out clean and has its stages repeated.
-- **The stages to repeat** are exactly those in question and those built from them, which includes
-  every `from`.
-- **Exit code 0** is worked out only if the verdict is clean and the build succeeded.
+- **The stages to repeat** are exactly those in question or unfinished, and those built from them,
+  which includes every `from`.
+- **Exit code 0** is worked out only if the verdict is clean and the COMMAND, or every stage,
+  succeeded.
 
 The rules about a source's events are proved in two parts: that a record's mask is read rightly and
 its event is added to the history of the path that the watcher has for it, and that the verdict
-follows from those histories. It's also proved that events are taken once more after the build ends.
+follows from those histories. It's also proved that events are taken once more after each command ends.
 
 ## What's only tested
 - That the watcher has the right path for each record, and handles the records in order. That the
@@ -157,6 +201,9 @@ follows from those histories. It's also proved that events are taken once more a
 - Whether a file was there at the start or at the end, and which cause a doubt is given. Finding an
   unopened edit that has no event, such as a write through a mapping or a file that came inside a
   folder, and telling that from a change of mode or times.
+- That a stage is marked as started and ended at the right times, that its sources are listed afresh,
+  and that gaps from before then are left out. That it gets its own command line, that it's left out
+  just when one that it's built from is tainted, and that one that succeeded counts as finished.
 - Matching patterns, and working out which stages are built from each other's files.
 - Other orders of events, such as a writer that reads back its work, or openings that were merged.
 - Reading the list of stages, passing on signals, and the report's words.
@@ -164,6 +211,7 @@ follows from those histories. It's also proved that events are taken once more a
   program, and the proofs assume that it leaves the program's memory alone.
 
 src/main.tests draws lists of stages and builds, runs the command on a fake kernel, and compares the
-verdict, the stages to repeat and the exit code with a model. The scripts in test/ use the real
-kernel, with a real overflow, calls that fail in the C, signals, a compiler and a large parallel
-build. The proofs don't rule out a panic, and no rule relies on a check at run time.
+verdict, the stages to repeat and the exit code with a model. Stage by stage, it compares the findings
+and which stages ran too. The scripts in test/ use the real kernel, with a real overflow, calls that
+fail in the C, signals, editors, a compiler and a large parallel build. The proofs don't rule out a
+panic, and no rule relies on a check at run time.
