@@ -1,11 +1,10 @@
 # Notes
 
 ## Open questions
-- **Whose is an opening in a stage's last instant?** Linux doesn't put a process's exit in order with
-  file events, so the last events that are taken could always be from just after it. Assuming the
-  worse of them all would doubt, at random, a stage whose last command reads an edited source, which
-  the ticket's second case keeps. So they count as the stage's if they're taken within 0.1 s of its
-  last being seen to run, and otherwise the worse is assumed. Is that short enough?
+- **What did a stage that's left out open?** It counts as built just before the run, but nobody saw
+  that. So it's judged as a stage that has finished and opened nothing: a change to one of its sources
+  is a doubt, and never makes the build mixed. As for any unopened source, a change of mode or times
+  is harmless, and a file that some stage generates is let off. Should those be doubts too?
 
 ## Rules that must always hold
 1. If I change a source after it was first opened, its stage is tainted, even if I put the bytes
@@ -18,12 +17,18 @@
    no stage that it feeds is kept. That alone never makes a build mixed.
 
 When the stages are run one by one, rules 1, 2 and 6 hold for each stage from its own start, with
-only the openings made while it runs. A stage that failed or didn't run is in question. Also:
+only the openings made while it runs. A stage that failed, or was to run and didn't, is in
+question. Also:
 
 7. If I change a source after its stage starts, that stage is kept only if it then opened the source
    while running, and hadn't before, or the file is let off.
 8. An edit that I finish before a stage starts never counts as an edit of that stage's sources,
    whichever editor I use.
+
+With `--redo`, a stage that's left out counts as having started and finished just before the run.
+Being left out doesn't put it in question. Also:
+
+9. No stage runs unless I named it or it's built from one that I named, and none runs twice.
 
 ## Other rules
 - Mixed outranks unknown. A mixed build's stages to repeat include those that are only in doubt.
@@ -64,12 +69,20 @@ When the stages are run one by one:
 - The rules above on new folders, changed links, modes and hard links hold only from a stage's start.
 - A stage starts just before its `holdstill: running` line. Its sources are listed afresh then, so
   even an earlier change that had no event isn't held against it.
-- An opening that may have come after a stage's end is a use if the source is changed later, but
-  doesn't excuse an earlier change.
+- An opening counts as a stage's own if it's taken within 0.1 s of the stage's last being seen to
+  run, even in rule 7. Any other that may have come after the stage's end is a use if the source is
+  changed later, but doesn't excuse an earlier change.
 - An opening for writing puts a finished stage in doubt if the stage had used that source.
 - The inputs are those that the list named when the build began. If a link on the way to one leads
   somewhere else by the time its stage starts, it leads outside the inputs, unless that's listed too.
 - A stage's "outputs written" counts its files that were written at any time in the build.
-- If the first stage's shell can't be started, the exit code is 2. If a later one's can't, that's
-  printed, no other stage starts, and the report follows.
-- An empty `run`, or one with a zero byte, is refused even with a COMMAND.
+- If the shell can't be started for the first stage that's to run, the exit code is 2. If a later
+  one's can't, that's printed, no other stage starts, and the report follows.
+- An empty `run`, or one with a zero byte, is refused even with a COMMAND, or if its stage is left
+  out.
+
+With `--redo`:
+- Tabs and line breaks separate names too. If the option is given twice, both values count, and each
+  needs a name.
+- Every doubt that a finished stage can have applies to one that's left out, such as lost events or a
+  link that leads outside its inputs. Its row then says `repeat  left out`, and it still doesn't run.
