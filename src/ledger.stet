@@ -31,7 +31,9 @@ pub spec fn Ledger.remembers(self, earlier: Ledger) -> Bool {
     and every at in 0..@turns.size { @turns[at].remembers(earlier.turns[at]) }
 }
 
-pub data Activity { sources_opened: Int = 0, outputs_written: Int = 0, has_run: Bool = true }
+pub type Status = ran | not_run | left_out
+
+pub data Activity { sources_opened: Int = 0, outputs_written: Int = 0, status: Status = :ran }
 
 pub data Summary {
   findings: List<Finding> = [],
@@ -46,9 +48,15 @@ pub fn Ledger.new(take plan: Plan) -> Ledger {
   Ledger { plan: frozen, turns: [Turn.of_whole_build(frozen)] }
 }
 
-pub fn Ledger.by_stage(take plan: Plan) -> Ledger {
+pub fn Ledger.by_stage(take plan: Plan, left_out: [Size] = []) -> Ledger {
   frozen = Frozen.of(plan)
-  Ledger { plan: frozen, turns: frozen.all_stages().map(stage => Turn.of_stage(frozen, stage)) }
+  turns = frozen.all_stages().map(stage => if left_out.has(stage) {
+    Turn.of_left_out_stage(frozen, stage)
+  } else {
+    Turn.of_stage(frozen, stage)
+  })
+
+  Ledger { plan: frozen, turns }
 }
 
 pub fn Ledger.advance(edit self, turn: Size, progress: Progress) { @turns[turn].advance(progress) }
@@ -292,7 +300,11 @@ pub fn Ledger.summary(self) -> Summary {
   summary.early_edits = early.keys()
 
   started = @having_reached(:running, @plan.all_stages())
-  for stage, edit activity in summary.activity { activity.has_run = started.has(stage) }
+  left_out = @having_reached(:left_out, started)
+  for stage, edit activity in summary.activity {
+    if not started.has(stage) { activity.status = :not_run }
+    if left_out.has(stage) { activity.status = :left_out }
+  }
 
   for path in @outputs {
     for stage in @plan.makers(path) { summary.activity[stage].outputs_written += 1 }

@@ -108,9 +108,9 @@ test "a gap is reported once" {
 // In the firmware, this feeds the kernel and the apps.
 const header = "/fw/include/board.h"
 
-// Each stage's turn is waiting, and the header is there.
-fn ledger_by_stage() -> Ledger {
-  var ledger = Ledger.by_stage(firmware())
+// Each stage's turn is waiting, unless it's left out, and the header is there.
+fn ledger_by_stage(left_out: [Size] = []) -> Ledger {
+  var ledger = Ledger.by_stage(firmware(), left_out)
   stamp = Stamp {
     file: FileId { device: 1, inode: 1 },
     size: 0,
@@ -197,4 +197,14 @@ test "an opening that may have followed a stage's end can do harm, but no good" 
 
   ledger.save(header)
   expect ledger.findings() == [late_edit(header, [0])]
+}
+
+test "a stage that's left out is in doubt just if a source changes" (events: List<Event>) {
+  var ledger = ledger_by_stage(left_out: [1])
+  for event in events { ledger.record(header, event) }
+  summary = ledger.summary()
+  was_edited = events.any(event => event is :written | :created | :replaced)
+  expect summary.findings == if was_edited { [unopened(1)] } else { [] }
+  expect summary.early_edits == []
+  expect summary.activity.map(it => it.status) == [:not_run, :left_out, :not_run]
 }

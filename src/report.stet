@@ -13,10 +13,10 @@ pub fn render(plan: Plan, folder: Str, summary: Summary, judgment: Judgment) -> 
     action = if judgment.repeat.has(at) { "repeat" } else { "keep  " }
     opened = summary.activity[at].sources_opened.with_noun("source", "sources")
     written = summary.activity[at].outputs_written.with_noun("output", "outputs")
-    counts = if summary.activity[at].has_run {
-      "{opened} opened, {written} written"
-    } else {
-      "not run"
+    counts = match summary.activity[at].status {
+      :ran => "{opened} opened, {written} written"
+      :not_run => "not run"
+      :left_out => "left out"
     }
 
     stages.push("{stage.name.pad_end(width)}  {action}  {counts}")

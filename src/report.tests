@@ -75,3 +75,16 @@ test "a path has one line for each cause, and a stage that didn't run has no cou
 
     """
 }
+
+test "a stage that's left out says so, whether or not it's to be repeated" {
+  summary = Ledger.by_stage(firmware(), left_out: [0, 1]).summary()
+  expect render(firmware(), "/fw", summary, Judgment { verdict: :unknown, repeat: [1, 2] }) == """
+    Stages:
+      kernel  keep    left out
+      apps    repeat  left out
+      image   repeat  not run
+    verdict: unknown
+    repeat: apps image
+
+    """
+}

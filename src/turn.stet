@@ -49,6 +49,7 @@ pub type Progress =
   | running
   | ending  // The events that are being handled may be from either side of its end.
   | finished
+  | left_out  // It counts as having finished just before the run, with nothing opened.
 
 pub type Turn {
   pub readonly plan: Frozen<Plan>,
@@ -127,6 +128,10 @@ pub fn Turn.of_stage(take plan: Frozen<Plan>, stage: Size) -> Turn {
   Turn { plan, stage, progress: :waiting }
 }
 
+pub fn Turn.of_left_out_stage(take plan: Frozen<Plan>, stage: Size) -> Turn {
+  Turn { plan, stage, progress: :left_out }
+}
+
 pub fn Turn.builds(self, stage: Size) -> Bool { @stage is none or @stage == stage }
 
 pub fn Turn.has_reached(self, progress: Progress) -> Bool { Int(@progress) >= Int(progress) }
@@ -166,7 +171,7 @@ pub fn Turn.advance(edit self, progress: Progress) {
 pub spec fn Turn.has_recorded(self, earlier: Turn, path: Text, event: Event) -> Bool {
   (every stage: Size {
     counts = @progress is :running | :ending
-      or (@progress is :finished and event is :written | :created | :replaced)
+      or (@has_reached(:finished) and event is :written | :created | :replaced)
     if counts and @has_source(path, stage) { @events_at(path) == earlier.events_at(path) + [event] }
   })
     and every other: Text {
@@ -191,7 +196,7 @@ pub fn Turn.record(edit self, path: Str, event: Event) {
   match progress {
     :waiting | :starting => if event.changes_file() { source.was_edited_before_start = true }
     :running => source.record(event)
-    :ending | :finished => {
+    :ending | :finished | :left_out => {
       // If the stage opened it, later openings still show whether a write is another process's.
       if progress is :ending or may_change or source.history.was_opened() { source.record(event) }
       if event.changes_file() { source.was_missed = true }

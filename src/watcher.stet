@@ -33,9 +33,9 @@ pub type Watcher {
 }
   claim every method { @ledger.remembers(old @ledger) }
 
-pub fn Watcher.start(take plan: Plan, is_by_stage: Bool = false) -> Watcher {
+pub fn Watcher.start(take plan: Plan, is_by_stage: Bool = false, left_out: [Size] = []) -> Watcher {
   Inotify.start()
-  ledger = if is_by_stage { Ledger.by_stage(plan) } else { Ledger.new(plan) }
+  ledger = if is_by_stage { Ledger.by_stage(plan, left_out) } else { Ledger.new(plan) }
   var watcher = Watcher { ledger }
   watcher.watch_tree("/")
   watcher.has_started = true

@@ -852,3 +852,25 @@ test "a link that came above an input inside a new folder is a doubt when the st
   expect watcher.last_findings()
     == [Finding { cause: :unwatchable, path: "/fw/new/current", stages: [0] }]
 }
+
+test "a stage that's left out is judged from before the first one starts" {
+  var watcher = Watcher.start(firmware(), is_by_stage: true, left_out: [0])
+  save("/fw/include/board.h")
+  watcher.begin(1)
+  compile("/fw/include/board.h")
+  remove("/fw/linux/net/ip.c")
+  expect watcher.last_findings().sorted_by(finding => finding.path)
+    == [unopened_in_stage("/fw/include/board.h", 0), unopened_in_stage("/fw/linux/net/ip.c", 0)]
+}
+
+test "a stage that's left out is in doubt if a change could have been missed" {
+  var watcher = Watcher.start(firmware(), is_by_stage: true, left_out: [0])
+  Fs.write_file("/fw/linux/net/ip.c", "from afar")
+  Fs.write_file("/fw/include/asm/io.h", "new")
+  announce_folder("/fw/include/asm")
+  expect watcher.last_findings() == [
+    unopened_in_stage("/fw/include/asm/io.h", 0),
+    watched_late("/fw/include/asm", [0]),
+    Finding { cause: :unreported_change, path: "/fw/linux/net/ip.c", stages: [0] },
+  ]
+}
