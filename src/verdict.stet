@@ -119,7 +119,7 @@ spec fn is_named(findings: [Finding], stage: Size) -> Bool {
 }
 
 // Returns `first`, followed by every stage that's built from one of them, directly or not.
-fn with_dependents(built_from: [List<Size>], first: [Size]) -> List<Size> {
+pub fn with_dependents(built_from: [List<Size>], first: [Size]) -> List<Size> {
   require every stage in first { stage < built_from.size }
 
   claim every stage in first { result.has(stage) }
