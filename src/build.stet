@@ -16,7 +16,7 @@ pub data Completion {
   // That of the last command that was run.
   ending: Ending = :exited(0),
   failed_stage: Size? = none,
-  // The stages that failed or didn't run.
+  // The stages that failed, or were to run and didn't.
   unfinished: List<Size> = [],
 }
 
@@ -35,8 +35,9 @@ pub fn follow(edit watcher: Watcher, program: Str, arguments: [Text]) -> Ending 
   })
 }
 
-// Runs each stage's command line in turn. It fails only if nothing has run.
-pub fn follow_stages(edit watcher: Watcher, lines: [Text]) -> Completion {
+// Runs each stage's command line in turn. A stage that has none is left out. It fails only if
+// nothing has run.
+pub fn follow_stages(edit watcher: Watcher, lines: [Text?]) -> Completion {
   sockets.receive_signals(stop_signals, signals => run_stages(edit watcher, lines, signals))
 }
 
@@ -46,7 +47,9 @@ pub spec fn has_succeeded(stage: Size) -> Bool {
   }
 }
 
-fn run_stages(edit watcher: Watcher, lines: [Text], signals: sockets.SignalQueue) -> Completion {
+fn run_stages(edit watcher: Watcher, lines: [Text?], signals: sockets.SignalQueue) -> Completion {
+  require lines.size == watcher.ledger.plan.stages.size
+
   claim every Inotify.take_records() returned records {
     if tells_of_loss(records) { watcher.ledger.has_lost_events() }
   }
@@ -60,24 +63,26 @@ fn run_stages(edit watcher: Watcher, lines: [Text], signals: sockets.SignalQueue
       and last Ledger.is_tainted returned false
   }
 
-  // A stage is finished only if its own command has succeeded.
+  // A stage is finished only if its own command has succeeded, or it's left out.
   claim if succeeds {
     every stage in 0..watcher.ledger.plan.stages.size {
-      result.unfinished.has(stage) or has_succeeded(stage)
+      result.unfinished.has(stage) or has_succeeded(stage) or lines[stage] is none
     }
   }
 
-  var completion = Completion { unfinished: watcher.ledger.plan.all_stages() }
-  for stage, line in lines {
+  to_run = watcher.ledger.plan.all_stages().filter(stage => lines[stage] is not none)
+  var completion = Completion { unfinished: to_run }
+  for stage, listed in lines {
     invariant watcher.ledger.remembers(old watcher.ledger)
     invariant every each in 0..watcher.ledger.plan.stages.size {
-      completion.unfinished.has(each) or has_succeeded(each)
+      completion.unfinished.has(each) or has_succeeded(each) or lines[each] is none
     }
 
     invariant every Inotify.take_records() returned records {
       if tells_of_loss(records) { watcher.ledger.has_lost_events() }
     }
 
+    line = listed else continue
     watcher.prepare(stage)
     if watcher.ledger.is_tainted(stage) { continue }
     if signals.next(wait: 0s) is not none { break }
@@ -85,7 +90,7 @@ fn run_stages(edit watcher: Watcher, lines: [Text], signals: sockets.SignalQueue
     io.print_error("holdstill: running {watcher.ledger.plan.stages[stage].name}")
     started = RunningStage { stage, time: Clock.monotonic() }
     child = launch("sh", ["-c", line]) catch failure {
-      if stage == 0 { fail failure }
+      if to_run.first() == stage { fail failure }
       io.print_error("holdstill: can't run sh: {failure.reason}")
       break
     }

@@ -1,4 +1,5 @@
 // holdstill STAGES [COMMAND [ARGUMENT...]]
+// holdstill --redo NAMES STAGES
 //
 // Runs a build, and says whether edits made during it could have mixed old and new sources.
 import cli
@@ -9,6 +10,7 @@ import ./inotify { Inotify, tells_of_loss }
 import ./ledger { Ledger }
 import ./places
 import ./plan { Plan }
+import ./redo
 import ./report
 import ./stages_file
 import ./verdict { Verdict }
@@ -16,17 +18,24 @@ import ./watcher { Watcher }
 
 // Runs a build, and says whether edits made during it could have mixed old and new sources.
 data Options {
+  // run only these stages, as in "kernel image", and those built from them
+  redo: List<cli.AnyText>,
   stages: cli.File,   // a JSON file that lists the folders that feed each stage
   command: cli.Rest,  // one command for the whole build, in place of each stage's "run"
 }
 
-Options is cli.Cli { stages as "STAGES", command as "COMMAND" }
+Options is cli.Cli {
+  redo as "--redo NAMES", stages as "STAGES", command as "COMMAND"
+}
 
 const exit_trouble: u8 = 2
 const exit_build_failed: u8 = 4
 
-// If `command` is empty, the stages are run one by one.
-fn run(stages: Path, command: [Text]) -> u8 {
+// If `command` is empty, the stages are run one by one. If any are `named`, only those run, along
+// with the stages that are built from them.
+fn run(stages: Path, command: [Text], named: [Text] = []) -> u8 {
+  require command.is_empty() or named.is_empty()
+
   // If events were ever lost, the build isn't called clean, and no stage is kept.
   claim before report.render(listed, _, _, reported) {
     every Inotify.take_records() returned records {
@@ -43,10 +52,11 @@ fn run(stages: Path, command: [Text]) -> u8 {
     }
   }
 
-  // When the stages are run one by one, none is kept unless its own command has succeeded.
+  // When the stages are run one by one, none is kept unless its own command has succeeded, or
+  // `--redo` leaves it out.
   claim before report.render(listed, _, _, reported) {
     every stage in 0..listed.stages.size {
-      reported.repeat.has(stage) or build.has_succeeded(stage) or not command.is_empty()
+      reported.repeat.has(stage) or is_done(named, stage) or not command.is_empty()
     }
   }
 
@@ -56,7 +66,7 @@ fn run(stages: Path, command: [Text]) -> u8 {
       and (last Ledger.judge returned judged and judged.verdict is :clean)
       and if command.is_empty() {
         last stages_file.parse returned listed
-          and every stage in 0..listed.stages.size { build.has_succeeded(stage) }
+          and every stage in 0..listed.stages.size { is_done(named, stage) }
       } else {
         build.follow returned :exited(0)
       }
@@ -66,8 +76,9 @@ fn run(stages: Path, command: [Text]) -> u8 {
   real_path = io.real_path(stages)
   folder = places.split(real_path).0
   plan = stages_file.parse(folder, contents)
-  lines = if command.is_empty() { stages_file.command_lines(plan) } else { [] }
-  var watcher = Watcher.start(plan, is_by_stage: command.is_empty())
+  left_out = redo.left_out(plan, named)
+  lines = if command.is_empty() { stages_file.command_lines(plan, left_out) } else { [] }
+  var watcher = Watcher.start(plan, command.is_empty(), left_out)
 
   // It's better to hear of these now than in an hour.
   for finding in watcher.ledger.findings() {
@@ -87,6 +98,11 @@ fn run(stages: Path, command: [Text]) -> u8 {
     "\n{describe(plan, completion)}\n{report.render(plan, folder, summary, judgment)}"
   )
   exit_code(judgment.verdict, completion)
+}
+
+spec fn is_done(named: [Text], stage: Size) -> Bool {
+  build.has_succeeded(stage)
+    or (not named.is_empty() and last redo.left_out returned left_out and left_out.has(stage))
 }
 
 fn describe(plan: Plan, completion: Completion) -> Text {
@@ -116,10 +132,25 @@ fn main() -> u8 {
   var command = options.command.texts()
   if command.first() == "--" { _ = command.remove(0) }
 
-  run(options.stages.path(), command) catch e {
+  var named = List<Text>()
+  for value in options.redo {
+    names = value.text().words().map(name => Text(name))
+    if names.is_empty() { return complain("--redo needs the name of a stage") }
+    named.append(names)
+  }
+
+  if not named.is_empty() and not command.is_empty() {
+    return complain("--redo can't be used with a COMMAND")
+  }
+
+  run(options.stages.path(), command, named) catch e {
     complain(match e {
       io.Error(failure) => failure.unquoted()
       stages_file.Mistake(mistake) => "{options.stages.text()}: {mistake.message}"
+      stages_file.MissingRun(missing) => {
+        need = if named.is_empty() { "a command is needed, or else" } else { "--redo needs" }
+        "{options.stages.text()}: {need} \"run\" for {missing.names.join(", ")}"
+      }
       inotify.SystemFailure(failure) => "can't use inotify: {failure.message}"
       build.CannotRun(failure) => "can't run {command.first() else "sh"}: {failure.reason}"
     })

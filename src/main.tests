@@ -529,3 +529,12 @@ test "a shell that can't be started loses the report only if no stage has run" {
   expect run("/fw/stages.json", []) == 4
   expect Stdout.out.ends_with("verdict: clean\nrepeat: s1 s2\n")
 }
+
+test "with --redo too, a shell that can't be started loses the report only if no stage has run" {
+  make_tree(List.filled(3, DrawnStage { inputs: [], generated: :nothing, from: [] }))
+  expect run("/fw/stages.json", [], ["s1", "s2"]) fails build.CannotRun { .. }
+
+  Exec.register("sh", Script {}, ["-c", "make s1"])
+  expect run("/fw/stages.json", [], ["s1", "s2"]) == 4
+  expect Stdout.out.ends_with("verdict: clean\nrepeat: s2\n")
+}

@@ -169,7 +169,7 @@ test "a stage's command line can't be empty, and is needed only to run the stage
   first = `{"name": "a", "inputs": ["linux"], "run": "make a"}`
   others = `{"name": "b", "from": ["a"]}, {"name": "c", "from": ["a"]}`
   expect command_lines(with_stages(first)) == ["make a"]
-  expect command_lines(with_stages("{first}, {others}")) fails Mistake {
-    message: `a command is needed, or else "run" for b, c`,
-  }
+  expect command_lines(with_stages("{first}, {others}")) fails MissingRun { names: ["b", "c"] }
+  expect command_lines(with_stages("{first}, {others}"), [0, 1]) fails MissingRun { names: ["c"] }
+  expect command_lines(with_stages("{first}, {others}"), [1, 2]) == [some("make a"), none, none]
 }

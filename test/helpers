@@ -77,6 +77,13 @@ expect_output() {
   diff expected stdout || give_up 'expected other output'
 }
 
+# expect_redo CODE NAMES: the same, for --redo.
+expect_redo() {
+  cat > expected
+  expect_exit "$1" --redo "$2" stages.json
+  diff expected stdout || give_up 'expected other output'
+}
+
 expect_line() { grep -qxF -- "$1" stdout || give_up "expected the line '$1'"; }
 expect_error() { grep -qF -- "$1" stderr || give_up "expected the message '$1'"; }
 

@@ -124,7 +124,7 @@ staged_scenario 'a stage that has no command line' \
   'echo kernel built' \
   'cat src/a.c > out/apps/a.o'
 expect_output 2 < /dev/null
-expect_error '"run" for image'
+expect_error 'stages.json: a command is needed, or else "run" for image'
 
 staged_scenario 'a command for the whole build' \
   'echo kernel built' \

@@ -1,0 +1,152 @@
+#!/bin/sh
+# Compares whole reports on stages that are redone, with the real kernel.
+set -eu
+. "$(dirname "$0")/helpers"
+
+kernel='cat inc/board.h linux/main.c > out/kernel/main.o; echo kernel built'
+apps='cat src/a.c > out/apps/a.o; echo apps built'
+image='echo image built'
+
+# The stages that were started, in order.
+expect_started() {
+  [ "$(cat stderr)" = "$(printf 'holdstill: running %s\n' "$@")" ] || give_up "expected to run $*"
+}
+
+# expect_refusal MESSAGE ARGUMENT...
+expect_refusal() {
+  message=$1
+  shift
+  expect_exit 2 "$@"
+  expect_error "$message"
+  if [ -s stdout ] || grep -q running stderr; then give_up 'expected nothing to run'; fi
+}
+
+staged_scenario 'a named stage, and one that is built from it' "$kernel" "$apps" "$image"
+expect_redo 0 kernel <<'END'
+kernel built
+image built
+
+The build succeeded.
+Stages:
+  kernel  keep    2 sources opened, 1 output written
+  apps    keep    left out
+  image   keep    0 sources opened, 0 outputs written
+verdict: clean
+repeat:
+END
+expect_started kernel image
+
+staged_scenario 'names in any order, and a stage that is left out and has no command line' \
+  none "$apps" "$image"
+sed -i 's/, "run": "none"//' stages.json
+expect_redo 0 ' image apps  apps' <<'END'
+apps built
+image built
+
+The build succeeded.
+Stages:
+  kernel  keep    left out
+  apps    keep    1 source opened, 1 output written
+  image   keep    0 sources opened, 0 outputs written
+verdict: clean
+repeat:
+END
+expect_started apps image
+
+staged_scenario "a stage that is built from a named one's files"
+mkdir lib staging
+echo old | tee lib/z.h > staging/z.h
+cat > stages.json <<END
+{"stages": [
+  {"name": "libs", "inputs": ["lib"], "outputs": ["staging"],
+   "run": "cat lib/z.h > staging/z.h; echo libs built"},
+  {"name": "kernel", "inputs": ["linux", "inc"], "outputs": ["out/kernel"], "run": "$kernel"},
+  {"name": "apps", "inputs": ["src", "staging"], "outputs": ["out/apps"],
+   "run": "cat staging/z.h src/a.c > out/apps/a.o; echo apps built"},
+  {"name": "image", "from": ["kernel", "apps"], "run": "$image"}]}
+END
+expect_redo 0 libs <<'END'
+libs built
+apps built
+image built
+
+The build succeeded.
+Stages:
+  libs    keep    1 source opened, 1 output written
+  kernel  keep    left out
+  apps    keep    2 sources opened, 1 output written
+  image   keep    0 sources opened, 0 outputs written
+verdict: clean
+repeat:
+END
+
+staged_scenario 'a late edit' "$kernel" 'cat src/a.c > out/apps/a.o; echo new > src/a.c' "$image"
+expect_redo 1 apps <<'END'
+
+The build stopped short.
+Edited too late:
+  src/a.c: changed after it was first opened [apps]
+Stages:
+  kernel  keep    left out
+  apps    repeat  1 source opened, 1 output written
+  image   repeat  not run
+verdict: mixed
+repeat: apps image
+END
+
+staged_scenario 'a stage that fails' 'cat linux/main.c > out/kernel/main.o; exit 7' "$apps" "$image"
+expect_redo 4 'kernel image' <<'END'
+
+Stage kernel failed with exit code 7.
+Stages:
+  kernel  repeat  1 source opened, 1 output written
+  apps    keep    left out
+  image   repeat  not run
+verdict: clean
+repeat: kernel image
+END
+
+staged_scenario 'an edit that is early for a redone stage, and after one that is left out' \
+  "echo new > inc/board.h; $kernel" "$apps" "$image"
+expect_redo 3 kernel <<'END'
+kernel built
+image built
+
+The build succeeded.
+In doubt:
+  inc/board.h: changed and not opened while the stage ran, so it may have been skipped [apps]
+Stages:
+  kernel  keep    2 sources opened, 1 output written
+  apps    repeat  left out
+  image   repeat  0 sources opened, 0 outputs written
+verdict: unknown
+repeat: apps image
+END
+expect_started kernel image
+expect_exit 0 --redo "$(sed -n 's/^repeat://p' stdout)" stages.json
+expect_started apps image
+
+staged_scenario 'the option is given twice, and a name starts with a dash' true true true
+sed -i 's/"apps"/"-apps"/g' stages.json
+expect_exit 0 --redo -apps --redo=kernel stages.json --
+expect_started kernel -apps image
+
+staged_scenario 'nothing runs after a mistake' "$kernel" "$apps" "$image"
+expect_refusal 'no stage to redo called modules' --redo 'kernel modules' stages.json
+expect_refusal --redo --redo kernel stages.json echo built
+expect_refusal --redo --redo kernel stages.json -- echo built
+for blank in '' '  ' "$(printf '\n\t')"; do
+  expect_refusal --redo --redo "$blank" stages.json
+  expect_refusal --redo --redo kernel --redo "$blank" stages.json
+done
+expect_refusal --redo --redo ' ' stages.json echo built
+
+staged_scenario 'a stage that is to run and has no command line' "$kernel" "$apps"
+expect_refusal '--redo needs "run" for image' --redo kernel stages.json
+
+staged_scenario "after STAGES, the option is the command's" true true true
+expect_exit 0 stages.json echo --redo kernel
+expect_line '--redo kernel'
+
+expect_exit 0 --help
+grep -qF -- '--redo NAMES' stdout || give_up 'expected the option in the help'
