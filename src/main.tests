@@ -441,18 +441,25 @@ fn expected_lines(
   (lines.sorted(), code)
 }
 
-fn names_of(stages: [Int]) -> Text { "[{stages.map(at => "s{at}").join(", ")}]" }
+fn names_of(stages: [Int]) -> Text { "[{stages.sorted().map(at => "s{at}").join(", ")}]" }
 
 // Plays each stage that the model expects to start, once it has.
 fn play_shifts(
   stages: [DrawnStage],
   files: [File],
   shifts: [Shift],
+  left_out: [Int],
 ) -> (Truth, Map<Int, Span>, Int?) {
   var truth = first_truth(files), spans = Map<Int, Span>()
+
+  // A stage that's left out was built just before anything here happened.
+  for at in left_out {
+    spans[at] = Span { start: 0, end: 0, missing: truth.missing }
+  }
+
   _ = tasks.sleep(5ms)
   for at in 0..stages.size {
-    if tainted_stages(stages, truth, spans).has(at) { continue }
+    if left_out.has(at) or tainted_stages(stages, truth, spans).has(at) { continue }
     expect Exec.calls.last() == ["sh", "-c", "make s{at}"]
     (start, missing) = (truth.facts.size, copy truth.missing)
     truth = play(truth, files, shifts[at].steps)
@@ -464,7 +471,16 @@ fn play_shifts(
   (truth, spans, none)
 }
 
-fn check_stages_against_model(stages: [DrawnStage], files: [File], shifts: [Shift]) -> u8 {
+// `named` has the stages that are given to --redo.
+fn check_stages_against_model(
+  stages: [DrawnStage],
+  files: [File],
+  shifts: [Shift],
+  named: [Int] = [],
+) -> u8 {
+  all = List.filled_by(stages.size, at => at)
+  redone = and_those_built_from(stages, named)
+  left_out = all.filter(at => not named.is_empty() and not redone.has(at))
   make_tree(stages)
   sim.set_max_delay(0ms)
   for at in 0..stages.size {
@@ -473,9 +489,12 @@ fn check_stages_against_model(stages: [DrawnStage], files: [File], shifts: [Shif
     Exec.register("sh", script, ["-c", "make s{at}"])
   }
 
-  (exit_code, (truth, spans, failed)) =
-    tasks.all(() => run("/fw/stages.json", []), () => play_shifts(stages, files, shifts))
-  expect Exec.calls.size == spans.size
+  (exit_code, (truth, spans, failed)) = tasks.all(
+    () => run("/fw/stages.json", [], named.map(at => "s{at}")),
+    () => play_shifts(stages, files, shifts, left_out),
+  )
+  started = all.filter(at => spans.has(at) and not left_out.has(at))
+  expect Exec.calls.map(call => call.join(" ")) == started.map(at => "sh -c make s{at}")
 
   lines = Stdout.out.utf8_lossy().lines().map(line => Text(line))
   for at in 0..stages.size {
@@ -484,7 +503,8 @@ fn check_stages_against_model(stages: [DrawnStage], files: [File], shifts: [Shif
       is_source(stages, at, file) and truth.facts[span.start..span.end].has(:opened(file))
     }))
 
-    expect row.contains(if opened is some(count) { "  {count} source" } else { "  not run" })
+    counts = if opened is some(count) { "  {count} source" } else { "  not run" }
+    expect row.contains(if left_out.has(at) { "  left out" } else { counts })
   }
 
   told = lines.filter(
@@ -508,6 +528,28 @@ test "the same holds for a source that feeds every stage" (shifts: [Shift; 3], i
   stages = [alone, alone, DrawnStage { ..alone, from: [0] }]
   file = File { folder: :lib, name: if is_new { :new_source } else { :source } }
   _ = check_stages_against_model(stages, [file, file, file], shifts)
+}
+
+type Named = List<Size> where 1 <= it.size <= 3
+
+test "the report on stages that are redone agrees with the model" (
+  stages: DrawnStages,
+  files: [File; 3],
+  shifts: [Shift; 4],
+  named: Named,
+) {
+  _ = check_stages_against_model(stages, files, shifts, named.map(at => at % stages.size))
+}
+
+test "the same holds for a source that also feeds the stages that are left out" (
+  shifts: [Shift; 3],
+  is_new: Bool,
+  named: Position,
+) {
+  alone = DrawnStage { inputs: [:lib], generated: :nothing, from: [] }
+  stages = [alone, alone, DrawnStage { ..alone, from: [0] }]
+  file = File { folder: :lib, name: if is_new { :new_source } else { :source } }
+  _ = check_stages_against_model(stages, [file, file, file], shifts, [named])
 }
 
 test "a signal stops later stages from starting, even if the one that's running succeeds" {
