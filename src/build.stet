@@ -6,6 +6,7 @@ import tasks
 import unix
 import ./inotify { Inotify, tells_of_loss }
 import ./ledger { Ledger }
+import ./plan { Plan }
 import ./watcher { Watcher }
 
 pub type Ending = exited(Int) | killed(Int)
@@ -63,6 +64,20 @@ fn run_stages(edit watcher: Watcher, lines: [Text?], signals: sockets.SignalQueu
       and last Ledger.is_tainted returned false
   }
 
+  // Only the stages that have a command line run, each with its own, in order and at most once.
+  claim never uses launch except [launch_stage]
+  claim before launch_stage(_, stage, line) {
+    lines.get(stage) is some(some(listed))
+      and listed == line
+      and every launch_stage(_, earlier, _) returned _ { earlier < stage }
+      and every launch_stage() failed _ { false }
+  }
+
+  // Being left out is no reason to repeat a stage.
+  claim if succeeds {
+    every stage in result.unfinished { lines.get(stage) is some(some(_)) }
+  }
+
   // A stage is finished only if its own command has succeeded, or it's left out.
   claim if succeeds {
     every stage in 0..watcher.ledger.plan.stages.size {
@@ -87,9 +102,7 @@ fn run_stages(edit watcher: Watcher, lines: [Text?], signals: sockets.SignalQueu
     if watcher.ledger.is_tainted(stage) { continue }
     if signals.next(wait: 0s) is not none { break }
 
-    io.print_error("holdstill: running {watcher.ledger.plan.stages[stage].name}")
-    started = RunningStage { stage, time: Clock.monotonic() }
-    child = launch("sh", ["-c", line]) catch failure {
+    (child, started) = launch_stage(watcher.ledger.plan, stage, line) catch failure {
       if to_run.first() == stage { fail failure }
       io.print_error("holdstill: can't run sh: {failure.reason}")
       break
@@ -107,6 +120,15 @@ fn run_stages(edit watcher: Watcher, lines: [Text?], signals: sockets.SignalQueu
   }
 
   completion
+}
+
+fn launch_stage(plan: Plan, stage: Size, line: Str) -> (exec.Child, RunningStage) {
+  claim launch.calls.size <= 1
+  claim if succeeds { result.1.stage == stage }
+
+  io.print_error("holdstill: running {plan.stages[stage].name}")
+  started = RunningStage { stage, time: Clock.monotonic() }
+  (launch("sh", ["-c", line]), started)
 }
 
 // The stage hadn't ended at this time.

@@ -49,6 +49,11 @@ pub fn Ledger.new(take plan: Plan) -> Ledger {
 }
 
 pub fn Ledger.by_stage(take plan: Plan, left_out: [Size] = []) -> Ledger {
+  claim every turn in result.turns {
+    turn.stage is some(stage)
+      and turn.progress == if left_out.has(stage) { :left_out } else { :waiting }
+  }
+
   frozen = Frozen.of(plan)
   turns = frozen.all_stages().map(stage => if left_out.has(stage) {
     Turn.of_left_out_stage(frozen, stage)

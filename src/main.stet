@@ -60,6 +60,17 @@ fn run(stages: Path, command: [Text], named: [Text] = []) -> u8 {
     }
   }
 
+  // With `--redo`, no stage runs unless it's named or built from one that is. None ever runs twice.
+  claim never uses programs except [build.follow, build.follow_stages, Inotify]
+  claim if not named.is_empty() { build.follow never called }
+  claim before build.launch_stage(_, stage, line) {
+    last stages_file.parse returned listed
+      and stage < listed.stages.size
+      and listed.stages[stage].run == line
+      and (named.is_empty() or redo.is_asked_for(listed, named, stage))
+      and build.launch_stage(stage: stage) never called
+  }
+
   // Success takes a last look at the sources, the ledger's word and a build that succeeded.
   claim if succeeds and result == 0 {
     Watcher.audit called

@@ -106,7 +106,7 @@ pub fn tainted(built_from: [List<Size>], findings: [Finding]) -> List<Size> {
 }
 
 // Whatever is built from one of these stages is one of them.
-spec fn is_closed(built_from: [List<Size>], stages: [Size]) -> Bool {
+pub spec fn is_closed(built_from: [List<Size>], stages: [Size]) -> Bool {
   every stage in 0..built_from.size {
     every origin in stages {
       if built_from[stage].has(origin) { stages.has(stage) }
@@ -131,6 +131,7 @@ pub fn with_dependents(built_from: [List<Size>], first: [Size]) -> List<Size> {
   }
 
   claim has_reasons(built_from, first, result)
+  claim is_least(built_from, first, result)
 
   var found = copy first, done: Size = 0
   while done < found.size {
@@ -141,10 +142,14 @@ pub fn with_dependents(built_from: [List<Size>], first: [Size]) -> List<Size> {
       }
     }
 
+    invariant is_least(built_from, first, found)
+
     origin = found[done]
     spec known = found
     for stage in 0..built_from.size {
       invariant found.size >= known.size and every at in 0..known.size { found[at] == known[at] }
+
+      invariant is_least(built_from, first, found)
 
       // The stages so far that are built from `origin` have been found.
       invariant every each in 0..stage {
@@ -164,5 +169,14 @@ spec fn has_reasons(built_from: [List<Size>], first: [Size], found: [Size]) -> B
   every at, stage in found {
     stage < built_from.size
       and (first.has(stage) or any earlier in 0..at { built_from[stage].has(found[earlier]) })
+  }
+}
+
+// Any list that has `first`, and whatever is built from its own stages, has all of `found`.
+spec fn is_least(built_from: [List<Size>], first: [Size], found: [Size]) -> Bool {
+  every stages: [Size] {
+    if is_closed(built_from, stages) and every stage in first { stages.has(stage) } {
+      every stage in found { stages.has(stage) }
+    }
   }
 }
