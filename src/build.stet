@@ -88,11 +88,15 @@ fn run_stages(edit watcher: Watcher, lines: [Text?], signals: sockets.SignalQueu
   to_run = watcher.ledger.plan.all_stages().filter(stage => lines[stage] is not none)
   var completion = Completion { unfinished: to_run }
   for stage, listed in lines {
+    // Without this, the proof takes a long search.
     invariant watcher.ledger.remembers(old watcher.ledger)
+
+    // Each stage is still to run, has succeeded or is left out.
     invariant every each in 0..watcher.ledger.plan.stages.size {
       completion.unfinished.has(each) or has_succeeded(each) or lines[each] is none
     }
 
+    // A loss during an earlier stage stays on record.
     invariant every Inotify.take_records() returned records {
       if tells_of_loss(records) { watcher.ledger.has_lost_events() }
     }
