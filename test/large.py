@@ -1,5 +1,5 @@
 #!/usr/bin/env python3
-"""Follows a busy parallel build of a large tree, whole and then stage by stage: large.py [FILES]"""
+"""Follows a busy parallel build of a large tree, whole, by stage and in part: large.py [FILES]"""
 import json
 import multiprocessing
 import os
@@ -68,6 +68,12 @@ def test(files):
 
     check(files, [os.environ["PROGRAM"], "stages.json"] + builder)
     check(files, [os.environ["PROGRAM"], "stages.json"])
+
+    # The last stage edits a source of the one before it, which is left out.
+    redo = [os.environ["PROGRAM"], "--redo", "s19", "stages.json"]
+    lines = subprocess.run(redo, stdout=subprocess.PIPE, text=True).stdout.splitlines()
+    assert lines[-2:] == ["verdict: unknown", "repeat: s18 s19"], lines[:40]
+    assert sum(line.endswith("  left out") for line in lines) == STAGES - 1, lines[:40]
 
 
 def check(files, command):
