@@ -5,6 +5,7 @@ and new sources, and which stages to repeat. It's for Linux, and doesn't need ro
     stet build -o out/holdstill    # needs a C compiler. Keep out/holdstill.foreign beside it
     holdstill STAGES                          # runs the stages one by one
     holdstill STAGES COMMAND [ARGUMENT...]    # or one command for the whole build
+    holdstill --redo NAMES STAGES             # or just these stages, and those built from them
 
 Try it in an empty folder. Here the commands play the engineer too, who edits an app while the kernel
 compiles, and then a shared header once the kernel is done:
@@ -50,14 +51,14 @@ The report follows the build's own output, and always ends with those two lines.
 | 0 | **clean:** no source changed after its first opening or without one, and the build succeeded |
 | 1 | **mixed:** a source was written, replaced or removed after its first opening |
 | 3 | **unknown:** no late edit was seen, but the build may have skipped an edit, or a late one could have been missed. The report says why |
-| 4 | clean, but the build failed, or a stage didn't run |
+| 4 | clean, but the build failed, or a stage that was to run didn't |
 | 2 | the build couldn't be started, or the report couldn't be written |
 
 ## Stage by stage
 Each stage's `run` is given to `sh -c` in the current folder, in the order of the list. Once a stage
-fails, or a signal asks the build to stop, no other starts. A stage is left out if one that it's built
-from is tainted by then, but a doubt stops nothing. A stage that failed or didn't run is to be
-repeated, with those built from it.
+fails, or a signal asks the build to stop, no other starts. A stage doesn't run if one that it's built
+from is tainted by then, but a doubt stops nothing. A stage that failed, or was to run and didn't, is
+to be repeated, with those built from it.
 
 Each stage is judged from its own start:
 
@@ -84,6 +85,33 @@ whenever they arise. There are two limits to keep in mind:
 - **Anyone's opening still counts while a stage runs.** Editing that stage's own sources in vim or by
   `sed -i` taints it, and a `grep` can pass for its reading a source that it skipped.
 
+## Redoing some stages
+When a report ends with `repeat: kernel image`, hand the names back, before STAGES and with no COMMAND:
+
+    holdstill --redo "kernel image" stages.json
+
+**Clean those stages' outputs first.** Redoing a stage only runs its command again, and `make` may
+take a mixed object for up to date.
+
+The named stages, and every stage built from one of them, directly or not, run one by one as above, in
+the order of the list. So `--redo kernel` runs the image too. The others need no `run`, and are left
+out:
+
+```text
+Stages:
+  kernel  keep    2 sources opened, 1 output written
+  apps    keep    left out
+  image   keep    0 sources opened, 0 outputs written
+```
+
+A stage that's left out counts as having been built just before this run began. So **an edit between
+the two runs isn't noticed,** and you have to name that stage yourself. Its sources are still watched,
+as those of a finished stage that opened none of them: changing one during this run puts it in doubt,
+unless the file is let off.
+
+Nothing runs, and the exit code is 2, if there's no name, if a name isn't a stage's, or if a stage
+that's to run has no `run`.
+
 ## One command for the whole build
 With a COMMAND, `run` is unused. There's no telling when a stage runs, so all of them are judged from
 the command's start, and any opening until its end is a use by every stage that the file feeds. The
@@ -94,7 +122,7 @@ List the stages in build order. Paths start from the folder that the list is in.
 
 | Key | Meaning |
 |-|-|
-| `run` | The command line that builds it. Every stage needs one, unless there's a COMMAND |
+| `run` | The command line that builds it. Every stage needs one, unless there's a COMMAND or `--redo` leaves it out |
 | `inputs` | The folders and files that feed the stage |
 | `from` | The earlier stages that it's built from |
 | `outputs` | The trees that it writes. Everything in them counts as generated |
@@ -179,15 +207,20 @@ history of a source, with the events from while it ran and the changes from afte
   its stage is marked as ended, or is written, replaced or removed after that, the verdict isn't clean
   and that stage is repeated.
 - **No stage starts** once one has failed, or once the program has received a signal to stop. No stage
-  is kept unless the command that was run for it succeeded.
+  is kept unless the command that was run for it succeeded, or `--redo` leaves it out.
+- **`--redo` runs nothing that wasn't asked for.** No stage is started unless it's named or built from
+  one that is, directly or not. With or without the option, a stage is started only with its own
+  `run`, in the order of the list, and never twice.
+- **`--redo` leaves out no stage that was asked for.** A stage that's left out isn't named, and is
+  built only from others that are left out. It never counts as unfinished.
 - **Generated files don't taint their stage.** A file's events are held only against stages that it
   feeds and that don't generate it, and only an edit of a source makes a build mixed.
 - **Nothing that was noticed is dropped.** An event or a gap is never forgotten. Every gap, and every
   source that's in doubt, rules out clean and has its stages repeated.
 - **The stages to repeat** are exactly those in question or unfinished, and those built from them,
   which includes every `from`.
-- **Exit code 0** is worked out only if the verdict is clean and the COMMAND, or every stage,
-  succeeded.
+- **Exit code 0** is worked out only if the verdict is clean and the COMMAND, or every stage that
+  isn't left out, succeeded.
 
 The rules about a source's events are proved in two parts: that a record's mask is read rightly and
 its event is added to the history of the path that the watcher has for it, and that the verdict
@@ -202,8 +235,11 @@ follows from those histories. It's also proved that events are taken once more a
   unopened edit that has no event, such as a write through a mapping or a file that came inside a
   folder, and telling that from a change of mode or times.
 - That a stage is marked as started and ended at the right times, that its sources are listed afresh,
-  and that gaps from before then are left out. That it gets its own command line, that it's left out
-  just when one that it's built from is tainted, and that one that succeeded counts as finished.
+  and that gaps from before then are dropped. That its command line reaches the shell unchanged, that
+  it's held back just when one that it's built from is tainted, and that one that succeeded counts as
+  finished.
+- Splitting `--redo`'s value into names. That a stage that's left out is watched from the start of the
+  run, is in doubt just when a finished one would be, and never makes the build mixed.
 - Matching patterns, and working out which stages are built from each other's files.
 - Other orders of events, such as a writer that reads back its work, or openings that were merged.
 - Reading the list of stages, passing on signals, and the report's words.
@@ -211,7 +247,7 @@ follows from those histories. It's also proved that events are taken once more a
   program, and the proofs assume that it leaves the program's memory alone.
 
 src/main.tests draws lists of stages and builds, runs the command on a fake kernel, and compares the
-verdict, the stages to repeat and the exit code with a model. Stage by stage, it compares the findings
-and which stages ran too. The scripts in test/ use the real kernel, with a real overflow, calls that
-fail in the C, signals, editors, a compiler and a large parallel build. The proofs don't rule out a
-panic, and no rule relies on a check at run time.
+verdict, the stages to repeat and the exit code with a model. Stage by stage, with or without
+`--redo`, it compares the findings and which stages ran too. The scripts in test/ use the real kernel,
+with a real overflow, calls that fail in the C, signals, editors, a compiler and a large parallel
+build. The proofs don't rule out a panic, and no rule relies on a check at run time.
