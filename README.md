@@ -181,68 +181,71 @@ takes about 45 MB. When the stages are run one by one, a source costs that again
 stage that it feeds: if all 20 share the whole tree, it's 13 s and 500 MB.
 
 ## What's proved
-For any list of stages and any series of events. When the stages are run one by one, each has its own
-history of a source, with the events from while it ran and the changes from after that.
+These rules are proved for any list of stages and any series of events. The proofs take the program's
+word for four things, which are only tested:
 
-- **Lost events rule out clean.** If any record that the program takes tells of an overflow, the
-  verdict that it reports isn't clean, every stage is to be repeated, and the exit code isn't 0. The
-  proof starts at the records that the C hands over, and stops at the verdict and the exit code
-  that are worked out. Printing and returning them are only tested.
-- **A late edit taints.** If a source is written, replaced or removed after a reading, the verdict is
-  mixed and each stage that it feeds is repeated, whatever happens later. A reading is a read-only
-  close, or a read straight after an opening.
-- **An opening counts before anything is read.** If it's followed at once by a second opening or by
-  the file's replacement, an edit from then on rules out clean and repeats those stages.
-- **An unopened edit rules out clean.** If a source that isn't let off is seen to change, is never
-  read, and each opening is written through at once or makes an empty file, the verdict isn't clean
-  and each stage that it feeds is repeated.
-- **Early saves are harmless once the source is opened.** A source that's saved, one save after
-  another, and from then on only read, is never held against a stage for its events, if it's opened
-  after the saves and in time for the stage, is let off, or was never seen to change. If all the
-  sources are like that and there's no gap, the verdict is clean. A gap is any other doubt, such as a
-  folder that can't be watched. Such saves never make a build mixed, even if no opening follows.
-- **A stage starts with nothing against it.** No event from before it's marked as started enters its
-  histories. Marking it as ended holds nothing against it if its sources were harmless until then.
+- Which files are a stage's sources, and which are generated or ignored.
+- Which stages are built from each other's files. Only that every `from` counts is proved.
+- Which file an event is about, and what happens to the files in a folder that moves.
+- When a stage starts and ends. Its openings count between the two, and changes count from its start.
+
+The verdict:
+
+- **Lost events rule out clean.** Once the program is told of a loss, the verdict isn't clean, every
+  stage is to be repeated, and the exit code isn't 0.
+- **A late edit taints.** If a source is written, replaced or removed after it was read, the verdict is
+  mixed and the stage is repeated, whatever happens later. "Read" means that a reader has closed it,
+  or that it was opened and read straight away.
+- **An opening counts before anything is read.** If a source is opened, and the next thing is that
+  it's opened again or replaced, an edit from then on rules out clean and repeats the stage.
+- **An unopened edit rules out clean.** If a source that isn't let off is seen to change, and is only
+  ever opened to save it, the verdict isn't clean and the stage is repeated.
 - **No later opening makes up for a change.** If a source that isn't let off has an unopened edit when
-  its stage is marked as ended, or is written, replaced or removed after that, the verdict isn't clean
-  and that stage is repeated.
-- **No stage starts** once one has failed, or once the program has received a signal to stop. No stage
-  is kept unless the command that was run for it succeeded, or `--redo` leaves it out.
+  its stage ends, or is written, replaced or removed after that, the verdict isn't clean and that
+  stage is repeated.
+- **Early saves are harmless.** If a source is saved, one save after another, and from then on only
+  read, that never makes a build mixed. The saves are no doubt either if the stage opens the source
+  after them, or it's let off. If all changes are like that and there's no other doubt, the verdict is
+  clean. That the saves stay harmless if the source is read again after its stage ends is only tested.
+- **A stage starts afresh.** No opening or write from before its start is recorded against it. That an
+  earlier change causes no other doubt, as about a new folder or a link, is only tested.
+- **Generated files don't taint their stage.** A file's openings and writes are held only against
+  stages that it feeds and that don't generate it. Only an edit of a source makes a build mixed.
+- **Nothing that's recorded is forgotten.** That goes for a source's events, and for doubts about what
+  couldn't be seen. Every doubt rules out clean and has its stages repeated.
+- **The stages to repeat** are exactly those that are tainted, in doubt or unfinished, and those built
+  from them.
+- **Exit code 0** needs a clean verdict, and the success of the COMMAND or of every stage that isn't
+  left out.
+
+Running the stages one by one:
+
+- **No stage starts** once one has failed, or once the program has noticed a signal to stop.
+- **No stage is kept** unless its command succeeded, or `--redo` leaves it out.
+- **No stage starts twice,** or out of the list's order, or with anything but its own `run`.
 - **`--redo` runs nothing that wasn't asked for.** No stage is started unless it's named or built from
-  one that is, directly or not. With or without the option, a stage is started only with its own
-  `run`, in the order of the list, and never twice.
+  one that is, directly or not.
 - **`--redo` leaves out no stage that was asked for.** A stage that's left out isn't named, and is
   built only from others that are left out. It never counts as unfinished.
-- **Generated files don't taint their stage.** A file's events are held only against stages that it
-  feeds and that don't generate it, and only an edit of a source makes a build mixed.
-- **Nothing that was noticed is dropped.** An event or a gap is never forgotten. Every gap, and every
-  source that's in doubt, rules out clean and has its stages repeated.
-- **The stages to repeat** are exactly those in question or unfinished, and those built from them,
-  which includes every `from`.
-- **Exit code 0** is worked out only if the verdict is clean and the COMMAND, or every stage that
-  isn't left out, succeeded.
-
-The rules about a source's events are proved in two parts: that a record's mask is read rightly and
-its event is added to the history of the path that the watcher has for it, and that the verdict
-follows from those histories. It's also proved that events are taken once more after each command ends.
 
 ## What's only tested
-- That the watcher has the right path for each record, and handles the records in order. That the
-  report shows the ledger's own verdict, when no events were lost.
-- Which folders are watched, and noticing gaps other than an overflow: new and moved folders, paths
-  that are too long, links, and changes that have no event. That no gap is recorded needlessly.
+Besides the four things above:
+
+- That events are handled in order. That the verdict, the stages to repeat and the exit code that you
+  get are the ones that were worked out.
+- Which folders are watched, and noticing what could hide an edit: new and moved folders, paths that
+  are too long, links, and changes that have no event. That no such doubt is raised needlessly.
 - Whether a file was there at the start or at the end, and which cause a doubt is given. Finding an
   unopened edit that has no event, such as a write through a mapping or a file that came inside a
   folder, and telling that from a change of mode or times.
-- That a stage is marked as started and ended at the right times, that its sources are listed afresh,
-  and that gaps from before then are dropped. That its command line reaches the shell unchanged, that
-  it's held back just when one that it's built from is tainted, and that one that succeeded counts as
-  finished.
+- That a stage's sources are listed afresh when it starts, and that its command line reaches the shell
+  unchanged. That it's held back just when one that it's built from is tainted, and that one that
+  succeeded counts as finished.
 - Splitting `--redo`'s value into names. That a stage that's left out is watched from the start of the
   run, is in doubt just when a finished one would be, and never makes the build mixed.
-- Matching patterns, and working out which stages are built from each other's files.
 - Other orders of events, such as a writer that reads back its work, or openings that were merged.
-- Reading the list of stages, passing on signals, and the report's words.
+- Reading the list of stages, matching patterns, noticing signals and passing them on, and the report's
+  words.
 - The C that calls inotify, including that it reports what it loses itself. That C runs inside the
   program, and the proofs assume that it leaves the program's memory alone.
 
