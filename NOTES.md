@@ -1,10 +1,7 @@
 # Notes
 
 ## Open questions
-- **What did a stage that's left out open?** It counts as built just before the run, but nobody saw
-  that. So it's judged as a stage that has finished and opened nothing: a change to one of its sources
-  is a doubt, and never makes the build mixed. As for any unopened source, a change of mode or times
-  is harmless, and a file that some stage generates is let off. Should those be doubts too?
+None.
 
 ## Rules that must always hold
 1. If I change a source after it was first opened, its stage is tainted, even if I put the bytes
@@ -84,5 +81,8 @@ When the stages are run one by one:
 With `--redo`:
 - Tabs and line breaks separate names too. If the option is given twice, both values count, and each
   needs a name.
+- A stage that's left out is judged as one that has finished and opened nothing: a change to one of
+  its sources is a doubt, and never makes the build mixed. A change of mode or times is harmless, and
+  a file that some stage generates is let off.
 - Every doubt that a finished stage can have applies to one that's left out, such as lost events or a
   link that leads outside its inputs. Its row then says `repeat  left out`, and it still doesn't run.

@@ -154,6 +154,9 @@ sources, so rewriting one after it's been read, as `strip` does, taints it. So p
   millisecond, and for at most 0.1 s. If the program is held up for longer, it assumes the worse.
 - **What follows a command's exit,** such as work that it left in the background. What that opens
   isn't its stage's use, and nothing is seen once the last command has ended.
+- **What a stage that's left out had opened.** It's taken to have opened nothing. So it's kept if a
+  source only gets a new mode or times, or if you edit a generated file that feeds it, such as a staged
+  header.
 - **Writes with no event,** as from another machine. The files' change times are compared at the
   end, which gives unknown. That can miss a write within moments of the start or of an early edit,
   one before an early change of mode or times, or one to a file that's edited again within moments of
