@@ -102,3 +102,46 @@ mkdir "rootfs/$(printf 'a\377')"
 echo old > "rootfs/$(printf 'a\377')/motd"
 expect_verdict clean '' 'cat rootfs/a*/motd'
 expect_verdict mixed image 'for file in rootfs/a*/motd; do cat "$file"; echo new > "$file"; done'
+
+staged_scenario 'a late edit in a folder whose name fits a pattern for files'
+mkdir src/init.d
+echo old | tee src/init.d/rc > src/init.d/a.d
+cat > stages.json <<'END'
+{"stages": [{"name": "apps", "inputs": ["src"], "generated": ["src/**/*.d"],
+  "run": "cat src/init.d/rc src/init.d/a.d; echo new > src/init.d/rc; echo new > src/init.d/a.d"}]}
+END
+expect_output 1 <<'END'
+old
+old
+
+The build succeeded.
+Edited too late:
+  src/init.d/rc: changed after it was first opened [apps]
+Stages:
+  apps  repeat  1 source opened, 1 output written
+verdict: mixed
+repeat: apps
+END
+
+staged_scenario 'the same in ignore, beside patterns that do match folders'
+mkdir src/init.d src/app.dir src/build-arm
+echo old | tee src/init.d/rc src/a.d src/app.dir/flags > src/build-arm/log
+cat > stages.json <<'END'
+{"stages": [{"name": "apps", "inputs": ["src"], "generated": ["src/**/*.dir/", "src/build-*"],
+  "run": "for f in src/init.d/rc src/a.d src/app.dir/flags src/build-arm/log; do cat $f; echo new > $f; done"}],
+ "ignore": ["**/*.{o,d}"]}
+END
+expect_output 1 <<'END'
+old
+old
+old
+old
+
+The build succeeded.
+Edited too late:
+  src/init.d/rc: changed after it was first opened [apps]
+Stages:
+  apps  repeat  1 source opened, 2 outputs written
+verdict: mixed
+repeat: apps
+END
