@@ -91,6 +91,37 @@ test "an input that's a file isn't refused for a pattern about folders" {
   expect refusal(`{"name": "a", "inputs": ["Makefile"], "generated": ["M*/**"]}`) == "accepted"
 }
 
+test "a tree is refused for a pattern about files only if it's a file" {
+  for path in ["/fw/init.d/rc", "/fw/main.d"] { Fs.write_file(path, "") }
+  name = each("init.d", "main.d", "missing.d")
+  maker = "\{\"name\": \"a\", \"inputs\": [\"linux\"], \"outputs\": [\"{name}\"]}"
+  (generated, ignored) = each((`"*.d"`, ""), ("", `"*.d"`))
+  user = "\{\"name\": \"b\", \"inputs\": [\"{name}\"], \"generated\": [{generated}]}"
+  list = "\{\"stages\": [{maker}, {user}], \"ignore\": [{ignored}]}"
+  if name == "main.d" {
+    expect parse("/fw", list) fails Mistake { .. }
+  } else {
+    expect parse("/fw", list).built_from() == [[], [0]]
+  }
+}
+
+test "a pattern about files makes an input that is or may be a file, and not one that's a folder" {
+  for path in ["/fw/init.d/rc", "/fw/main.d"] { Fs.write_file(path, "") }
+  name = each("init.d", "main.d", "missing.d")
+  maker = `{"name": "a", "inputs": ["linux"], "generated": ["*.d"]}`
+  user = "\{\"name\": \"b\", \"inputs\": [\"{name}\"]}"
+  expect with_stages("{maker}, {user}").built_from()[1].has(0) == (name != "init.d")
+  expect with_stages("{user}, {maker}").built_from()[0].has(1) == (name != "init.d")
+}
+
+test "a stage's pattern about files covers a later stage's file, and not its folder" {
+  for path in ["/fw/linux/init.d/rc", "/fw/linux/main.d"] { Fs.write_file(path, "") }
+  (key, name) = (each("outputs", "generated"), each("init.d", "main.d", "missing.d"))
+  user = `{"name": "a", "inputs": ["linux"], "generated": ["**/*.d"]}`
+  maker = "\{\"name\": \"b\", \"inputs\": [\"/opt\"], \"{key}\": [\"linux/{name}\"]}"
+  expect with_stages("{user}, {maker}").built_from()[0].has(1) == (name == "init.d")
+}
+
 // One name of a pattern, and which of the names `a` and `ab` it stands for.
 table Part     | text: Str | fits_a: Bool | fits_ab: Bool {
   plain        | "a"       | true         | false

@@ -874,3 +874,94 @@ test "a stage that's left out is in doubt if a change could have been missed" {
     Finding { cause: :unreported_change, path: "/fw/linux/net/ip.c", stages: [0] },
   ]
 }
+
+// Each has `*.` in its last name, and fits init.d in any folder of /fw.
+const file_patterns: List<Text> = [
+  "**/*.d",
+  `**/*.{o,d}`,
+  "**/i*.?",
+  "**/*.*",
+  `**/{*.d,tmp}`,
+  `{**/*.d,tmp/a}`,
+]
+
+fn watch_with_pattern(pattern: Str, input: Str) -> Watcher {
+  (generated, ignored) = each(("\"{pattern}\"", Text()), (Text(), "\"{pattern}\""))
+  stage = "\{\"name\": \"a\", \"inputs\": [\"{input}\"], \"generated\": [{generated}]}"
+  list = "\{\"stages\": [{stage}], \"ignore\": [{ignored}]}"
+  Watcher.start(stages_file.parse("/fw", list), is_by_stage: true)
+}
+
+test "a pattern for files hides no change in a folder, wherever that is on a source's path" {
+  source = "/fw/apps/init.d/net/rc"
+  Fs.write_file(source, "old")
+  input = each("apps", "apps/init.d", "apps/init.d/net", "apps/init.d/net/rc")
+  var watcher = watch_with_pattern(each(file_patterns), input)
+  watcher.begin(0)
+  was_read = each(true, false)
+  if was_read { compile(source) }
+  if each(true, false) {
+    save(source)
+  } else {
+    io.remove_tree("/fw/apps/init.d")
+    Inotify.refusals["/fw/apps/init.d"] = enoent
+    Inotify.send("/fw/apps/init.d", [in_moved_from | in_isdir])
+  }
+
+  cause: Cause = if was_read { :late_edit } else { :unopened_in_stage }
+  expect watcher.last_findings() == [Finding { cause, path: source, stages: [0] }]
+}
+
+// The ways that a folder can keep its files from being watched.
+table Hiding   | cause: Cause {
+  new_and_full | :watched_late
+  closed       | :unwatchable
+  too_long     | :unwatchable
+  behind_link  | :link_leaves
+  behind_input | :link_leaves
+}
+
+test "nor does it hide a doubt about a folder" {
+  hiding = each(Hiding.all)
+  file_details.make_symlink("apps", "/fw/current")
+  Fs.write_file("/fw/docs/init.d/rc", "old")
+  match hiding {
+    :closed => {
+      io.make_folders("/fw/apps/init.d")
+      Inotify.refusals["/fw/apps/init.d"] = eacces
+    }
+    :too_long => make_entry(make_deep_folder("/fw/apps", 4092), "init.d", true)
+    :behind_link => file_details.make_symlink("../docs/init.d", "/fw/apps/etc")
+    :new_and_full | :behind_input => {}
+  }
+
+  var watcher = watch_with_pattern(each(file_patterns), "current")
+  if hiding is :behind_input {
+    remove("/fw/current")
+    file_details.make_symlink("docs/init.d", "/fw/current")
+  }
+
+  watcher.begin(0)
+  if hiding is :new_and_full {
+    save("/fw/apps/init.d/rc")
+    announce_folder("/fw/apps/init.d")
+  }
+
+  expect watcher.last_findings().any(finding => finding.cause == hiding.cause)
+}
+
+test "but it does match a file or a link of the same name, even a link to a folder" {
+  make_entry(make_deep_folder("/fw/apps", 4092), "init.d", false)
+  Fs.write_file("/fw/docs/init.d", "old")
+  file_details.make_symlink("../docs/init.d", "/fw/apps/deps")
+  file_details.make_symlink("../docs", "/fw/apps/init.d")
+  var watcher = watch_with_pattern(each(file_patterns), "apps")
+  watcher.begin(0)
+  remove("/fw/apps/init.d")
+  for _ in 0..2 {
+    save("/fw/apps/init.d")
+    compile("/fw/apps/init.d")
+  }
+
+  expect watcher.last_findings() == []
+}
