@@ -37,6 +37,8 @@ Being left out doesn't put it in question. Also:
   does one that's moved in. If it feeds no stage, as with most output folders, nothing was lost.
 - A stage is built from any other whose patterns could match in one of its input folders, whether or
   not they do.
+- If any choice in a pattern's braces has `*.` in its last name, as in `{*.o,tmp}`, none of them
+  matches a folder. An input or output that doesn't exist yet isn't refused for fitting such a pattern.
 - Moving a folder replaces every file in it. A file that's created, read and removed among a stage's
   sources taints the stage, unless it's generated or ignored.
 - A file that's found in a new folder counts as added. Unless it's then seen to be opened, it's listed

@@ -130,8 +130,12 @@ List the stages in build order. Paths start from the folder that the list is in.
 | `ignore` | Beside `stages`: paths or patterns that aren't watched at all |
 
 A pattern may use `*`, `?`, `[a-z]`, `{a,b}`, and `**` for any number of folders. One that ends in
-`/` matches only folders. A wildcard doesn't reach through a link, so if `linux` is a link, write
-`linux/**/*.o` and not `**/*.o`, or its objects will count as sources.
+`/` matches only folders. Otherwise, one with `*.` in its last name matches only files and links, so
+`src/**/*.d` doesn't take in `src/init.d`. Any other, such as `**/.git` or `build-*`, matches folders
+too, with all that's in them.
+
+A wildcard doesn't reach through a link, so if `linux` is a link, write `linux/**/*.o` and not
+`**/*.o`, or its objects will count as sources.
 
 A folder that the build makes and quickly fills among its sources puts their stages in doubt, unless
 they have yet to start, or all that could be in it is generated or ignored. A folder whose path is too

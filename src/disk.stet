@@ -3,7 +3,7 @@ import file_details
 import io
 import system
 import unix { FileInfo }
-import ./places
+import ./places { Kind }
 
 // The list of stages, the links in the trees and the kernel's events all name paths as text.
 fn path_of(text: Str) -> Path { system.any_path(text) }
@@ -12,6 +12,12 @@ fn path_of(text: Str) -> Path { system.any_path(text) }
 pub fn metadata(path: Str) -> unix.Metadata? { file_details.metadata(path_of(path), follow: false) }
 
 pub fn is_folder(path: Str) -> Bool { metadata(path)?.kind == :folder }
+
+// Returns none if nothing is there.
+pub fn kind_of(path: Str) -> Kind? {
+  found = try metadata(path)
+  if found.kind is :folder { :folder } else { :file }
+}
 
 // Like `is_folder`, but only the parent's path has to be short enough.
 pub fn holds_folder(parent: Str, name: Str) -> Bool {
@@ -80,12 +86,12 @@ pub fn follow(start: Str, path: Str) -> Route {
   route
 }
 
-// Follows a link, and says whether anything is at its end. Returns none if this user can't get
+// Follows a link, and says what's at its end, if anything. Returns none if this user can't get
 // there.
-pub fn route_from(link: Str) -> (Route, Bool)? {
+pub fn route_from(link: Str) -> (Route, Kind?)? {
   {
     route = follow("/", link)
-    (route, metadata(route.end) is not none)
+    (route, kind_of(route.end))
   } catch io.Error { reason: :invalid | :denied, .. } {
     none
   }

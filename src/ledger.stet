@@ -175,7 +175,9 @@ pub fn Ledger.record_lost_events(edit self) {
 }
 
 pub fn Ledger.note_output(edit self, path: Str) {
-  if not @outputs.has(path) and not @plan.makers(path).is_empty() and not @plan.ignores(path) {
+  if not @outputs.has(path)
+      and not @plan.makers(path).is_empty()
+      and not @plan.ignores(path, :file) {
     @outputs.add(path)
   }
 }

@@ -27,23 +27,43 @@ pub fn split(path: Str) -> (Str, Str) {
   (if parent.is_empty() { "/" } else { parent }, name else panic("the path is absolute"))
 }
 
+// A symbolic link counts as a file, wherever it leads.
+pub type Kind = file | folder
+
 // A file or folder, or what a pattern matches below a folder, along with everything inside.
-pub type Place { pub readonly base: Text, pattern_text: Text = "", pattern: glob.Pattern? = none }
+pub type Place {
+  pub readonly base: Text,
+  pattern_text: Text = "",
+  pattern: glob.Pattern? = none,
+  matches_folders: Bool = true,
+}
 
 pub fn Place.at(path: Str) -> Place { Place { base: path } }
 
 pub fn Place.matching(base: Str, pattern_text: Str) -> Place {
   // Without the "./", a pattern that has no slash would match at any depth.
-  Place { base, pattern_text, pattern: glob.Pattern.read("./{pattern_text}", glob.Options {}) }
+  options = glob.Options {}
+  pattern = glob.Pattern.read("./{pattern_text}", options)
+
+  // Braces can hold slashes, and so several last names.
+  choices = glob.expand_braces(pattern_text, options.max_expanded_bytes)
+    else panic("reading the pattern has expanded it")
+  matches_folders = not choices.any(choice => split("/{choice}").1.contains("*."))
+  Place { base, pattern_text, pattern, matches_folders }
 }
 
 pub fn Place.is_same_as(self, other: Place) -> Bool {
   @base == other.base and @pattern_text == other.pattern_text
 }
 
-pub fn Place.covers(self, path: Str) -> Bool {
+// What covers a folder would also cover a file of that name.
+pub fn Place.covers(self, path: Str, kind: Kind) -> Bool {
   var rest = below(@base, path) else return false
   pattern = @pattern else return true
+  if not @matches_folders {
+    return kind is :file and not rest.is_empty() and pattern.matches(rest)
+  }
+
   while not rest.is_empty() {
     if pattern.matches(rest) { return true }
     (parent, some(_)) = rest.cut_last('/') else break
@@ -57,12 +77,12 @@ pub fn Place.covers(self, path: Str) -> Bool {
 // could be a file's.
 pub fn Place.covers_all_in(self, folder: Str) -> Bool {
   ends_in_any_name = @pattern_text.split('/').last() is some("*" | "**")
-  @covers(folder) or (ends_in_any_name and @covers(join(folder, "any")))
+  @covers(folder, :folder) or (ends_in_any_name and @covers(join(folder, "any"), :folder))
 }
 
 // Returns false only if this covers nothing at or below `folder`.
 pub fn Place.may_overlap(self, folder: Str) -> Bool {
-  if is_within(@base, folder) or @covers(folder) { return true }
+  if is_within(@base, folder) or @covers(folder, :folder) { return true }
   @pattern is some(pattern)
     and below(@base, folder) is some(rest)
     and pattern.may_match_inside(rest)

@@ -1,5 +1,5 @@
 // The stages of a build, and what each path means to them.
-import ./places { Place, is_within }
+import ./places { Kind, Place, is_within }
 
 pub data Stage {
   name: Text,
@@ -12,6 +12,8 @@ pub data Stage {
   listed_inputs: List<Text> = [],
   outputs: List<Text> = [],
   generated: List<Place> = [],
+  // The inputs, outputs and bases of generated places that were folders at the start.
+  folders: List<Text> = [],
   // The stages that it's declared to be built from.
   origins: List<Size> = [],
   // The command line that builds it alone.
@@ -24,14 +26,17 @@ pub fn Stage.is_fed_by(self, path: Str) -> Bool {
   @inputs.any(input => is_within(path, input)) or @links_to_inputs.has(path)
 }
 
-pub fn Stage.generates(self, path: Str) -> Bool {
-  @outputs.any(output => is_within(path, output)) or @generated.any(place => place.covers(path))
+pub fn Stage.generates(self, path: Str, kind: Kind) -> Bool {
+  @outputs.any(output => is_within(path, output))
+    or @generated.any(place => place.covers(path, kind))
 }
 
-pub fn Stage.has_source(self, path: Str) -> Bool { @is_fed_by(path) and not @generates(path) }
+pub fn Stage.has_source(self, path: Str) -> Bool {
+  @is_fed_by(path) and not @generates(path, :file)
+}
 
 pub fn Stage.generates_all_in(self, folder: Str) -> Bool {
-  @generates(folder) or @generated.any(place => place.covers_all_in(folder))
+  @generates(folder, :folder) or @generated.any(place => place.covers_all_in(folder))
 }
 
 // Whether the folder is among this stage's inputs, and a file in it could be a source.
@@ -40,25 +45,36 @@ fn Stage.has_source_folder(self, folder: Str) -> Bool {
 }
 
 fn Stage.has_input_in(self, folder: Str) -> Bool {
-  (@inputs + @links_to_inputs).any(input => is_within(input, folder) and not @generates(input))
+  @inputs.any(input => is_within(input, folder) and not @generates(input, :folder))
+    or @links_to_inputs.any(link => is_within(link, folder) and not @generates(link, :file))
 }
 
-// Whether a source of this stage could be at or below `path`, which may be a file or a folder.
-fn Stage.has_sources_in(self, path: Str) -> Bool { @has_source(path) or @has_input_in(path) }
+// Whether a source of this stage could be at or below `path`.
+fn Stage.has_sources_in(self, path: Str, kind: Kind) -> Bool {
+  (@is_fed_by(path) and not @generates(path, kind)) or @has_input_in(path)
+}
+
+// For a path that this stage lists. One that was missing at the start is taken for a file.
+fn Stage.kind_of(self, path: Str) -> Kind {
+  if @folders.has(path) { :folder } else { :file }
+}
 
 // Whether something that `other` makes could be a source of this stage.
 fn Stage.is_fed_by_stage(self, other: Stage) -> Bool {
-  files = @links_to_inputs + @file_inputs
-  if files.any(file => other.generates(file) and not @generates(file)) { return true }
+  files = @links_to_inputs + @inputs.filter(input => @kind_of(input) is :file)
+  if files.any(file => other.generates(file, :file) and not @generates(file, :file)) { return true }
   folders = @inputs.filter(input => not @file_inputs.has(input))
-  other.outputs.any(output => @has_sources_in(output)) or other.generated.any(place => {
-    not @generated.any(own => own.is_same_as(place))
-      and not @generates(place.base)
-      and folders.any(input => place.may_overlap(input) and not @generates(input))
-  })
+  other.outputs.any(output => @has_sources_in(output, other.kind_of(output)))
+    or other.generated.any(place => {
+      not @generated.any(own => own.is_same_as(place))
+        and not @generates(place.base, other.kind_of(place.base))
+        and folders.any(input => place.may_overlap(input) and not @generates(input, :folder))
+    })
 }
 
-pub fn Plan.ignores(self, path: Str) -> Bool { @ignored.any(place => place.covers(path)) }
+pub fn Plan.ignores(self, path: Str, kind: Kind) -> Bool {
+  @ignored.any(place => place.covers(path, kind))
+}
 
 pub fn Plan.ignores_all_in(self, folder: Str) -> Bool {
   @ignored.any(place => place.covers_all_in(folder))
@@ -68,23 +84,26 @@ pub fn Plan.ignores_all_in(self, folder: Str) -> Bool {
 pub spec fn Plan.is_source_of(self, path: Str, stage: Size) -> Bool {
   stage < @stages.size
     and @stages[stage].is_fed_by(path)
-    and not @stages[stage].generates(path)
-    and not @ignores(path)
+    and not @stages[stage].generates(path, :file)
+    and not @ignores(path, :file)
 }
 
 // The stages that a late edit of this path taints directly.
 pub fn Plan.consumers(self, path: Str) -> List<Size> {
-  claim every stage in result { stage < @stages.size and not @stages[stage].generates(path) }
+  claim every stage in result {
+    stage < @stages.size and not @stages[stage].generates(path, :file)
+  }
+
   claim every at, stage in @stages {
-    result.has(at) == (stage.is_fed_by(path) and not stage.generates(path))
+    result.has(at) == (stage.is_fed_by(path) and not stage.generates(path, :file))
   }
 
   @stages_where(stage => stage.has_source(path))
 }
 
-// The stages that a late edit at or below this path could taint directly.
+// The stages that a late edit of this file, or below this link, could taint directly.
 pub fn Plan.consumers_in(self, path: Str) -> List<Size> {
-  @stages_where(stage => stage.has_sources_in(path))
+  @stages_where(stage => stage.has_sources_in(path, :file))
 }
 
 // The same, for a path that's known to be a folder.
@@ -98,39 +117,39 @@ pub fn Plan.is_source_folder(self, folder: Str) -> Bool {
 }
 
 // The stages that a link feeds, and for which an edit of its target, or of a link on the way there,
-// wouldn't be noticed.
-pub fn Plan.blind_to(self, link: Str, target: Str, via: [Text] = []) -> List<Size> {
-  if @ignores(target) { return [] }
+// wouldn't be noticed. `kind` is the target's.
+pub fn Plan.blind_to(self, link: Str, target: Str, kind: Kind, via: [Text] = []) -> List<Size> {
+  if @ignores(target, kind) { return [] }
   @stages_where(stage => {
-    is_known =
-      @is_known_to(stage, target) and via.all(hop => @ignores(hop) or @is_known_to(stage, hop))
+    is_known = @is_known_to(stage, target, kind)
+      and via.all(hop => @ignores(hop, :file) or @is_known_to(stage, hop, :file))
     stage.has_source(link) and not stage.links_to_inputs.has(link) and not is_known
   })
 }
 
 // Given where an input leads now, and by which links, returns the link that has led it astray since
 // the list was read, so that edits there wouldn't be noticed.
-pub fn Plan.stray_link(self, at: Size, end: Str, via: [Text]) -> Text? {
+pub fn Plan.stray_link(self, at: Size, end: Str, kind: Kind, via: [Text]) -> Text? {
   stage = @stages[at]
   is_seen = not stage.links_to_inputs.any(link => is_within(end, link))
-    and @is_known_to(stage, end)
-    and via.all(hop => @ignores(hop) or @is_known_to(stage, hop))
-  if is_seen or @ignores(end) { return none }
+    and @is_known_to(stage, end, kind)
+    and via.all(hop => @ignores(hop, :file) or @is_known_to(stage, hop, :file))
+  if is_seen or @ignores(end, kind) { return none }
   copy try stage.links_to_inputs.first_where(link => {
-    (via.has(link) or is_within(end, link)) and not @ignores(link)
+    (via.has(link) or is_within(end, link)) and not @ignores(link, :file)
   })
 }
 
-fn Plan.is_known_to(self, stage: Stage, path: Str) -> Bool {
+fn Plan.is_known_to(self, stage: Stage, path: Str, kind: Kind) -> Bool {
   stage.is_fed_by(path)
-    or stage.generates(path)
-    or stage.origins.any(origin => @stages[origin].generates(path))
+    or stage.generates(path, kind)
+    or stage.origins.any(origin => @stages[origin].generates(path, kind))
 }
 
 pub fn Plan.makers(self, path: Str) -> List<Size> {
-  claim result.is_empty() == not any stage in @stages { stage.generates(path) }
+  claim result.is_empty() == not any stage in @stages { stage.generates(path, :file) }
 
-  @stages_where(stage => stage.generates(path))
+  @stages_where(stage => stage.generates(path, :file))
 }
 
 pub fn Plan.all_stages(self) -> List<Size> {
@@ -190,5 +209,5 @@ pub fn Plan.stages_touching(self, folder: Str) -> List<Size> {
 
 // The folders above a tree are watched too, to see its top appear, move or go.
 pub fn Plan.needs_watch(self, folder: Str) -> Bool {
-  (@is_in_tree(folder) or not @steps_below(folder).is_empty()) and not @ignores(folder)
+  (@is_in_tree(folder) or not @steps_below(folder).is_empty()) and not @ignores(folder, :folder)
 }

@@ -98,6 +98,11 @@ fn read_stage(folder: Str, entry: Entry, earlier: [Stage]) -> Stage {
     stage.outputs.push(disk.follow(folder, output).end)
   }
 
+  for path in stage.inputs + stage.outputs + stage.generated.map(place => place.base) {
+    // A generated path may be somewhere that this user can't look yet.
+    if disk.is_folder(path) catch _ { false } { stage.folders.push(path) }
+  }
+
   stage
 }
 
@@ -111,13 +116,18 @@ fn is_meant_as_pattern(folder: Str, path: Str) -> Bool {
 
 fn check_roots(plan: Plan, stage: Stage) {
   for root in stage.inputs + stage.outputs {
-    if plan.ignores(root) or (plan.ignores_all_in(root) and not is_file(root)) {
-      fail mistake(stage.name, "lists {root}, which is ignored")
-    }
+    is_ignored = if is_file(root) { plan.ignores(root, :file) } else { plan.ignores_all_in(root) }
+    if is_ignored { fail mistake(stage.name, "lists {root}, which is ignored") }
   }
 
   for input in stage.inputs {
-    if stage.generates(input) or (stage.generates_all_in(input) and not is_file(input)) {
+    is_generated = if is_file(input) {
+      stage.generates(input, :file)
+    } else {
+      stage.generates_all_in(input)
+    }
+
+    if is_generated {
       fail mistake(stage.name, "generates all of its own input {input}")
     }
 

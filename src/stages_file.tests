@@ -41,7 +41,7 @@ test "an input is watched where it really is, along with the links that lead the
 test "ignoring a link doesn't ignore its target" {
   file_details.make_symlink("/opt", "/fw/linux/opt")
   plan = parse("/fw", `{"stages": [{"name": "a", "inputs": ["linux"]}], "ignore": ["linux/opt"]}`)
-  expect plan.ignores("/fw/linux/opt") and not plan.ignores("/opt")
+  expect plan.ignores("/fw/linux/opt", :file) and not plan.ignores("/opt", :file)
 }
 
 test "a loop of links is refused" {
@@ -152,7 +152,7 @@ test "a pattern covers a file only as a shell would name it or a folder above it
 
   place = read_place("/fw", parts.map(part => part.text).join("/") + ending)
   file = "/fw" + names.map(is_long => if is_long { "/ab" } else { "/a" }).join("")
-  expect place.covers(file) == is_named
+  expect place.covers(file, :file) == is_named
 }
 
 test "whichever key a pattern is under, it's either followed or refused" (parts: Parts) {

@@ -100,7 +100,7 @@ pub spec fn Turn.events_at(self, path: Text) -> [Event] {
 // The file was there neither at the start nor at the end, or some stage generates it.
 spec fn Turn.lets_off(self, path: Text, source: Source) -> Bool {
   (not source.existed_at_start and source.sighting is none)
-    or any stage in @plan.stages { stage.generates(path) }
+    or any stage in @plan.stages { stage.generates(path, :file) }
 }
 
 // The source had a change that no opening can make up for.
@@ -324,7 +324,7 @@ fn Turn.consumers(self, path: Str) -> List<Size> {
 fn Turn.source(edit self, path: Str) -> edit Source? {
   if not @sources.has(path) {
     consumers = @consumers(path)
-    if consumers.is_empty() or @plan.ignores(path) { return none }
+    if consumers.is_empty() or @plan.ignores(path, :file) { return none }
     @sources[path] = Source { consumers }
   }
 

@@ -68,19 +68,19 @@ pub fn Watcher.prepare(edit self, stage: Size) {
 
 // The watches are where the inputs were when the build began, and a link may lead elsewhere by now.
 fn Watcher.check_route(edit self, stage: Size, input: Str) {
-  route = disk.follow("/", input) catch _ {
-    return @ledger.record_gap(:unwatchable, input, [stage])
-  }
+  (route, kind) = (disk.route_from(input) catch _ { none })
+    else return @ledger.record_gap(:unwatchable, input, [stage])
 
   for link in route.links { @check_not_above_tree(link) }
-  if @ledger.plan.stray_link(stage, route.end, via: route.links) is some(link) {
+
+  // What doesn't exist yet may turn out to be a folder.
+  if @ledger.plan.stray_link(stage, route.end, kind else :folder, via: route.links) is some(link) {
     @ledger.record_gap(:link_leaves, link, [stage])
   }
 }
 
 fn Watcher.list_again(edit self, stage: Size, folder: Str, edit pending: List<Text>) {
   for path in @entries(folder) {
-    if @ledger.plan.ignores(path) { continue }
     found = @metadata_of_entry(path) else continue
     if found.kind is :folder {
       pending.push(path)
@@ -166,9 +166,9 @@ fn Watcher.look_at(edit self, path: Str) -> Sighting? {
 fn Watcher.inspect(edit self, path: Str, found: unix.Metadata) -> Sighting {
   stamp = Stamp { file: id_of(found), size: found.size, changed: found.changed }
   if found.kind is not :link { return Sighting { stamp, has_unseen_uses: found.links > 1 } }
-  if disk.route_from(path) is some((route, is_working)) {
-    if is_working {
-      stages = @ledger.plan.blind_to(path, route.end, via: route.links)
+  if disk.route_from(path) is some((route, target)) {
+    if target is some(kind) {
+      stages = @ledger.plan.blind_to(path, route.end, kind, via: route.links)
       if not stages.is_empty() { @ledger.record_gap(:link_leaves, path, stages) }
     } else if route.links.size == 1 and places.split(route.end).0 == places.split(path).0 {
       // An editor's lock is like this. Its folder is watched, so the target can't appear unseen.
@@ -348,7 +348,6 @@ fn Watcher.look_inside(edit self, folder: Str, edit pending: List<Text>) {
   }
 
   for path in entries {
-    if @ledger.plan.ignores(path) { continue }
     found = @metadata_of_entry(path) else continue
     if found.kind is :folder {
       pending.push(path)
@@ -359,16 +358,26 @@ fn Watcher.look_inside(edit self, folder: Str, edit pending: List<Text>) {
   }
 }
 
+// Returns none if the entry is ignored or has gone.
+//
 // Some configure scripts nest folders beyond the longest path. An entry whose path is too long is
 // `:invalid`, and is passed over if it can neither be a source nor hold one.
 fn Watcher.metadata_of_entry(self, path: Str) -> unix.Metadata? {
-  disk.metadata(path) catch failure {
+  is_ignored_if_file = @ledger.plan.ignores(path, :file)
+  if is_ignored_if_file and @ledger.plan.ignores(path, :folder) { return none }
+
+  found = disk.metadata(path) catch failure {
     if failure.reason is not :invalid { fail failure }
+    matters_if_file = not is_ignored_if_file and not @ledger.plan.consumers_in(path).is_empty()
+    matters_if_folder = not @ledger.plan.consumers_below(path).is_empty()
+    if not matters_if_file and not matters_if_folder { return none }
+
     (parent, name) = places.split(path)
-    is_harmless = @ledger.plan.consumers_in(path).is_empty()
-      or (@ledger.plan.consumers_below(path).is_empty() and disk.holds_folder(parent, name))
-    if is_harmless { none } else { fail failure }
+    matters = if disk.holds_folder(parent, name) { matters_if_folder } else { matters_if_file }
+    if matters { fail failure } else { none }
   }
+
+  if is_ignored_if_file and found?.kind != :folder { none } else { found }
 }
 
 fn Watcher.record_listed_file(
