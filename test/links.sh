@@ -100,3 +100,35 @@ mkdir elsewhere
 ln -s ../stages.json elsewhere/list.json
 expect_exit 1 elsewhere/list.json sh -c 'cat Makefile; echo new > Makefile'
 expect_line 'repeat: image'
+
+staged_scenario 'an output that the build makes a link into the sources'
+mkdir linux/include
+echo old > linux/include/k.h
+cat > stages.json <<'END'
+{"stages": [
+  {"name": "kernel", "inputs": ["linux"], "outputs": ["out/include"],
+   "run": "ln -sfn ../linux/include out/include; cat linux/include/k.h"},
+  {"name": "image", "from": ["kernel"], "run": "echo new >> linux/include/k.h"}]}
+END
+expect_output 1 <<'END'
+old
+
+The build succeeded.
+Edited too late:
+  linux/include/k.h: changed after it was first opened [kernel]
+Stages:
+  kernel  repeat  1 source opened, 1 output written
+  image   repeat  0 sources opened, 0 outputs written
+verdict: mixed
+repeat: kernel image
+END
+for arguments in stages.json 'stages.json echo built' '--redo image stages.json'; do
+  expect_exit 2 $arguments
+  expect_error out/include
+  if [ -s stdout ] || grep -q running stderr; then give_up 'expected nothing to run'; fi
+done
+
+title='the same link in generated, as the refusal advises'
+sed -i 's/"outputs"/"generated"/' stages.json
+expect_exit 1 stages.json
+expect_line '  linux/include/k.h: changed after it was first opened [kernel]'
