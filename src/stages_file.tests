@@ -44,6 +44,52 @@ test "ignoring a link doesn't ignore its target" {
   expect plan.ignores("/fw/linux/opt", :file) and not plan.ignores("/opt", :file)
 }
 
+// The ways to name a tree after `make_links`: the real folder, and the links that lead there.
+table Tree          | written: Str         | real: Str                | links: Str {
+  sources           | "linux"              | "/fw/linux/"             | ""
+  headers           | "linux/include"      | "/fw/linux/include/"     | ""
+  linked_sources    | "current"            | "/fw/linux/"             | "current"
+  linked_headers    | "./current/include/" | "/fw/linux/include/"     | "current"
+  linked_twice      | "latest/include"     | "/fw/linux/include/"     | "latest current"
+  other_disk        | "/disk/out"          | "/disk/out/"             | ""
+  linked_disk       | "out"                | "/disk/out/"             | "out"
+  on_linked_disk    | "out/apps"           | "/disk/out/apps/"        | "out"
+  linked_back       | "out/include"        | "/fw/linux/include/"     | "out include"
+  below_linked_back | "out/include/asm"    | "/fw/linux/include/asm/" | "out include"
+}
+
+fn make_links() {
+  for path in ["/fw/linux/include/asm/io.h", "/disk/out/apps/a.o"] { Fs.write_file(path, "") }
+  file_details.make_symlink("linux", "/fw/current")
+  file_details.make_symlink("current", "/fw/latest")
+  file_details.make_symlink("/disk/out", "/fw/out")
+  file_details.make_symlink("/fw/linux/include", "/disk/out/include")
+}
+
+test "an output is refused exactly if it gets into an input by a link that the input doesn't use" {
+  make_links()
+  (output, input) = (each(Tree.all), each(Tree.all))
+  maker = "\{\"name\": \"a\", \"inputs\": [\"/opt\"], \"outputs\": [\"{output.written}\"]}"
+
+  // It's no excuse that another of its inputs goes through the link.
+  user = "\{\"name\": \"b\", \"inputs\": [\"{output.written}\", \"{input.written}\"]}"
+  answer = refusal(each("{maker}, {user}", "{user}, {maker}"))
+  has_own_link = output.links.words().any(link => not input.links.contains(link))
+  if output.real.starts_with(input.real) and has_own_link {
+    expect answer.starts_with("stage a lists {output.written} in \"outputs\"")
+  } else {
+    expect answer == "accepted"
+  }
+}
+
+test "an output that's linked to its own stage's sources is refused with advice, even if it dangles" {
+  (target, input) = each(("linux", "linux"), ("linux/new", "linux"), ("Makefile", "Makefile"))
+  file_details.make_symlink(system.any_path(target), "/fw/out")
+  expect refusal(`{"name": "a", "inputs": ["linux", "Makefile"], "outputs": ["./out"]}`)
+    == "stage a lists ./out in \"outputs\", but the link /fw/out leads it into the input /fw/{input}: "
+      + `list the real folder, or put the link in "generated"`
+}
+
 test "a loop of links is refused" {
   file_details.make_symlink("loop", "/fw/loop")
   expect with_stages(`{"name": "a", "inputs": ["loop"]}`) fails io.Error { reason: :invalid, .. }
