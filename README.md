@@ -137,6 +137,13 @@ too, with all that's in them.
 A wildcard doesn't reach through a link, so if `linux` is a link, write `linux/**/*.o` and not
 `**/*.o`, or its objects will count as sources.
 
+The list is refused if, at the start, an entry of `outputs` leads through a symbolic link to or into
+any stage's input, unless that input's own path goes through the link too. So if the build links
+`out/include` to `linux/include`, put `out/include` in `generated`, where it names just the link.
+**Don't write `out/include/**` in `generated` or `ignore`.** Links before the last name or the first
+wildcard are followed, so that covers the link's target, and hides edits of those headers. Other
+linked outputs, such as an `out` on another disk, are fine.
+
 A folder that the build makes and quickly fills among its sources puts their stages in doubt, unless
 they have yet to start, or all that could be in it is generated or ignored. A folder whose path is too
 long to watch, as some configure scripts make, is a doubt only if something in it could be a source of

@@ -33,6 +33,10 @@ pub fn parse(folder: Str, contents: [u8]) -> Plan {
 
   var plan = Plan { stages: [], ignored: read_places(folder, file.ignore) }
   for entry in file.stages { plan.stages.push(read_stage(folder, entry, plan.stages)) }
+  for entry in file.stages {
+    for output in entry.outputs { check_output_links(folder, plan, entry.name, output) }
+  }
+
   for stage in plan.stages { check_roots(plan, stage) }
   plan
 }
@@ -112,6 +116,23 @@ fn is_meant_as_pattern(folder: Str, path: Str) -> Bool {
   last =
     names.find_last_where(name => name.find_in(pattern_characters) is not none) else return false
   disk.metadata(disk.follow(folder, names[..last + 1].join("/")).end) is none
+}
+
+// All that an output leads to counts as generated, so a link could make sources pass for outputs.
+fn check_output_links(folder: Str, plan: Plan, name: Str, output: Str) {
+  route = disk.follow(folder, output)
+  for stage in plan.stages {
+    for at, input in stage.inputs {
+      if not places.is_within(route.end, input) { continue }
+      links_to_input = disk.follow("/", stage.listed_inputs[at]).links
+      link = route.links.first_where(each => not links_to_input.has(each)) else continue
+      fail mistake(
+        name,
+        "lists {output} in \"outputs\", but the link {link} leads it into the input {input}: "
+          + "list the real folder, or put the link in \"generated\"",
+      )
+    }
+  }
 }
 
 fn check_roots(plan: Plan, stage: Stage) {
