@@ -80,6 +80,50 @@ verdict: clean
 repeat:
 END
 
+staged_scenario "a stage that is built from files that it declares too"
+echo old > out/main.o
+cat > stages.json <<'END'
+{"stages": [
+  {"name": "kernel", "inputs": ["linux"], "generated": ["**/*.o"],
+   "run": "cat linux/main.c > out/main.o; echo kernel built"},
+  {"name": "image", "inputs": ["src", "out"], "generated": ["**/*.o"],
+   "run": "cat out/main.o > image; echo new > linux/main.c"}]}
+END
+expect_output 1 <<'END'
+kernel built
+
+The build succeeded.
+Edited too late:
+  linux/main.c: changed after it was first opened [kernel]
+Stages:
+  kernel  repeat  1 source opened, 1 output written
+  image   repeat  0 sources opened, 1 output written
+verdict: mixed
+repeat: kernel image
+END
+sed -i 's|echo new > linux/main.c|echo image built|' stages.json
+expect_redo 0 kernel <<'END'
+kernel built
+image built
+
+The build succeeded.
+Stages:
+  kernel  keep    1 source opened, 1 output written
+  image   keep    0 sources opened, 1 output written
+verdict: clean
+repeat:
+END
+expect_redo 0 image <<'END'
+image built
+
+The build succeeded.
+Stages:
+  kernel  keep    left out
+  image   keep    0 sources opened, 0 outputs written
+verdict: clean
+repeat:
+END
+
 staged_scenario 'a late edit' "$kernel" 'cat src/a.c > out/apps/a.o; echo new > src/a.c' "$image"
 expect_redo 1 apps <<'END'
 
