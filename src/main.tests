@@ -107,15 +107,20 @@ fn generates(stages: [DrawnStage], at: Int, file: File) -> Bool {
   }
 }
 
-fn is_source(stages: [DrawnStage], at: Int, file: File) -> Bool {
+fn is_input(stages: [DrawnStage], at: Int, file: File) -> Bool {
   inputs = stages[at].inputs
-  is_fed = inputs.has(file.folder) or (file.folder is :lib_net and inputs.has(:lib))
-  is_fed and file.name is not :swap and not generates(stages, at, file)
+  inputs.has(file.folder) or (file.folder is :lib_net and inputs.has(:lib))
+}
+
+fn is_source(stages: [DrawnStage], at: Int, file: File) -> Bool {
+  is_input(stages, at, file) and file.name is not :swap and not generates(stages, at, file)
 }
 
 fn is_built_from(stages: [DrawnStage], at: Int, origin: Int) -> Bool {
-  (origin < at and stages[at].from.any(named => named == origin))
-    or all_files().any(file => generates(stages, origin, file) and is_source(stages, at, file))
+  (origin < at and stages[at].from.any(named => named == origin)) or all_files().any(file => {
+    generates(stages, origin, file)
+      and if origin < at { is_input(stages, at, file) } else { is_source(stages, at, file) }
+  })
 }
 
 type Fact = opened(File) | edited(File) | edited_unseen(File)

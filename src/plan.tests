@@ -35,7 +35,10 @@ test "a stage is built from the one that generates a link on the way to its inpu
   tools = Stage { name: "tools", inputs: ["/fw/tools"], generated: [generated] }
   apps = Stage { name: "apps", inputs: ["/opt/sdk-2/include"], links_to_inputs: ["/fw/sdk"] }
   expect Plan { stages: [tools, apps] }.built_from() == [[], [0]]
-  expect Plan { stages: [tools, Stage { ..apps, generated: [generated] }] }.built_from() == [[], []]
+
+  declaring_it = Stage { ..apps, generated: [generated] }
+  expect Plan { stages: [tools, declaring_it] }.built_from() == [[], [0]]
+  expect Plan { stages: [declaring_it, tools] }.built_from() == [[], []]
 }
 
 // So few names make trees and patterns that often overlap.
@@ -89,7 +92,8 @@ test "no source is missed by what's watched, by a doubt about a folder, or by wh
   user: DrawnStage,
 ) {
   plan = Plan { stages: [maker.stage(), user.stage()] }
-  is_built_from_maker = plan.built_from()[1].has(0)
+  is_built_from_maker =
+    plan.built_from()[1].has(0) and Plan { stages: plan.stages.reversed() }.built_from()[0].has(1)
   for path in all_paths().filter(path => plan.consumers(path).has(1)) {
     if plan.makers(path).has(0) { expect is_built_from_maker }
 
@@ -103,12 +107,26 @@ test "no source is missed by what's watched, by a doubt about a folder, or by wh
   }
 }
 
-test "two stages that both declare a file aren't built from each other" {
-  stage = Stage { name: "a", inputs: ["/fw"], generated: [Place.at("/fw/version.h")] }
-  expect Plan { stages: [stage, Stage { ..stage, name: "b" }] }.built_from() == [[], []]
+test "a stage is built from an earlier one that could make an input, whatever it declares itself" (
+  maker: DrawnStage,
+  user: DrawnStage,
+) {
+  (earlier, later) = (maker.stage(), user.stage())
+  is_built_from_maker = Plan { stages: [earlier, later] }.built_from()[1].has(0)
+  if all_paths().any(path => earlier.generates(path, :file) and later.is_fed_by(path)) {
+    expect is_built_from_maker
+  }
+
+  declaring_nothing = Stage { ..later, outputs: [], generated: [] }
+  expect Plan { stages: [earlier, declaring_nothing] }.built_from()[1].has(0) == is_built_from_maker
 }
 
-test "a stage isn't built from another for files that it generates itself" {
+test "of two stages that both declare a file, only the later is built from the other" {
+  stage = Stage { name: "a", inputs: ["/fw"], generated: [Place.at("/fw/version.h")] }
+  expect Plan { stages: [stage, Stage { ..stage, name: "b" }] }.built_from() == [[], [0]]
+}
+
+test "a stage isn't built from a later one for files that it generates itself" {
   maker = Stage {
     name: "a",
     inputs: ["/fw/a"],
@@ -116,14 +134,14 @@ test "a stage isn't built from another for files that it generates itself" {
   }
 
   user = Stage { name: "b", inputs: ["/fw/b/gen"], generated: [Place.at("/fw/b/gen")] }
-  expect Plan { stages: [maker, user] }.built_from() == [[], []]
+  expect Plan { stages: [user, maker] }.built_from() == [[], []]
   expect Plan { stages: [maker, user] }.consumers_in("/fw/b") == []
 }
 
 test "nor for a file in a generated folder among its sources" {
   maker = Stage { name: "a", inputs: ["/fw/a"], generated: [Place.at("/fw/b/gen/x.h")] }
   user = Stage { name: "b", inputs: ["/fw/b"], generated: [Place.at("/fw/b/gen")] }
-  expect Plan { stages: [maker, user] }.built_from() == [[], []]
+  expect Plan { stages: [user, maker] }.built_from() == [[], []]
 }
 
 test "a stage is blind to a link's target, unless that's watched for it, made for it or ignored" {
