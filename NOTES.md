@@ -5,9 +5,10 @@ None.
 
 ## Rules that must always hold
 1. If I change a source after it was first opened, its stage is tainted, even if I put the bytes
-   back.
+   back, whatever its folder is named and whichever output links to it.
 2. If I only save a source before its first use, and it's opened afterwards, nothing is tainted.
 3. I'm told to repeat every stage that's in question and every stage built from one, and no other.
+   A stage is never kept if an earlier one whose files could be among its inputs is to be repeated.
 4. A stage's declared generated files never taint that stage.
 5. If events were lost, the build is never called clean.
 6. If I change a source during the build and nothing ever opens it, the build isn't called clean, and
@@ -35,8 +36,8 @@ Being left out doesn't put it in question. Also:
   A file with such a path is a doubt only if it's a source.
 - A new folder that changes before it can be watched puts in doubt the stages that it feeds, and so
   does one that's moved in. If it feeds no stage, as with most output folders, nothing was lost.
-- A stage is built from any other whose patterns could match in one of its input folders, whether or
-  not they do.
+- A stage is built from an earlier one whose patterns could match in one of its input folders, whether
+  or not they do. So it is from a later one, unless it lists the same pattern or generates that folder.
 - If any choice in a pattern's braces has `*.` in its last name, as in `{*.o,tmp}`, none of them
   matches a folder. An input or output that doesn't exist yet isn't refused for fitting such a pattern.
 - Moving a folder replaces every file in it. A file that's created, read and removed among a stage's

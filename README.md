@@ -152,6 +152,11 @@ any stage.
 A stage is also built from any other whose files are among its inputs. Those files are then its
 sources, so rewriting one after it's been read, as `strip` does, taints it. So prefer `from`.
 
+If it declares those files too, by path or pattern, they don't taint it. It's still built from an
+earlier stage that could make them, but not from a later one. So a stage that lists `**/*.o` has every
+later stage with an input folder in the project built from it. **Write patterns like `linux/**/*.o`**
+to keep stages apart.
+
 ## What it can't see
 - **Who opened a file.** Anyone's opening counts as a use, apart from the one that an edit is written
   through. An edit by `sed -i`, or in an editor that loaded the file while its stage or the COMMAND

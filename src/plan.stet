@@ -174,7 +174,18 @@ pub fn Plan.built_from(self) -> List<List<Size>> {
     every origin in stage.origins { result[at].has(origin) }
   }
 
-  @stages.map(stage => stage.origins + @stages_where(other => stage.is_fed_by_stage(other)))
+  List.filled_by(@stages.size, at => @stages[at].origins + @suppliers(at))
+}
+
+// The stages whose files feed this one. What an earlier stage makes is there to be used, even if
+// this one declares it too.
+fn Plan.suppliers(self, at: Size) -> List<Size> {
+  declaring_nothing = Stage { ..@stages[at], outputs: [], generated: [] }
+  @all_stages().filter(other => if other < at {
+    declaring_nothing.is_fed_by_stage(@stages[other])
+  } else {
+    @stages[at].is_fed_by_stage(@stages[other])
+  })
 }
 
 // The tops of the source and output trees.
