@@ -35,3 +35,51 @@ sdk_scenario 'an input that is swapped and put back' \
 expect_exit 1 stages.json
 expect_line '  sdk/inc/s.h: changed after it was first opened [apps]'
 expect_line 'repeat: apps'
+
+# Each of these puts another folder, with the new header, in the place of inc.
+cat > "$top/exchange.py" <<'END'
+import ctypes
+AT_FDCWD, RENAME_EXCHANGE = -100, 2
+assert ctypes.CDLL(None).renameat2(AT_FDCWD, b"next", AT_FDCWD, b"inc", RENAME_EXCHANGE) == 0
+END
+for change in "$swap" "python3 '$top/exchange.py'" 'rm -r inc; mv next inc' 'rm -f inc/*; mv -T next inc'; do
+  for closed in sdk '. sdk'; do
+    sdk_scenario "$change, while the stage runs, with $closed closed" true "cat inc/s.h; $change"
+    chmod 311 $closed
+    expect_exit 1 stages.json
+    expect_line 'repeat: apps'
+  done
+
+  sdk_scenario "$change, above the input" true "cat inc/s.h; $change"
+  sed -i 's|"sdk/inc"|"sdk/inc/s.h"|' stages.json
+  expect_exit 1 stages.json
+
+  sdk_scenario "$change, before the stage starts" "cat inc/s.h; $change" 'cat inc/s.h'
+  expect_exit 0 stages.json
+
+  sdk_scenario "$change, before the stage starts, and a late edit" "$change" 'cat inc/s.h; echo 1 > inc/s.h'
+  expect_exit 1 stages.json
+
+  sdk_scenario "$change, for a stage that is left out" "$change" true
+  expect_exit 3 --redo kernel stages.json
+  expect_line 'repeat: apps'
+
+  sdk_scenario "$change, for an input that was empty" true true
+  rm sdk/inc/s.h
+  expect_verdict unknown apps "cd sdk; $change; cat inc/s.h; echo 1 > inc/s.h"
+  expect_line "  sdk/inc: couldn't be watched [apps]"
+done
+
+sdk_scenario 'a swap that is over before the program hears of it' true true
+expect_verdict unknown apps "cd sdk; paused sh -c '$swap; cat inc/s.h; $put_back'; cat inc/s.h"
+
+sdk_scenario 'an untouched build, while other things come and go in the closed folders' \
+  true 'cat inc/s.h; mv next other; mkdir new ../new; touch notes ../notes; rm -r other; cat inc/s.h'
+chmod 311 .
+expect_exit 0 stages.json
+if grep -q warning stderr; then give_up 'expected no warning'; fi
+
+sdk_scenario 'an output that feeds no stage is made afresh in a closed folder' \
+  'rm -r next; mkdir next' 'cat inc/s.h'
+sed -i 's|\["linux"]|&, "outputs": ["sdk/next"]|' stages.json
+expect_exit 0 stages.json
