@@ -180,6 +180,11 @@ to keep stages apart.
 - **A hard link that the build makes outside the watched folders,** if the source is then replaced,
   or is edited once the link has gone, and is opened afterwards. Seeing it would take a watch on every
   source, and there's none. So list the folder that it stages sources in under `outputs`.
+- **Some swaps in a closed folder,** which is one that you can enter but not list. A folder that's
+  moved or removed from there is noticed, with two exceptions. One is a folder that's closed too, such
+  as `sdk` in `opt/sdk/inc` if `opt` and `sdk` are both closed. That swap is found only if a source
+  differs at the end, and so not if it's put back. The other is an emptied folder that's removed while
+  some process has it open or works in it until the build ends. What takes its place is then unwatched.
 - **A link that changes within moments of being made.** For a hard link, that includes its source
   being replaced.
 - **A link's target outside the inputs** that's there for only part of the build.

@@ -15,7 +15,8 @@
 #include "stet.h"
 
 static const uint32_t wanted = IN_OPEN | IN_ACCESS | IN_MODIFY | IN_ATTRIB | IN_CLOSE | IN_CREATE |
-                               IN_DELETE | IN_MOVE | IN_ONLYDIR | IN_DONT_FOLLOW | IN_EXCL_UNLINK;
+                               IN_DELETE | IN_MOVE | IN_MOVE_SELF | IN_ONLYDIR | IN_DONT_FOLLOW |
+                               IN_EXCL_UNLINK;
 
 typedef struct {
   char *events;

@@ -30,6 +30,7 @@ pub type Notice =
   | folder_arrived
   | folder_removed
   | folder_moved_away
+  | watched_folder_moved
   | watch_ended
   | unmounted
   | overflowed
@@ -46,6 +47,7 @@ pub const in_moved_from: u32 = 0x40
 pub const in_moved_to: u32 = 0x80
 pub const in_create: u32 = 0x100
 pub const in_delete: u32 = 0x200
+pub const in_move_self: u32 = 0x800
 pub const in_unmount: u32 = 0x2000
 pub const in_q_overflow: u32 = 0x4000
 pub const in_ignored: u32 = 0x8000
@@ -84,6 +86,7 @@ pub fn Record.notice(self) -> Notice {
   if @has(in_modify) { return :file(:written) }
   if @has(in_create) { return :file(:created) }
   if @has(in_delete | in_moved_from | in_moved_to) { return :file(:replaced) }
+  if @has(in_move_self) { return :watched_folder_moved }
   if @has(in_attrib) { return :metadata_changed }
   if @has(in_open) { return :file(:opened) }
   if @has(in_access) { return :file(:read_from) }

@@ -225,6 +225,10 @@ fn Watcher.handle(edit self, record: Record) {
     :folder_arrived => if @ledger.plan.needs_watch(path) { @watch_tree(path) }
     :folder_removed => @handle_removal(path)
     :folder_moved_away => @handle_move(path)
+    :watched_folder_moved => if @is_in_closed_folder(path) {
+      @handle_move(path)
+      @lose_sight_of(path)
+    }
     :watch_ended => @forget(record.watch)
     :unmounted => @record_blind_spot(:unwatchable, path)
     :metadata_changed => @ledger.record_metadata_change(path)
@@ -280,7 +284,20 @@ fn Watcher.handle_move(edit self, top: Str) {
 
 fn Watcher.forget(edit self, id: Int) {
   folder = @folders.swap_remove(id) else return
-  if @ids.get(folder) == id { _ = @ids.swap_remove(folder) }
+  if @ids.get(folder) != id { return }
+  _ = @ids.swap_remove(folder)
+  if @is_in_closed_folder(folder) { @lose_sight_of(folder) }
+}
+
+// The folder above it was passed over, so only its own watch tells of its going.
+fn Watcher.is_in_closed_folder(self, folder: Str) -> Bool {
+  parent = places.split(folder).0
+  not @ids.has(parent) and not @ledger.plan.is_in_tree(parent)
+}
+
+// Whatever takes this folder's place goes unwatched, until `prepare` finds it for a later stage.
+fn Watcher.lose_sight_of(edit self, folder: Str) {
+  @record_missed_folder(:unwatchable, folder, since: :starting)
 }
 
 // Each folder is watched before it's listed, so that nothing can arrive unseen between the two.

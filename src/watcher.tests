@@ -813,6 +813,22 @@ test "a closed folder above the trees doesn't hide a stage's sources when it sta
   expect watcher.last_findings() == [unopened_in_stage("/fw/apps/httpd.c", 1)]
 }
 
+test "a folder that leaves a closed one is a doubt, unless that's known before its stage is prepared" {
+  Inotify.refusals["/fw"] = eacces
+  var watcher = watch_one_stage(`"apps"`)
+  id = Inotify.ids["/fw/apps"]
+  Inotify.records.push(Record { watch: id, mask: each(inotify.in_move_self, inotify.in_ignored) })
+  is_prompt = each(true, false)
+  if is_prompt { watcher.catch_up() }
+  watcher.begin(0)
+  expect watcher.last_findings()
+    == if is_prompt {
+      []
+    } else {
+      [Finding { cause: :unwatchable, path: "/fw/apps", stages: [0] }]
+    }
+}
+
 fn watch_one_stage(inputs: Str) -> Watcher {
   list = "\{\"stages\": [\{\"name\": \"a\", \"inputs\": [{inputs}]}]}"
   Watcher.start(stages_file.parse("/fw", list), is_by_stage: true)
