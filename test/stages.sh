@@ -254,6 +254,25 @@ staged_scenario 'a signal that is passed on' true 'kill -TERM $PPID; exec sleep 
 expect_exit 4 stages.json
 expect_line 'Stage apps was killed by signal 15.'
 
+staged_scenario "a signal that is passed on to the shell's own command"
+cat > stages.json <<'END'
+{"stages": [
+  {"name": "kernel", "inputs": ["linux"],
+   "run": "sh -c 'kill -TERM $0; sleep 2 && echo still building' $PPID; sleep 2"},
+  {"name": "image", "from": ["kernel"], "run": "echo image built"}]}
+END
+expect_output 4 <<'END'
+
+Stage kernel was killed by signal 15.
+Stages:
+  kernel  repeat  0 sources opened, 0 outputs written
+  image   repeat  not run
+verdict: clean
+repeat: kernel image
+END
+sleep 3
+diff expected stdout || give_up 'expected the build to stop'
+
 staged_scenario "the stages keep the caller's streams and folder" 'read -r line; echo "1 $line"' 'cat' 'pwd -P'
 mkdir elsewhere
 cd elsewhere
