@@ -108,7 +108,7 @@ fn generates(stages: [DrawnStage], at: Int, file: File) -> Bool {
 }
 
 fn is_input(stages: [DrawnStage], at: Int, file: File) -> Bool {
-  inputs = stages[at].inputs
+  inputs = stages[at].inputs.filter(input => input.path != "out/s{at}")  // As in `listing`.
   inputs.has(file.folder) or (file.folder is :lib_net and inputs.has(:lib))
 }
 
