@@ -66,6 +66,8 @@ Being left out doesn't put it in question. Also:
   that begin with `STET_`. A script needs a `#!` line.
 - SIGTERM and SIGHUP are passed on to the build, and so are SIGINT and SIGQUIT unless this is a
   terminal's foreground job, where the terminal does that. The report still follows.
+- A process that's orphaned by the time a signaled command ends gets the signal then, if it hasn't
+  had one. So cleanup that a `trap` leaves in the background is stopped too.
 
 When the stages are run one by one:
 - The rules above on new folders, changed links, modes and hard links hold only from a stage's start.

@@ -117,6 +117,16 @@ With a COMMAND, `run` is unused. There's no telling when a stage runs, so all of
 the command's start, and any opening until its end is a use by every stage that the file feeds. The
 doubt above then reads `changed and never opened, so the build may have skipped it`.
 
+## Stopping a build
+The build shares holdstill's terminal, so prompts, Ctrl-C and Ctrl-Z work as usual. SIGTERM and SIGHUP
+are passed on to the running stage or the COMMAND, and to every process under it, as in
+`cd linux && make | tee log`. Once the stage's shell or the COMMAND has ended, the report waits up to
+3 s for the rest to end. Any that ignore the signal run on.
+
+A process whose parent has gone is signaled only if it started after that stage did, and is still in
+holdstill's session. So what an earlier stage left running is spared, and so is a server that has
+detached itself. Processes are found in /proc, and without it only the first is signaled.
+
 ## The list of stages
 List the stages in build order. Paths start from the folder that the list is in.
 

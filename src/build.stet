@@ -5,6 +5,7 @@ import sockets
 import tasks
 import unix
 import ./inotify { Inotify, tells_of_loss }
+import ./job { Job }
 import ./ledger { Ledger }
 import ./plan { Plan }
 import ./watcher { Watcher }
@@ -164,14 +165,19 @@ fn follow_child(
 
   // A quiet stage has to be seen to run well within `max_end_delay`.
   max_wait_ms: u16 = if started is none { 100 } else { 20 }
-  var was_asked_to_stop = false, running = started
+  var was_asked_to_stop = false, running = started, processes = Job.of(child)
   loop {
     (_, status, received) = tasks.race(
       () => { _ = Inotify.wait(max_wait_ms) },
       () => exec.wait_for_end(child),
       () => signals.next(),
     )
-    if received is not none { was_asked_to_stop = true }
+    if received is some(signal) {
+      was_asked_to_stop = true
+      pass_on(edit processes, child, signal)
+    }
+
+    if status is not :timed_out { processes.wait_for_signaled() }
 
     // This comes after the build is seen to end too, so that its last events are counted.
     records = Inotify.take_records()
@@ -188,30 +194,16 @@ fn follow_child(
     match status {
       :exited(code) => return (:exited(code), was_asked_to_stop)
       :killed(signal) => return (:killed(signal), was_asked_to_stop)
-      :timed_out => if received is some(signal) { pass_on(child, signal) }
+      :timed_out => job.reap_orphans()
       :gone => panic("nothing else waits for the build")
     }
   }
 }
 
 // A terminal sends Ctrl-C and Ctrl-\ to the build itself, and a second could cut its cleanup short.
-fn pass_on(child: exec.Child, signal: unix.SignalKind) {
-  if signal is :int | :quit and is_in_foreground() { return }
-  if Exec.signal(child, signal, false) is :failed(cause) {
-    Log.line("holdstill: can't signal the build: {cause}")
-  }
-}
-
-// A terminal signals its foreground job, wherever that job's streams lead.
-fn is_in_foreground() -> Bool {
-  // If there's no telling, a second signal is better than none.
-  status = io.read("/proc/self/stat") catch _ { return false }
-
-  // These follow the program's name, which may hold anything. See proc_pid_stat(5).
-  (_, some(fields)) = status.cut_last(')') else return false
-  [_state, _parent, group, _session, _terminal, foreground_group, ..] =
-    fields.words().list() else return false
-  group == foreground_group
+fn pass_on(edit processes: Job, child: exec.Child, signal: unix.SignalKind) {
+  if signal is :int | :quit and job.is_in_foreground() { return }
+  processes.signal(child, signal)
 }
 
 // The build gets the terminal and the descriptors that it would get from a shell, so that its
@@ -225,6 +217,7 @@ fn launch(program: Str, arguments: [Text]) -> exec.Child {
     passes_inherited_fds: true,
   }
 
+  job.adopt_orphans()
   match exec.start(exec.any_program(program, arguments), options) {
     :started(child) => child
     :not_runnable => fail CannotRun { reason: "it isn't a program" }
