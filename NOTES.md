@@ -33,7 +33,7 @@ Being left out doesn't put it in question. Also:
 - An overflow of the kernel's queue puts every stage in doubt, even one that's reported just after
   the build's end. A folder that can't be watched or listed, or that's unmounted, puts in doubt the
   stages that have a tree there. README.md has the exception for a folder whose path is too long.
-  A file with such a path is a doubt only if it's a source.
+  A file with such a path is a doubt only if it's a source. The next rule is the other exception.
 - A closed folder above the trees is no doubt if each way down from it is by a folder that exists. If
   one of those is moved or removed, the stages that it feeds and that have started are in doubt.
 - A new folder that changes before it can be watched puts in doubt the stages that it feeds, and so

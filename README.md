@@ -267,8 +267,8 @@ Besides the four things above:
 
 - That events are handled in order. That the verdict, the stages to repeat and the exit code that you
   get are the ones that were worked out.
-- Which folders are watched, and noticing what could hide an edit: new and moved folders, paths that
-  are too long, links, and changes that have no event. That no such doubt is raised needlessly.
+- Which folders are watched, and noticing what could hide an edit: new, moved and closed folders, paths
+  that are too long, links, and changes that have no event. That no such doubt is raised needlessly.
 - Whether a file was there at the start or at the end, and which cause a doubt is given. Finding an
   unopened edit that has no event, such as a write through a mapping or a file that came inside a
   folder, and telling that from a change of mode or times.
@@ -278,13 +278,13 @@ Besides the four things above:
 - Splitting `--redo`'s value into names. That a stage that's left out is watched from the start of the
   run, is in doubt just when a finished one would be, and never makes the build mixed.
 - Other orders of events, such as a writer that reads back its work, or openings that were merged.
-- Reading the list of stages, matching patterns, noticing signals and passing them on, and the report's
-  words.
+- Reading the list of stages, refusing an output that's linked into an input, matching patterns,
+  noticing signals, which processes they're passed on to, and the report's words.
 - The C that calls inotify, including that it reports what it loses itself. That C runs inside the
   program, and the proofs assume that it leaves the program's memory alone.
 
 src/main.tests draws lists of stages and builds, runs the command on a fake kernel, and compares the
 verdict, the stages to repeat and the exit code with a model. Stage by stage, with or without
 `--redo`, it compares the findings and which stages ran too. The scripts in test/ use the real kernel,
-with a real overflow, calls that fail in the C, signals, editors, a compiler and a large parallel
-build. The proofs don't rule out a panic, and no rule relies on a check at run time.
+with a real overflow, calls that fail in the C, closed folders, signals, editors, a compiler and a
+large parallel build. The proofs don't rule out a panic, and no rule relies on a check at run time.
