@@ -62,7 +62,8 @@ to be repeated, with those built from it.
 
 Each stage is judged from its own start:
 
-- **Before it starts,** edit as you like, in any editor. New folders and links do no harm either.
+- **Before it starts,** edit as you like, in any editor. New folders and links do no harm either,
+  apart from the cases under "Known bugs".
 - **While it runs,** openings of its sources are its uses.
 - **From its start until the whole build ends,** a change after its opening taints it.
 
@@ -121,7 +122,8 @@ doubt above then reads `changed and never opened, so the build may have skipped 
 The build shares holdstill's terminal, so prompts, Ctrl-C and Ctrl-Z work as usual. SIGTERM and SIGHUP
 are passed on to the running stage or the COMMAND, and to every process under it, as in
 `cd linux && make | tee log`. Once the stage's shell or the COMMAND has ended, the report waits up to
-3 s for the rest to end. Any that ignore the signal run on.
+3 s for the rest to end. Any that ignore the signal run on. A signal that comes after the last command
+has ended kills holdstill, and the report is lost.
 
 A process whose parent has gone is signaled only if it started after that stage did, and is still in
 holdstill's session. So what an earlier stage left running is spared, and so is a server that has
@@ -140,9 +142,10 @@ List the stages in build order. Paths start from the folder that the list is in.
 | `ignore` | Beside `stages`: paths or patterns that aren't watched at all |
 
 A pattern may use `*`, `?`, `[a-z]`, `{a,b}`, and `**` for any number of folders. One that ends in
-`/` matches only folders. Otherwise, one with `*.` in its last name matches only files and links, so
-`src/**/*.d` doesn't take in `src/init.d`. Any other, such as `**/.git` or `build-*`, matches folders
-too, with all that's in them.
+`/` matches what's inside the folders that it fits, but not those folders themselves. Otherwise, one
+with `*.` in its last name matches only files and links, so `src/**/*.d` doesn't take in `src/init.d`.
+Any other, such as `**/.git` or `build-*`, matches folders too, with all that's in them. On a path
+with no wildcard, a final `/` makes no difference.
 
 A wildcard doesn't reach through a link, so if `linux` is a link, write `linux/**/*.o` and not
 `**/*.o`, or its objects will count as sources.
@@ -196,7 +199,19 @@ to keep stages apart.
   differs at the end, and so not if it's put back. The other is an emptied folder that's removed while
   some process has it open or works in it until the build ends. What takes its place is then unwatched.
 - **A link that changes within moments of being made.** For a hard link, that includes its source
-  being replaced.
+  being replaced. While holdstill is held up, a link can be made, used and removed unseen, however
+  long that takes.
+- **An edit of the list of stages during the build.** The list is read once, so the old `run` is used,
+  and its stage can be kept even if the list is among its inputs.
+- **Empty folders, and a folder's mode.** Making or removing an empty folder isn't a change, and nor
+  is `chmod` on a folder.
+- **An exception in a pattern.** `!` is accepted, but excepts nothing. With `["**/*.c", "!**/z.c"]` in
+  `ignore`, a late edit of z.c is missed.
+- **A stage that's listed before the one that makes its input.** If it skipped the old file, it's
+  kept, though the later stage then rewrites that file.
+- **A source that comes and goes,** or goes and comes back before it's opened, while the build lists
+  its folder, as for a wildcard.
+- **A left-out stage whose outputs have been removed.** It's still kept.
 - **A link's target outside the inputs** that's there for only part of the build.
 - **Some overlaps of a few microseconds,** since the kernel merges two like events in a row. A
   reader that opens a file together with its writer can be missed if a second reader overlaps it,
@@ -213,6 +228,32 @@ It takes one inotify watch for each folder. If the report says that watches or e
 the `fs.inotify` setting that it names. A tree of 100,000 sources in 20 stages adds about a second and
 takes about 45 MB. When the stages are run one by one, a source costs that again for each further
 stage that it feeds: if all 20 share the whole tree, it's 13 s and 500 MB.
+
+Two harmless things are held against you:
+
+- **An absolute link in a project that's reached through a link.** If a link among the sources goes by
+  that same link, it counts as leading outside the inputs, and is a doubt. Make it relative.
+- **A missing input that's above an output.** A missing input `out` is refused even if a stage makes
+  `out/kernel`. Make the folder first, or list `out/kernel`.
+
+## Known bugs
+- **A final `/` doesn't mean "only folders".** With no wildcard it's dropped, so `src/build/` in
+  `ignore` hides a file of that name, and a late edit of that file is called clean. With a wildcard it
+  leaves out the folder itself. So a closed folder that's ignored by `**/lost+found/` is still a doubt,
+  as is a link to a folder that's ignored by `**/toolchain/`, and a missing input that's generated by
+  `**/staging/` is refused. Leave the slash off those patterns.
+- **A signal just after the last command loses the report.** With a large tree, holdstill is silent
+  for some seconds while it takes a last look at the sources, and Ctrl-C then kills it.
+- **A file that's opened before its stage starts, and closed after, counts as that stage's use.** So
+  if you have a source open in `less` as its stage starts, and then quit and save it, the build is
+  mixed.
+- **A folder that's replaced by a link before its stage starts is held against the stage.** After
+  `mv src/lib src/lib-1; ln -s lib-1 src/lib`, its files are reported as `changed with no write
+  reported`, and the build is unknown.
+- **Clearing away a folder of links in an output tree can make an untouched build unknown.** After
+  `mv out/bin out/old; rm -r out/old`, the report sometimes says that `out/old` couldn't be watched.
+- **Renaming many folders is slow in a large tree,** even if they're outputs. With ten stages that
+  share 100,000 sources, 5,000 renames add over three minutes, during which holdstill is held up.
 
 ## What's proved
 These rules are proved for any list of stages and any series of events. The proofs take the program's
@@ -241,8 +282,9 @@ The verdict:
   read, that never makes a build mixed. The saves are no doubt either if the stage opens the source
   after them, or it's let off. If all changes are like that and there's no other doubt, the verdict is
   clean. That the saves stay harmless if the source is read again after its stage ends is only tested.
-- **A stage starts afresh.** No opening or write from before its start is recorded against it. That an
-  earlier change causes no other doubt, as about a new folder or a link, is only tested.
+- **A stage starts afresh.** No event from before its start is recorded against it. A later event can
+  still tell of an earlier opening (see "Known bugs"). That an earlier change causes no other doubt, as
+  about a new folder or a link, is only tested, and has a known exception too.
 - **Generated files don't taint their stage.** A file's openings and writes are held only against
   stages that it feeds and that don't generate it. Only an edit of a source makes a build mixed.
 - **Nothing that's recorded is forgotten.** That goes for a source's events, and for doubts about what
