@@ -145,3 +145,49 @@ Stages:
 verdict: mixed
 repeat: apps
 END
+
+staged_scenario 'folders that are moved away from a running stage, and from one that has yet to start'
+mkdir linux/net src/ssh
+echo old | tee linux/net/ip.c linux/net/tcp.c > src/ssh/main.c
+cat > stages.json <<'END'
+{"stages": [
+  {"name": "kernel", "inputs": ["linux"], "run": "cat linux/net/ip.c; mv linux/net away; mv src/ssh gone"},
+  {"name": "apps", "inputs": ["src"], "run": "cat src/a.c"}]}
+END
+expect_output 1 <<'END'
+old
+old
+
+The build succeeded.
+Edited too late:
+  linux/net/ip.c: changed after it was first opened [kernel]
+In doubt:
+  linux/net/tcp.c: changed and not opened while the stage ran, so it may have been skipped [kernel]
+Stages:
+  kernel  repeat  1 source opened, 0 outputs written
+  apps    keep    1 source opened, 0 outputs written
+verdict: mixed
+repeat: kernel
+END
+
+staged_scenario 'no choice in braces matches a folder, if one of them is for files'
+mkdir src/tmp src/lib
+echo old | tee src/a.o src/tmp/a.c > src/lib/tmp
+cat > stages.json <<'END'
+{"stages": [{"name": "apps", "inputs": ["src"],
+  "run": "for f in src/a.o src/tmp/a.c src/lib/tmp; do cat $f; echo new > $f; done"}],
+ "ignore": ["**/{*.o,tmp}"]}
+END
+expect_output 1 <<'END'
+old
+old
+old
+
+The build succeeded.
+Edited too late:
+  src/tmp/a.c: changed after it was first opened [apps]
+Stages:
+  apps  repeat  1 source opened, 0 outputs written
+verdict: mixed
+repeat: apps
+END

@@ -132,3 +132,26 @@ title='the same link in generated, as the refusal advises'
 sed -i 's/"outputs"/"generated"/' stages.json
 expect_exit 1 stages.json
 expect_line '  linux/include/k.h: changed after it was first opened [kernel]'
+
+staged_scenario "links to a source, an earlier stage's output, an ignored file and another stage's input"
+mkdir docs
+echo old | tee out/vmlinux > docs/guide
+cat > stages.json <<'END'
+{"stages": [
+  {"name": "kernel", "inputs": ["linux"], "outputs": ["out"],
+   "run": "ln -s a.c src/alias.c; ln -s ../out/vmlinux src/boot; ln -s ../docs/guide src/guide; ln -s ../linux src/os"},
+  {"name": "apps", "inputs": ["src"], "from": ["kernel"], "run": "cat src/alias.c"}],
+ "ignore": ["docs"]}
+END
+expect_output 3 <<'END'
+old
+
+The build succeeded.
+In doubt:
+  src/os: leads outside the stage's inputs (list its target, or ignore it) [apps]
+Stages:
+  kernel  keep    0 sources opened, 0 outputs written
+  apps    repeat  1 source opened, 0 outputs written
+verdict: unknown
+repeat: apps
+END

@@ -194,3 +194,77 @@ expect_line '--redo kernel'
 
 expect_exit 0 --help
 grep -qF -- '--redo NAMES' stdout || give_up 'expected the option in the help'
+
+staged_scenario 'a new mode and an edit, for sources of stages that are left out'
+mkdir www
+echo old > www/index.cgi
+cat > stages.json <<'END'
+{"stages": [
+  {"name": "kernel", "inputs": ["linux", "inc"],
+   "run": "chmod +x www/index.cgi; echo new > inc/board.h; cat inc/board.h"},
+  {"name": "apps", "inputs": ["src", "inc"]},
+  {"name": "web", "inputs": ["www"]},
+  {"name": "image", "from": ["kernel", "apps", "web"], "run": "echo image built"}]}
+END
+expect_redo 3 kernel <<'END'
+new
+image built
+
+The build succeeded.
+In doubt:
+  inc/board.h: changed and not opened while the stage ran, so it may have been skipped [apps]
+Stages:
+  kernel  keep    1 source opened, 0 outputs written
+  apps    repeat  left out
+  web     keep    left out
+  image   repeat  0 sources opened, 0 outputs written
+verdict: unknown
+repeat: apps image
+END
+
+staged_scenario 'an earlier stage is built from a later one, unless it generates those files itself'
+mkdir src/gen lib
+echo old | tee src/gen/z.h > lib/z.c
+cat > stages.json <<'END'
+{"stages": [
+  {"name": "apps", "inputs": ["src"], "run": "echo apps built"},
+  {"name": "tools", "inputs": ["src"], "generated": ["src/gen"], "run": "echo tools built"},
+  {"name": "libs", "inputs": ["lib"], "outputs": ["src/gen"], "run": "echo libs built"}]}
+END
+expect_redo 0 libs <<'END'
+apps built
+libs built
+
+The build succeeded.
+Stages:
+  apps   keep    0 sources opened, 0 outputs written
+  tools  keep    left out
+  libs   keep    0 sources opened, 0 outputs written
+verdict: clean
+repeat:
+END
+
+staged_scenario 'a pattern for files makes an input that is a file or is missing, but not a folder'
+mkdir init.d
+echo old | tee main.d > init.d/rc
+cat > stages.json <<'END'
+{"stages": [
+  {"name": "deps", "inputs": ["src"], "generated": ["*.d"], "run": "echo deps built"},
+  {"name": "file", "inputs": ["main.d"], "run": "echo file built"},
+  {"name": "folder", "inputs": ["init.d"], "run": "echo folder built"},
+  {"name": "missing", "inputs": ["new.d"], "run": "echo missing built"}]}
+END
+expect_redo 0 deps <<'END'
+deps built
+file built
+missing built
+
+The build succeeded.
+Stages:
+  deps     keep    0 sources opened, 0 outputs written
+  file     keep    0 sources opened, 0 outputs written
+  folder   keep    left out
+  missing  keep    0 sources opened, 0 outputs written
+verdict: clean
+repeat:
+END

@@ -153,3 +153,32 @@ rm -r apps
 expect_exit 2 stages.json touch ran
 expect_error "apps, which doesn't exist"
 test ! -e ran
+
+staged_scenario 'an input that its own stage wholly generates'
+cat > stages.json <<'END'
+{"stages": [{"name": "apps", "inputs": ["src"], "generated": ["src/**"], "run": "echo apps built"}]}
+END
+expect_output 2 < /dev/null
+expect_error generates
+
+staged_scenario 'a new mode before and after the first use, and an opening for writing, in a killed build'
+cat > stages.json <<'END'
+{"stages": [{"name": "kernel", "inputs": ["linux"]}, {"name": "apps", "inputs": ["src"]}]}
+END
+expect_output 3 -- sh -c '
+  chmod +x linux/main.c; cat linux/main.c src/a.c src/b.c; sleep 1
+  chmod +x src/a.c; : <> src/b.c; kill -KILL $$' <<'END'
+old
+old
+old
+
+The build was killed by signal 9.
+In doubt:
+  src/a.c: changed with no write reported [apps]
+  src/b.c: open for writing after it was first opened [apps]
+Stages:
+  kernel  keep    1 source opened, 0 outputs written
+  apps    repeat  2 sources opened, 0 outputs written
+verdict: unknown
+repeat: apps
+END
