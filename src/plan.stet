@@ -1,19 +1,33 @@
 // The stages of a build, and what each path means to them.
 import ./places { Kind, Place, is_within }
 
+// What was at a listed path when the list was read. The build may make a missing one into a file or
+// a folder.
+pub table Found | may_be_file: Bool | may_be_folder: Bool {
+  file          | true              | false
+  folder        | false             | true
+  missing       | true              | true
+}
+
+pub data Input {
+  // As it was listed, made absolute, with no link followed and any `..` left in.
+  listed: Text,
+  // Where that led when the list was read.
+  path: Text,
+  // The links on the way there. Pointing one elsewhere changes the stage's sources too.
+  links: List<Text> = [],
+  found: Found,
+}
+
+pub data Output { path: Text, found: Found }
+
+pub data Generated { place: Place, found_at_base: Found }
+
 pub data Stage {
   name: Text,
-  inputs: List<Text>,
-  // The inputs that were files at the start, and so have nothing inside them.
-  file_inputs: List<Text> = [],
-  // Pointing one of these links elsewhere changes the stage's sources too.
-  links_to_inputs: List<Text> = [],
-  // The inputs as they were listed, made absolute, with no link followed and any `..` left in.
-  listed_inputs: List<Text> = [],
-  outputs: List<Text> = [],
-  generated: List<Place> = [],
-  // The inputs, outputs and bases of generated places that were folders at the start.
-  folders: List<Text> = [],
+  inputs: List<Input>,
+  outputs: List<Output> = [],
+  generated: List<Generated> = [],
   // The stages that it's declared to be built from.
   origins: List<Size> = [],
   // The command line that builds it alone.
@@ -23,12 +37,17 @@ pub data Stage {
 pub data Plan { stages: List<Stage>, ignored: List<Place> = [] }
 
 pub fn Stage.is_fed_by(self, path: Str) -> Bool {
-  @inputs.any(input => is_within(path, input)) or @links_to_inputs.has(path)
+  @inputs.any(input => is_within(path, input.path) or input.links.has(path))
+}
+
+fn Stage.links_to_inputs(self) -> List<Text> { @inputs.flat_map(input => input.links) }
+
+fn Stage.has_in_outputs(self, path: Str) -> Bool {
+  @outputs.any(output => is_within(path, output.path))
 }
 
 pub fn Stage.generates(self, path: Str, kind: Kind) -> Bool {
-  @outputs.any(output => is_within(path, output))
-    or @generated.any(place => place.covers(path, kind))
+  @has_in_outputs(path) or @generated.any(own => own.place.covers(path, kind))
 }
 
 pub fn Stage.has_source(self, path: Str) -> Bool {
@@ -36,7 +55,7 @@ pub fn Stage.has_source(self, path: Str) -> Bool {
 }
 
 pub fn Stage.generates_all_in(self, folder: Str) -> Bool {
-  @generates(folder, :folder) or @generated.any(place => place.covers_all_in(folder))
+  @generates(folder, :folder) or @generated.any(own => own.place.covers_all_in(folder))
 }
 
 // Whether the folder is among this stage's inputs, and a file in it could be a source.
@@ -45,8 +64,10 @@ fn Stage.has_source_folder(self, folder: Str) -> Bool {
 }
 
 fn Stage.has_input_in(self, folder: Str) -> Bool {
-  @inputs.any(input => is_within(input, folder) and not @generates(input, :folder))
-    or @links_to_inputs.any(link => is_within(link, folder) and not @generates(link, :file))
+  @inputs.any(input => {
+    (is_within(input.path, folder) and not @generates(input.path, :folder))
+      or input.links.any(link => is_within(link, folder) and not @generates(link, :file))
+  })
 }
 
 // Whether a source of this stage could be at or below `path`.
@@ -54,22 +75,35 @@ fn Stage.has_sources_in(self, path: Str, kind: Kind) -> Bool {
   (@is_fed_by(path) and not @generates(path, kind)) or @has_input_in(path)
 }
 
-// For a path that this stage lists. One that was missing at the start is taken for a file.
-fn Stage.kind_of(self, path: Str) -> Kind {
-  if @folders.has(path) { :folder } else { :file }
+// Whether something that `other` makes could be a source of this stage. An input that was missing
+// may become a file or a folder, so it's tried as both.
+fn Stage.is_fed_by_stage(self, other: Stage) -> Bool {
+  @inputs.any(input => {
+    input.links.any(link => @takes_file_from(other, link))
+      or (input.found.may_be_file and @takes_file_from(other, input.path))
+  })
+    or other.outputs.any(output => @has_sources_in(output.path, kind_made(output.found)))
+    or other.generated.any(made => @may_take_from(made))
 }
 
-// Whether something that `other` makes could be a source of this stage.
-fn Stage.is_fed_by_stage(self, other: Stage) -> Bool {
-  files = @links_to_inputs + @inputs.filter(input => @kind_of(input) is :file)
-  if files.any(file => other.generates(file, :file) and not @generates(file, :file)) { return true }
-  folders = @inputs.filter(input => not @file_inputs.has(input))
-  other.outputs.any(output => @has_sources_in(output, other.kind_of(output)))
-    or other.generated.any(place => {
-      not @generated.any(own => own.is_same_as(place))
-        and not @generates(place.base, other.kind_of(place.base))
-        and folders.any(input => place.may_overlap(input) and not @generates(input, :folder))
+fn Stage.takes_file_from(self, other: Stage, file: Str) -> Bool {
+  other.generates(file, :file) and not @generates(file, :file)
+}
+
+// Whether another stage's generated place could put a source in one of this stage's input folders.
+fn Stage.may_take_from(self, made: Generated) -> Bool {
+  not @generated.any(own => own.place.is_same_as(made.place))
+    and not @generates(made.place.base, kind_made(made.found_at_base))
+    and @inputs.any(input => {
+      input.found.may_be_folder
+        and made.place.may_overlap(input.path)
+        and not @generates(input.path, :folder)
     })
+}
+
+// If another stage is to make a missing `a.d`, a stage that lists `*.d` is taken to declare it too.
+fn kind_made(found: Found) -> Kind {
+  if found.may_be_file { :file } else { :folder }
 }
 
 pub fn Plan.ignores(self, path: Str, kind: Kind) -> Bool {
@@ -123,7 +157,7 @@ pub fn Plan.blind_to(self, link: Str, target: Str, kind: Kind, via: [Text] = [])
   @stages_where(stage => {
     is_known = @is_known_to(stage, target, kind)
       and via.all(hop => @ignores(hop, :file) or @is_known_to(stage, hop, :file))
-    stage.has_source(link) and not stage.links_to_inputs.has(link) and not is_known
+    stage.has_source(link) and not stage.inputs.any(input => input.links.has(link)) and not is_known
   })
 }
 
@@ -131,11 +165,12 @@ pub fn Plan.blind_to(self, link: Str, target: Str, kind: Kind, via: [Text] = [])
 // the list was read, so that edits there wouldn't be noticed.
 pub fn Plan.stray_link(self, at: Size, end: Str, kind: Kind, via: [Text]) -> Text? {
   stage = @stages[at]
-  is_seen = not stage.links_to_inputs.any(link => is_within(end, link))
+  links = stage.links_to_inputs()
+  is_seen = not links.any(link => is_within(end, link))
     and @is_known_to(stage, end, kind)
     and via.all(hop => @ignores(hop, :file) or @is_known_to(stage, hop, :file))
   if is_seen or @ignores(end, kind) { return none }
-  copy try stage.links_to_inputs.first_where(link => {
+  copy try links.first_where(link => {
     (via.has(link) or is_within(end, link)) and not @ignores(link, :file)
   })
 }
@@ -191,12 +226,12 @@ fn Plan.suppliers(self, at: Size) -> List<Size> {
 // The tops of the source and output trees.
 pub fn Plan.roots(self) -> List<Text> { @stages.flat_map(stage => stage.roots()) }
 
-fn Stage.roots(self) -> List<Text> { @inputs + @links_to_inputs + @outputs }
+fn Stage.roots(self) -> List<Text> {
+  @inputs.map(input => input.path) + @links_to_inputs() + @outputs.map(output => output.path)
+}
 
 pub fn Plan.is_in_tree(self, path: Str) -> Bool {
-  @stages.any(
-    stage => stage.is_fed_by(path) or stage.outputs.any(output => is_within(path, output))
-  )
+  @stages.any(stage => stage.is_fed_by(path) or stage.has_in_outputs(path))
 }
 
 // The entries of a folder that are the top of a tree, or lead to one.

@@ -1,5 +1,4 @@
-import ./fixtures { firmware }
-import ./places { Place }
+import ./fixtures { firmware, generated, input, output }
 
 test "a source feeds every stage that lists a folder above it" {
   expect firmware().consumers("/fw/linux/net/ip.c") == [0]
@@ -15,7 +14,10 @@ test "a generated file is a source only of other stages" {
 }
 
 test "an output tree inside a stage's own input isn't its source" {
-  plan = Plan { stages: [Stage { name: "all", inputs: ["/fw"], outputs: ["/fw/out"] }] }
+  plan = Plan {
+    stages: [Stage { name: "all", inputs: [input("/fw")], outputs: [output("/fw/out")] }],
+  }
+
   expect plan.consumers("/fw/out/a.o") == [] and plan.consumers_in("/fw/out") == []
   expect plan.built_from() == [[]]
 }
@@ -31,12 +33,16 @@ test "a stage is built from those it names, and those that make its inputs" {
 }
 
 test "a stage is built from the one that generates a link on the way to its input" {
-  generated = each(Place.at("/fw/sdk"), Place.matching("/fw", "sd?"))
-  tools = Stage { name: "tools", inputs: ["/fw/tools"], generated: [generated] }
-  apps = Stage { name: "apps", inputs: ["/opt/sdk-2/include"], links_to_inputs: ["/fw/sdk"] }
+  link = each(generated("/fw/sdk"), generated("/fw", "sd?"))
+  tools = Stage { name: "tools", inputs: [input("/fw/tools")], generated: [link] }
+  apps = Stage {
+    name: "apps",
+    inputs: [Input { ..input("/opt/sdk-2/include"), links: ["/fw/sdk"] }],
+  }
+
   expect Plan { stages: [tools, apps] }.built_from() == [[], [0]]
 
-  declaring_it = Stage { ..apps, generated: [generated] }
+  declaring_it = Stage { ..apps, generated: [link] }
   expect Plan { stages: [tools, declaring_it] }.built_from() == [[], [0]]
   expect Plan { stages: [declaring_it, tools] }.built_from() == [[], []]
 }
@@ -60,21 +66,19 @@ data DrawnStage { inputs: Spots, links: Spots, outputs: Spots, generated: List<(
 fn path_at(spot: [Name]) -> Text { "/fw" + spot.map(name => "/{name.name}").join("") }
 
 fn DrawnStage.stage(self) -> Stage {
-  var generated = List<Place>()
-  for (spot, wildcard) in @generated {
-    base = path_at(spot)
-    generated.push(
-      if wildcard is :no_pattern { Place.at(base) } else { Place.matching(base, wildcard.text) }
-    )
+  // The links lead to an input of their own, which is far from everything else.
+  linked = Input { ..input("/opt/sdk"), links: @links.map(spot => path_at(spot)) }
+  var stage = Stage {
+    name: "drawn",
+    inputs: @inputs.map(spot => input(path_at(spot))) + [linked],
+    outputs: @outputs.map(spot => output(path_at(spot))),
   }
 
-  Stage {
-    name: "drawn",
-    inputs: @inputs.map(spot => path_at(spot)),
-    links_to_inputs: @links.map(spot => path_at(spot)),
-    outputs: @outputs.map(spot => path_at(spot)),
-    generated,
+  for (spot, wildcard) in @generated {
+    stage.generated.push(generated(path_at(spot), wildcard.text))
   }
+
+  stage
 }
 
 // Each path of up to five names.
@@ -122,25 +126,25 @@ test "a stage is built from an earlier one that could make an input, whatever it
 }
 
 test "of two stages that both declare a file, only the later is built from the other" {
-  stage = Stage { name: "a", inputs: ["/fw"], generated: [Place.at("/fw/version.h")] }
+  stage = Stage { name: "a", inputs: [input("/fw")], generated: [generated("/fw/version.h")] }
   expect Plan { stages: [stage, Stage { ..stage, name: "b" }] }.built_from() == [[], [0]]
 }
 
 test "a stage isn't built from a later one for files that it generates itself" {
   maker = Stage {
     name: "a",
-    inputs: ["/fw/a"],
-    generated: [each(Place.at("/fw/b/gen/x.h"), Place.at("/fw/b"))],
+    inputs: [input("/fw/a")],
+    generated: [each(generated("/fw/b/gen/x.h"), generated("/fw/b"))],
   }
 
-  user = Stage { name: "b", inputs: ["/fw/b/gen"], generated: [Place.at("/fw/b/gen")] }
+  user = Stage { name: "b", inputs: [input("/fw/b/gen")], generated: [generated("/fw/b/gen")] }
   expect Plan { stages: [user, maker] }.built_from() == [[], []]
   expect Plan { stages: [maker, user] }.consumers_in("/fw/b") == []
 }
 
 test "nor for a file in a generated folder among its sources" {
-  maker = Stage { name: "a", inputs: ["/fw/a"], generated: [Place.at("/fw/b/gen/x.h")] }
-  user = Stage { name: "b", inputs: ["/fw/b"], generated: [Place.at("/fw/b/gen")] }
+  maker = Stage { name: "a", inputs: [input("/fw/a")], generated: [generated("/fw/b/gen/x.h")] }
+  user = Stage { name: "b", inputs: [input("/fw/b")], generated: [generated("/fw/b/gen")] }
   expect Plan { stages: [user, maker] }.built_from() == [[], []]
 }
 

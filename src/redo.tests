@@ -1,4 +1,4 @@
-import ./fixtures { firmware }
+import ./fixtures { firmware, input, output }
 import ./plan { Stage }
 
 test "the named stages are redone, with those built from them by `from` or by their files" {
@@ -12,10 +12,10 @@ test "the named stages are redone, with those built from them by `from` or by th
 test "a stage is redone if it's built from a named one indirectly, or from a later one" {
   plan = Plan {
     stages: [
-      Stage { name: "a", inputs: ["/out/d"], outputs: ["/out/a"] },
+      Stage { name: "a", inputs: [input("/out/d")], outputs: [output("/out/a")] },
       Stage { name: "b", inputs: [], origins: [0] },
-      Stage { name: "c", inputs: ["/src"] },
-      Stage { name: "d", inputs: ["/out/a"], outputs: ["/out/d"] },
+      Stage { name: "c", inputs: [input("/src")] },
+      Stage { name: "d", inputs: [input("/out/a")], outputs: [output("/out/d")] },
     ],
   }
 

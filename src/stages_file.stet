@@ -3,7 +3,7 @@ import io
 import json { Json }
 import ./disk
 import ./places { Place }
-import ./plan { Plan, Stage }
+import ./plan { Found, Generated, Input, Output, Plan, Stage }
 
 data StagesFile is Json { stages: List<Entry>, ignore: List<PathText> = [] }
 
@@ -31,7 +31,8 @@ pub fn parse(folder: Str, contents: [u8]) -> Plan {
   file = json.decode_strict<StagesFile>(contents) catch e { fail Mistake { message: "{e}" } }
   if file.stages.is_empty() { fail Mistake { message: "there are no stages" } }
 
-  var plan = Plan { stages: [], ignored: read_places(folder, file.ignore) }
+  var plan = Plan { stages: [] }
+  for text in file.ignore { plan.ignored.push(read_place(folder, text)) }
   for entry in file.stages { plan.stages.push(read_stage(folder, entry, plan.stages)) }
   for entry in file.stages {
     for output in entry.outputs { check_output_links(folder, plan, entry.name, output) }
@@ -70,13 +71,8 @@ fn read_stage(folder: Str, entry: Entry, earlier: [Stage]) -> Stage {
     fail mistake(name, "needs \"inputs\" or \"from\"")
   }
 
-  var stage = Stage {
-    name,
-    inputs: [],
-    generated: read_places(folder, entry.generated),
-    run: entry.run,
-  }
-
+  var stage = Stage { name, inputs: [], run: entry.run }
+  for text in entry.generated { stage.generated.push(read_generated(folder, text)) }
   for origin in entry.from {
     stage.origins.push(
       earlier.find_where(other => other.name == origin)
@@ -84,30 +80,39 @@ fn read_stage(folder: Str, entry: Entry, earlier: [Stage]) -> Stage {
     )
   }
 
-  for input in entry.inputs {
-    route = disk.follow(folder, input)
-    stage.inputs.push(route.end)
-    stage.listed_inputs.push(
-      if input.starts_with("/") { input } else { places.join(folder, input) }
-    )
-    if is_file(route.end) { stage.file_inputs.push(route.end) }
-    stage.links_to_inputs.extend(route.links)
-  }
-
-  for output in entry.outputs {
-    if is_meant_as_pattern(folder, output) {
-      fail mistake(name, "lists {output} in \"outputs\", but patterns go in \"generated\"")
-    }
-
-    stage.outputs.push(disk.follow(folder, output).end)
-  }
-
-  for path in stage.inputs + stage.outputs + stage.generated.map(place => place.base) {
-    // A generated path may be somewhere that this user can't look yet.
-    if disk.is_folder(path) catch _ { false } { stage.folders.push(path) }
-  }
-
+  for text in entry.inputs { stage.inputs.push(read_input(folder, text)) }
+  for text in entry.outputs { stage.outputs.push(read_output(folder, name, text)) }
   stage
+}
+
+fn read_input(folder: Str, written: Str) -> Input {
+  route = disk.follow(folder, written)
+  listed = if written.starts_with("/") { Text(written) } else { places.join(folder, written) }
+  Input { listed, path: route.end, links: route.links, found: look_at(route.end) }
+}
+
+fn read_output(folder: Str, stage: Str, written: Str) -> Output {
+  if is_meant_as_pattern(folder, written) {
+    fail mistake(stage, "lists {written} in \"outputs\", but patterns go in \"generated\"")
+  }
+
+  path = disk.follow(folder, written).end
+  Output { path, found: look_at(path) }
+}
+
+fn read_generated(folder: Str, written: Str) -> Generated {
+  place = read_place(folder, written)
+
+  // A generated path may be somewhere that this user can't look yet.
+  Generated { place, found_at_base: look_at(place.base) catch _ { :missing } }
+}
+
+fn look_at(path: Str) -> Found {
+  match disk.kind_of(path) {
+    some(:file) => :file
+    some(:folder) => :folder
+    none => :missing
+  }
 }
 
 // It has a wildcard, and nothing is really called that.
@@ -122,54 +127,52 @@ fn is_meant_as_pattern(folder: Str, path: Str) -> Bool {
 fn check_output_links(folder: Str, plan: Plan, name: Str, output: Str) {
   route = disk.follow(folder, output)
   for stage in plan.stages {
-    for at, input in stage.inputs {
-      if not places.is_within(route.end, input) { continue }
-      links_to_input = disk.follow("/", stage.listed_inputs[at]).links
-      link = route.links.first_where(each => not links_to_input.has(each)) else continue
+    for input in stage.inputs {
+      if not places.is_within(route.end, input.path) { continue }
+      link = route.links.first_where(each => not input.links.has(each)) else continue
       fail mistake(
         name,
-        "lists {output} in \"outputs\", but the link {link} leads it into the input {input}: "
+        "lists {output} in \"outputs\", but the link {link} leads it into the input {input.path}: "
           + "list the real folder, or put the link in \"generated\"",
       )
     }
   }
 }
 
+// A tree is refused for being ignored or generated only if nothing could be left of it. So one that
+// may be a folder isn't refused for fitting a pattern for files.
 fn check_roots(plan: Plan, stage: Stage) {
-  for root in stage.inputs + stage.outputs {
-    is_ignored = if is_file(root) { plan.ignores(root, :file) } else { plan.ignores_all_in(root) }
-    if is_ignored { fail mistake(stage.name, "lists {root}, which is ignored") }
-  }
-
+  for input in stage.inputs { check_not_ignored(plan, stage, input.path, input.found) }
+  for output in stage.outputs { check_not_ignored(plan, stage, output.path, output.found) }
   for input in stage.inputs {
-    is_generated = if is_file(input) {
-      stage.generates(input, :file)
+    path = input.path
+    is_generated = if input.found.may_be_folder {
+      stage.generates_all_in(path)
     } else {
-      stage.generates_all_in(input)
+      stage.generates(path, :file)
     }
 
     if is_generated {
-      fail mistake(stage.name, "generates all of its own input {input}")
+      fail mistake(stage.name, "generates all of its own input {path}")
     }
 
-    if plan.makers(input).is_empty() and disk.metadata(input) is none {
-      fail mistake(stage.name, "is fed by {input}, which doesn't exist and which no stage makes")
+    if input.found is :missing and plan.makers(path).is_empty() {
+      fail mistake(stage.name, "is fed by {path}, which doesn't exist and which no stage makes")
     }
   }
 }
 
-// What doesn't exist yet may turn out to be a folder.
-fn is_file(path: Str) -> Bool {
-  disk.metadata(path) is some(found) and found.kind is not :folder
+fn check_not_ignored(plan: Plan, stage: Stage, path: Str, found: Found) {
+  is_ignored = if found.may_be_folder {
+    plan.ignores_all_in(path)
+  } else {
+    plan.ignores(path, :file)
+  }
+
+  if is_ignored { fail mistake(stage.name, "lists {path}, which is ignored") }
 }
 
 fn mistake(stage: Str, problem: Str) -> Mistake { Mistake { message: "stage {stage} {problem}" } }
-
-fn read_places(folder: Str, texts: [PathText]) -> List<Place> {
-  var found = List<Place>()
-  for text in texts { found.push(read_place(folder, text)) }
-  found
-}
 
 const pattern_characters = ascii_set(`*?[{\`)
 

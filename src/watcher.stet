@@ -63,7 +63,7 @@ pub fn Watcher.prepare(edit self, stage: Size) {
   // second, quick round leaves less.
   @catch_up()
   @catch_up()
-  for input in copy @ledger.plan.stages[stage].listed_inputs { @check_route(stage, input) }
+  for input in copy @ledger.plan.stages[stage].inputs { @check_route(stage, input.listed) }
 }
 
 // The watches are where the inputs were when the build began, and a link may lead elsewhere by now.

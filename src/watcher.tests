@@ -2,7 +2,7 @@ import file_details
 import io
 import system { FakeDisk }
 import ./fake_inotify { FakeInotify }
-import ./fixtures { firmware }
+import ./fixtures { firmware, generated, input }
 import ./inotify {
   in_access, in_attrib, in_close_nowrite, in_close_write, in_create, in_delete, in_isdir, in_modify,
   in_moved_from, in_moved_to, in_open,
@@ -520,15 +520,20 @@ table Tail          | text: Str {
   objects_any_depth | "/**/*.o"
 }
 
+// The pattern is ignored, or else the kernel generates it.
+fn firmware_with(pattern: Str, is_ignored: Bool) -> Plan {
+  var plan = firmware()
+  made = generated("/fw", pattern)
+  if is_ignored { plan.ignored.push(made.place) } else { plan.stages[0].generated.push(made) }
+  plan
+}
+
 test "a new folder is a gap exactly if a source could have been in it" (
   tail: Tail,
   is_ignored: Bool,
   is_gone: Bool,
 ) {
-  var plan = firmware()
-  place =
-    places.Place.matching("/fw", each("linux/gen", "**/gen", "*/g?n", "linux/lib") + tail.text)
-  if is_ignored { plan.ignored.push(place) } else { plan.stages[0].generated.push(place) }
+  plan = firmware_with(each("linux/gen", "**/gen", "*/g?n", "linux/lib") + tail.text, is_ignored)
   var watcher = Watcher.start(plan)
   if is_gone { Inotify.refusals["/fw/linux/gen"] = enoent } else { save("/fw/linux/gen/a/b.c") }
   announce_folder("/fw/linux/gen")
@@ -571,10 +576,7 @@ test "a folder that's too long to watch is a doubt exactly if a source could be 
   is_ignored: Bool,
   arrival: Arrival,
 ) {
-  var plan = firmware()
-  place = places.Place.matching("/fw", each("**/gen", "**/lib") + tail.text)
-  if is_ignored { plan.ignored.push(place) } else { plan.stages[0].generated.push(place) }
-
+  plan = firmware_with(each("**/gen", "**/lib") + tail.text, is_ignored)
   parent = make_deep_folder(tree.top, 4092)
   deep = "{parent}/gen"
   if arrival is :with_parent { io.remove(system.any_path(parent)) }
@@ -597,7 +599,7 @@ test "a folder that's too long to watch is a doubt exactly if a source could be 
 
 test "a file that's too long to look at is a doubt if it's a source, whatever a folder there would be" {
   var plan = firmware()
-  plan.stages[0].generated.push(places.Place.matching("/fw/linux", "**/gen/**"))
+  plan.stages[0].generated.push(generated("/fw/linux", "**/gen/**"))
   parent = make_deep_folder("/fw/linux", 4092)
   (name, is_source) = each(("gen", true), ("a.c", true), ("a.o", false))
   make_entry(parent, name, false)
@@ -640,7 +642,7 @@ test "a folder that's gone or has become a file before it's watched is a gap" {
 
 test "an input that's a file is in doubt if it's there before its folder is watched" {
   var plan = firmware()
-  plan.stages[2].inputs = ["/fw/out/apps/httpd"]
+  plan.stages[2].inputs = [input("/fw/out/apps/httpd")]
   var watcher = Watcher.start(plan)
   save("/fw/out/apps/httpd")
   announce_folder("/fw/out/apps")
