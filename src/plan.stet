@@ -122,8 +122,9 @@ pub spec fn Plan.is_source_of(self, path: Str, stage: Size) -> Bool {
     and not @ignores(path, :file)
 }
 
-// The stages that a late edit of this path taints directly.
-pub fn Plan.consumers(self, path: Str) -> List<Size> {
+// A path's consumers are the stages that a late edit there could taint directly. For a file,
+// they're the stages that it's a source of.
+pub fn Plan.consumers_of_file(self, path: Str) -> List<Size> {
   claim every stage in result {
     stage < @stages.size and not @stages[stage].generates(path, :file)
   }
@@ -135,13 +136,13 @@ pub fn Plan.consumers(self, path: Str) -> List<Size> {
   @stages_where(stage => stage.has_source(path))
 }
 
-// The stages that a late edit of this file, or below this link, could taint directly.
-pub fn Plan.consumers_in(self, path: Str) -> List<Size> {
+// A link may stand for a folder, so this adds the stages that have an input below the path.
+pub fn Plan.consumers_of_file_or_link(self, path: Str) -> List<Size> {
   @stages_where(stage => stage.has_sources_in(path, :file))
 }
 
-// The same, for a path that's known to be a folder.
-pub fn Plan.consumers_below(self, folder: Str) -> List<Size> {
+// The stages that could have a source anywhere in the folder.
+pub fn Plan.consumers_of_folder(self, folder: Str) -> List<Size> {
   if @ignores_all_in(folder) { return [] }
   @stages_where(stage => stage.has_source_folder(folder) or stage.has_input_in(folder))
 }

@@ -1,16 +1,16 @@
 import ./fixtures { firmware, generated, input, output }
 
 test "a source feeds every stage that lists a folder above it" {
-  expect firmware().consumers("/fw/linux/net/ip.c") == [0]
-  expect firmware().consumers("/fw/include/board.h") == [0, 1]
-  expect firmware().consumers("/fw/linux-old/ip.c") == []
+  expect firmware().consumers_of_file("/fw/linux/net/ip.c") == [0]
+  expect firmware().consumers_of_file("/fw/include/board.h") == [0, 1]
+  expect firmware().consumers_of_file("/fw/linux-old/ip.c") == []
 }
 
 test "a generated file is a source only of other stages" {
-  expect firmware().consumers("/fw/linux/net/ip.o") == []
-  expect firmware().consumers("/fw/include/version.h") == [1]
+  expect firmware().consumers_of_file("/fw/linux/net/ip.o") == []
+  expect firmware().consumers_of_file("/fw/include/version.h") == [1]
   expect firmware().makers("/fw/include/version.h") == [0]
-  expect firmware().consumers("/fw/out/apps/httpd") == [2]
+  expect firmware().consumers_of_file("/fw/out/apps/httpd") == [2]
 }
 
 test "an output tree inside a stage's own input isn't its source" {
@@ -18,14 +18,15 @@ test "an output tree inside a stage's own input isn't its source" {
     stages: [Stage { name: "all", inputs: [input("/fw")], outputs: [output("/fw/out")] }],
   }
 
-  expect plan.consumers("/fw/out/a.o") == [] and plan.consumers_in("/fw/out") == []
+  expect plan.consumers_of_file("/fw/out/a.o") == []
+    and plan.consumers_of_file_or_link("/fw/out") == []
   expect plan.built_from() == [[]]
 }
 
 test "a folder concerns the stages with sources in it or below it" {
-  expect firmware().consumers_in("/fw") == [0, 1, 2]
-  expect firmware().consumers_in("/fw/out") == [2]
-  expect firmware().consumers_in("/fw/out/kernel") == []
+  expect firmware().consumers_of_file_or_link("/fw") == [0, 1, 2]
+  expect firmware().consumers_of_file_or_link("/fw/out") == [2]
+  expect firmware().consumers_of_file_or_link("/fw/out/kernel") == []
 }
 
 test "a stage is built from those it names, and those that make its inputs" {
@@ -98,15 +99,15 @@ test "no source is missed by what's watched, by a doubt about a folder, or by wh
   plan = Plan { stages: [maker.stage(), user.stage()] }
   is_built_from_maker =
     plan.built_from()[1].has(0) and Plan { stages: plan.stages.reversed() }.built_from()[0].has(1)
-  for path in all_paths().filter(path => plan.consumers(path).has(1)) {
+  for path in all_paths().filter(path => plan.consumers_of_file(path).has(1)) {
     if plan.makers(path).has(0) { expect is_built_from_maker }
 
     var folder = copy path
     while folder != "/" {
       folder = copy places.split(folder).0
       expect plan.needs_watch(folder)
-      expect plan.consumers_in(folder).has(1) and plan.stages_touching(folder).has(1)
-      expect plan.consumers_below(folder).has(1)
+      expect plan.consumers_of_file_or_link(folder).has(1) and plan.stages_touching(folder).has(1)
+      expect plan.consumers_of_folder(folder).has(1)
     }
   }
 }
@@ -139,7 +140,7 @@ test "a stage isn't built from a later one for files that it generates itself" {
 
   user = Stage { name: "b", inputs: [input("/fw/b/gen")], generated: [generated("/fw/b/gen")] }
   expect Plan { stages: [user, maker] }.built_from() == [[], []]
-  expect Plan { stages: [maker, user] }.consumers_in("/fw/b") == []
+  expect Plan { stages: [maker, user] }.consumers_of_file_or_link("/fw/b") == []
 }
 
 test "nor for a file in a generated folder among its sources" {

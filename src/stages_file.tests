@@ -28,13 +28,13 @@ test "paths start from the file's folder" {
   expect plan.roots() == ["/fw/linux", "/fw/Makefile", "/fw/out/kernel", "/fw/out/kernel/boot"]
   expect plan.stages[1].origins == [0]
   expect plan.makers(each("/fw/linux/a.o", "/fw/linux/net/b.o", "/fw/linux/config/c.h")) == [0]
-  expect plan.consumers("/fw/linux/main.c") == [0]
+  expect plan.consumers_of_file("/fw/linux/main.c") == [0]
 }
 
 test "an input is watched where it really is, along with the links that lead there" {
   file_details.make_symlink("../opt/sdk-2", "/fw/sdk")
   plan = with_stages(`{"name": "apps", "inputs": ["sdk/include"], "generated": ["sdk/*/*.gch"]}`)
-  expect plan.consumers(each("/opt/sdk-2/include/a.h", "/fw/sdk")) == [0]
+  expect plan.consumers_of_file(each("/opt/sdk-2/include/a.h", "/fw/sdk")) == [0]
   expect plan.makers("/opt/sdk-2/include/a.gch") == [0]
 }
 
@@ -213,7 +213,7 @@ test "whichever key a pattern is under, it's either followed or refused" (parts:
     return
   }
 
-  expect (if key == "inputs" { plan.consumers(file) } else { plan.makers(file) }) == [1]
+  expect (if key == "inputs" { plan.consumers_of_file(file) } else { plan.makers(file) }) == [1]
 }
 
 test "a stage that's fed by one file is built from another exactly if that makes the file" (

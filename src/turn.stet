@@ -317,7 +317,7 @@ pub fn Turn.paths_within(self, folder: Str) -> List<Text> {
 }
 
 fn Turn.consumers(self, path: Str) -> List<Size> {
-  stage = @stage else return @plan.consumers(path)
+  stage = @stage else return @plan.consumers_of_file(path)
   if @plan.stages[stage].has_source(path) { [stage] } else { [] }
 }
 

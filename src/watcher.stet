@@ -51,7 +51,7 @@ pub fn Watcher.prepare(edit self, stage: Size) {
   @ledger.advance(stage, :starting)
   var pending: List<Text> = ["/"]
   while pending.pop() is some(folder) {
-    if not @ledger.plan.consumers_below(folder).has(stage) { continue }
+    if not @ledger.plan.consumers_of_folder(folder).has(stage) { continue }
 
     // A folder that was moved into a new one may have been left without a watch.
     @watch_tree(folder)
@@ -130,7 +130,8 @@ pub fn Watcher.audit(edit self) {
   for turn in 0..@ledger.turns.size {
     for (path, expected) in @ledger.turns[turn].expected_stamps() {
       if @look_at(path)?.stamp != expected {
-        stages = @ledger.plan.consumers_in(path).filter(stage => @ledger.turns[turn].builds(stage))
+        stages = @ledger.plan.consumers_of_file_or_link(path)
+          .filter(stage => @ledger.turns[turn].builds(stage))
         changed.get_or_insert(path, []).append(stages)
       }
     }
@@ -313,7 +314,7 @@ fn Watcher.watch_tree(edit self, top: Str) {
 fn Watcher.watch(edit self, folder: Str) -> Bool {
   id = Inotify.watch(system.raw_name_bytes(folder)) catch failure {
     if failure.code == eacces and @can_pass_over(folder) { return true }
-    if failure.code == enametoolong and @ledger.plan.consumers_below(folder).is_empty() {
+    if failure.code == enametoolong and @ledger.plan.consumers_of_folder(folder).is_empty() {
       return false
     }
 
@@ -385,8 +386,9 @@ fn Watcher.metadata_of_entry(self, path: Str) -> unix.Metadata? {
 
   found = disk.metadata(path) catch failure {
     if failure.reason is not :invalid { fail failure }
-    matters_if_file = not is_ignored_if_file and not @ledger.plan.consumers_in(path).is_empty()
-    matters_if_folder = not @ledger.plan.consumers_below(path).is_empty()
+    matters_if_file =
+      not is_ignored_if_file and not @ledger.plan.consumers_of_file_or_link(path).is_empty()
+    matters_if_folder = not @ledger.plan.consumers_of_folder(path).is_empty()
     if not matters_if_file and not matters_if_folder { return none }
 
     (parent, name) = places.split(path)
@@ -434,14 +436,14 @@ fn Watcher.record_blind_spot(edit self, cause: Cause, folder: Str) {
 fn Watcher.record_missed_folder(edit self, cause: Cause, folder: Str, since: Progress) {
   proved require cause is not :late_edit
 
-  @record_missed(cause, folder, @ledger.plan.consumers_below(folder), since)
+  @record_missed(cause, folder, @ledger.plan.consumers_of_folder(folder), since)
 }
 
 // The same, for a file, or for a link that may stand for a folder.
 fn Watcher.record_missed_sources(edit self, cause: Cause, path: Str, since: Progress) {
   proved require cause is not :late_edit
 
-  @record_missed(cause, path, @ledger.plan.consumers_in(path), since)
+  @record_missed(cause, path, @ledger.plan.consumers_of_file_or_link(path), since)
 }
 
 // What was missed is held only against the stages that have got as far as `since`.

@@ -540,7 +540,7 @@ test "a new folder is a gap exactly if a source could have been in it" (
 
   could_hold_source = ["a.c", "a/b.c", "a/b/c.c"].any(name => {
     path = "/fw/linux/gen/{name}"
-    plan.consumers(path).has(0) and not plan.ignores(path, :file)
+    plan.consumers_of_file(path).has(0) and not plan.ignores(path, :file)
   })
 
   expect watcher.questions_stage(0) == could_hold_source
@@ -589,7 +589,8 @@ test "a folder that's too long to watch is a doubt exactly if a source could be 
   }
 
   could_hold_source = ["a.c", "a/b.c", "a/b/c.c"].any(name => {
-    not plan.consumers("{deep}/{name}").is_empty() and not plan.ignores("{deep}/{name}", :file)
+    not plan.consumers_of_file("{deep}/{name}").is_empty()
+      and not plan.ignores("{deep}/{name}", :file)
   })
 
   stages = plan.stages_touching(deep)
