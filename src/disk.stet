@@ -3,7 +3,7 @@ import file_details
 import io
 import system
 import unix { FileInfo }
-import ./places { Kind }
+import ./places { Kind, Route }
 
 // The list of stages, the links in the trees and the kernel's events all name paths as text.
 fn path_of(text: Str) -> Path { system.any_path(text) }
@@ -56,9 +56,6 @@ pub fn has_changed_since_creation(path: Str) -> Bool {
 
 // Linux gives up after this many too.
 const max_links = 40
-
-// Where a path leads, and the links on the way there.
-pub data Route { end: Text, links: List<Text> = [] }
 
 // Follows `path` from the real folder `start`, as the kernel would. It needn't exist yet.
 pub fn follow(start: Str, path: Str) -> Route {

@@ -30,6 +30,9 @@ pub fn split(path: Str) -> (Str, Str) {
 // A symbolic link counts as a file, wherever it leads.
 pub type Kind = file | folder
 
+// Where a path leads, and the links on the way there.
+pub data Route { end: Text, links: List<Text> = [] }
+
 // A file or folder, or what a pattern matches below a folder, along with everything inside.
 pub type Place {
   pub readonly base: Text,

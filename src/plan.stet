@@ -1,5 +1,5 @@
 // The stages of a build, and what each path means to them.
-import ./places { Kind, Place, is_within }
+import ./places { Kind, Place, Route, is_within }
 
 // What was at a listed path when the list was read. The build may make a missing one into a file or
 // a folder.
@@ -151,31 +151,37 @@ pub fn Plan.is_source_folder(self, folder: Str) -> Bool {
   @stages.any(stage => stage.has_source_folder(folder)) and not @ignores_all_in(folder)
 }
 
-// The stages that a link feeds, and for which an edit of its target, or of a link on the way there,
-// wouldn't be noticed. `kind` is the target's.
-pub fn Plan.blind_to(self, link: Str, target: Str, kind: Kind, via: [Text] = []) -> List<Size> {
-  if @ignores(target, kind) { return [] }
+// The stages that a link feeds, and that wouldn't notice an edit along its route. `kind` is that of
+// the route's end.
+pub fn Plan.blind_to(self, link: Str, route: Route, kind: Kind) -> List<Size> {
+  if @ignores(route.end, kind) { return [] }
   @stages_where(stage => {
-    is_known = @is_known_to(stage, target, kind)
-      and via.all(hop => @ignores(hop, :file) or @is_known_to(stage, hop, :file))
-    stage.has_source(link) and not stage.inputs.any(input => input.links.has(link)) and not is_known
+    stage.has_source(link)
+      and not stage.inputs.any(input => input.links.has(link))
+      and not @is_route_known_to(stage, route, kind)
   })
 }
 
-// Given where an input leads now, and by which links, returns the link that has led it astray since
-// the list was read, so that edits there wouldn't be noticed.
-pub fn Plan.stray_link(self, at: Size, end: Str, kind: Kind, via: [Text]) -> Text? {
+// Given an input's route as it is now, returns the link that has led it astray since the list was
+// read, so that edits there wouldn't be noticed.
+pub fn Plan.stray_link(self, at: Size, route: Route, kind: Kind) -> Text? {
   stage = @stages[at]
   links = stage.links_to_inputs()
-  is_seen = not links.any(link => is_within(end, link))
-    and @is_known_to(stage, end, kind)
-    and via.all(hop => @ignores(hop, :file) or @is_known_to(stage, hop, :file))
-  if is_seen or @ignores(end, kind) { return none }
+  is_seen =
+    not links.any(link => is_within(route.end, link)) and @is_route_known_to(stage, route, kind)
+  if is_seen or @ignores(route.end, kind) { return none }
   copy try links.first_where(link => {
-    (via.has(link) or is_within(end, link)) and not @ignores(link, :file)
+    (route.links.has(link) or is_within(route.end, link)) and not @ignores(link, :file)
   })
 }
 
+// The stage knows the route's end, and each link on the way there that isn't ignored.
+fn Plan.is_route_known_to(self, stage: Stage, route: Route, kind: Kind) -> Bool {
+  @is_known_to(stage, route.end, kind)
+    and route.links.all(link => @ignores(link, :file) or @is_known_to(stage, link, :file))
+}
+
+// The path is watched for the stage, or is made by it or by one in its `from`.
 fn Plan.is_known_to(self, stage: Stage, path: Str, kind: Kind) -> Bool {
   stage.is_fed_by(path)
     or stage.generates(path, kind)

@@ -151,14 +151,14 @@ test "nor for a file in a generated folder among its sources" {
 
 test "a stage is blind to a link's target, unless that's watched for it, made for it or ignored" {
   plan = firmware()
-  expect plan.blind_to("/fw/include/link.h", "/opt/a.h", :file) == [0, 1]
-  expect plan.blind_to("/fw/include/link.h", "/fw/apps/a.h", :file) == [0]
-  expect plan.blind_to("/fw/apps/link", "/fw/out/kernel/vmlinux", :file) == [1]
+  expect plan.blind_to("/fw/include/link.h", Route { end: "/opt/a.h" }, :file) == [0, 1]
+  expect plan.blind_to("/fw/include/link.h", Route { end: "/fw/apps/a.h" }, :file) == [0]
+  expect plan.blind_to("/fw/apps/link", Route { end: "/fw/out/kernel/vmlinux" }, :file) == [1]
 
-  expect plan.blind_to("/fw/rootfs/boot", "/fw/out/kernel/vmlinux", :file) == []
-  expect plan.blind_to("/fw/linux/link", "/fw/out/kernel/vmlinux", :file) == []
-  expect plan.blind_to("/fw/linux/link", "/fw/docs/.git/HEAD", :file) == []
-  expect plan.blind_to("/fw/linux/link.o", "/opt/a.o", :file) == []
+  expect plan.blind_to("/fw/rootfs/boot", Route { end: "/fw/out/kernel/vmlinux" }, :file) == []
+  expect plan.blind_to("/fw/linux/link", Route { end: "/fw/out/kernel/vmlinux" }, :file) == []
+  expect plan.blind_to("/fw/linux/link", Route { end: "/fw/docs/.git/HEAD" }, :file) == []
+  expect plan.blind_to("/fw/linux/link.o", Route { end: "/opt/a.o" }, :file) == []
 }
 
 test "a stage is blind to a link on the way to a target in the same way" {
@@ -169,7 +169,8 @@ test "a stage is blind to a link on the way to a target in the same way" {
     ("/fw/current", "/fw/.git/HEAD", false),
   )
 
-  expect firmware().blind_to("/fw/apps/link", target, :file, via: [hop]).has(1) == blind
+  expect firmware().blind_to("/fw/apps/link", Route { end: target, links: [hop] }, :file).has(1)
+    == blind
 }
 
 test "the trees and the folders above them are watched, unless they're ignored" {

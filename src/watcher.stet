@@ -74,7 +74,7 @@ fn Watcher.check_route(edit self, stage: Size, input: Str) {
   for link in route.links { @check_not_above_tree(link) }
 
   // What doesn't exist yet may turn out to be a folder.
-  if @ledger.plan.stray_link(stage, route.end, kind else :folder, via: route.links) is some(link) {
+  if @ledger.plan.stray_link(stage, route, kind else :folder) is some(link) {
     @ledger.record_gap(:link_leaves, link, [stage])
   }
 }
@@ -169,7 +169,7 @@ fn Watcher.inspect(edit self, path: Str, found: unix.Metadata) -> Sighting {
   if found.kind is not :link { return Sighting { stamp, has_unseen_uses: found.links > 1 } }
   if disk.route_from(path) is some((route, target)) {
     if target is some(kind) {
-      stages = @ledger.plan.blind_to(path, route.end, kind, via: route.links)
+      stages = @ledger.plan.blind_to(path, route, kind)
       if not stages.is_empty() { @ledger.record_gap(:link_leaves, path, stages) }
     } else if route.links.size == 1 and places.split(route.end).0 == places.split(path).0 {
       // An editor's lock is like this. Its folder is watched, so the target can't appear unseen.
