@@ -1,4 +1,5 @@
 // Everything that's known about the build's files so far. It uses no ports.
+import ./blind_spot { BlindSpot }
 import ./history { Event }
 import ./plan { Plan }
 import ./turn { FileId, Progress, Sighting, Turn }
@@ -67,7 +68,7 @@ pub fn Ledger.by_stage(take plan: Plan, left_out: [Size] = []) -> Ledger {
 pub fn Ledger.advance(edit self, turn: Size, progress: Progress) { @turns[turn].advance(progress) }
 
 // Those of the stages whose turns have got this far.
-pub fn Ledger.having_reached(self, progress: Progress, stages: [Size]) -> List<Size> {
+fn Ledger.having_reached(self, progress: Progress, stages: [Size]) -> List<Size> {
   stages.filter(stage => @turns.any(turn => turn.builds(stage) and turn.has_reached(progress)))
 }
 
@@ -161,6 +162,11 @@ pub fn Ledger.record_gap(edit self, cause: Cause, path: Str, stages: [Size]) {
   edit in_doubt = @gaps.get_or_insert((cause, Text(path)), [])
   for stage in stages { in_doubt.push_unique(stage) }
   in_doubt.sort()
+}
+
+pub fn Ledger.record_blind_spot(edit self, spot: BlindSpot, path: Str) {
+  in_doubt = @having_reached(spot.since, spot.stages(@plan, path))
+  if not in_doubt.is_empty() { @record_gap(spot.cause, path, in_doubt) }
 }
 
 pub spec fn Ledger.has_lost_events(self) -> Bool {

@@ -4,6 +4,7 @@
 // recorded as a gap.
 import system
 import unix
+import ./blind_spot { BlindSpot }
 import ./disk
 import ./history { Event }
 import ./inotify { Inotify, Record, tells_of_loss }
@@ -11,7 +12,6 @@ import ./ledger { Ledger }
 import ./places
 import ./plan { Plan }
 import ./turn { FileId, Progress, Sighting, Stamp }
-import ./verdict { Cause }
 
 // Values of errno.
 const enoent = 2
@@ -56,7 +56,9 @@ pub fn Watcher.prepare(edit self, stage: Size) {
     // A folder that was moved into a new one may have been left without a watch.
     @watch_tree(folder)
     if not @ids.has(folder) and not @can_pass_over(folder) { continue }
-    @list_again(stage, folder, edit pending) catch _ { @record_blind_spot(:unwatchable, folder) }
+    @list_again(stage, folder, edit pending) catch _ {
+      @ledger.record_blind_spot(:unwatchable_folder, folder)
+    }
   }
 
   // What's left over counts as after the start. The listing has made many events of its own, so a
@@ -146,9 +148,7 @@ pub fn Watcher.audit(edit self) {
     if is_change and @path_of(record) is some(path) { _ = changed.swap_remove(path) }
   }
 
-  for path, stages in changed {
-    @record_missed(:unreported_change, path, stages, since: :running)
-  }
+  for path, stages in changed { @ledger.record_gap(:unreported_change, path, stages) }
 }
 
 // Returns none if there's no file at the path.
@@ -157,7 +157,7 @@ fn Watcher.look_at(edit self, path: Str) -> Sighting? {
     found = try disk.metadata(path)
     if found.kind is :folder { none } else { @inspect(path, found) }
   } catch _ {
-    @record_missed_sources(:unwatchable, path, since: :starting)
+    @ledger.record_blind_spot(:unstamped_file, path)
     none
   }
 }
@@ -228,10 +228,10 @@ fn Watcher.handle(edit self, record: Record) {
     :folder_moved_away => @handle_move(path)
     :watched_folder_moved => if @is_in_closed_folder(path) {
       @handle_move(path)
-      @lose_sight_of(path)
+      @ledger.record_blind_spot(:departed_folder, path)
     }
     :watch_ended => @forget(record.watch)
-    :unmounted => @record_blind_spot(:unwatchable, path)
+    :unmounted => @ledger.record_blind_spot(:unwatchable_folder, path)
     :metadata_changed => @ledger.record_metadata_change(path)
     :overflowed | :irrelevant => {}
   }
@@ -246,10 +246,9 @@ fn Watcher.handle_file_event(edit self, path: Str, event: Event) {
   @check_not_above_tree(path)
 }
 
-// A link in place of a folder above a tree puts that tree somewhere that isn't watched.
 fn Watcher.check_not_above_tree(edit self, path: Str) {
   if not @ledger.plan.steps_below(path).is_empty() {
-    @record_missed_sources(:unwatchable, path, since: :waiting)
+    @ledger.record_blind_spot(:link_above_tree, path)
   }
 }
 
@@ -258,9 +257,7 @@ fn Watcher.check_not_above_tree(edit self, path: Str) {
 fn Watcher.handle_removal(edit self, folder: Str) {
   id = copy (@ids.get(folder) else return)
   current_id = Inotify.watch(system.raw_name_bytes(folder)) catch _ { return }
-  if current_id == id {
-    @record_missed_folder(:watched_late, folder, since: :running)
-  }
+  if current_id == id { @ledger.record_blind_spot(:late_folder, folder) }
 }
 
 // A watch would follow its folder to the new name. If that name matters, it gets a new one.
@@ -287,7 +284,7 @@ fn Watcher.forget(edit self, id: Int) {
   folder = @folders.swap_remove(id) else return
   if @ids.get(folder) != id { return }
   _ = @ids.swap_remove(folder)
-  if @is_in_closed_folder(folder) { @lose_sight_of(folder) }
+  if @is_in_closed_folder(folder) { @ledger.record_blind_spot(:departed_folder, folder) }
 }
 
 // The folder above it was passed over, so only its own watch tells of its going.
@@ -296,17 +293,14 @@ fn Watcher.is_in_closed_folder(self, folder: Str) -> Bool {
   not @ids.has(parent) and not @ledger.plan.is_in_tree(parent)
 }
 
-// Whatever takes this folder's place goes unwatched, until `prepare` finds it for a later stage.
-fn Watcher.lose_sight_of(edit self, folder: Str) {
-  @record_missed_folder(:unwatchable, folder, since: :starting)
-}
-
 // Each folder is watched before it's listed, so that nothing can arrive unseen between the two.
 fn Watcher.watch_tree(edit self, top: Str) {
   var pending: List<Text> = [top]
   while pending.pop() is some(folder) {
     if not @watch(folder) { continue }
-    @look_inside(folder, edit pending) catch _ { @record_blind_spot(:unwatchable, folder) }
+    @look_inside(folder, edit pending) catch _ {
+      @ledger.record_blind_spot(:unwatchable_folder, folder)
+    }
   }
 }
 
@@ -319,10 +313,10 @@ fn Watcher.watch(edit self, folder: Str) -> Bool {
     }
 
     if failure.code == enoent or failure.code == enotdir {
-      @record_missed_folder(:watched_late, folder, since: :running)
+      @ledger.record_blind_spot(:late_folder, folder)
     } else {
-      @record_blind_spot(
-        if failure.code == enospc { :out_of_watches } else { :unwatchable },
+      @ledger.record_blind_spot(
+        if failure.code == enospc { :out_of_watches } else { :unwatchable_folder },
         folder,
       )
     }
@@ -335,10 +329,8 @@ fn Watcher.watch(edit self, folder: Str) -> Bool {
   if @folders.get(id) is some(known) {
     other = copy known
     if other != folder {
-      // A move is over by the time a later stage starts, and `prepare` finds a mount again.
-      since: Progress = if @has_started { :starting } else { :waiting }
-      @record_missed_folder(:unwatchable, other, since)
-      @record_missed_folder(:unwatchable, folder, since)
+      alias: BlindSpot = if @has_started { :new_alias } else { :first_alias }
+      for path in [other, Text(folder)] { @ledger.record_blind_spot(alias, path) }
     }
 
     return false
@@ -362,7 +354,7 @@ fn Watcher.look_inside(edit self, folder: Str, edit pending: List<Text>) {
   had_changed = is_new_with_sources and disk.has_changed_since_creation(folder)
   entries = @entries(folder)
   if had_changed or (is_new_with_sources and not entries.is_empty()) {
-    @record_missed_folder(:watched_late, folder, since: :running)
+    @ledger.record_blind_spot(:late_folder, folder)
   }
 
   for path in entries {
@@ -408,7 +400,7 @@ fn Watcher.record_listed_file(
   sighting = @inspect(path, found)
   if @has_started {
     @record_new_file(path, sighting)
-    if not is_in_source_folder { @record_missed_sources(:watched_late, path, since: :running) }
+    if not is_in_source_folder { @ledger.record_blind_spot(:late_file, path) }
   } else {
     for turn in 0..@ledger.turns.size { @ledger.record_existing(turn, path, sighting) }
   }
@@ -422,34 +414,4 @@ fn Watcher.record_new_file(edit self, path: Str, sighting: Sighting) {
 
 fn Watcher.entries(self, folder: Str) -> List<Text> {
   if @ledger.plan.is_in_tree(folder) { disk.list(folder) } else { @ledger.plan.steps_below(folder) }
-}
-
-// Nothing that happens at or below this folder will be seen.
-fn Watcher.record_blind_spot(edit self, cause: Cause, folder: Str) {
-  proved require cause is not :late_edit
-
-  @ledger.record_gap(cause, folder, @ledger.plan.stages_touching(folder))
-}
-
-// Builds fill new output folders faster than anything could watch them. That's no gap, unless
-// what's in them feeds another stage.
-fn Watcher.record_missed_folder(edit self, cause: Cause, folder: Str, since: Progress) {
-  proved require cause is not :late_edit
-
-  @record_missed(cause, folder, @ledger.plan.consumers_of_folder(folder), since)
-}
-
-// The same, for a file, or for a link that may stand for a folder.
-fn Watcher.record_missed_sources(edit self, cause: Cause, path: Str, since: Progress) {
-  proved require cause is not :late_edit
-
-  @record_missed(cause, path, @ledger.plan.consumers_of_file_or_link(path), since)
-}
-
-// What was missed is held only against the stages that have got as far as `since`.
-fn Watcher.record_missed(edit self, cause: Cause, path: Str, stages: [Size], since: Progress) {
-  proved require cause is not :late_edit
-
-  in_doubt = @ledger.having_reached(since, stages)
-  if not in_doubt.is_empty() { @ledger.record_gap(cause, path, in_doubt) }
 }

@@ -8,7 +8,7 @@ import ./inotify {
   in_moved_from, in_moved_to, in_open,
 }
 import ./stages_file
-import ./verdict { Finding }
+import ./verdict { Cause, Finding }
 
 fn firmware_disk() -> FakeDisk {
   var fake = FakeDisk.new()
