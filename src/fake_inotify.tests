@@ -3,6 +3,12 @@ import sim
 import ./inotify { Inotify, Record, SystemFailure }
 import ./places
 
+// Values of errno, for `refusals`.
+pub const enoent = 2
+pub const eacces = 13
+pub const enotdir = 20
+pub const enospc = 28
+
 pub shared type FakeInotify {
   pub ids: Map<Text, Int> = Map(),
   // The errno that watching each of these folders fails with.

@@ -2,7 +2,6 @@
 //
 // Once it has started it never fails, since that would kill the build. What it can't see is
 // recorded as a gap.
-import system
 import unix
 import ./blind_spot { BlindSpot }
 import ./disk
@@ -12,20 +11,11 @@ import ./ledger { Ledger }
 import ./places
 import ./plan { Plan }
 import ./turn { FileId, Progress, Sighting, Stamp }
-
-// Values of errno.
-const enoent = 2
-const eacces = 13
-const enotdir = 20
-const enospc = 28
-const enametoolong = 36
+import ./watches { Watches }
 
 pub type Watcher {
   pub readonly ledger: Ledger,
-  // The watched folders, by the id of their watch.
-  folders: Map<Int, Text> = Map(),
-  // The latest watch that was set on each path.
-  ids: Map<Text, Int> = Map(),
+  watches: Watches,
   // The files that have got another name since the last `catch_up`.
   hard_linked: Set<FileId> = Set(),
   // The trees have been listed once, so any other folder arrived during the build.
@@ -36,7 +26,7 @@ pub type Watcher {
 pub fn Watcher.start(take plan: Plan, is_by_stage: Bool = false, left_out: [Size] = []) -> Watcher {
   Inotify.start()
   ledger = if is_by_stage { Ledger.by_stage(plan, left_out) } else { Ledger.new(plan) }
-  var watcher = Watcher { ledger }
+  var watcher = Watcher { watches: Watches.new(ledger.plan), ledger }
   watcher.watch_tree("/")
   watcher.has_started = true
   watcher
@@ -55,7 +45,7 @@ pub fn Watcher.prepare(edit self, stage: Size) {
 
     // A folder that was moved into a new one may have been left without a watch.
     @watch_tree(folder)
-    if not @ids.has(folder) and not @can_pass_over(folder) { continue }
+    if not @watches.covers(folder) { continue }
     @list_again(stage, folder, edit pending) catch _ {
       @ledger.record_blind_spot(:unwatchable_folder, folder)
     }
@@ -145,7 +135,7 @@ pub fn Watcher.audit(edit self) {
   // People go on editing while this runs, and an edit after the build's end does no harm.
   for record in records {
     is_change = record.notice() is :file(:written | :created | :replaced) | :metadata_changed
-    if is_change and @path_of(record) is some(path) { _ = changed.swap_remove(path) }
+    if is_change and @watches.path_of(record) is some(path) { _ = changed.swap_remove(path) }
   }
 
   for path, stages in changed { @ledger.record_gap(:unreported_change, path, stages) }
@@ -190,27 +180,17 @@ fn Watcher.look_for_hard_link(edit self, path: Str) {
   if found.kind is not :folder and found.links > 1 { @hard_linked.add(id_of(found)) }
 }
 
-// A watch that was given up may still have events on the way, and they have no path.
-fn Watcher.path_of(self, record: Record) -> Text? {
-  folder = try @folders.get(record.watch)
-  if record.name.is_empty() {
-    folder
-  } else {
-    places.join(folder, system.decode_file_name(record.name))
-  }
-}
-
 fn Watcher.handle(edit self, record: Record) {
   claim if tells_of_loss([record]) { @ledger.has_lost_events() }
 
   // A file's event goes into the history of its path, if that's a source.
-  claim if record.notice() is :file(event) and (old self).path_of(record) is some(path) {
+  claim if record.notice() is :file(event) and (old @watches).path_of(record) is some(path) {
     @ledger.has_recorded(old @ledger, path, event)
   }
 
   // A link's missing target is seen to appear, as a file or a folder, by IN_CREATE or IN_MOVED_TO.
   claim if record.mask is 0x100 | 0x80 | 0x4000_0100 | 0x4000_0080
-      and (old self).path_of(record) is some(path) {
+      and (old @watches).path_of(record) is some(path) {
     every at in 0..@ledger.turns.size {
       @ledger.turns[at].has_noted_arrival((old @ledger).turns[at], path)
     }
@@ -219,18 +199,15 @@ fn Watcher.handle(edit self, record: Record) {
   notice = record.notice()
   if notice is :overflowed { return @ledger.record_lost_events() }
 
-  path = @path_of(record) else return
+  path = @watches.path_of(record) else return
   if notice is :file(:created | :replaced) | :folder_arrived { @ledger.note_arrival(path) }
   match notice {
     :file(event) => @handle_file_event(path, event)
     :folder_arrived => if @ledger.plan.needs_watch(path) { @watch_tree(path) }
     :folder_removed => @handle_removal(path)
     :folder_moved_away => @handle_move(path)
-    :watched_folder_moved => if @is_in_closed_folder(path) {
-      @handle_move(path)
-      @ledger.record_blind_spot(:departed_folder, path)
-    }
-    :watch_ended => @forget(record.watch)
+    :watched_folder_moved => @handle_own_move(path)
+    :watch_ended => @handle_end_of_watch(record.watch)
     :unmounted => @ledger.record_blind_spot(:unwatchable_folder, path)
     :metadata_changed => @ledger.record_metadata_change(path)
     :overflowed | :irrelevant => {}
@@ -255,42 +232,33 @@ fn Watcher.check_not_above_tree(edit self, path: Str) {
 // If events are handled late, the watch that was meant for a folder can land on a later one of the
 // same name. Then the first was never watched, and the watch outlives its removal.
 fn Watcher.handle_removal(edit self, folder: Str) {
-  id = copy (@ids.get(folder) else return)
-  current_id = Inotify.watch(system.raw_name_bytes(folder)) catch _ { return }
-  if current_id == id { @ledger.record_blind_spot(:late_folder, folder) }
+  if @watches.is_current(folder) { @ledger.record_blind_spot(:late_folder, folder) }
 }
 
 // A watch would follow its folder to the new name. If that name matters, it gets a new one.
 fn Watcher.handle_move(edit self, top: Str) {
   // No later event from the folders that left can pass for one at their old paths.
   claim if @ledger.plan.needs_watch(top) {
-    every _, folder in @folders { not places.is_within(folder, top) }
+    every _, folder in @watches.folders { not places.is_within(folder, top) }
   }
 
   if not @ledger.plan.needs_watch(top) { return }
   @handle_removal(top)
   @ledger.record_move_of(top)
-
-  // A swap reports the new folder's arrival first, so a path can have two watches.
-  for id, folder in @folders {
-    if places.is_within(folder, top) { Inotify.unwatch(id) }
-  }
-
-  @folders.retain((_, folder) => not places.is_within(folder, top))
-  @ids.retain((folder, _) => not places.is_within(folder, top))
+  @watches.remove_within(top)
 }
 
-fn Watcher.forget(edit self, id: Int) {
-  folder = @folders.swap_remove(id) else return
-  if @ids.get(folder) != id { return }
-  _ = @ids.swap_remove(folder)
-  if @is_in_closed_folder(folder) { @ledger.record_blind_spot(:departed_folder, folder) }
+// A folder's own watch tells of its move, which is news only where the watches start.
+fn Watcher.handle_own_move(edit self, folder: Str) {
+  if not @watches.start_at(folder) { return }
+  @handle_move(folder)
+  @ledger.record_blind_spot(:departed_folder, folder)
 }
 
-// The folder above it was passed over, so only its own watch tells of its going.
-fn Watcher.is_in_closed_folder(self, folder: Str) -> Bool {
-  parent = places.split(folder).0
-  not @ids.has(parent) and not @ledger.plan.is_in_tree(parent)
+// The same goes for its removal, which ends the watch.
+fn Watcher.handle_end_of_watch(edit self, id: Int) {
+  folder = @watches.forget(id) else return
+  if @watches.start_at(folder) { @ledger.record_blind_spot(:departed_folder, folder) }
 }
 
 // Each folder is watched before it's listed, so that nothing can arrive unseen between the two.
@@ -306,45 +274,21 @@ fn Watcher.watch_tree(edit self, top: Str) {
 
 // Returns whether to go on to what's in the folder.
 fn Watcher.watch(edit self, folder: Str) -> Bool {
-  id = Inotify.watch(system.raw_name_bytes(folder)) catch failure {
-    if failure.code == eacces and @can_pass_over(folder) { return true }
-    if failure.code == enametoolong and @ledger.plan.consumers_of_folder(folder).is_empty() {
-      return false
-    }
-
-    if failure.code == enoent or failure.code == enotdir {
-      @ledger.record_blind_spot(:late_folder, folder)
-    } else {
-      @ledger.record_blind_spot(
-        if failure.code == enospc { :out_of_watches } else { :unwatchable_folder },
-        folder,
-      )
-    }
-
-    return false
-  }
-
-  // A new folder can be found both by its event and by a listing. One with two paths, as after a
-  // bind mount or a move that's yet to be handled, has events that don't say which was used.
-  if @folders.get(id) is some(known) {
-    other = copy known
-    if other != folder {
+  match @watches.add(folder) {
+    :added | :passed_over => return true
+    // A new folder can be found both by its event and by a listing, and that's no alias.
+    :watched_already(known) => if known != folder {
       alias: BlindSpot = if @has_started { :new_alias } else { :first_alias }
-      for path in [other, Text(folder)] { @ledger.record_blind_spot(alias, path) }
+      @ledger.record_blind_spot(alias, known)
+      @ledger.record_blind_spot(alias, folder)
     }
-
-    return false
+    :gone => @ledger.record_blind_spot(:late_folder, folder)
+    :too_long if @ledger.plan.consumers_of_folder(folder).is_empty() => {}
+    :too_long | :refused => @ledger.record_blind_spot(:unwatchable_folder, folder)
+    :out_of_watches => @ledger.record_blind_spot(:out_of_watches, folder)
   }
 
-  @ids[folder] = id
-  @folders[id] = folder
-  true
-}
-
-// On a shared machine, a folder such as /home may be closed to listing, and so to watching.
-fn Watcher.can_pass_over(self, folder: Str) -> Bool {
-  not @ledger.plan.is_in_tree(folder)
-    and @ledger.plan.steps_below(folder).all(step => disk.is_folder(step) catch _ { false })
+  false
 }
 
 // A new folder is watched only once its event has been handled. If it has changed by then, a

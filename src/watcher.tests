@@ -1,7 +1,7 @@
 import file_details
 import io
 import system { FakeDisk }
-import ./fake_inotify { FakeInotify }
+import ./fake_inotify { FakeInotify, eacces, enoent, enospc, enotdir }
 import ./fixtures { firmware, generated, input }
 import ./inotify {
   in_access, in_attrib, in_close_nowrite, in_close_write, in_create, in_delete, in_isdir, in_modify,
@@ -666,8 +666,8 @@ test "the end of an old watch doesn't disturb a newer one on the same path" {
   Inotify.send("/fw/apps/ssh", [in_delete | in_isdir, in_create | in_isdir])
   Inotify.records.push(Record { watch: old_id, mask: inotify.in_ignored })
   expect watcher.findings() == []
-  expect not watcher.folders.has(old_id)
-  expect watcher.ids.get("/fw/apps/ssh") == Inotify.ids["/fw/apps/ssh"]
+  expect not watcher.watches.folders.has(old_id)
+  expect watcher.watches.ids.get("/fw/apps/ssh") == Inotify.ids["/fw/apps/ssh"]
 }
 
 fn Watcher.begin(edit self, stage: Size) {
