@@ -8,6 +8,7 @@ import ./disk
 import ./history { Event }
 import ./inotify { Inotify, Record, tells_of_loss }
 import ./ledger { Ledger }
+import ./listing
 import ./places
 import ./plan { Plan }
 import ./turn { FileId, Progress, Sighting, Stamp }
@@ -46,9 +47,7 @@ pub fn Watcher.prepare(edit self, stage: Size) {
     // A folder that was moved into a new one may have been left without a watch.
     @watch_tree(folder)
     if not @watches.covers(folder) { continue }
-    @list_again(stage, folder, edit pending) catch _ {
-      @ledger.record_blind_spot(:unwatchable_folder, folder)
-    }
+    @list(folder, :before_stage(stage), edit pending)
   }
 
   // What's left over counts as after the start. The listing has made many events of its own, so a
@@ -68,19 +67,6 @@ fn Watcher.check_route(edit self, stage: Size, input: Str) {
   // What doesn't exist yet may turn out to be a folder.
   if @ledger.plan.stray_link(stage, route, kind else :folder) is some(link) {
     @ledger.record_gap(:link_leaves, link, [stage])
-  }
-}
-
-fn Watcher.list_again(edit self, stage: Size, folder: Str, edit pending: List<Text>) {
-  for path in @entries(folder) {
-    found = @metadata_of_entry(path) else continue
-    if found.kind is :folder {
-      pending.push(path)
-      continue
-    }
-
-    sighting = @inspect(path, found)
-    @ledger.record_existing(stage, path, sighting)
   }
 }
 
@@ -266,9 +252,7 @@ fn Watcher.watch_tree(edit self, top: Str) {
   var pending: List<Text> = [top]
   while pending.pop() is some(folder) {
     if not @watch(folder) { continue }
-    @look_inside(folder, edit pending) catch _ {
-      @ledger.record_blind_spot(:unwatchable_folder, folder)
-    }
+    @list(folder, @occasion_of(folder), edit pending)
   }
 }
 
@@ -291,62 +275,58 @@ fn Watcher.watch(edit self, folder: Str) -> Bool {
   false
 }
 
-// A new folder is watched only once its event has been handled. If it has changed by then, a
-// source in it may have been opened and written unseen.
-fn Watcher.look_inside(edit self, folder: Str, edit pending: List<Text>) {
-  is_new_with_sources = @has_started and @ledger.plan.is_source_folder(folder)
-  had_changed = is_new_with_sources and disk.has_changed_since_creation(folder)
-  entries = @entries(folder)
-  if had_changed or (is_new_with_sources and not entries.is_empty()) {
-    @ledger.record_blind_spot(:late_folder, folder)
-  }
+// Why a folder is listed, which decides what the files in it mean.
+type Occasion =
+  | before_build
+  | before_stage(Size)
+  | new_source_folder
+  | other_new_folder  // It holds only outputs, or is above the inputs.
 
-  for path in entries {
-    found = @metadata_of_entry(path) else continue
-    if found.kind is :folder {
-      pending.push(path)
-      continue
+// For a folder that has just got its watch.
+fn Watcher.occasion_of(self, folder: Str) -> Occasion {
+  if not @has_started { return :before_build }
+  if @ledger.plan.is_source_folder(folder) { :new_source_folder } else { :other_new_folder }
+}
+
+// Records the files in a folder, and adds the folders in it to `pending`.
+fn Watcher.list(edit self, folder: Str, occasion: Occasion, edit pending: List<Text>) {
+  {
+    entries = if occasion is :new_source_folder {
+      @entries_of_new_folder(folder)
+    } else {
+      listing.entries(@ledger.plan, folder)
     }
 
-    @record_listed_file(path, found, is_new_with_sources)
+    for path in entries {
+      found = listing.look_at(@ledger.plan, path) else continue
+      if found.kind is :folder { pending.push(path) } else { @record_listed(path, found, occasion) }
+    }
+  } catch _ {
+    @ledger.record_blind_spot(:unwatchable_folder, folder)
   }
 }
 
-// Returns none if the entry is ignored or has gone.
-//
-// Some configure scripts nest folders beyond the longest path. An entry whose path is too long is
-// `:invalid`, and is passed over if it can neither be a source nor hold one.
-fn Watcher.metadata_of_entry(self, path: Str) -> unix.Metadata? {
-  is_ignored_if_file = @ledger.plan.ignores(path, :file)
-  if is_ignored_if_file and @ledger.plan.ignores(path, :folder) { return none }
-
-  found = disk.metadata(path) catch failure {
-    if failure.reason is not :invalid { fail failure }
-    matters_if_file =
-      not is_ignored_if_file and not @ledger.plan.consumers_of_file_or_link(path).is_empty()
-    matters_if_folder = not @ledger.plan.consumers_of_folder(path).is_empty()
-    if not matters_if_file and not matters_if_folder { return none }
-
-    (parent, name) = places.split(path)
-    matters = if disk.holds_folder(parent, name) { matters_if_folder } else { matters_if_file }
-    if matters { fail failure } else { none }
-  }
-
-  if is_ignored_if_file and found?.kind != :folder { none } else { found }
+// A new folder is watched only once its event has been handled. If it has changed by then, a
+// source in it may have been opened and written unseen.
+fn Watcher.entries_of_new_folder(edit self, folder: Str) -> List<Text> {
+  had_changed = disk.has_changed_since_creation(folder)
+  entries = listing.entries(@ledger.plan, folder)
+  if had_changed or not entries.is_empty() { @ledger.record_blind_spot(:late_folder, folder) }
+  entries
 }
 
-fn Watcher.record_listed_file(
-  edit self,
-  path: Str,
-  found: unix.Metadata,
-  is_in_source_folder: Bool,
-) {
+fn Watcher.record_listed(edit self, path: Str, found: unix.Metadata, occasion: Occasion) {
   sighting = @inspect(path, found)
-  if @has_started {
-    @record_new_file(path, sighting)
-    if not is_in_source_folder { @ledger.record_blind_spot(:late_file, path) }
-  } else {
-    for turn in 0..@ledger.turns.size { @ledger.record_existing(turn, path, sighting) }
+  match occasion {
+    :before_build => for turn in 0..@ledger.turns.size {
+      @ledger.record_existing(turn, path, sighting)
+    }
+    :before_stage(stage) => @ledger.record_existing(stage, path, sighting)
+    :new_source_folder => @record_new_file(path, sighting)
+    :other_new_folder => {
+      @record_new_file(path, sighting)
+      @ledger.record_blind_spot(:late_file, path)
+    }
   }
 }
 
@@ -354,8 +334,4 @@ fn Watcher.record_new_file(edit self, path: Str, sighting: Sighting) {
   @look_for_hard_link(path)
   @ledger.note_output(path)
   for turn in 0..@ledger.turns.size { @ledger.restamp(turn, path, sighting) }
-}
-
-fn Watcher.entries(self, folder: Str) -> List<Text> {
-  if @ledger.plan.is_in_tree(folder) { disk.list(folder) } else { @ledger.plan.steps_below(folder) }
 }
