@@ -8,11 +8,12 @@ import ./inotify { Inotify, tells_of_loss }
 import ./job { Job }
 import ./ledger { Ledger }
 import ./plan { Plan }
+import ./schedule { Command, Schedule, Step }
 import ./watcher { Watcher }
 
 pub type Ending = exited(Int) | killed(Int)
 
-pub data CannotRun { reason: Text }
+pub data CannotRun { program: Text, reason: Text }
 
 pub data Completion {
   // That of the last command that was run.
@@ -25,22 +26,22 @@ pub data Completion {
 // A request to stop goes to the build, and there's still a report once the build has ended.
 const stop_signals: List<unix.SignalKind> = [:int, :quit, :term, :hup]
 
-pub fn follow(edit watcher: Watcher, program: Str, arguments: [Text]) -> Ending {
+// It fails only if nothing has run.
+pub fn follow(edit watcher: Watcher, schedule: Schedule) -> Completion {
+  sockets.receive_signals(stop_signals, signals => match schedule {
+    :one_command(command) => Completion { ending: run_command(edit watcher, command, signals) }
+    :by_stage(steps) => run_stages(edit watcher, steps, signals)
+  })
+}
+
+fn run_command(edit watcher: Watcher, command: Command, signals: sockets.SignalQueue) -> Ending {
   claim every Inotify.take_records() returned records {
     if tells_of_loss(records) { watcher.ledger.has_lost_events() }
   }
 
   claim watcher.ledger.remembers(old watcher.ledger)
 
-  sockets.receive_signals(stop_signals, signals => {
-    follow_child(edit watcher, launch(program, arguments), signals, none).0
-  })
-}
-
-// Runs each stage's command line in turn. A stage that has none is left out. It fails only if
-// nothing has run.
-pub fn follow_stages(edit watcher: Watcher, lines: [Text?]) -> Completion {
-  sockets.receive_signals(stop_signals, signals => run_stages(edit watcher, lines, signals))
+  follow_child(edit watcher, launch(command.program, command.arguments), signals, none).0
 }
 
 pub spec fn has_succeeded(stage: Size) -> Bool {
@@ -49,8 +50,8 @@ pub spec fn has_succeeded(stage: Size) -> Bool {
   }
 }
 
-fn run_stages(edit watcher: Watcher, lines: [Text?], signals: sockets.SignalQueue) -> Completion {
-  require lines.size == watcher.ledger.plan.stages.size
+fn run_stages(edit watcher: Watcher, steps: [Step], signals: sockets.SignalQueue) -> Completion {
+  require steps.size == watcher.ledger.plan.stages.size
 
   claim every Inotify.take_records() returned records {
     if tells_of_loss(records) { watcher.ledger.has_lost_events() }
@@ -68,7 +69,7 @@ fn run_stages(edit watcher: Watcher, lines: [Text?], signals: sockets.SignalQueu
   // Only the stages that have a command line run, each with its own, in order and at most once.
   claim never uses launch except [launch_stage]
   claim before launch_stage(_, stage, line) {
-    lines.get(stage) is some(some(listed))
+    steps.get(stage) is some(:run(listed))
       and listed == line
       and every launch_stage(_, earlier, _) returned _ { earlier < stage }
       and every launch_stage() failed _ { false }
@@ -76,25 +77,25 @@ fn run_stages(edit watcher: Watcher, lines: [Text?], signals: sockets.SignalQueu
 
   // Being left out is no reason to repeat a stage.
   claim if succeeds {
-    every stage in result.unfinished { lines.get(stage) is some(some(_)) }
+    every stage in result.unfinished { steps.get(stage) is some(:run(_)) }
   }
 
   // A stage is finished only if its own command has succeeded, or it's left out.
   claim if succeeds {
     every stage in 0..watcher.ledger.plan.stages.size {
-      result.unfinished.has(stage) or has_succeeded(stage) or lines[stage] is none
+      result.unfinished.has(stage) or has_succeeded(stage) or steps[stage] is :leave_out
     }
   }
 
-  to_run = watcher.ledger.plan.all_stages().filter(stage => lines[stage] is not none)
+  to_run = watcher.ledger.plan.all_stages().filter(stage => steps[stage] is :run(_))
   var completion = Completion { unfinished: to_run }
-  for stage, listed in lines {
+  for stage, step in steps {
     // Without this, the proof takes a long search.
     invariant watcher.ledger.remembers(old watcher.ledger)
 
     // Each stage is still to run, has succeeded or is left out.
     invariant every each in 0..watcher.ledger.plan.stages.size {
-      completion.unfinished.has(each) or has_succeeded(each) or lines[each] is none
+      completion.unfinished.has(each) or has_succeeded(each) or steps[each] is :leave_out
     }
 
     // A loss during an earlier stage stays on record.
@@ -102,14 +103,14 @@ fn run_stages(edit watcher: Watcher, lines: [Text?], signals: sockets.SignalQueu
       if tells_of_loss(records) { watcher.ledger.has_lost_events() }
     }
 
-    line = listed else continue
+    :run(line) = step else continue
     watcher.prepare(stage)
     if watcher.ledger.is_tainted(stage) { continue }
     if signals.next(wait: 0s) is not none { break }
 
     (child, started) = launch_stage(watcher.ledger.plan, stage, line) catch failure {
       if to_run.first() == stage { fail failure }
-      io.print_error("holdstill: can't run sh: {failure.reason}")
+      io.print_error("holdstill: can't run {failure.program}: {failure.reason}")
       break
     }
 
@@ -220,7 +221,7 @@ fn launch(program: Str, arguments: [Text]) -> exec.Child {
   job.adopt_orphans()
   match exec.start(exec.any_program(program, arguments), options) {
     :started(child) => child
-    :not_runnable => fail CannotRun { reason: "it isn't a program" }
-    :failed(cause) => fail CannotRun { reason: "{cause}" }
+    :not_runnable => fail CannotRun { program, reason: "it isn't a program" }
+    :failed(cause) => fail CannotRun { program, reason: "{cause}" }
   }
 }

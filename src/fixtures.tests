@@ -1,5 +1,6 @@
 import ./places { Place }
 import ./plan { Generated, Input, Output, Plan, Stage }
+import ./schedule { Command, Schedule }
 
 // These three list paths that don't exist yet, and so may be files or folders.
 pub fn input(path: Str) -> Input { Input { listed: path, path, found: :missing } }
@@ -31,4 +32,11 @@ pub fn firmware() -> Plan {
   }
 
   Plan { stages: [kernel, apps, image], ignored: [Place.matching("/fw", "**/.git")] }
+}
+
+pub fn one_command() -> Schedule { :one_command(Command { program: "make", arguments: [] }) }
+
+// It has steps for the firmware's stages.
+pub fn by_stage(left_out: [Size] = []) -> Schedule {
+  :by_stage(List.filled_by(3, stage => if left_out.has(stage) { :leave_out } else { :run("make") }))
 }

@@ -2,11 +2,13 @@
 import ./blind_spot { BlindSpot }
 import ./history { Event }
 import ./plan { Plan }
+import ./schedule { Schedule }
 import ./turn { FileId, Progress, Sighting, Turn }
 import ./verdict { Cause, Finding, Judgment }
 
 pub type Ledger {
   pub readonly plan: Frozen<Plan>,
+  schedule: Schedule,
   // There's one for the whole build, or else one for each stage.
   pub readonly turns: List<Turn>,
   // Every generated path that was written.
@@ -44,32 +46,43 @@ pub data Summary {
   activity: List<Activity>,
 }
 
-pub fn Ledger.new(take plan: Plan) -> Ledger {
-  frozen = Frozen.of(plan)
-  Ledger { plan: frozen, turns: [Turn.of_whole_build(frozen)] }
-}
-
-pub fn Ledger.by_stage(take plan: Plan, left_out: [Size] = []) -> Ledger {
-  claim every turn in result.turns {
-    turn.stage is some(stage)
-      and turn.progress == if left_out.has(stage) { :left_out } else { :waiting }
+pub fn Ledger.new(take plan: Plan, take schedule: Schedule) -> Ledger {
+  claim if schedule is :by_stage(_) {
+    every turn in result.turns {
+      turn.stage is some(stage)
+        and turn.progress == if schedule.leaves_out(stage) { :finished } else { :waiting }
+    }
   }
 
   frozen = Frozen.of(plan)
-  turns = frozen.all_stages().map(stage => if left_out.has(stage) {
-    Turn.of_left_out_stage(frozen, stage)
-  } else {
-    Turn.of_stage(frozen, stage)
-  })
+  turns: List<Turn> = match schedule {
+    :one_command(_) => [Turn.of_whole_build(frozen)]
+    :by_stage(_) => frozen.all_stages().map(stage => if schedule.leaves_out(stage) {
+      Turn.of_left_out_stage(frozen, stage)
+    } else {
+      Turn.of_stage(frozen, stage)
+    })
+  }
 
-  Ledger { plan: frozen, turns }
+  Ledger { plan: frozen, schedule, turns }
 }
 
-pub fn Ledger.advance(edit self, turn: Size, progress: Progress) { @turns[turn].advance(progress) }
+// The position in `turns` of the one that builds this stage.
+pub fn Ledger.turn_of(self, stage: Size) -> Size {
+  @turns.find_where(turn => turn.builds(stage)) else panic("every stage has a turn")
+}
 
-// Those of the stages whose turns have got this far.
-fn Ledger.having_reached(self, progress: Progress, stages: [Size]) -> List<Size> {
-  stages.filter(stage => @turns.any(turn => turn.builds(stage) and turn.has_reached(progress)))
+pub fn Ledger.advance(edit self, stage: Size, progress: Progress) {
+  @turns[@turn_of(stage)].advance(progress)
+}
+
+fn Ledger.has_reached(self, stage: Size, progress: Progress) -> Bool {
+  @turns[@turn_of(stage)].has_reached(progress)
+}
+
+fn Ledger.status_of(self, stage: Size) -> Status {
+  if @schedule.leaves_out(stage) { return :left_out }
+  if @has_reached(stage, :running) { :ran } else { :not_run }
 }
 
 pub spec fn Ledger.has_recorded(self, earlier: Ledger, path: Text, event: Event) -> Bool {
@@ -165,7 +178,7 @@ pub fn Ledger.record_gap(edit self, cause: Cause, path: Str, stages: [Size]) {
 }
 
 pub fn Ledger.record_blind_spot(edit self, spot: BlindSpot, path: Str) {
-  in_doubt = @having_reached(spot.since, spot.stages(@plan, path))
+  in_doubt = spot.stages(@plan, path).filter(stage => @has_reached(stage, spot.since))
   if not in_doubt.is_empty() { @record_gap(spot.cause, path, in_doubt) }
 }
 
@@ -293,7 +306,7 @@ pub fn Ledger.is_tainted(self, stage: Size) -> Bool {
 pub fn Ledger.summary(self) -> Summary {
   var summary = Summary {
     findings: @findings(),
-    activity: List.filled(@plan.stages.size, Activity {}),
+    activity: @plan.all_stages().map(stage => Activity { status: @status_of(stage) }),
   }
 
   var early = Set<Text>()
@@ -311,14 +324,6 @@ pub fn Ledger.summary(self) -> Summary {
   }
 
   summary.early_edits = early.keys()
-
-  started = @having_reached(:running, @plan.all_stages())
-  left_out = @having_reached(:left_out, started)
-  for stage, edit activity in summary.activity {
-    if not started.has(stage) { activity.status = :not_run }
-    if left_out.has(stage) { activity.status = :left_out }
-  }
-
   for path in @outputs {
     for stage in @plan.makers(path) { summary.activity[stage].outputs_written += 1 }
   }

@@ -1,5 +1,5 @@
 import system
-import ./fixtures { firmware }
+import ./fixtures { by_stage, firmware, one_command }
 import ./turn { Stamp }
 import ./verdict { Finding }
 
@@ -14,14 +14,14 @@ fn Ledger.save(edit self, path: Str) {
 fn late_edit(path: Str, stages: [Size]) -> Finding { Finding { cause: :late_edit, path, stages } }
 
 test "a late edit is held against every stage that the file feeds" {
-  var ledger = Ledger.new(firmware())
+  var ledger = Ledger.new(firmware(), one_command())
   ledger.compile("/fw/include/board.h")
   ledger.save("/fw/include/board.h")
   expect ledger.findings() == [late_edit("/fw/include/board.h", [0, 1])]
 }
 
 test "an opening for writing after the first use leaves a doubt, until a write settles it" {
-  var ledger = Ledger.new(firmware())
+  var ledger = Ledger.new(firmware(), one_command())
   path = "/fw/include/board.h"
   ledger.compile(path)
   for event in [Event.opened, :closed_writable] { ledger.record(path, event) }
@@ -32,7 +32,7 @@ test "an opening for writing after the first use leaves a doubt, until a write s
 }
 
 test "a reader that may have overlapped a save leaves a doubt" {
-  var ledger = Ledger.new(firmware())
+  var ledger = Ledger.new(firmware(), one_command())
   path = "/fw/apps/httpd.c"
   for event in [Event.opened, :written, :read_from, :written, :closed_writable] {
     ledger.record(path, event)
@@ -48,7 +48,7 @@ test "a reader that may have overlapped a save leaves a doubt" {
 }
 
 test "one file's use doesn't make another's edit late" {
-  var ledger = Ledger.new(firmware())
+  var ledger = Ledger.new(firmware(), one_command())
   ledger.compile("/fw/linux/a.c")
   ledger.save("/fw/linux/b.c")
   ledger.compile("/fw/linux/b.c")
@@ -60,7 +60,7 @@ test "one file's use doesn't make another's edit late" {
 }
 
 test "a rewritten generated file taints only the other stages that it feeds" {
-  var ledger = Ledger.new(firmware())
+  var ledger = Ledger.new(firmware(), one_command())
   for path in ["/fw/linux/a.o", "/fw/out/kernel/vmlinux", "/fw/include/version.h"] {
     ledger.compile(path)
     ledger.save(path)
@@ -70,22 +70,22 @@ test "a rewritten generated file taints only the other stages that it feeds" {
 }
 
 test "a file that one stage makes for another isn't listed as an edit" {
-  var ledger = Ledger.new(firmware())
+  var ledger = Ledger.new(firmware(), one_command())
   ledger.save("/fw/include/version.h")
   ledger.compile("/fw/include/version.h")
   expect ledger.summary().early_edits == []
 }
 
 test "ignored and unlisted files don't count" {
-  var ledger = Ledger.new(firmware())
+  var ledger = Ledger.new(firmware(), one_command())
   path = each("/fw/linux/.git/index", "/fw/README", "/fw/out/kernel/.git/index")
   ledger.compile(path)
   ledger.save(path)
-  expect ledger.summary() == Ledger.new(firmware()).summary()
+  expect ledger.summary() == Ledger.new(firmware(), one_command()).summary()
 }
 
 test "moving a folder changes the files in it" {
-  var ledger = Ledger.new(firmware())
+  var ledger = Ledger.new(firmware(), one_command())
   ledger.compile("/fw/linux/net/ip.c")
   ledger.compile("/fw/linux/network.c")
   ledger.record_move_of("/fw/linux/net")
@@ -93,14 +93,14 @@ test "moving a folder changes the files in it" {
 }
 
 test "gaps with the same cause and path add up" {
-  var ledger = Ledger.new(firmware())
+  var ledger = Ledger.new(firmware(), one_command())
   ledger.record_gap(:unwatchable, "/fw/out", [1, 2])
   ledger.record_gap(:unwatchable, "/fw/out", [0, 2])
   expect ledger.findings() == [Finding { cause: :unwatchable, path: "/fw/out", stages: [0, 1, 2] }]
 }
 
 test "a gap is reported once" {
-  var ledger = Ledger.new(firmware())
+  var ledger = Ledger.new(firmware(), one_command())
   for _ in 0..2 { ledger.record_gap(:events_lost, "/", [0, 1, 2]) }
   expect ledger.findings() == [Finding { cause: :events_lost, path: "/", stages: [0, 1, 2] }]
 }
@@ -110,7 +110,7 @@ const header = "/fw/include/board.h"
 
 // Each stage's turn is waiting, unless it's left out, and the header is there.
 fn ledger_by_stage(left_out: [Size] = []) -> Ledger {
-  var ledger = Ledger.by_stage(firmware(), left_out)
+  var ledger = Ledger.new(firmware(), by_stage(left_out))
   stamp = Stamp {
     file: FileId { device: 1, inode: 1 },
     size: 0,

@@ -12,6 +12,7 @@ import ./places
 import ./plan { Plan }
 import ./redo
 import ./report
+import ./schedule { Schedule }
 import ./stages_file
 import ./verdict { Verdict }
 import ./watcher { Watcher }
@@ -31,8 +32,7 @@ Options is cli.Cli {
 const exit_trouble: u8 = 2
 const exit_build_failed: u8 = 4
 
-// If `command` is empty, the stages are run one by one. If any are `named`, only those run, along
-// with the stages that are built from them.
+// `command` and `named` are as the command line gave them, and `Schedule.new` says what they mean.
 fn run(stages: Path, command: [Text], named: [Text] = []) -> u8 {
   require command.is_empty() or named.is_empty()
 
@@ -61,8 +61,8 @@ fn run(stages: Path, command: [Text], named: [Text] = []) -> u8 {
   }
 
   // With `--redo`, no stage runs unless it's named or built from one that is. None ever runs twice.
-  claim never uses programs except [build.follow, build.follow_stages, Inotify]
-  claim if not named.is_empty() { build.follow never called }
+  claim never uses programs except [build.run_command, build.run_stages, Inotify]
+  claim if not named.is_empty() { build.run_command never called }
   claim before build.launch_stage(_, stage, line) {
     last stages_file.parse returned listed
       and stage < listed.stages.size
@@ -79,7 +79,7 @@ fn run(stages: Path, command: [Text], named: [Text] = []) -> u8 {
         last stages_file.parse returned listed
           and every stage in 0..listed.stages.size { is_done(named, stage) }
       } else {
-        build.follow returned :exited(0)
+        build.run_command returned :exited(0)
       }
   }
 
@@ -87,21 +87,15 @@ fn run(stages: Path, command: [Text], named: [Text] = []) -> u8 {
   real_path = io.real_path(stages)
   folder = places.split(real_path).0
   plan = stages_file.parse(folder, contents)
-  left_out = redo.left_out(plan, named)
-  lines = if command.is_empty() { stages_file.command_lines(plan, left_out) } else { [] }
-  var watcher = Watcher.start(plan, command.is_empty(), left_out)
+  schedule = Schedule.new(plan, command, named)
+  var watcher = Watcher.start(plan, schedule)
 
   // It's better to hear of these now than in an hour.
   for finding in watcher.ledger.findings() {
     io.print_error("holdstill: warning: {report.describe(plan, folder, finding)}")
   }
 
-  completion = if command.first() is some(program) {
-    Completion { ending: build.follow(edit watcher, program, command[1..]) }
-  } else {
-    build.follow_stages(edit watcher, lines)
-  }
-
+  completion = build.follow(edit watcher, schedule)
   watcher.audit()
   summary = watcher.ledger.summary()
   judgment = watcher.ledger.judge().with_unfinished(plan.built_from(), completion.unfinished)
@@ -158,12 +152,12 @@ fn main() -> u8 {
     complain(match e {
       io.Error(failure) => failure.unquoted()
       stages_file.Mistake(mistake) => "{options.stages.text()}: {mistake.message}"
-      stages_file.MissingRun(missing) => {
+      schedule.MissingRun(missing) => {
         need = if named.is_empty() { "a command is needed, or else" } else { "--redo needs" }
         "{options.stages.text()}: {need} \"run\" for {missing.names.join(", ")}"
       }
       inotify.SystemFailure(failure) => "can't use inotify: {failure.message}"
-      build.CannotRun(failure) => "can't run {command.first() else "sh"}: {failure.reason}"
+      build.CannotRun(failure) => "can't run {failure.program}: {failure.reason}"
     })
   }
 }

@@ -1,9 +1,9 @@
-import ./fixtures { firmware }
+import ./fixtures { by_stage, firmware, one_command }
 import ./ledger { Activity, Ledger }
 import ./verdict
 
 fn render_findings(findings: [Finding]) -> Text {
-  summary = Summary { ..Ledger.new(firmware()).summary(), findings }
+  summary = Summary { ..Ledger.new(firmware(), one_command()).summary(), findings }
   render(firmware(), "/fw", summary, verdict.judge(firmware().built_from(), findings))
 }
 
@@ -53,7 +53,7 @@ test "a file's name can't forge a verdict" {
 test "a path has one line for each cause, and a stage that didn't run has no counts" {
   path = "/fw/include/board.h"
   summary = Summary {
-    ..Ledger.by_stage(firmware()).summary(),
+    ..Ledger.new(firmware(), by_stage()).summary(),
     findings: [
       Finding { cause: :unopened_in_stage, path, stages: [0] },
       Finding { cause: :late_edit, path, stages: [1] },
@@ -77,7 +77,7 @@ test "a path has one line for each cause, and a stage that didn't run has no cou
 }
 
 test "a stage that's left out says so, whether or not it's to be repeated" {
-  summary = Ledger.by_stage(firmware(), left_out: [0, 1]).summary()
+  summary = Ledger.new(firmware(), by_stage(left_out: [0, 1])).summary()
   expect render(firmware(), "/fw", summary, Judgment { verdict: :unknown, repeat: [1, 2] }) == """
     Stages:
       kernel  keep    left out

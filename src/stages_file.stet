@@ -42,28 +42,6 @@ pub fn parse(folder: Str, contents: [u8]) -> Plan {
   plan
 }
 
-// These stages are to run, and have no command line.
-pub data MissingRun { names: List<Text> }
-
-// Each stage's command line, or none for one that's left out.
-pub fn command_lines(plan: Plan, left_out: [Size] = []) -> List<Text?> {
-  claim fails == any at, stage in plan.stages { stage.run is none and not left_out.has(at) }
-  claim if succeeds {
-    result.size == plan.stages.size and every at, line in result {
-      if left_out.has(at) { line is none } else { line is not none and line == plan.stages[at].run }
-    }
-  }
-
-  var lines = List<Text?>(), lacking = List<Text>()
-  for at, stage in plan.stages {
-    if stage.run is none and not left_out.has(at) { lacking.push(stage.name) }
-    lines.push(if left_out.has(at) { none } else { stage.run })
-  }
-
-  if not lacking.is_empty() { fail MissingRun { names: lacking } }
-  lines
-}
-
 fn read_stage(folder: Str, entry: Entry, earlier: [Stage]) -> Stage {
   name = entry.name
   if earlier.any(stage => stage.name == name) { fail mistake(name, "is listed twice") }

@@ -238,15 +238,11 @@ test "any text is read as a place or refused" (text: PathText) {
   _ = read_place("/fw", text) catch _ { return }
 }
 
-test "a stage's command line can't be empty, and is needed only to run the stages one by one" {
+test "a stage's command line can be left out, but can't be empty" {
   line = each(`""`, `"a\u0000"`)
   expect refusal("\{\"name\": \"a\", \"inputs\": [\"linux\"], \"run\": {line}}")
     .contains("has to be a command line")
-
-  first = `{"name": "a", "inputs": ["linux"], "run": "make a"}`
-  others = `{"name": "b", "from": ["a"]}, {"name": "c", "from": ["a"]}`
-  expect command_lines(with_stages(first)) == ["make a"]
-  expect command_lines(with_stages("{first}, {others}")) fails MissingRun { names: ["b", "c"] }
-  expect command_lines(with_stages("{first}, {others}"), [0, 1]) fails MissingRun { names: ["c"] }
-  expect command_lines(with_stages("{first}, {others}"), [1, 2]) == [some("make a"), none, none]
+  plan =
+    with_stages(`{"name": "a", "inputs": ["linux"], "run": "make a"}, {"name": "b", "from": ["a"]}`)
+  expect plan.stages.map(stage => stage.run) == [some("make a"), none]
 }

@@ -49,7 +49,6 @@ pub type Progress =
   | running
   | ending  // The events that are being handled may be from either side of its end.
   | finished
-  | left_out  // It counts as having finished just before the run, with nothing opened.
 
 pub type Turn {
   pub readonly plan: Frozen<Plan>,
@@ -128,8 +127,9 @@ pub fn Turn.of_stage(take plan: Frozen<Plan>, stage: Size) -> Turn {
   Turn { plan, stage, progress: :waiting }
 }
 
+// It counts as having finished just before the run, with nothing opened.
 pub fn Turn.of_left_out_stage(take plan: Frozen<Plan>, stage: Size) -> Turn {
-  Turn { plan, stage, progress: :left_out }
+  Turn { plan, stage, progress: :finished }
 }
 
 pub fn Turn.builds(self, stage: Size) -> Bool { @stage is none or @stage == stage }
@@ -196,7 +196,7 @@ pub fn Turn.record(edit self, path: Str, event: Event) {
   match progress {
     :waiting | :starting => if event.changes_file() { source.was_edited_before_start = true }
     :running => source.record(event)
-    :ending | :finished | :left_out => {
+    :ending | :finished => {
       // If the stage opened it, later openings still show whether a write is another process's.
       if progress is :ending or may_change or source.history.was_opened() { source.record(event) }
       if event.changes_file() { source.was_missed = true }

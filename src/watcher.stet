@@ -11,6 +11,7 @@ import ./ledger { Ledger }
 import ./listing
 import ./places
 import ./plan { Plan }
+import ./schedule { Schedule }
 import ./turn { FileId, Progress, Sighting, Stamp }
 import ./watches { Watches }
 
@@ -26,9 +27,9 @@ pub type Watcher {
 }
   claim every method { @ledger.remembers(old @ledger) }
 
-pub fn Watcher.start(take plan: Plan, is_by_stage: Bool = false, left_out: [Size] = []) -> Watcher {
+pub fn Watcher.start(take plan: Plan, take schedule: Schedule) -> Watcher {
   Inotify.start()
-  ledger = if is_by_stage { Ledger.by_stage(plan, left_out) } else { Ledger.new(plan) }
+  ledger = Ledger.new(plan, schedule)
   var watcher = Watcher { watches: Watches.new(ledger.plan), ledger }
   watcher.watch_tree("/")
   watcher.has_started = true

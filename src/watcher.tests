@@ -2,7 +2,7 @@ import file_details
 import io
 import system { FakeDisk }
 import ./fake_inotify { FakeInotify, eacces, enoent, enospc, enotdir }
-import ./fixtures { firmware, generated, input }
+import ./fixtures { by_stage, firmware, generated, input, one_command }
 import ./inotify {
   in_access, in_attrib, in_close_nowrite, in_close_write, in_create, in_delete, in_isdir, in_modify,
   in_moved_from, in_moved_to, in_open,
@@ -39,13 +39,13 @@ fn unopened_edit(path: Str, stages: [Size]) -> Finding {
 }
 
 test "the trees are watched, along with the folders above them" {
-  _ = Watcher.start(firmware())
+  _ = Watcher.start(firmware(), one_command())
   expect Inotify.ids.keys().sorted().join(" ")
     == "/ /fw /fw/apps /fw/include /fw/linux /fw/linux/net /fw/out /fw/out/kernel"
 }
 
 test "events reach the ledger under their whole path" {
-  var watcher = Watcher.start(firmware())
+  var watcher = Watcher.start(firmware(), one_command())
   compile("/fw/linux/net/ip.c")
   save("/fw/linux/net/ip.c")
   expect watcher.findings()
@@ -53,13 +53,13 @@ test "events reach the ledger under their whole path" {
 }
 
 test "an overflow puts every stage in doubt" {
-  var watcher = Watcher.start(firmware())
+  var watcher = Watcher.start(firmware(), one_command())
   Inotify.records.push(Record { watch: -1, mask: inotify.in_q_overflow })
   expect watcher.findings() == [Finding { cause: :events_lost, path: "/", stages: [0, 1, 2] }]
 }
 
 test "an overflow counts even if it's only reported during the last look at the sources" {
-  var watcher = Watcher.start(firmware())
+  var watcher = Watcher.start(firmware(), one_command())
   watcher.catch_up()
   Inotify.records.push(Record { watch: -1, mask: inotify.in_q_overflow })
   watcher.audit()
@@ -71,38 +71,38 @@ test "a folder that can't be watched puts its stages in doubt" {
   (code, cause) = each((enospc, Cause.out_of_watches), (eacces, Cause.unwatchable))
   path = each("/fw/linux/net", "/fw/out/kernel")
   Inotify.refusals[path] = code
-  var watcher = Watcher.start(firmware())
+  var watcher = Watcher.start(firmware(), one_command())
   expect watcher.findings() == [Finding { cause, path, stages: [0] }]
 }
 
 test "a folder that can't be listed or is unmounted puts its stages in doubt" {
   Fs.denied = ["/fw/apps"]
-  var watcher = Watcher.start(firmware())
+  var watcher = Watcher.start(firmware(), one_command())
   Inotify.records.push(Record { watch: Inotify.ids["/fw/linux"], mask: inotify.in_unmount })
   expect watcher.findings().map(finding => finding.cause) == [:unwatchable, :unwatchable]
 }
 
 test "a folder with two paths puts the stages of both in doubt" {
   for path in ["/fw/apps", "/fw/linux/net"] { Inotify.ids[path] = 100 }
-  var watcher = Watcher.start(firmware())
+  var watcher = Watcher.start(firmware(), one_command())
   expect watcher.findings().map(finding => finding.path).sorted() == ["/fw/apps", "/fw/linux/net"]
 }
 
 test "a closed folder above the trees is passed over, unless a tree may yet appear in it" {
   for path in ["/", "/fw/out"] { Inotify.refusals[path] = eacces }
-  var watcher = Watcher.start(firmware())
+  var watcher = Watcher.start(firmware(), one_command())
   expect watcher.findings() == [Finding { cause: :unwatchable, path: "/fw/out", stages: [0, 1, 2] }]
 }
 
 test "a later, smaller doubt about a folder doesn't clear any of its stages" {
   Inotify.refusals["/fw/out"] = eacces
-  var watcher = Watcher.start(firmware())
+  var watcher = Watcher.start(firmware(), one_command())
   Inotify.send("/fw/out", [in_create])
   expect watcher.findings() == [Finding { cause: :unwatchable, path: "/fw/out", stages: [0, 1, 2] }]
 }
 
 test "a change with no event is found at the end" {
-  var watcher = Watcher.start(firmware())
+  var watcher = Watcher.start(firmware(), one_command())
   save("/fw/apps/httpd.c")
   compile("/fw/apps/httpd.c")
   watcher.catch_up()
@@ -113,7 +113,7 @@ test "a change with no event is found at the end" {
 }
 
 test "an unopened edit doesn't hide a later change that had no event" {
-  var watcher = Watcher.start(firmware())
+  var watcher = Watcher.start(firmware(), one_command())
   save("/fw/apps/httpd.c")
   watcher.catch_up()
   Fs.write_file("/fw/apps/httpd.c", "from another machine")
@@ -125,7 +125,7 @@ test "an unopened edit doesn't hide a later change that had no event" {
 }
 
 test "using a file after the build's end doesn't excuse a change that had no event" {
-  var watcher = Watcher.start(firmware())
+  var watcher = Watcher.start(firmware(), one_command())
   compile("/fw/apps/httpd.c")
   watcher.catch_up()
   Fs.write_file("/fw/apps/httpd.c", "from another machine")
@@ -137,7 +137,7 @@ test "using a file after the build's end doesn't excuse a change that had no eve
 }
 
 test "any kind of change after the build's end explains a new stamp" {
-  var watcher = Watcher.start(firmware())
+  var watcher = Watcher.start(firmware(), one_command())
   compile("/fw/apps/httpd.c")
   watcher.catch_up()
   Fs.write_file("/fw/apps/httpd.c", "newer")
@@ -147,7 +147,7 @@ test "any kind of change after the build's end explains a new stamp" {
 }
 
 test "a source that went, came or can't be looked at with no event is in doubt at the end" {
-  var watcher = Watcher.start(firmware())
+  var watcher = Watcher.start(firmware(), one_command())
   for path in ["/fw/apps/httpd.c", "/fw/apps/new.c"] { compile(path) }
   watcher.catch_up()
   io.remove("/fw/apps/httpd.c")
@@ -163,7 +163,7 @@ test "a source that went, came or can't be looked at with no event is in doubt a
 }
 
 test "a change of mode explains a new stamp only before the first use" {
-  var watcher = Watcher.start(firmware())
+  var watcher = Watcher.start(firmware(), one_command())
   if each(true, false) {
     compile("/fw/apps/httpd.c")
   } else {
@@ -182,7 +182,7 @@ test "a change of mode explains a new stamp only before the first use" {
 }
 
 test "neither an early edit nor one after the build's end is an unreported change" {
-  var watcher = Watcher.start(firmware())
+  var watcher = Watcher.start(firmware(), one_command())
   save("/fw/include/board.h")
   compile("/fw/include/board.h")
   compile("/fw/apps/httpd.c")
@@ -193,7 +193,7 @@ test "neither an early edit nor one after the build's end is an unreported chang
 }
 
 test "a write through a mapping before the first use is harmless once read, and that opening is a use" {
-  var watcher = Watcher.start(firmware())
+  var watcher = Watcher.start(firmware(), one_command())
   Fs.write_file("/fw/apps/httpd.c", "newer")
   Inotify.send("/fw/apps/httpd.c", [in_open, in_close_write])
   watcher.catch_up()
@@ -217,7 +217,7 @@ test "a link among the sources is in doubt once it's removed or replaced, though
     file_details.make_hard_link("/fw/docs/a", "/fw/apps/alias.c")
   }
 
-  var watcher = Watcher.start(firmware())
+  var watcher = Watcher.start(firmware(), one_command())
   Inotify.send("/fw/apps/alias.c", [in_attrib])  // This leaves its stamp as it was.
   expect watcher.findings() == []
 
@@ -263,7 +263,7 @@ test "a link that the build has followed can't be changed unnoticed, whenever it
 ) {
   link = "/fw/linux/link"
   file_details.make_symlink(system.any_path(target.text), system.any_path(link))
-  var watcher = Watcher.start(firmware())
+  var watcher = Watcher.start(firmware(), one_command())
   var has_target = false, has_link = true, was_followed = false
   for step in steps {
     match step {
@@ -305,7 +305,7 @@ test "a link is in doubt once it's changed, however its target arrived, and even
   link = "/fw/linux/link"
   target = "/fw/linux/b.o"
   file_details.make_symlink("b.o", system.any_path(link))
-  var watcher = Watcher.start(firmware())
+  var watcher = Watcher.start(firmware(), one_command())
   kind = each(0, in_isdir)
   Inotify.send(target, [each(in_create, in_moved_to) | kind])
   if each(true, false) {
@@ -328,7 +328,7 @@ test "an editor's lock, whose target never appears, is in doubt only if it was t
     file_details.make_symlink("me@here.1", system.any_path(lock))
   }
 
-  var watcher = Watcher.start(firmware())
+  var watcher = Watcher.start(firmware(), one_command())
   if not was_there {
     file_details.make_symlink("me@here.1", system.any_path(lock))
     Inotify.send(lock, [in_create])
@@ -359,7 +359,7 @@ test "a source that was used by another name can't be changed unnoticed, and oth
   steps: NameSteps,
 ) {
   source = "/fw/apps/httpd.c"
-  var watcher = Watcher.start(firmware())
+  var watcher = Watcher.start(firmware(), one_command())
   var was_linked = false, was_used = false, is_mixed = false
   for number, (step, is_prompt) in steps {
     has_source = disk.metadata(source) is not none
@@ -407,7 +407,7 @@ test "a source that's saved while it has another name is in doubt, wherever and 
     file_details.make_hard_link("/fw/apps/httpd.c", system.any_path(other))
   }
 
-  var watcher = Watcher.start(firmware())
+  var watcher = Watcher.start(firmware(), one_command())
   if not was_there {
     file_details.make_hard_link("/fw/apps/httpd.c", system.any_path(other))
     Inotify.send(other, [in_create])
@@ -458,7 +458,7 @@ test "a source is listed as never opened exactly if it was edited, by any means,
   deed: Deed,
   had_new_mode: Bool,
 ) {
-  var watcher = Watcher.start(firmware())
+  var watcher = Watcher.start(firmware(), one_command())
   if had_new_mode {
     Fs.write_file("/fw/apps/httpd.c", "a new stamp")
     Inotify.send("/fw/apps/httpd.c", [in_attrib])
@@ -478,7 +478,7 @@ fn watched_late(path: Str, stages: [Size]) -> Finding {
 }
 
 test "a new empty folder is watched from then on" {
-  var watcher = Watcher.start(firmware())
+  var watcher = Watcher.start(firmware(), one_command())
   io.make_folders("/fw/apps/ssh")
   announce_folder("/fw/apps/ssh")
   expect watcher.findings() == []
@@ -489,7 +489,7 @@ test "a new empty folder is watched from then on" {
 }
 
 test "a source folder that fills or goes before it's watched is a gap" {
-  var watcher = Watcher.start(firmware())
+  var watcher = Watcher.start(firmware(), one_command())
   added = each<List<Text>>(["/fw/apps/ssh/main.c"], [])
   for path in added { save(path) }
   announce_folder("/fw/apps/ssh")
@@ -498,7 +498,7 @@ test "a source folder that fills or goes before it's watched is a gap" {
 }
 
 test "an output folder that fills before it's watched is a gap only for the stages it feeds" {
-  var watcher = Watcher.start(firmware())
+  var watcher = Watcher.start(firmware(), one_command())
   save("/fw/out/kernel/net/ip.o")
   announce_folder("/fw/out/kernel/net")
   expect watcher.findings() == []
@@ -534,7 +534,7 @@ test "a new folder is a gap exactly if a source could have been in it" (
   is_gone: Bool,
 ) {
   plan = firmware_with(each("linux/gen", "**/gen", "*/g?n", "linux/lib") + tail.text, is_ignored)
-  var watcher = Watcher.start(plan)
+  var watcher = Watcher.start(plan, one_command())
   if is_gone { Inotify.refusals["/fw/linux/gen"] = enoent } else { save("/fw/linux/gen/a/b.c") }
   announce_folder("/fw/linux/gen")
 
@@ -581,7 +581,7 @@ test "a folder that's too long to watch is a doubt exactly if a source could be 
   deep = "{parent}/gen"
   if arrival is :with_parent { io.remove(system.any_path(parent)) }
   if arrival is :before_start { make_entry(parent, "gen", true) }
-  var watcher = Watcher.start(plan)
+  var watcher = Watcher.start(plan, one_command())
   if arrival is not :before_start {
     io.make_folders(system.any_path(parent))
     make_entry(parent, "gen", true)
@@ -604,7 +604,7 @@ test "a file that's too long to look at is a doubt if it's a source, whatever a 
   parent = make_deep_folder("/fw/linux", 4092)
   (name, is_source) = each(("gen", true), ("a.c", true), ("a.o", false))
   make_entry(parent, name, false)
-  var watcher = Watcher.start(plan)
+  var watcher = Watcher.start(plan, one_command())
   expect watcher.findings()
     == if is_source { [Finding { cause: :unwatchable, path: parent, stages: [0] }] } else { [] }
 }
@@ -614,12 +614,12 @@ test "what's beside a folder that's too long is still watched, and in doubt if t
   for name in ["a".repeat(100), "zz"] { make_entry(parent, name, true) }
   (code, cause) = each((enospc, Cause.out_of_watches), (eacces, Cause.unwatchable))
   Inotify.refusals["{parent}/zz"] = code
-  var watcher = Watcher.start(firmware())
+  var watcher = Watcher.start(firmware(), one_command())
   expect watcher.findings() == [Finding { cause, path: "{parent}/zz", stages: [0] }]
 }
 
 test "a folder that was replaced before it was watched is a gap" {
-  var watcher = Watcher.start(firmware())
+  var watcher = Watcher.start(firmware(), one_command())
   io.make_folders("/fw/apps/ssh")
   went = each(in_delete, in_moved_from)
   Inotify.send("/fw/apps/ssh", [in_create | in_isdir, went | in_isdir, in_create | in_isdir])
@@ -627,7 +627,7 @@ test "a folder that was replaced before it was watched is a gap" {
 }
 
 test "a folder that moves away is no longer watched" {
-  var watcher = Watcher.start(firmware())
+  var watcher = Watcher.start(firmware(), one_command())
   Inotify.refusals["/fw/linux"] = enoent
   Inotify.send("/fw/linux", [in_moved_from | in_isdir])
   expect watcher.findings() == [unopened_edit("/fw/linux/net/ip.c", [0])]
@@ -635,7 +635,7 @@ test "a folder that moves away is no longer watched" {
 }
 
 test "a folder that's gone or has become a file before it's watched is a gap" {
-  var watcher = Watcher.start(firmware())
+  var watcher = Watcher.start(firmware(), one_command())
   Inotify.refusals["/fw/apps/ssh"] = each(enoent, enotdir)
   announce_folder("/fw/apps/ssh")
   expect watcher.findings() == [watched_late("/fw/apps/ssh", [1])]
@@ -644,7 +644,7 @@ test "a folder that's gone or has become a file before it's watched is a gap" {
 test "an input that's a file is in doubt if it's there before its folder is watched" {
   var plan = firmware()
   plan.stages[2].inputs = [input("/fw/out/apps/httpd")]
-  var watcher = Watcher.start(plan)
+  var watcher = Watcher.start(plan, one_command())
   save("/fw/out/apps/httpd")
   announce_folder("/fw/out/apps")
   watcher.catch_up()
@@ -654,14 +654,14 @@ test "an input that's a file is in doubt if it's there before its folder is watc
 
 test "a link that's made or moved in above an input is a gap" {
   io.remove_tree("/fw/out")
-  var watcher = Watcher.start(firmware())
+  var watcher = Watcher.start(firmware(), one_command())
   Inotify.send("/fw/out", [each(in_create, in_moved_to)])
   expect watcher.findings() == [Finding { cause: :unwatchable, path: "/fw/out", stages: [2] }]
 }
 
 test "the end of an old watch doesn't disturb a newer one on the same path" {
   io.make_folders("/fw/apps/ssh")
-  var watcher = Watcher.start(firmware())
+  var watcher = Watcher.start(firmware(), one_command())
   old_id = Inotify.ids.swap_remove("/fw/apps/ssh") else panic("it's watched")
   Inotify.send("/fw/apps/ssh", [in_delete | in_isdir, in_create | in_isdir])
   Inotify.records.push(Record { watch: old_id, mask: inotify.in_ignored })
@@ -695,7 +695,7 @@ test "nothing that's done to a source before its stage starts is held against it
   was_read: Bool,
   is_prompt: Bool,
 ) {
-  var watcher = Watcher.start(firmware(), is_by_stage: true)
+  var watcher = Watcher.start(firmware(), by_stage())
   watcher.begin(0)
   if was_read { compile("/fw/apps/httpd.c") }
   path = deed.carry_out()
@@ -713,7 +713,7 @@ test "nothing that's done to a source before its stage starts is held against it
 test "an edit by any means after a stage's end puts it in doubt, whoever opens the source later" (
   deed: Deed,
 ) {
-  var watcher = Watcher.start(firmware(), is_by_stage: true)
+  var watcher = Watcher.start(firmware(), by_stage())
   watcher.begin(1)
   is_during = each(true, false)
   if not is_during { watcher.finish(1) }
@@ -725,7 +725,7 @@ test "an edit by any means after a stage's end puts it in doubt, whoever opens t
 }
 
 test "a change with no event is held only against the stages that had started" {
-  var watcher = Watcher.start(firmware(), is_by_stage: true)
+  var watcher = Watcher.start(firmware(), by_stage())
   watcher.begin(0)
   watcher.finish(0)
   for path in ["include/board.h", "apps/new.c"] { Fs.write_file("/fw/{path}", "from afar") }
@@ -737,7 +737,7 @@ test "a change with no event is held only against the stages that had started" {
 }
 
 test "a file is let off if it's there neither at its stage's start nor at the end" {
-  var watcher = Watcher.start(firmware(), is_by_stage: true)
+  var watcher = Watcher.start(firmware(), by_stage())
   watcher.begin(0)
   save("/fw/include/new.h")
   remove("/fw/include/board.h")
@@ -750,7 +750,7 @@ test "a file is let off if it's there neither at its stage's start nor at the en
 }
 
 test "a folder that fills before it's watched is a gap only for the stages that had started" {
-  var watcher = Watcher.start(firmware(), is_by_stage: true)
+  var watcher = Watcher.start(firmware(), by_stage())
   watcher.begin(0)
   save("/fw/include/asm/io.h")
   announce_folder("/fw/include/asm")
@@ -762,7 +762,7 @@ test "a folder that fills before it's watched is a gap only for the stages that 
 test "a link that's changed before its stage starts is no doubt, unless it led outside the inputs" {
   link = "/fw/apps/alias.c"
   file_details.make_symlink("httpd.c", "/fw/apps/alias.c")
-  var watcher = Watcher.start(firmware(), is_by_stage: true)
+  var watcher = Watcher.start(firmware(), by_stage())
   (target, leaves) = each(("../include/board.h", false), ("../docs/a", true))
   remove(link)
   file_details.make_symlink(system.any_path(target), "/fw/apps/alias.c")
@@ -774,7 +774,7 @@ test "a link that's changed before its stage starts is no doubt, unless it led o
 }
 
 test "lost events and folders that can't be watched are doubts for stages that haven't started" {
-  var watcher = Watcher.start(firmware(), is_by_stage: true)
+  var watcher = Watcher.start(firmware(), by_stage())
   Inotify.records.push(Record { watch: -1, mask: inotify.in_q_overflow })
   Inotify.refusals["/fw/apps/ssh"] = enospc
   announce_folder("/fw/apps/ssh")
@@ -786,7 +786,7 @@ test "lost events and folders that can't be watched are doubts for stages that h
 
 test "a folder that has two paths when its stage starts is a doubt, and one that had moved isn't" {
   Fs.write_file("/fw/apps/ssh/main.c", "old")
-  var watcher = Watcher.start(firmware(), is_by_stage: true)
+  var watcher = Watcher.start(firmware(), by_stage())
   Fs.write_file("/fw/apps/new/ssh/main.c", "old")
   Inotify.ids["/fw/apps/new/ssh"] = Inotify.ids["/fw/apps/ssh"]
   announce_folder("/fw/apps/new")
@@ -810,7 +810,7 @@ test "a folder that has two paths when its stage starts is a doubt, and one that
 
 test "a closed folder above the trees doesn't hide a stage's sources when it starts" {
   Inotify.refusals["/"] = eacces
-  var watcher = Watcher.start(firmware(), is_by_stage: true)
+  var watcher = Watcher.start(firmware(), by_stage())
   watcher.begin(1)
   remove("/fw/apps/httpd.c")
   expect watcher.last_findings() == [unopened_in_stage("/fw/apps/httpd.c", 1)]
@@ -834,7 +834,7 @@ test "a folder that leaves a closed one is a doubt, unless that's known before i
 
 fn watch_one_stage(inputs: Str) -> Watcher {
   list = "\{\"stages\": [\{\"name\": \"a\", \"inputs\": [{inputs}]}]}"
-  Watcher.start(stages_file.parse("/fw", list), is_by_stage: true)
+  Watcher.start(stages_file.parse("/fw", list), :by_stage([:run("make")]))
 }
 
 test "an input's link that's changed before the stage starts is a doubt if it has left the inputs" {
@@ -873,7 +873,7 @@ test "a link that came above an input inside a new folder is a doubt when the st
 }
 
 test "a stage that's left out is judged from before the first one starts" {
-  var watcher = Watcher.start(firmware(), is_by_stage: true, left_out: [0])
+  var watcher = Watcher.start(firmware(), by_stage(left_out: [0]))
   save("/fw/include/board.h")
   watcher.begin(1)
   compile("/fw/include/board.h")
@@ -883,7 +883,7 @@ test "a stage that's left out is judged from before the first one starts" {
 }
 
 test "a stage that's left out is in doubt if a change could have been missed" {
-  var watcher = Watcher.start(firmware(), is_by_stage: true, left_out: [0])
+  var watcher = Watcher.start(firmware(), by_stage(left_out: [0]))
   Fs.write_file("/fw/linux/net/ip.c", "from afar")
   Fs.write_file("/fw/include/asm/io.h", "new")
   announce_folder("/fw/include/asm")
@@ -908,7 +908,7 @@ fn watch_with_pattern(pattern: Str, input: Str) -> Watcher {
   (generated, ignored) = each(("\"{pattern}\"", Text()), (Text(), "\"{pattern}\""))
   stage = "\{\"name\": \"a\", \"inputs\": [\"{input}\"], \"generated\": [{generated}]}"
   list = "\{\"stages\": [{stage}], \"ignore\": [{ignored}]}"
-  Watcher.start(stages_file.parse("/fw", list), is_by_stage: true)
+  Watcher.start(stages_file.parse("/fw", list), :by_stage([:run("make")]))
 }
 
 test "a pattern for files hides no change in a folder, wherever that is on a source's path" {

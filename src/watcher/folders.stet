@@ -32,7 +32,7 @@ fn Watcher.watch(edit self, folder: Str) -> Bool {
 // Why a folder is listed, which decides what the files in it mean.
 type Occasion =
   | before_build
-  | before_stage(Size)
+  | before_turn(Size)
   | new_source_folder
   | other_new_folder  // It holds only outputs, or is above the inputs.
 
@@ -75,7 +75,7 @@ fn Watcher.record_listed(edit self, path: Str, found: unix.Metadata, occasion: O
     :before_build => for turn in 0..@ledger.turns.size {
       @ledger.record_existing(turn, path, sighting)
     }
-    :before_stage(stage) => @ledger.record_existing(stage, path, sighting)
+    :before_turn(turn) => @ledger.record_existing(turn, path, sighting)
     :new_source_folder => @record_new_file(path, sighting)
     :other_new_folder => {
       @record_new_file(path, sighting)

@@ -8,6 +8,7 @@ pub fn Watcher.prepare(edit self, stage: Size) {
   }
 
   @ledger.advance(stage, :starting)
+  turn = @ledger.turn_of(stage)
   var pending: List<Text> = ["/"]
   while pending.pop() is some(folder) {
     if not @ledger.plan.consumers_of_folder(folder).has(stage) { continue }
@@ -15,7 +16,7 @@ pub fn Watcher.prepare(edit self, stage: Size) {
     // A folder that was moved into a new one may have been left without a watch.
     @watch_tree(folder)
     if not @watches.covers(folder) { continue }
-    @list(folder, :before_stage(stage), edit pending)
+    @list(folder, :before_turn(turn), edit pending)
   }
 
   // What's left over counts as after the start. The listing has made many events of its own, so a
