@@ -28,6 +28,12 @@ const stop_signals: List<unix.SignalKind> = [:int, :quit, :term, :hup]
 
 // It fails only if nothing has run.
 pub fn follow(edit watcher: Watcher, schedule: Schedule) -> Completion {
+  claim every Inotify.take_records() returned records {
+    if tells_of_loss(records) { watcher.ledger.has_lost_events() }
+  }
+
+  claim watcher.ledger.remembers(old watcher.ledger)
+
   sockets.receive_signals(stop_signals, signals => match schedule {
     :one_command(command) => Completion { ending: run_command(edit watcher, command, signals) }
     :by_stage(steps) => run_stages(edit watcher, steps, signals)
@@ -41,12 +47,21 @@ fn run_command(edit watcher: Watcher, command: Command, signals: sockets.SignalQ
 
   claim watcher.ledger.remembers(old watcher.ledger)
 
-  follow_child(edit watcher, launch(command.program, command.arguments), signals, none).0
+  // The events up to the build's very end are taken.
+  claim after exec.wait_for_end(_) returned _ { Inotify.take_records called }
+  claim after Inotify.take_records() returned taken { Watcher.handle_all(records: taken) called }
+
+  var running = Running.of(launch(command.program, command.arguments))
+  loop {
+    status = running.wait(signals, max_wait_ms: 100)
+    watcher.catch_up()
+    if status is some(ending) { return ending }
+  }
 }
 
 pub spec fn has_succeeded(stage: Size) -> Bool {
-  any follow_child(started: running) returned ended {
-    running?.stage == stage and ended.0 is :exited(0)
+  any follow_stage(started: followed) returned outcome {
+    followed.stage == stage and outcome.ending is :exited(0)
   }
 }
 
@@ -61,7 +76,9 @@ fn run_stages(edit watcher: Watcher, steps: [Step], signals: sockets.SignalQueue
 
   // No stage starts once one has failed or a signal has come, or while it's tainted.
   claim before launch(_, _) {
-    (every follow_child() returned ended { ended.0 is :exited(0) and not ended.1 })
+    (every follow_stage() returned outcome {
+      outcome.ending is :exited(0) and not outcome.was_asked_to_stop
+    })
       and (every sockets.SignalQueue.next() returned received { received is none })
       and last Ledger.is_tainted returned false
   }
@@ -90,9 +107,6 @@ fn run_stages(edit watcher: Watcher, steps: [Step], signals: sockets.SignalQueue
   to_run = watcher.ledger.plan.all_stages().filter(stage => steps[stage] is :run(_))
   var completion = Completion { unfinished: to_run }
   for stage, step in steps {
-    // Without this, the proof takes a long search.
-    invariant watcher.ledger.remembers(old watcher.ledger)
-
     // Each stage is still to run, has succeeded or is left out.
     invariant every each in 0..watcher.ledger.plan.stages.size {
       completion.unfinished.has(each) or has_succeeded(each) or steps[each] is :leave_out
@@ -108,103 +122,124 @@ fn run_stages(edit watcher: Watcher, steps: [Step], signals: sockets.SignalQueue
     if watcher.ledger.is_tainted(stage) { continue }
     if signals.next(wait: 0s) is not none { break }
 
-    (child, started) = launch_stage(watcher.ledger.plan, stage, line) catch failure {
+    started = launch_stage(watcher.ledger.plan, stage, line) catch failure {
       if to_run.first() == stage { fail failure }
       io.print_error("holdstill: can't run {failure.program}: {failure.reason}")
       break
     }
 
-    watcher.advance(stage, :running)
-    (ending, was_asked_to_stop) = follow_child(edit watcher, child, signals, started)
-    watcher.advance(stage, :finished)
-    if ending is not :exited(0) {
-      return Completion { ..completion, ending, failed_stage: stage }
+    outcome = follow_stage(edit watcher, started, signals)
+    if outcome.ending is not :exited(0) {
+      return Completion { ..completion, ending: outcome.ending, failed_stage: stage }
     }
 
     completion.unfinished.retain(other => other != stage)
-    if was_asked_to_stop { break }
+    if outcome.was_asked_to_stop { break }
   }
 
   completion
 }
 
-fn launch_stage(plan: Plan, stage: Size, line: Str) -> (exec.Child, RunningStage) {
+data StartedStage { stage: Size, start_time: MonotonicTime, child: exec.Child }
+
+fn launch_stage(plan: Plan, stage: Size, line: Str) -> StartedStage {
   claim launch.calls.size <= 1
-  claim if succeeds { result.1.stage == stage }
+  claim if succeeds { result.stage == stage }
 
   io.print_error("holdstill: running {plan.stages[stage].name}")
-  started = RunningStage { stage, time: Clock.monotonic() }
-  (launch("sh", ["-c", line]), started)
+  start_time = Clock.monotonic()
+  StartedStage { stage, start_time, child: launch("sh", ["-c", line]) }
 }
-
-// The stage hadn't ended at this time.
-data RunningStage { stage: Size, time: MonotonicTime }
 
 // Linux doesn't put a process's exit in order with file events. Those that are taken this soon
 // after a stage was last seen to run count as its own, or its last command's openings often
 // wouldn't.
 const max_end_delay = 100ms
 
-// Also returns whether a signal asked the build to stop.
-fn follow_child(
+data StageOutcome { ending: Ending, was_asked_to_stop: Bool }
+
+fn follow_stage(
   edit watcher: Watcher,
-  child: exec.Child,
+  take started: StartedStage,
   signals: sockets.SignalQueue,
-  started: RunningStage?,
-) -> (Ending, Bool) {
+) -> StageOutcome {
   claim every Inotify.take_records() returned records {
     if tells_of_loss(records) { watcher.ledger.has_lost_events() }
   }
 
   claim watcher.ledger.remembers(old watcher.ledger)
 
-  // The events up to the build's very end are taken.
+  // The events up to the stage's very end are taken.
   claim after exec.wait_for_end(_) returned _ { Inotify.take_records called }
   claim after Inotify.take_records() returned taken { Watcher.handle_all(records: taken) called }
 
-  claim every sockets.SignalQueue.next() returned received { received is none or result.1 }
+  claim every sockets.SignalQueue.next() returned received {
+    received is none or result.was_asked_to_stop
+  }
 
-  // A quiet stage has to be seen to run well within `max_end_delay`.
-  max_wait_ms: u16 = if started is none { 100 } else { 20 }
-  var was_asked_to_stop = false, running = started, processes = Job.of(child)
+  StartedStage { stage, start_time, child } = take started
+  watcher.advance(stage, :running)
+  var running = Running.of(child), last_seen_running = start_time
   loop {
-    (_, status, received) = tasks.race(
-      () => { _ = Inotify.wait(max_wait_ms) },
-      () => exec.wait_for_end(child),
-      () => signals.next(),
-    )
-    if received is some(signal) {
-      was_asked_to_stop = true
-      pass_on(edit processes, child, signal)
+    invariant every sockets.SignalQueue.next() returned received {
+      received is none or running.was_asked_to_stop
     }
 
-    if status is not :timed_out { processes.wait_for_signaled() }
+    // A quiet stage has to be seen to run well within `max_end_delay`.
+    status = running.wait(signals, max_wait_ms: 20)
 
-    // This comes after the build is seen to end too, so that its last events are counted.
+    // These are taken first, so that they're all from before the stage is next seen to run.
     records = Inotify.take_records()
-    if edit running is some(seen) {
-      now = Clock.monotonic()
-      if not Exec.has_ended(child) {
-        seen.time = now
-      } else if now - seen.time > max_end_delay {
-        watcher.advance(seen.stage, :ending)
-      }
+    now = Clock.monotonic()
+    if not Exec.has_ended(running.child) {
+      last_seen_running = now
+    } else if now - last_seen_running > max_end_delay {
+      watcher.advance(stage, :ending)
     }
 
     watcher.handle_all(records)
-    match status {
-      :exited(code) => return (:exited(code), was_asked_to_stop)
-      :killed(signal) => return (:killed(signal), was_asked_to_stop)
-      :timed_out => job.reap_orphans()
-      :gone => panic("nothing else waits for the build")
-    }
+    ending = status else continue
+    watcher.advance(stage, :finished)
+    return StageOutcome { ending, was_asked_to_stop: running.was_asked_to_stop }
   }
 }
 
-// A terminal sends Ctrl-C and Ctrl-\ to the build itself, and a second could cut its cleanup short.
-fn pass_on(edit processes: Job, child: exec.Child, signal: unix.SignalKind) {
+// A command that has been started.
+data Running { child: exec.Child, processes: Job, was_asked_to_stop: Bool = false }
+
+fn Running.of(take child: exec.Child) -> Running { Running { processes: Job.of(child), child } }
+
+// Waits for file events, a signal or the command's end, and returns none if it's still running.
+// Take the events afterwards even if it has ended, so that its last ones are counted.
+fn Running.wait(edit self, signals: sockets.SignalQueue, max_wait_ms: u16) -> Ending? {
+  claim every sockets.SignalQueue.next() returned received {
+    received is none or @was_asked_to_stop
+  }
+
+  claim if old @was_asked_to_stop { @was_asked_to_stop }
+
+  (_, status, received) = tasks.race(
+    () => { _ = Inotify.wait(max_wait_ms) },
+    () => exec.wait_for_end(@child),
+    () => signals.next(),
+  )
+  if received is some(signal) { @pass_on(signal) }
+  if status is :timed_out { job.reap_orphans() } else { @processes.wait_for_signaled() }
+  match status {
+    :timed_out => none
+    :exited(code) => :exited(code)
+    :killed(signal) => :killed(signal)
+    :gone => panic("nothing else waits for the build")
+  }
+}
+
+fn Running.pass_on(edit self, signal: unix.SignalKind) {
+  @was_asked_to_stop = true
+
+  // A terminal sends Ctrl-C and Ctrl-\ to the build itself, and a second could cut its cleanup
+  // short.
   if signal is :int | :quit and job.is_in_foreground() { return }
-  processes.signal(child, signal)
+  @processes.signal(@child, signal)
 }
 
 // The build gets the terminal and the descriptors that it would get from a shell, so that its

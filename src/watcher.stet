@@ -28,6 +28,8 @@ pub type Watcher {
   claim every method { @ledger.remembers(old @ledger) }
 
 pub fn Watcher.start(take plan: Plan, take schedule: Schedule) -> Watcher {
+  claim if succeeds { result.ledger.plan.stages.size == plan.stages.size }
+
   Inotify.start()
   ledger = Ledger.new(plan, schedule)
   var watcher = Watcher { watches: Watches.new(ledger.plan), ledger }
