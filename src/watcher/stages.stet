@@ -11,6 +11,9 @@ pub fn Watcher.prepare(edit self, stage: Size) {
   turn = @ledger.turn_of(stage)
   var pending: List<Text> = ["/"]
   while pending.pop() is some(folder) {
+    // Without this, the proof takes a long search.
+    invariant @ledger.remembers(old @ledger)
+
     if not @ledger.plan.consumers_of_folder(folder).has(stage) { continue }
 
     // A folder that was moved into a new one may have been left without a watch.
