@@ -73,7 +73,9 @@ pub fn Ledger.turn_of(self, stage: Size) -> Size {
 }
 
 pub fn Ledger.advance(edit self, stage: Size, progress: Progress) {
-  @turns[@turn_of(stage)].advance(progress)
+  for edit turn in @turns {
+    if turn.builds(stage) { turn.advance(progress) }
+  }
 }
 
 fn Ledger.has_reached(self, stage: Size, progress: Progress) -> Bool {

@@ -40,7 +40,16 @@ pub fn Stage.is_fed_by(self, path: Str) -> Bool {
   @inputs.any(input => is_within(path, input.path) or input.links.has(path))
 }
 
-fn Stage.links_to_inputs(self) -> List<Text> { @inputs.flat_map(input => input.links) }
+// Returns the first link on the way to an input that passes the test.
+fn Stage.link_where(self, is_wanted: fn(Str) -> Bool) -> Str? {
+  for input in @inputs {
+    for link in input.links {
+      if is_wanted(link) { return link }
+    }
+  }
+
+  none
+}
 
 fn Stage.has_in_outputs(self, path: Str) -> Bool {
   @outputs.any(output => is_within(path, output.path))
@@ -166,11 +175,10 @@ pub fn Plan.blind_to(self, link: Str, route: Route, kind: Kind) -> List<Size> {
 // read, so that edits there wouldn't be noticed.
 pub fn Plan.stray_link(self, at: Size, route: Route, kind: Kind) -> Text? {
   stage = @stages[at]
-  links = stage.links_to_inputs()
-  is_seen =
-    not links.any(link => is_within(route.end, link)) and @is_route_known_to(stage, route, kind)
+  is_seen = stage.link_where(link => is_within(route.end, link)) is none
+    and @is_route_known_to(stage, route, kind)
   if is_seen or @ignores(route.end, kind) { return none }
-  copy try links.first_where(link => {
+  copy try stage.link_where(link => {
     (route.links.has(link) or is_within(route.end, link)) and not @ignores(link, :file)
   })
 }
@@ -231,10 +239,17 @@ fn Plan.suppliers(self, at: Size) -> List<Size> {
 }
 
 // The tops of the source and output trees.
-pub fn Plan.roots(self) -> List<Text> { @stages.flat_map(stage => stage.roots()) }
+pub fn Plan.roots(self) -> List<Str> { @stages.flat_map(stage => stage.roots()) }
 
-fn Stage.roots(self) -> List<Text> {
-  @inputs.map(input => input.path) + @links_to_inputs() + @outputs.map(output => output.path)
+fn Stage.roots(self) -> List<Str> {
+  var roots = List<Str>()
+  for input in @inputs { roots.push(input.path) }
+  for input in @inputs {
+    for link in input.links { roots.push(link) }
+  }
+
+  for output in @outputs { roots.push(output.path) }
+  roots
 }
 
 pub fn Plan.is_in_tree(self, path: Str) -> Bool {
