@@ -6,11 +6,11 @@ set -eu
 cc -shared -fPIC -o faults.so "$(dirname "$0")/faults.c" -ldl
 export LD_PRELOAD="$top/faults.so"
 
-scenario 'no call fails'
+firmware_case 'no call fails'
 expect_verdict clean '' 'cat rootfs/motd'
 
 for call in ioctl read realloc; do
-  scenario "one $call fails, and the build goes on quietly"
+  firmware_case "one $call fails, and the build goes on quietly"
   expect_verdict unknown 'kernel apps image' "
     : > fail-$call"'
     for _ in $(seq 200); do

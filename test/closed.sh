@@ -13,24 +13,20 @@ if ls probe > /dev/null 2>&1; then  # Root has to give up its right to list any 
 fi
 trap 'chmod -R u+r "$top"' EXIT
 
-# sdk_scenario TITLE KERNEL APPS: the apps are fed by sdk/inc, and sdk is closed.
-sdk_scenario() {
-  title=$1
-  cd "$(mktemp -d "$top/case.XXXXXX")"
-  mkdir -p linux sdk/inc sdk/next
-  echo old > sdk/inc/s.h
+# sdk_case TITLE KERNEL APPS: the apps are fed by sdk/inc, and sdk is closed.
+sdk_case() {
+  start_case "$1" linux/ sdk/inc/s.h sdk/next/ <<END
+{"stages": [{"name": "kernel", "inputs": ["linux"]$(run_key "cd sdk; $2")},
+            {"name": "apps", "inputs": ["sdk/inc"]$(run_key "cd sdk; $3")}]}
+END
   echo new > sdk/next/s.h
   chmod 311 sdk
-  cat > stages.json <<END
-{"stages": [{"name": "kernel", "inputs": ["linux"], "run": "cd sdk; $2"},
-            {"name": "apps", "inputs": ["sdk/inc"], "run": "cd sdk; $3"}]}
-END
 }
 
 swap='mv inc prev; mv next inc'
 put_back='mv inc next; mv prev inc'
 
-sdk_scenario 'an input that is swapped and put back' \
+sdk_case 'an input that is swapped and put back' \
   true "cat inc/s.h; $swap; cat inc/s.h; sleep 1; $put_back"
 expect_exit 1 stages.json
 expect_line '  sdk/inc/s.h: changed after it was first opened [apps]'
@@ -44,42 +40,42 @@ assert ctypes.CDLL(None).renameat2(AT_FDCWD, b"next", AT_FDCWD, b"inc", RENAME_E
 END
 for change in "$swap" "python3 '$top/exchange.py'" 'rm -r inc; mv next inc' 'rm -f inc/*; mv -T next inc'; do
   for closed in sdk '. sdk'; do
-    sdk_scenario "$change, while the stage runs, with $closed closed" true "cat inc/s.h; $change"
+    sdk_case "$change, while the stage runs, with $closed closed" true "cat inc/s.h; $change"
     chmod 311 $closed
     expect_exit 1 stages.json
     expect_line 'repeat: apps'
   done
 
-  sdk_scenario "$change, above the input" true "cat inc/s.h; $change"
+  sdk_case "$change, above the input" true "cat inc/s.h; $change"
   sed -i 's|"sdk/inc"|"sdk/inc/s.h"|' stages.json
   expect_exit 1 stages.json
 
-  sdk_scenario "$change, before the stage starts" "cat inc/s.h; $change" 'cat inc/s.h'
+  sdk_case "$change, before the stage starts" "cat inc/s.h; $change" 'cat inc/s.h'
   expect_exit 0 stages.json
 
-  sdk_scenario "$change, before the stage starts, and a late edit" "$change" 'cat inc/s.h; echo 1 > inc/s.h'
+  sdk_case "$change, before the stage starts, and a late edit" "$change" 'cat inc/s.h; echo 1 > inc/s.h'
   expect_exit 1 stages.json
 
-  sdk_scenario "$change, for a stage that is left out" "$change" true
+  sdk_case "$change, for a stage that is left out" "$change" true
   expect_exit 3 --redo kernel stages.json
   expect_line 'repeat: apps'
 
-  sdk_scenario "$change, for an input that was empty" true true
+  sdk_case "$change, for an input that was empty" true true
   rm sdk/inc/s.h
   expect_verdict unknown apps "cd sdk; $change; cat inc/s.h; echo 1 > inc/s.h"
   expect_line "  sdk/inc: couldn't be watched [apps]"
 done
 
-sdk_scenario 'a swap that is over before the program hears of it' true true
+sdk_case 'a swap that is over before the program hears of it' true true
 expect_verdict unknown apps "cd sdk; paused sh -c '$swap; cat inc/s.h; $put_back'; cat inc/s.h"
 
-sdk_scenario 'an untouched build, while other things come and go in the closed folders' \
+sdk_case 'an untouched build, while other things come and go in the closed folders' \
   true 'cat inc/s.h; mv next other; mkdir new ../new; touch notes ../notes; rm -r other; cat inc/s.h'
 chmod 311 .
 expect_exit 0 stages.json
 if grep -q warning stderr; then give_up 'expected no warning'; fi
 
-sdk_scenario 'an output that feeds no stage is made afresh in a closed folder' \
+sdk_case 'an output that feeds no stage is made afresh in a closed folder' \
   'rm -r next; mkdir next' 'cat inc/s.h'
 sed -i 's|\["linux"]|&, "outputs": ["sdk/next"]|' stages.json
 expect_exit 0 stages.json

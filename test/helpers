@@ -1,15 +1,27 @@
 # What the scripts share. They run the built program, $PROGRAM, and start in an empty folder.
 top=$PWD
 
-# Starts a case in a new firmware tree.
-scenario() {
+# start_case TITLE PATH...: starts a case in a new folder. Standard input has its list of stages. A
+# path that ends in a slash is made as an empty folder, and any other as a file that holds "old".
+start_case() {
   title=$1
+  shift
   cd "$(mktemp -d "$top/case.XXXXXX")"
-  mkdir -p linux/net include apps rootfs out/kernel out/apps
-  for file in linux/main.c linux/net/ip.c include/board.h apps/httpd.c rootfs/motd Makefile; do
-    echo old > $file
+  cat > stages.json
+  for path in "$@"; do
+    case $path in
+      */) mkdir -p "$path" ;;
+      *) mkdir -p "$(dirname "$path")"; echo old > "$path" ;;
+    esac
   done
-  cat > stages.json <<'END'
+}
+
+# The next three start a case with one of the usual projects.
+
+# firmware_case TITLE: it has every kind of entry in its list, and is built by a COMMAND.
+firmware_case() {
+  start_case "$1" linux/main.c linux/net/ip.c include/board.h apps/httpd.c rootfs/motd Makefile \
+    out/kernel/ out/apps/ <<'END'
 {
   "stages": [
     {"name": "kernel", "inputs": ["linux", "include"], "outputs": ["out/kernel"],
@@ -22,26 +34,33 @@ scenario() {
 END
 }
 
-# staged_scenario TITLE KERNEL APPS IMAGE: starts a case whose stages have these command lines.
-staged_scenario() {
-  title=$1
-  shift
-  cd "$(mktemp -d "$top/case.XXXXXX")"
-  mkdir -p linux inc src out/kernel out/apps
-  for file in linux/main.c inc/board.h src/a.c src/b.c out/kernel/main.o out/apps/a.o; do
-    echo old > $file
-  done
-  python3 - "$@" > stages.json <<'END'
-import json, sys
-stages = [
-    {"name": "kernel", "inputs": ["linux", "inc"], "outputs": ["out/kernel"]},
-    {"name": "apps", "inputs": ["src", "inc"], "outputs": ["out/apps"]},
-    {"name": "image", "from": ["kernel", "apps"]},
-]
-for stage, line in zip(stages, sys.argv[1:]):
-    stage["run"] = line
-print(json.dumps({"stages": stages}))
+# incremental_case TITLE: an earlier build has left an object, and a COMMAND builds the rest.
+incremental_case() {
+  start_case "$1" linux/main.c src/a.c src/b.c out/a.o <<'END'
+{
+  "stages": [
+    {"name": "kernel", "inputs": ["linux"], "generated": ["linux/**/*.o"]},
+    {"name": "apps", "inputs": ["src"], "outputs": ["out"]},
+    {"name": "image", "from": ["kernel", "apps"]}
+  ],
+  "ignore": ["**/*~"]
+}
 END
+}
+
+# staged_case TITLE KERNEL APPS IMAGE: its stages have these command lines, or none for an empty one.
+staged_case() {
+  start_case "$1" linux/main.c inc/board.h src/a.c src/b.c out/kernel/main.o out/apps/a.o <<END
+{"stages": [
+  {"name": "kernel", "inputs": ["linux", "inc"], "outputs": ["out/kernel"]$(run_key "$2")},
+  {"name": "apps", "inputs": ["src", "inc"], "outputs": ["out/apps"]$(run_key "$3")},
+  {"name": "image", "from": ["kernel", "apps"]$(run_key "$4")}]}
+END
+}
+
+# Prints the JSON that gives a stage this command line.
+run_key() {
+  [ -z "$1" ] || python3 -c 'import json, sys; print(", \"run\":", json.dumps(sys.argv[1]))' "$1"
 }
 
 give_up() {

@@ -3,7 +3,7 @@
 set -eu
 . "$(dirname "$0")/helpers"
 
-scenario 'a source that is used through a link'
+firmware_case 'a source that is used through a link'
 ln -s net/ip.c linux/alias.c
 ln -s . linux/self
 ln -s loop linux/loop
@@ -11,24 +11,24 @@ ln -s ../out/kernel rootfs/boot
 expect_verdict clean '' 'cat linux/self/alias.c'
 expect_verdict mixed 'kernel apps image' 'cat linux/self/alias.c; echo new > linux/net/ip.c'
 
-scenario 'a link that is pointed elsewhere'
+firmware_case 'a link that is pointed elsewhere'
 echo other > rootfs/other
 ln -s motd rootfs/issue
 expect_verdict unknown image 'cat rootfs/issue; ln -sf other rootfs/issue'
 expect_unseen_uses rootfs/issue image
 expect_unopened rootfs/issue image
 
-scenario "an editor's lock, which is a link to nothing"
+firmware_case "an editor's lock, which is a link to nothing"
 expect_verdict clean '' 'ln -s me@here.1 "apps/.#httpd.c"; sleep 0.2; rm "apps/.#httpd.c"'
 
-scenario "a link that leaves its stage's inputs"
+firmware_case "a link that leaves its stage's inputs"
 ln -s ../apps rootfs/src
 expect_verdict unknown image true
 expect_error "warning: rootfs/src: leads outside the stage's inputs"
 sed -i 's|"ignore": \[|&"rootfs/src", |' stages.json
 expect_verdict clean '' true
 
-scenario "a link that comes back to its stage's inputs by a link outside them"
+firmware_case "a link that comes back to its stage's inputs by a link outside them"
 echo other > rootfs/other
 ln -s rootfs/motd hop
 ln -s ../hop rootfs/issue
@@ -36,25 +36,25 @@ expect_verdict unknown image 'cat rootfs/issue; ln -sf rootfs/other hop'
 sed -i 's|"ignore": \[|&"hop", |' stages.json
 expect_verdict clean '' 'cat rootfs/issue'
 
-scenario 'a link whose target appears during the build'
+firmware_case 'a link whose target appears during the build'
 ln -s ../notes rootfs/notes
 expect_verdict unknown image 'echo 1 > notes'
 
-scenario 'a link that begins to work during the build, and is then replaced'
+firmware_case 'a link that begins to work during the build, and is then replaced'
 ln -s ../out/kernel/vmlinux rootfs/boot
 expect_verdict unknown image '
   echo 1 > out/kernel/vmlinux; cat rootfs/boot; rm rootfs/boot; echo 2 > rootfs/boot'
 expect_unseen_uses rootfs/boot image
 
 for arrival in 'mkdir linux/v2' 'mkdir v2; mv v2 linux'; do
-  scenario "a short-lived link to a folder that comes by $arrival"
+  firmware_case "a short-lived link to a folder that comes by $arrival"
   expect_verdict unknown 'kernel apps image' "
     ln -s v2 linux/current; sleep 1; $arrival; watched linux/v2
     echo 1 > linux/v2/a.c; cat linux/current/a.c; rm linux/current"
   expect_unseen_uses linux/current kernel
 done
 
-scenario 'an input that is a link'
+firmware_case 'an input that is a link'
 mv apps apps-1
 cp -r apps-1 apps-2
 ln -s apps-1 apps
@@ -63,12 +63,12 @@ expect_verdict mixed 'apps image' 'cat apps/httpd.c; echo new > apps-1/httpd.c'
 expect_verdict unknown 'apps image' 'ln -sfn apps-2 apps; cat apps/httpd.c; ln -sfn apps-1 apps'
 expect_unseen_uses apps apps
 
-scenario 'a link that appears above an input'
+firmware_case 'a link that appears above an input'
 mv out scratch
 expect_verdict unknown image '
   ln -s scratch out; echo 1 > out/apps/httpd; cat out/apps/httpd; echo 2 > out/apps/httpd'
 
-scenario 'a source that is used through a hard link'
+firmware_case 'a source that is used through a hard link'
 ln rootfs/motd staged
 expect_verdict clean '' 'cat staged'
 expect_verdict unknown image 'cat staged; sleep 0.1; echo new > rootfs/motd'
@@ -76,7 +76,7 @@ expect_unseen_uses rootfs/motd image
 expect_verdict unknown image 'ln Makefile copy; cat copy; sleep 0.1; echo new > Makefile'
 expect_unseen_uses Makefile image
 
-scenario 'sources that are staged by hard links in an output tree'
+firmware_case 'sources that are staged by hard links in an output tree'
 expect_verdict unknown 'apps image' '
   cp -al apps out/kernel/staged; watched out/kernel/staged; cat out/kernel/staged/httpd.c
   rm -r out/kernel/staged; echo new > apps/httpd.c'
@@ -86,25 +86,22 @@ expect_verdict unknown 'apps image' '
   watched out/kernel; echo new > new; mv new apps/httpd.c'
 expect_unseen_uses apps/httpd.c apps
 
-scenario 'a new source that gets the inode of a file that had hard links'
+firmware_case 'a new source that gets the inode of a file that had hard links'
 expect_verdict clean '' '
   echo 1 > linux/a.o; ln linux/a.o linux/b.o; watched linux; rm linux/a.o linux/b.o
   echo 1 > linux/new.c; watched linux; echo 2 >> linux/new.c; cat linux/new.c'
 
-scenario 'a link that takes the place of a new folder before it is watched'
+firmware_case 'a link that takes the place of a new folder before it is watched'
 expect_verdict unknown image 'paused sh -c "mkdir rootfs/etc; rmdir rootfs/etc; ln -s ../apps rootfs/etc"'
 expect_line '  rootfs/etc: appeared and changed before it could be watched [image]'
 
-scenario 'a list of stages that is a link'
+firmware_case 'a list of stages that is a link'
 mkdir elsewhere
 ln -s ../stages.json elsewhere/list.json
 expect_exit 1 elsewhere/list.json sh -c 'cat Makefile; echo new > Makefile'
 expect_line 'repeat: image'
 
-staged_scenario 'an output that the build makes a link into the sources'
-mkdir linux/include
-echo old > linux/include/k.h
-cat > stages.json <<'END'
+start_case 'an output that the build makes a link into the sources' linux/include/k.h out/ <<'END'
 {"stages": [
   {"name": "kernel", "inputs": ["linux"], "outputs": ["out/include"],
    "run": "ln -sfn ../linux/include out/include; cat linux/include/k.h"},
@@ -133,10 +130,8 @@ sed -i 's/"outputs"/"generated"/' stages.json
 expect_exit 1 stages.json
 expect_line '  linux/include/k.h: changed after it was first opened [kernel]'
 
-staged_scenario "links to a source, an earlier stage's output, an ignored file and another stage's input"
-mkdir docs
-echo old | tee out/vmlinux > docs/guide
-cat > stages.json <<'END'
+start_case "links to a source, an earlier stage's output, an ignored file and another stage's input" \
+  linux/main.c out/vmlinux src/a.c docs/guide <<'END'
 {"stages": [
   {"name": "kernel", "inputs": ["linux"], "outputs": ["out"],
    "run": "ln -s a.c src/alias.c; ln -s ../out/vmlinux src/boot; ln -s ../docs/guide src/guide; ln -s ../linux src/os"},

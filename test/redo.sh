@@ -21,7 +21,7 @@ expect_refusal() {
   if [ -s stdout ] || grep -q running stderr; then give_up 'expected nothing to run'; fi
 }
 
-staged_scenario 'a named stage, and one that is built from it' "$kernel" "$apps" "$image"
+staged_case 'a named stage, and one that is built from it' "$kernel" "$apps" "$image"
 expect_redo 0 kernel <<'END'
 kernel built
 image built
@@ -36,9 +36,8 @@ repeat:
 END
 expect_started kernel image
 
-staged_scenario 'names in any order, and a stage that is left out and has no command line' \
-  none "$apps" "$image"
-sed -i 's/, "run": "none"//' stages.json
+staged_case 'names in any order, and a stage that is left out and has no command line' \
+  '' "$apps" "$image"
 expect_redo 0 ' image apps  apps' <<'END'
 apps built
 image built
@@ -53,10 +52,8 @@ repeat:
 END
 expect_started apps image
 
-staged_scenario "a stage that is built from a named one's files"
-mkdir lib staging
-echo old | tee lib/z.h > staging/z.h
-cat > stages.json <<END
+start_case "a stage that is built from a named one's files" \
+  lib/z.h staging/z.h linux/main.c inc/board.h src/a.c out/kernel/main.o out/apps/a.o <<END
 {"stages": [
   {"name": "libs", "inputs": ["lib"], "outputs": ["staging"],
    "run": "cat lib/z.h > staging/z.h; echo libs built"},
@@ -80,9 +77,8 @@ verdict: clean
 repeat:
 END
 
-staged_scenario "a stage that is built from files that it declares too"
-echo old > out/main.o
-cat > stages.json <<'END'
+start_case "a stage that is built from files that it declares too" \
+  linux/main.c src/a.c out/main.o <<'END'
 {"stages": [
   {"name": "kernel", "inputs": ["linux"], "generated": ["**/*.o"],
    "run": "cat linux/main.c > out/main.o; echo kernel built"},
@@ -124,7 +120,7 @@ verdict: clean
 repeat:
 END
 
-staged_scenario 'a late edit' "$kernel" 'cat src/a.c > out/apps/a.o; echo new > src/a.c' "$image"
+staged_case 'a late edit' "$kernel" 'cat src/a.c > out/apps/a.o; echo new > src/a.c' "$image"
 expect_redo 1 apps <<'END'
 
 The build stopped short.
@@ -138,7 +134,7 @@ verdict: mixed
 repeat: apps image
 END
 
-staged_scenario 'a stage that fails' 'cat linux/main.c > out/kernel/main.o; exit 7' "$apps" "$image"
+staged_case 'a stage that fails' 'cat linux/main.c > out/kernel/main.o; exit 7' "$apps" "$image"
 expect_redo 4 'kernel image' <<'END'
 
 Stage kernel failed with exit code 7.
@@ -150,7 +146,7 @@ verdict: clean
 repeat: kernel image
 END
 
-staged_scenario 'an edit that is early for a redone stage, and after one that is left out' \
+staged_case 'an edit that is early for a redone stage, and after one that is left out' \
   "echo new > inc/board.h; $kernel" "$apps" "$image"
 expect_redo 3 kernel <<'END'
 kernel built
@@ -170,12 +166,12 @@ expect_started kernel image
 expect_exit 0 --redo "$(sed -n 's/^repeat://p' stdout)" stages.json
 expect_started apps image
 
-staged_scenario 'the option is given twice, and a name starts with a dash' true true true
+staged_case 'the option is given twice, and a name starts with a dash' true true true
 sed -i 's/"apps"/"-apps"/g' stages.json
 expect_exit 0 --redo -apps --redo=kernel stages.json --
 expect_started kernel -apps image
 
-staged_scenario 'nothing runs after a mistake' "$kernel" "$apps" "$image"
+staged_case 'nothing runs after a mistake' "$kernel" "$apps" "$image"
 expect_refusal 'no stage to redo called modules' --redo 'kernel modules' stages.json
 expect_refusal --redo --redo kernel stages.json echo built
 expect_refusal --redo --redo kernel stages.json -- echo built
@@ -185,20 +181,18 @@ for blank in '' '  ' "$(printf '\n\t')"; do
 done
 expect_refusal --redo --redo ' ' stages.json echo built
 
-staged_scenario 'a stage that is to run and has no command line' "$kernel" "$apps"
+staged_case 'a stage that is to run and has no command line' "$kernel" "$apps" ''
 expect_refusal '--redo needs "run" for image' --redo kernel stages.json
 
-staged_scenario "after STAGES, the option is the command's" true true true
+staged_case "after STAGES, the option is the command's" true true true
 expect_exit 0 stages.json echo --redo kernel
 expect_line '--redo kernel'
 
 expect_exit 0 --help
 grep -qF -- '--redo NAMES' stdout || give_up 'expected the option in the help'
 
-staged_scenario 'a new mode and an edit, for sources of stages that are left out'
-mkdir www
-echo old > www/index.cgi
-cat > stages.json <<'END'
+start_case 'a new mode and an edit, for sources of stages that are left out' \
+  linux/main.c inc/board.h src/a.c www/index.cgi <<'END'
 {"stages": [
   {"name": "kernel", "inputs": ["linux", "inc"],
    "run": "chmod +x www/index.cgi; echo new > inc/board.h; cat inc/board.h"},
@@ -222,10 +216,8 @@ verdict: unknown
 repeat: apps image
 END
 
-staged_scenario 'an earlier stage is built from a later one, unless it generates those files itself'
-mkdir src/gen lib
-echo old | tee src/gen/z.h > lib/z.c
-cat > stages.json <<'END'
+start_case 'an earlier stage is built from a later one, unless it generates those files itself' \
+  src/a.c src/gen/z.h lib/z.c <<'END'
 {"stages": [
   {"name": "apps", "inputs": ["src"], "run": "echo apps built"},
   {"name": "tools", "inputs": ["src"], "generated": ["src/gen"], "run": "echo tools built"},
@@ -244,10 +236,8 @@ verdict: clean
 repeat:
 END
 
-staged_scenario 'a pattern for files makes an input that is a file or is missing, but not a folder'
-mkdir init.d
-echo old | tee main.d > init.d/rc
-cat > stages.json <<'END'
+start_case 'a pattern for files makes an input that is a file or is missing, but not a folder' \
+  src/a.c main.d init.d/rc <<'END'
 {"stages": [
   {"name": "deps", "inputs": ["src"], "generated": ["*.d"], "run": "echo deps built"},
   {"name": "file", "inputs": ["main.d"], "run": "echo file built"},

@@ -3,23 +3,6 @@
 set -eu
 . "$(dirname "$0")/helpers"
 
-small_scenario() {
-  title=$1
-  cd "$(mktemp -d "$top/case.XXXXXX")"
-  mkdir linux src out
-  for file in linux/main.c src/a.c src/b.c out/a.o; do echo old > $file; done
-  cat > stages.json <<'END'
-{
-  "stages": [
-    {"name": "kernel", "inputs": ["linux"], "generated": ["linux/**/*.o"]},
-    {"name": "apps", "inputs": ["src"], "outputs": ["out"]},
-    {"name": "image", "from": ["kernel", "apps"]}
-  ],
-  "ignore": ["**/*~"]
-}
-END
-}
-
 # expect_report CODE SCRIPT: standard input has the report, without the blank line before it.
 expect_report() {
   { echo; cat; } > expected
@@ -27,7 +10,7 @@ expect_report() {
   diff expected stdout || give_up 'expected another report'
 }
 
-small_scenario 'a source that is skipped and then edited'
+incremental_case 'a source that is skipped and then edited'
 expect_report 3 '
   test src/a.c -nt out/a.o; echo new > src/a.c; echo new > src/b.c; cat src/b.c > out/b.o' <<'END'
 The build succeeded.
@@ -43,7 +26,7 @@ verdict: unknown
 repeat: apps image
 END
 
-small_scenario 'unopened sources that are put back, removed and added, in a build that fails'
+incremental_case 'unopened sources that are put back, removed and added, in a build that fails'
 expect_report 3 'echo new > src/a.c; echo old > src/a.c; rm src/b.c; echo new > src/c.c; exit 7' <<'END'
 The build failed with exit code 7.
 In doubt:
@@ -58,7 +41,7 @@ verdict: unknown
 repeat: apps image
 END
 
-small_scenario 'an unopened edit beside a late one'
+incremental_case 'an unopened edit beside a late one'
 expect_report 1 'cat linux/main.c > linux/main.o; echo new > linux/main.c; echo new > src/a.c' <<'END'
 The build succeeded.
 Edited too late:
@@ -73,10 +56,8 @@ verdict: mixed
 repeat: kernel apps image
 END
 
-small_scenario 'unopened files that are ignored, short-lived or generated'
-mkdir staging
-echo old > staging/a.h
-cat > stages.json <<'END'
+start_case 'unopened files that are ignored, short-lived or generated' \
+  src/a.c src/b.c staging/a.h <<'END'
 {
   "stages": [
     {"name": "libs", "inputs": ["src"], "outputs": ["staging"], "generated": ["src/**/*.log"]},
@@ -98,7 +79,7 @@ verdict: clean
 repeat:
 END
 
-small_scenario 'a source that is used by a hard link in an unwatched folder, and then replaced'
+incremental_case 'a source that is used by a hard link in an unwatched folder, and then replaced'
 expect_report 3 '
   mkdir stage; ln src/a.c stage/a.c; cat stage/a.c > out/a.o
   echo new > new.c; mv new.c src/a.c' <<'END'
@@ -113,7 +94,7 @@ verdict: unknown
 repeat: apps image
 END
 
-small_scenario 'folders that are nested beyond the longest path in an output tree'
+incremental_case 'folders that are nested beyond the longest path in an output tree'
 expect_report 0 '
   cat src/a.c > out/a.o
   deep=out; for i in $(seq 500); do deep=$deep/confdir3; done
@@ -127,7 +108,7 @@ verdict: clean
 repeat:
 END
 
-small_scenario 'a source that gets a hard link in an unwatched folder, and is then saved and opened'
+incremental_case 'a source that gets a hard link in an unwatched folder, and is then saved and opened'
 expect_report 3 '
   mkdir stage; ln src/a.c stage/a.c; cat stage/a.c > out/a.o
   echo new > src/a.c; cat src/a.c > out/b.o' <<'END'
@@ -144,7 +125,7 @@ verdict: unknown
 repeat: apps image
 END
 
-small_scenario 'a short-lived link whose target is renamed into place'
+incremental_case 'a short-lived link whose target is renamed into place'
 expect_report 3 '
   ln -s t.c src/l.c; sleep 1; echo new > new.c; mv new.c src/t.c
   cat src/l.c > out/l.o; sleep 1; rm src/l.c' <<'END'

@@ -3,7 +3,7 @@
 set -eu
 . "$(dirname "$0")/helpers"
 
-staged_scenario 'an edit by sed while an earlier stage runs' \
+staged_case 'an edit by sed while an earlier stage runs' \
   'cat linux/main.c > out/kernel/main.o; sed -i s/old/new/ src/a.c src/b.c' \
   'cat src/a.c > out/apps/a.o' \
   'echo image built'
@@ -23,7 +23,7 @@ END
 [ "$(cat stderr)" = "$(printf 'holdstill: running %s\n' kernel apps image)" ] ||
   give_up 'expected a line for each stage'
 
-staged_scenario 'a shared header that a stage skipped, and a later one reads' \
+staged_case 'a shared header that a stage skipped, and a later one reads' \
   'test inc/board.h -nt out/kernel/main.o; true' \
   'echo new > inc/board.h; cat inc/board.h src/a.c > out/apps/a.o' \
   'echo image built'
@@ -41,7 +41,7 @@ verdict: unknown
 repeat: kernel image
 END
 
-staged_scenario 'a tainted stage, which holds back just those that are built from it' \
+staged_case 'a tainted stage, which holds back just those that are built from it' \
   'cat inc/board.h linux/main.c > out/kernel/main.o; echo new > inc/board.h' \
   'cat inc/board.h src/a.c > out/apps/a.o; echo apps built' \
   'echo image built'
@@ -59,7 +59,7 @@ verdict: mixed
 repeat: kernel image
 END
 
-staged_scenario 'edits after a stage has finished' \
+staged_case 'edits after a stage has finished' \
   'cat linux/main.c > out/kernel/main.o' \
   'cat src/a.c > out/apps/a.o' \
   'echo new > src/a.c; echo old > src/a.c; cat src/b.c > /dev/null; echo new > src/b.c'
@@ -78,8 +78,7 @@ verdict: mixed
 repeat: apps image
 END
 
-staged_scenario 'a fresh staging tree'
-cat > stages.json <<'END'
+start_case 'a fresh staging tree' inc/board.h src/a.c out/apps/a.o <<'END'
 {"stages": [
   {"name": "libs", "inputs": ["inc"], "outputs": ["staging"],
    "run": "mkdir -p staging/usr/include; cat inc/board.h > staging/usr/include/board.h; cat staging/usr/include/board.h > /dev/null; echo stripped > staging/usr/include/board.h"},
@@ -96,8 +95,8 @@ verdict: clean
 repeat:
 END
 
-staged_scenario 'a stage that fails'
-cat > stages.json <<'END'
+start_case 'a stage that fails' \
+  linux/main.c inc/board.h src/a.c out/kernel/main.o out/apps/a.o <<'END'
 {"stages": [
   {"name": "kernel", "inputs": ["linux", "inc"], "outputs": ["out/kernel"],
    "run": "cat linux/main.c > out/kernel/main.o"},
@@ -120,15 +119,17 @@ verdict: clean
 repeat: apps image tools
 END
 
-staged_scenario 'a stage that has no command line' \
+staged_case 'a stage that has no command line' \
   'echo kernel built' \
-  'cat src/a.c > out/apps/a.o'
+  'cat src/a.c > out/apps/a.o' \
+  ''
 expect_output 2 < /dev/null
 expect_error 'stages.json: a command is needed, or else "run" for image'
 
-staged_scenario 'a command for the whole build' \
+staged_case 'a command for the whole build' \
   'echo kernel built' \
-  'cat src/a.c > out/apps/a.o'
+  'cat src/a.c > out/apps/a.o' \
+  ''
 expect_output 1 sh -c \
   'cat inc/board.h > out/kernel/main.o; echo new > inc/board.h; cat inc/board.h > out/apps/a.o' <<'END'
 
@@ -147,21 +148,21 @@ END
 later='(sleep 0.3; cat src/a.c > /dev/null; kill -CONT $PPID) &'
 skipped='  src/a.c: changed and not opened while the stage ran, so it may have been skipped [apps]'
 for line in "echo new > src/a.c; sleep 0.2; kill -STOP \$PPID" "kill -STOP \$PPID; echo new > src/a.c"; do
-  staged_scenario "an opening that follows the stage's end unnoticed, after $line" true "$line; $later" true
+  staged_case "an opening that follows the stage's end unnoticed, after $line" true "$line; $later" true
   expect_exit 3 stages.json
   expect_line "$skipped"
 done
 
-staged_scenario "an opening that may have been the stage's, and then an edit" \
+staged_case "an opening that may have been the stage's, and then an edit" \
   true "kill -STOP \$PPID; $later" 'echo new > src/a.c'
 expect_exit 1 stages.json
 expect_line '  src/a.c: changed after it was first opened [apps]'
 
-staged_scenario 'an opening that is handled late, but while the stage still runs' \
+staged_case 'an opening that is handled late, but while the stage still runs' \
   true "kill -STOP \$PPID; echo new > src/a.c; $later wait; sleep 1" true
 expect_exit 0 stages.json
 
-staged_scenario 'an opening in the last instant of a stage that has long been quiet' \
+staged_case 'an opening in the last instant of a stage that has long been quiet' \
   true 'sleep 0.5; echo new > src/a.c; : < src/a.c' true
 expect_exit 0 stages.json
 
@@ -171,11 +172,11 @@ with open("src/a.c", "r+b") as file, mmap.mmap(file.fileno(), 0) as contents:
     contents[:3] = b"new"
 END
 while read -r edit; do
-  staged_scenario "an edit before the stage starts: $edit" "$edit" 'cat src/a.c' true
+  staged_case "an edit before the stage starts: $edit" "$edit" 'cat src/a.c' true
   expect_exit 0 stages.json < /dev/null
   expect_line '  src/a.c'
 
-  staged_scenario "an edit after the stage has ended: $edit" true true "sleep 0.1; $edit; cat src/a.c"
+  staged_case "an edit after the stage has ended: $edit" true true "sleep 0.1; $edit; cat src/a.c"
   expect_exit 3 stages.json < /dev/null
   expect_line "$skipped"
 done <<END
@@ -188,18 +189,18 @@ cp -r src new; mv src old; mv new src
 END
 
 if command -v vim > /dev/null; then
-  staged_scenario 'an edit in vim while an earlier stage runs' \
+  staged_case 'an edit in vim while an earlier stage runs' \
     'vim -u NONE -N -es -c "set backup swapfile" -c s/old/new/ -c wq src/a.c' 'grep new src/a.c' true
   expect_exit 0 stages.json < /dev/null
 fi
 
-staged_scenario 'a write with no event, between two stages that share the source' \
+staged_case 'a write with no event, between two stages that share the source' \
   'cat inc/board.h; sleep 0.1; echo new > elsewhere' 'cat inc/board.h' true
 ln inc/board.h elsewhere
 expect_exit 3 stages.json
 expect_line '  inc/board.h: changed with no write reported [kernel]'
 
-staged_scenario 'a folder that is moved into a new one before the stage starts is still watched' \
+staged_case 'a folder that is moved into a new one before the stage starts is still watched' \
   "$tools paused sh -c 'mkdir src/new; mv src/net src/new'" 'cat src/new/net/a.c; echo new > src/new/net/a.c' true
 mkdir src/net
 echo old > src/net/a.c
@@ -217,14 +218,14 @@ verdict: mixed
 repeat: apps image
 END
 
-staged_scenario 'a source that becomes a link before the stage starts' 'ln -sf b.c src/a.c' 'cat src/a.c' true
+staged_case 'a source that becomes a link before the stage starts' 'ln -sf b.c src/a.c' 'cat src/a.c' true
 expect_exit 0 stages.json
 
-staged_scenario 'a link that leaves the inputs, made before the stage starts' 'ln -s ../linux src/os' true true
+staged_case 'a link that leaves the inputs, made before the stage starts' 'ln -s ../linux src/os' true true
 expect_exit 3 stages.json
 expect_line "  src/os: leads outside the stage's inputs (list its target, or ignore it) [apps]"
 
-staged_scenario "an input's link that is pointed elsewhere before the stage starts" \
+staged_case "an input's link that is pointed elsewhere before the stage starts" \
   'ln -sfn src-2 src' 'cat src/a.c; echo new > src/a.c' true
 mv src src-1
 cp -r src-1 src-2
@@ -232,30 +233,29 @@ ln -s src-1 src
 expect_exit 3 stages.json
 expect_line "  src: leads outside the stage's inputs (list its target, or ignore it) [apps]"
 
-staged_scenario 'events that are lost before a stage starts' "$tools"'
+staged_case 'events that are lost before a stage starts' "$tools"'
   flood() { for _ in $(seq "$1"); do : < linux/main.c; done; }
   paused flood "$(cat /proc/sys/fs/inotify/max_queued_events)"' true 'echo image built'
 expect_exit 3 stages.json
 expect_line 'image built'
 expect_line 'repeat: kernel apps image'
 
-staged_scenario 'a stage that is killed' true 'kill -KILL $$' true
+staged_case 'a stage that is killed' true 'kill -KILL $$' true
 expect_exit 4 stages.json
 expect_line 'Stage apps was killed by signal 9.'
 
 for signal in TERM HUP; do
-  staged_scenario "a SIG$signal that the running stage outlives" "trap '' $signal; kill -$signal \$PPID" true true
+  staged_case "a SIG$signal that the running stage outlives" "trap '' $signal; kill -$signal \$PPID" true true
   expect_exit 4 stages.json
   expect_line 'The build stopped short.'
   expect_line 'repeat: apps image'
 done
 
-staged_scenario 'a signal that is passed on' true 'kill -TERM $PPID; exec sleep 30' true
+staged_case 'a signal that is passed on' true 'kill -TERM $PPID; exec sleep 30' true
 expect_exit 4 stages.json
 expect_line 'Stage apps was killed by signal 15.'
 
-staged_scenario "a signal that is passed on to the shell's own command"
-cat > stages.json <<'END'
+start_case "a signal that is passed on to the shell's own command" linux/main.c <<'END'
 {"stages": [
   {"name": "kernel", "inputs": ["linux"],
    "run": "sh -c 'kill -TERM $0; sleep 2 && echo still building' $PPID; sleep 2"},
@@ -273,7 +273,7 @@ END
 sleep 3
 diff expected stdout || give_up 'expected the build to stop'
 
-staged_scenario "the stages keep the caller's streams and folder" 'read -r line; echo "1 $line"' 'cat' 'pwd -P'
+staged_case "the stages keep the caller's streams and folder" 'read -r line; echo "1 $line"' 'cat' 'pwd -P'
 mkdir elsewhere
 cd elsewhere
 printf 'first\nsecond\n' | expect_exit 0 ../stages.json

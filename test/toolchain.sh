@@ -3,7 +3,7 @@
 set -eu
 . "$(dirname "$0")/helpers"
 
-scenario 'a parallel build'
+firmware_case 'a parallel build'
 echo '#define BOARD 1' > include/board.h
 echo 'int main(void) { return 0; }' > apps/httpd.c
 for n in $(seq 20); do
