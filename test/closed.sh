@@ -33,12 +33,7 @@ expect_line '  sdk/inc/s.h: changed after it was first opened [apps]'
 expect_line 'repeat: apps'
 
 # Each of these puts another folder, with the new header, in the place of inc.
-cat > "$top/exchange.py" <<'END'
-import ctypes
-AT_FDCWD, RENAME_EXCHANGE = -100, 2
-assert ctypes.CDLL(None).renameat2(AT_FDCWD, b"next", AT_FDCWD, b"inc", RENAME_EXCHANGE) == 0
-END
-for change in "$swap" "python3 '$top/exchange.py'" 'rm -r inc; mv next inc' 'rm -f inc/*; mv -T next inc'; do
+for change in "$swap" "$exchange next inc" 'rm -r inc; mv next inc' 'rm -f inc/*; mv -T next inc'; do
   for closed in sdk '. sdk'; do
     sdk_case "$change, while the stage runs, with $closed closed" true "cat inc/s.h; $change"
     chmod 311 $closed

@@ -52,12 +52,7 @@ expect_unopened rootfs/etc/b image
 
 firmware_case 'an unused folder that is swapped for another in one step, and then edited where it went'
 cp -r apps spare
-cat > swap.py <<'END'
-import ctypes
-AT_FDCWD, RENAME_EXCHANGE = -100, 2
-assert ctypes.CDLL(None).renameat2(AT_FDCWD, b"spare", AT_FDCWD, b"apps", RENAME_EXCHANGE) == 0
-END
-expect_verdict unknown 'apps image' 'python3 swap.py; cat spare/httpd.c; echo new > spare/httpd.c'
+expect_verdict unknown 'apps image' "$exchange spare apps; cat spare/httpd.c; echo new > spare/httpd.c"
 expect_line '  apps: appeared and changed before it could be watched [apps]'
 
 firmware_case 'an ignored folder'
@@ -108,7 +103,7 @@ start_case 'a late edit in a folder whose name fits a pattern for files' \
 {"stages": [{"name": "apps", "inputs": ["src"], "generated": ["src/**/*.d"],
   "run": "cat src/init.d/rc src/init.d/a.d; echo new > src/init.d/rc; echo new > src/init.d/a.d"}]}
 END
-expect_output 1 <<'END'
+expect_output 1 stages.json <<'END'
 old
 old
 
@@ -127,7 +122,7 @@ start_case 'the same in ignore, beside patterns that do match folders' \
   "run": "for f in src/init.d/rc src/a.d src/app.dir/flags src/build-arm/log; do cat $f; echo new > $f; done"}],
  "ignore": ["**/*.{o,d}"]}
 END
-expect_output 1 <<'END'
+expect_output 1 stages.json <<'END'
 old
 old
 old
@@ -148,7 +143,7 @@ start_case 'folders that are moved away from a running stage, and from one that 
   {"name": "kernel", "inputs": ["linux"], "run": "cat linux/net/ip.c; mv linux/net away; mv src/ssh gone"},
   {"name": "apps", "inputs": ["src"], "run": "cat src/a.c"}]}
 END
-expect_output 1 <<'END'
+expect_output 1 stages.json <<'END'
 old
 old
 
@@ -170,7 +165,7 @@ start_case 'no choice in braces matches a folder, if one of them is for files' \
   "run": "for f in src/a.o src/tmp/a.c src/lib/tmp; do cat $f; echo new > $f; done"}],
  "ignore": ["**/{*.o,tmp}"]}
 END
-expect_output 1 <<'END'
+expect_output 1 stages.json <<'END'
 old
 old
 old

@@ -1,5 +1,6 @@
 # What the scripts share. They run the built program, $PROGRAM, and start in an empty folder.
 top=$PWD
+scripts=$(cd "$(dirname "$0")" && pwd)
 
 # start_case TITLE PATH...: starts a case in a new folder. Standard input has its list of stages. A
 # path that ends in a slash is made as an empty folder, and any other as a file that holds "old".
@@ -78,6 +79,22 @@ expect_exit() {
   [ "$code" = "$expected_code" ] || give_up "expected exit code $expected_code, but got $code"
 }
 
+# expect_output CODE ARGUMENT...: the same, and standard input has all that should be printed.
+expect_output() {
+  cat > expected
+  expect_exit "$@"
+  diff expected stdout || give_up 'expected other output'
+}
+
+# expect_refusal MESSAGE ARGUMENT...
+expect_refusal() {
+  message=$1
+  shift
+  expect_exit 2 "$@"
+  expect_error "$message"
+  if [ -s stdout ] || grep -q running stderr; then give_up 'expected nothing to run'; fi
+}
+
 # expect_verdict VERDICT STAGES SCRIPT: the script plays both the build and the engineer.
 expect_verdict() {
   case $1 in clean) code=0 ;; mixed) code=1 ;; unknown) code=3 ;; esac
@@ -87,20 +104,9 @@ expect_verdict() {
 repeat:${2:+ $2}" ] || give_up "expected $1, and to repeat '$2'"
 }
 
-# expect_output CODE [COMMAND...]: standard input has all that should be printed.
-expect_output() {
-  cat > expected
-  wanted_code=$1
-  shift
-  expect_exit "$wanted_code" stages.json "$@"
-  diff expected stdout || give_up 'expected other output'
-}
-
-# expect_redo CODE NAMES: the same, for --redo.
-expect_redo() {
-  cat > expected
-  expect_exit "$1" --redo "$2" stages.json
-  diff expected stdout || give_up 'expected other output'
+# expect_started STAGE...: these were started, in this order.
+expect_started() {
+  [ "$(cat stderr)" = "$(printf 'holdstill: running %s\n' "$@")" ] || give_up "expected to run $*"
 }
 
 expect_line() { grep -qxF -- "$1" stdout || give_up "expected the line '$1'"; }
@@ -126,3 +132,7 @@ tools='
   }
   paused() { kill -STOP $PPID; sleep 0.2; "$@"; kill -CONT $PPID; }
 '
+
+# The starts of two command lines: `$exchange FIRST SECOND` and `$write_mapped FILE`.
+exchange="python3 '$scripts/exchange.py'"
+write_mapped="python3 '$scripts/write_mapped.py'"

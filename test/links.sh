@@ -107,7 +107,7 @@ start_case 'an output that the build makes a link into the sources' linux/includ
    "run": "ln -sfn ../linux/include out/include; cat linux/include/k.h"},
   {"name": "image", "from": ["kernel"], "run": "echo new >> linux/include/k.h"}]}
 END
-expect_output 1 <<'END'
+expect_output 1 stages.json <<'END'
 old
 
 The build succeeded.
@@ -120,9 +120,7 @@ verdict: mixed
 repeat: kernel image
 END
 for arguments in stages.json 'stages.json echo built' '--redo image stages.json'; do
-  expect_exit 2 $arguments
-  expect_error out/include
-  if [ -s stdout ] || grep -q running stderr; then give_up 'expected nothing to run'; fi
+  expect_refusal out/include $arguments
 done
 
 title='the same link in generated, as the refusal advises'
@@ -138,7 +136,7 @@ start_case "links to a source, an earlier stage's output, an ignored file and an
   {"name": "apps", "inputs": ["src"], "from": ["kernel"], "run": "cat src/alias.c"}],
  "ignore": ["docs"]}
 END
-expect_output 3 <<'END'
+expect_output 3 stages.json <<'END'
 old
 
 The build succeeded.

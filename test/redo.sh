@@ -7,22 +7,8 @@ kernel='cat inc/board.h linux/main.c > out/kernel/main.o; echo kernel built'
 apps='cat src/a.c > out/apps/a.o; echo apps built'
 image='echo image built'
 
-# The stages that were started, in order.
-expect_started() {
-  [ "$(cat stderr)" = "$(printf 'holdstill: running %s\n' "$@")" ] || give_up "expected to run $*"
-}
-
-# expect_refusal MESSAGE ARGUMENT...
-expect_refusal() {
-  message=$1
-  shift
-  expect_exit 2 "$@"
-  expect_error "$message"
-  if [ -s stdout ] || grep -q running stderr; then give_up 'expected nothing to run'; fi
-}
-
 staged_case 'a named stage, and one that is built from it' "$kernel" "$apps" "$image"
-expect_redo 0 kernel <<'END'
+expect_output 0 --redo kernel stages.json <<'END'
 kernel built
 image built
 
@@ -38,7 +24,7 @@ expect_started kernel image
 
 staged_case 'names in any order, and a stage that is left out and has no command line' \
   '' "$apps" "$image"
-expect_redo 0 ' image apps  apps' <<'END'
+expect_output 0 --redo ' image apps  apps' stages.json <<'END'
 apps built
 image built
 
@@ -62,7 +48,7 @@ start_case "a stage that is built from a named one's files" \
    "run": "cat staging/z.h src/a.c > out/apps/a.o; echo apps built"},
   {"name": "image", "from": ["kernel", "apps"], "run": "$image"}]}
 END
-expect_redo 0 libs <<'END'
+expect_output 0 --redo libs stages.json <<'END'
 libs built
 apps built
 image built
@@ -85,7 +71,7 @@ start_case "a stage that is built from files that it declares too" \
   {"name": "image", "inputs": ["src", "out"], "generated": ["**/*.o"],
    "run": "cat out/main.o > image; echo new > linux/main.c"}]}
 END
-expect_output 1 <<'END'
+expect_output 1 stages.json <<'END'
 kernel built
 
 The build succeeded.
@@ -98,7 +84,7 @@ verdict: mixed
 repeat: kernel image
 END
 sed -i 's|echo new > linux/main.c|echo image built|' stages.json
-expect_redo 0 kernel <<'END'
+expect_output 0 --redo kernel stages.json <<'END'
 kernel built
 image built
 
@@ -109,7 +95,7 @@ Stages:
 verdict: clean
 repeat:
 END
-expect_redo 0 image <<'END'
+expect_output 0 --redo image stages.json <<'END'
 image built
 
 The build succeeded.
@@ -121,7 +107,7 @@ repeat:
 END
 
 staged_case 'a late edit' "$kernel" 'cat src/a.c > out/apps/a.o; echo new > src/a.c' "$image"
-expect_redo 1 apps <<'END'
+expect_output 1 --redo apps stages.json <<'END'
 
 The build stopped short.
 Edited too late:
@@ -135,7 +121,7 @@ repeat: apps image
 END
 
 staged_case 'a stage that fails' 'cat linux/main.c > out/kernel/main.o; exit 7' "$apps" "$image"
-expect_redo 4 'kernel image' <<'END'
+expect_output 4 --redo 'kernel image' stages.json <<'END'
 
 Stage kernel failed with exit code 7.
 Stages:
@@ -148,7 +134,7 @@ END
 
 staged_case 'an edit that is early for a redone stage, and after one that is left out' \
   "echo new > inc/board.h; $kernel" "$apps" "$image"
-expect_redo 3 kernel <<'END'
+expect_output 3 --redo kernel stages.json <<'END'
 kernel built
 image built
 
@@ -200,7 +186,7 @@ start_case 'a new mode and an edit, for sources of stages that are left out' \
   {"name": "web", "inputs": ["www"]},
   {"name": "image", "from": ["kernel", "apps", "web"], "run": "echo image built"}]}
 END
-expect_redo 3 kernel <<'END'
+expect_output 3 --redo kernel stages.json <<'END'
 new
 image built
 
@@ -223,7 +209,7 @@ start_case 'an earlier stage is built from a later one, unless it generates thos
   {"name": "tools", "inputs": ["src"], "generated": ["src/gen"], "run": "echo tools built"},
   {"name": "libs", "inputs": ["lib"], "outputs": ["src/gen"], "run": "echo libs built"}]}
 END
-expect_redo 0 libs <<'END'
+expect_output 0 --redo libs stages.json <<'END'
 apps built
 libs built
 
@@ -244,7 +230,7 @@ start_case 'a pattern for files makes an input that is a file or is missing, but
   {"name": "folder", "inputs": ["init.d"], "run": "echo folder built"},
   {"name": "missing", "inputs": ["new.d"], "run": "echo missing built"}]}
 END
-expect_redo 0 deps <<'END'
+expect_output 0 --redo deps stages.json <<'END'
 deps built
 file built
 missing built

@@ -3,16 +3,10 @@
 set -eu
 . "$(dirname "$0")/helpers"
 
-# expect_report CODE SCRIPT: standard input has the report, without the blank line before it.
-expect_report() {
-  { echo; cat; } > expected
-  expect_exit "$1" stages.json sh -c "$2"
-  diff expected stdout || give_up 'expected another report'
-}
-
 incremental_case 'a source that is skipped and then edited'
-expect_report 3 '
+expect_output 3 stages.json sh -c '
   test src/a.c -nt out/a.o; echo new > src/a.c; echo new > src/b.c; cat src/b.c > out/b.o' <<'END'
+
 The build succeeded.
 Edited before first use:
   src/b.c
@@ -27,7 +21,9 @@ repeat: apps image
 END
 
 incremental_case 'unopened sources that are put back, removed and added, in a build that fails'
-expect_report 3 'echo new > src/a.c; echo old > src/a.c; rm src/b.c; echo new > src/c.c; exit 7' <<'END'
+expect_output 3 stages.json sh -c '
+  echo new > src/a.c; echo old > src/a.c; rm src/b.c; echo new > src/c.c; exit 7' <<'END'
+
 The build failed with exit code 7.
 In doubt:
   src/a.c: changed and never opened, so the build may have skipped it [apps]
@@ -42,7 +38,9 @@ repeat: apps image
 END
 
 incremental_case 'an unopened edit beside a late one'
-expect_report 1 'cat linux/main.c > linux/main.o; echo new > linux/main.c; echo new > src/a.c' <<'END'
+expect_output 1 stages.json sh -c '
+  cat linux/main.c > linux/main.o; echo new > linux/main.c; echo new > src/a.c' <<'END'
+
 The build succeeded.
 Edited too late:
   linux/main.c: changed after it was first opened [kernel]
@@ -66,9 +64,10 @@ start_case 'unopened files that are ignored, short-lived or generated' \
   "ignore": ["**/*~"]
 }
 END
-expect_report 0 '
+expect_output 0 stages.json sh -c '
   echo old > src/a.c~; echo new > src/a.tmp; mv src/a.tmp src/a.c; cat src/a.c > staging/a.h
   echo new > staging/unused.h; echo done > src/build.log; cat staging/a.h > image' <<'END'
+
 The build succeeded.
 Edited before first use:
   src/a.c
@@ -80,9 +79,10 @@ repeat:
 END
 
 incremental_case 'a source that is used by a hard link in an unwatched folder, and then replaced'
-expect_report 3 '
+expect_output 3 stages.json sh -c '
   mkdir stage; ln src/a.c stage/a.c; cat stage/a.c > out/a.o
   echo new > new.c; mv new.c src/a.c' <<'END'
+
 The build succeeded.
 In doubt:
   src/a.c: changed and never opened, so the build may have skipped it [apps]
@@ -95,10 +95,11 @@ repeat: apps image
 END
 
 incremental_case 'folders that are nested beyond the longest path in an output tree'
-expect_report 0 '
+expect_output 0 stages.json sh -c '
   cat src/a.c > out/a.o
   deep=out; for i in $(seq 500); do deep=$deep/confdir3; done
   mkdir -p $deep; sleep 1; rm -r out/confdir3' <<'END'
+
 The build succeeded.
 Stages:
   kernel  keep    0 sources opened, 0 outputs written
@@ -109,9 +110,10 @@ repeat:
 END
 
 incremental_case 'a source that gets a hard link in an unwatched folder, and is then saved and opened'
-expect_report 3 '
+expect_output 3 stages.json sh -c '
   mkdir stage; ln src/a.c stage/a.c; cat stage/a.c > out/a.o
   echo new > src/a.c; cat src/a.c > out/b.o' <<'END'
+
 The build succeeded.
 Edited before first use:
   src/a.c
@@ -126,9 +128,10 @@ repeat: apps image
 END
 
 incremental_case 'a short-lived link whose target is renamed into place'
-expect_report 3 '
+expect_output 3 stages.json sh -c '
   ln -s t.c src/l.c; sleep 1; echo new > new.c; mv new.c src/t.c
   cat src/l.c > out/l.o; sleep 1; rm src/l.c' <<'END'
+
 The build succeeded.
 Edited before first use:
   src/t.c

@@ -65,14 +65,9 @@ expect_verdict unknown image '
 expect_line '  rootfs/motd: changed around the time it was first opened [image]'
 
 firmware_case 'a write through a mapping'
-cat > poke.py <<'END'
-import mmap
-with open("rootfs/motd", "r+b") as file, mmap.mmap(file.fileno(), 0) as contents:
-    contents[:3] = b"new"
-END
-expect_verdict unknown image 'cat rootfs/motd; python3 poke.py'
-expect_verdict clean '' 'python3 poke.py; cat rootfs/motd'
-expect_verdict unknown image 'sleep 0.1; python3 poke.py'
+expect_verdict unknown image "cat rootfs/motd; $write_mapped rootfs/motd"
+expect_verdict clean '' "$write_mapped rootfs/motd; cat rootfs/motd"
+expect_verdict unknown image "sleep 0.1; $write_mapped rootfs/motd"
 expect_unopened rootfs/motd image
 
 firmware_case 'a write that has no event here, with the bytes and the time put back'
@@ -158,14 +153,13 @@ test ! -e ran
 start_case 'an input that its own stage wholly generates' src/a.c <<'END'
 {"stages": [{"name": "apps", "inputs": ["src"], "generated": ["src/**"], "run": "echo apps built"}]}
 END
-expect_output 2 < /dev/null
-expect_error generates
+expect_refusal generates stages.json
 
 start_case 'a new mode before and after the first use, and an opening for writing, in a killed build' \
   linux/main.c src/a.c src/b.c <<'END'
 {"stages": [{"name": "kernel", "inputs": ["linux"]}, {"name": "apps", "inputs": ["src"]}]}
 END
-expect_output 3 -- sh -c '
+expect_output 3 stages.json -- sh -c '
   chmod +x linux/main.c; cat linux/main.c src/a.c src/b.c; sleep 1
   chmod +x src/a.c; : <> src/b.c; kill -KILL $$' <<'END'
 old

@@ -7,7 +7,7 @@ staged_case 'an edit by sed while an earlier stage runs' \
   'cat linux/main.c > out/kernel/main.o; sed -i s/old/new/ src/a.c src/b.c' \
   'cat src/a.c > out/apps/a.o' \
   'echo image built'
-expect_output 0 <<'END'
+expect_output 0 stages.json <<'END'
 image built
 
 The build succeeded.
@@ -20,14 +20,13 @@ Stages:
 verdict: clean
 repeat:
 END
-[ "$(cat stderr)" = "$(printf 'holdstill: running %s\n' kernel apps image)" ] ||
-  give_up 'expected a line for each stage'
+expect_started kernel apps image
 
 staged_case 'a shared header that a stage skipped, and a later one reads' \
   'test inc/board.h -nt out/kernel/main.o; true' \
   'echo new > inc/board.h; cat inc/board.h src/a.c > out/apps/a.o' \
   'echo image built'
-expect_output 3 <<'END'
+expect_output 3 stages.json <<'END'
 image built
 
 The build succeeded.
@@ -45,7 +44,7 @@ staged_case 'a tainted stage, which holds back just those that are built from it
   'cat inc/board.h linux/main.c > out/kernel/main.o; echo new > inc/board.h' \
   'cat inc/board.h src/a.c > out/apps/a.o; echo apps built' \
   'echo image built'
-expect_output 1 <<'END'
+expect_output 1 stages.json <<'END'
 apps built
 
 The build stopped short.
@@ -63,7 +62,7 @@ staged_case 'edits after a stage has finished' \
   'cat linux/main.c > out/kernel/main.o' \
   'cat src/a.c > out/apps/a.o' \
   'echo new > src/a.c; echo old > src/a.c; cat src/b.c > /dev/null; echo new > src/b.c'
-expect_output 1 <<'END'
+expect_output 1 stages.json <<'END'
 
 The build succeeded.
 Edited too late:
@@ -85,7 +84,7 @@ start_case 'a fresh staging tree' inc/board.h src/a.c out/apps/a.o <<'END'
   {"name": "apps", "inputs": ["src", "staging"], "outputs": ["out/apps"],
    "run": "cat staging/usr/include/board.h src/a.c > out/apps/a.o"}]}
 END
-expect_output 0 <<'END'
+expect_output 0 stages.json <<'END'
 
 The build succeeded.
 Stages:
@@ -107,7 +106,7 @@ start_case 'a stage that fails' \
   {"name": "tools", "inputs": ["src"],
    "run": "echo tools built"}]}
 END
-expect_output 4 <<'END'
+expect_output 4 stages.json <<'END'
 
 Stage apps failed with exit code 7.
 Stages:
@@ -123,14 +122,13 @@ staged_case 'a stage that has no command line' \
   'echo kernel built' \
   'cat src/a.c > out/apps/a.o' \
   ''
-expect_output 2 < /dev/null
-expect_error 'stages.json: a command is needed, or else "run" for image'
+expect_refusal 'stages.json: a command is needed, or else "run" for image' stages.json
 
 staged_case 'a command for the whole build' \
   'echo kernel built' \
   'cat src/a.c > out/apps/a.o' \
   ''
-expect_output 1 sh -c \
+expect_output 1 stages.json sh -c \
   'cat inc/board.h > out/kernel/main.o; echo new > inc/board.h; cat inc/board.h > out/apps/a.o' <<'END'
 
 The build succeeded.
@@ -166,11 +164,6 @@ staged_case 'an opening in the last instant of a stage that has long been quiet'
   true 'sleep 0.5; echo new > src/a.c; : < src/a.c' true
 expect_exit 0 stages.json
 
-cat > "$top/poke.py" <<'END'
-import mmap
-with open("src/a.c", "r+b") as file, mmap.mmap(file.fileno(), 0) as contents:
-    contents[:3] = b"new"
-END
 while read -r edit; do
   staged_case "an edit before the stage starts: $edit" "$edit" 'cat src/a.c' true
   expect_exit 0 stages.json < /dev/null
@@ -183,7 +176,7 @@ done <<END
 cat src/a.c; mv src/a.c src/a.c~; echo new > src/a.c; chmod 644 src/a.c; rm src/a.c~
 cat src/a.c; ln src/a.c backup; echo new > src/a.c; rm backup
 ln -s me@here.1 'src/.#a.c'; echo new >> src/a.c; sleep 0.1; rm 'src/.#a.c'
-sleep 0.1; python3 '$top/poke.py'; sleep 0.1
+sleep 0.1; $write_mapped src/a.c; sleep 0.1
 echo new > new; ln -f new src/a.c
 cp -r src new; mv src old; mv new src
 END
@@ -204,7 +197,7 @@ staged_case 'a folder that is moved into a new one before the stage starts is st
   "$tools paused sh -c 'mkdir src/new; mv src/net src/new'" 'cat src/new/net/a.c; echo new > src/new/net/a.c' true
 mkdir src/net
 echo old > src/net/a.c
-expect_output 1 <<'END'
+expect_output 1 stages.json <<'END'
 old
 
 The build stopped short.
@@ -261,7 +254,7 @@ start_case "a signal that is passed on to the shell's own command" linux/main.c 
    "run": "sh -c 'kill -TERM $0; sleep 2 && echo still building' $PPID; sleep 2"},
   {"name": "image", "from": ["kernel"], "run": "echo image built"}]}
 END
-expect_output 4 <<'END'
+expect_output 4 stages.json <<'END'
 
 Stage kernel was killed by signal 15.
 Stages:
