@@ -178,3 +178,18 @@ Stages:
 verdict: mixed
 repeat: apps
 END
+
+incremental_case 'folders that are nested beyond the longest path in an output tree'
+expect_output 0 stages.json sh -c '
+  cat src/a.c > out/a.o
+  deep=out; for i in $(seq 500); do deep=$deep/confdir3; done
+  mkdir -p $deep; sleep 1; rm -r out/confdir3' <<'END'
+
+The build succeeded.
+Stages:
+  kernel  keep    0 sources opened, 0 outputs written
+  apps    keep    1 source opened, 1 output written
+  image   keep    0 sources opened, 0 outputs written
+verdict: clean
+repeat:
+END

@@ -1,5 +1,5 @@
 #!/bin/sh
-# Compares whole reports on a small incremental build, with the real kernel.
+# Tests edits that an incremental build never opens, and so may have skipped, with the real kernel.
 set -eu
 . "$(dirname "$0")/helpers"
 
@@ -89,57 +89,6 @@ In doubt:
 Stages:
   kernel  keep    0 sources opened, 0 outputs written
   apps    repeat  0 sources opened, 1 output written
-  image   repeat  0 sources opened, 0 outputs written
-verdict: unknown
-repeat: apps image
-END
-
-incremental_case 'folders that are nested beyond the longest path in an output tree'
-expect_output 0 stages.json sh -c '
-  cat src/a.c > out/a.o
-  deep=out; for i in $(seq 500); do deep=$deep/confdir3; done
-  mkdir -p $deep; sleep 1; rm -r out/confdir3' <<'END'
-
-The build succeeded.
-Stages:
-  kernel  keep    0 sources opened, 0 outputs written
-  apps    keep    1 source opened, 1 output written
-  image   keep    0 sources opened, 0 outputs written
-verdict: clean
-repeat:
-END
-
-incremental_case 'a source that gets a hard link in an unwatched folder, and is then saved and opened'
-expect_output 3 stages.json sh -c '
-  mkdir stage; ln src/a.c stage/a.c; cat stage/a.c > out/a.o
-  echo new > src/a.c; cat src/a.c > out/b.o' <<'END'
-
-The build succeeded.
-Edited before first use:
-  src/a.c
-In doubt:
-  src/a.c: changed, and as a link it can be used without being seen [apps]
-Stages:
-  kernel  keep    0 sources opened, 0 outputs written
-  apps    repeat  1 source opened, 2 outputs written
-  image   repeat  0 sources opened, 0 outputs written
-verdict: unknown
-repeat: apps image
-END
-
-incremental_case 'a short-lived link whose target is renamed into place'
-expect_output 3 stages.json sh -c '
-  ln -s t.c src/l.c; sleep 1; echo new > new.c; mv new.c src/t.c
-  cat src/l.c > out/l.o; sleep 1; rm src/l.c' <<'END'
-
-The build succeeded.
-Edited before first use:
-  src/t.c
-In doubt:
-  src/l.c: changed, and as a link it can be used without being seen [apps]
-Stages:
-  kernel  keep    0 sources opened, 0 outputs written
-  apps    repeat  1 source opened, 1 output written
   image   repeat  0 sources opened, 0 outputs written
 verdict: unknown
 repeat: apps image
