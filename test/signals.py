@@ -4,30 +4,16 @@ import os
 import pty
 import signal
 import subprocess
-import sys
 import time
+
+from stand_ins import STOPS, install_make, play_shell, read_until
 
 os.mkdir("src")
 with open("stages.json", "w") as file:
     file.write('{"stages": [{"name": "all", "inputs": ["src"]}]}')
 
-# This build prints each signal that it gets, and edits a used source as it cleans up.
-BUILD = """
-import signal, sys
-stops = {signal.SIGINT, signal.SIGQUIT, signal.SIGTERM, signal.SIGHUP}
-signal.pthread_sigmask(signal.SIG_BLOCK, stops)
-open("src/a.c", "w").close()
-open("src/a.c").close()
-print("ready", flush=True)
-received = signal.sigtimedwait(stops, 30)
-while received:
-    print("got", received.si_signo, flush=True)
-    received = signal.sigtimedwait(stops, 0.3)
-with open("src/a.c", "w") as file:
-    file.write("new")
-sys.exit(9)
-"""
-COMMAND = [os.environ["PROGRAM"], "stages.json", sys.executable, "-c", BUILD]
+install_make()
+COMMAND = [os.environ["PROGRAM"], "stages.json", "make", "--edit", "src/a.c"]
 
 
 def check(output, exit_code, number):
@@ -37,8 +23,10 @@ def check(output, exit_code, number):
     assert lines[-2:] == ["verdict: mixed", "repeat: all"] and exit_code == 1, (lines, exit_code)
 
 
-for stop in [signal.SIGINT, signal.SIGQUIT, signal.SIGTERM, signal.SIGHUP]:
-    watcher = subprocess.Popen(COMMAND, stdin=subprocess.DEVNULL, stdout=subprocess.PIPE)
+for stop in STOPS:
+    watcher = subprocess.Popen(
+        COMMAND, stdin=subprocess.DEVNULL, stdout=subprocess.PIPE, stderr=subprocess.STDOUT
+    )
     assert watcher.stdout.readline() == b"ready\n"
     watcher.send_signal(stop)
     check(watcher.stdout.read(), watcher.wait(), stop.value)
@@ -54,26 +42,16 @@ def wait_for(word):
         time.sleep(0.01)
 
 
-def play_shell():
-    """Returns in a background job, and exits as that does."""
-    job = os.fork()
-    if job != 0:
-        os._exit(os.waitstatus_to_exitcode(os.waitpid(job, 0)[1]))
-    os.setpgid(0, 0)
-    with open("job", "w") as file:
-        file.write(str(os.getpid()))
-
-
 def try_interrupt(redirected, is_in_foreground):
     """Runs as a terminal's job, with these of its streams led elsewhere. The build writes to a log."""
     open("log", "w").close()
     pid, terminal = pty.fork()
     if pid == 0:
         if not is_in_foreground:
-            play_shell()
+            play_shell(is_in_foreground=False)
         for stream in redirected:
             os.dup2(os.open(os.devnull, os.O_RDWR), stream)
-        os.execv(COMMAND[0], COMMAND[:2] + ["sh", "-c", 'exec "$@" > log', "sh"] + COMMAND[2:])
+        os.execv(COMMAND[0], COMMAND[:2] + ["sh", "-c", 'exec "$@" > log 2>&1', "sh"] + COMMAND[2:])
     wait_for(b"ready")
 
     if is_in_foreground:
@@ -87,19 +65,17 @@ def try_interrupt(redirected, is_in_foreground):
             os.kill(int(job.read()), signal.SIGINT)
     exit_code = os.waitstatus_to_exitcode(os.waitpid(pid, 0)[1])
     os.close(terminal)
+    expected = ("ready\ngot 2\ncleaned up\n", 1)
     with open("log") as log:
-        assert (log.read(), exit_code) == ("ready\ngot 2\n", 1), (redirected, is_in_foreground)
+        assert (log.read(), exit_code) == expected, (redirected, is_in_foreground)
 
 
 pid, terminal = pty.fork()
 if pid == 0:
     os.execv(COMMAND[0], COMMAND)
-output = b""
-while b"ready" not in output:
-    output += os.read(terminal, 4096)
+output = read_until(terminal, b"ready")
 os.write(terminal, b"\x03")
-while b"repeat: all" not in output:
-    output += os.read(terminal, 4096)
+output = read_until(terminal, b"repeat: all", output)
 check(output, os.waitstatus_to_exitcode(os.waitpid(pid, 0)[1]), signal.SIGINT.value)
 
 for is_in_foreground in [True, False]:

@@ -6,30 +6,15 @@ import os
 import pty
 import signal
 import subprocess
-import sys
 import tempfile
 from concurrent.futures import ThreadPoolExecutor
 
-PROGRAM = os.environ["PROGRAM"]
-STOPS = [signal.SIGTERM, signal.SIGHUP, signal.SIGINT, signal.SIGQUIT]
+from stand_ins import STOPS, install_make, play_shell, read_until
 
-# This stands for make. It prints each signal that it gets, and takes a moment to clean up.
-with open("make", "w") as file:
-    file.write(f"""#!{sys.executable}
-import os, signal
-stops = {[stop.value for stop in STOPS]}
-signal.pthread_sigmask(signal.SIG_BLOCK, stops)
-os.write(2, b"ready\\n")
-received = signal.sigtimedwait(stops, 10)
-while received:
-    os.write(2, b"got %d\\n" % received.si_signo)
-    received = signal.sigtimedwait(stops, 0.3)
-signal.pthread_sigmask(signal.SIG_UNBLOCK, stops)
-os.write(2, b"cleaned up\\n" if os.system("sleep 0.1") == 0 else b"cut short\\n")
-""")
-os.chmod("make", 0o755)
+PROGRAM = os.environ["PROGRAM"]
+
+install_make()
 os.symlink("make", "make) S 1 (")
-os.environ["PATH"] = f"{os.getcwd()}:{os.environ['PATH']}"
 
 
 def project(*lines):
@@ -82,7 +67,7 @@ with ThreadPoolExecutor(4) as pool:
 # Commands that are started just as the signal comes are stopped too.
 for _ in range(5):
     line = "echo ready; for n in $(seq 500); do (sleep 10 && echo still building) & done; wait"
-    assert "still building" not in stop_when_ready(start(project(line), [PROGRAM, "stages.json"]), STOPS[0])
+    assert "still building" not in stop_when_ready(start(project(line), [PROGRAM, "stages.json"]), signal.SIGTERM)
 
 
 def bystander(name):
@@ -104,32 +89,16 @@ assert lines[-2:] == ["verdict: clean", "repeat: s0"], lines
 folder = project("pid=$(sleep 0.1 & echo $!); while kill -0 $pid; do sleep 0.1; done")
 assert start(folder, [PROGRAM, "stages.json"]).wait(timeout=30) == 0
 
-
-def play_shell(folder):
-    """Runs the program as a terminal's foreground job, and resumes it once after Ctrl-Z."""
-    job = os.fork()
-    if job == 0:
-        os.setpgid(0, 0)
-        signal.signal(signal.SIGTTOU, signal.SIG_IGN)
-        os.tcsetpgrp(0, os.getpid())
-        signal.signal(signal.SIGTTOU, signal.SIG_DFL)
-        signal.signal(signal.SIGTSTP, signal.SIG_DFL)
-        os.chdir(folder)
-        os.execv(PROGRAM, [PROGRAM, "stages.json"])
-    if os.WIFSTOPPED(os.waitpid(job, os.WUNTRACED)[1]):
-        os.killpg(job, signal.SIGCONT)
-        print("resumed", flush=True)
-    os._exit(os.waitstatus_to_exitcode(os.waitpid(job, 0)[1]))
-
-
+# At a terminal, the build is stopped by Ctrl-Z, resumed, answered at its prompt and interrupted.
 folder = project("trap : INT; echo 'board?'; head -n 1 /dev/tty | tr a-z A-Z; make; false")
 pid, terminal = pty.fork()
 if pid == 0:
-    play_shell(folder)
+    os.chdir(folder)
+    play_shell(is_in_foreground=True)
+    os.execv(PROGRAM, [PROGRAM, "stages.json"])
 output = b""
 for awaited, keys in [(b"board?", b"\x1a"), (b"resumed", b"mips\n"), (b"ready", b"\x03"), (b"repeat: s0", b"")]:
-    while awaited not in output:
-        output += os.read(terminal, 4096)
+    output = read_until(terminal, awaited, output)
     if keys:
         os.write(terminal, keys)
 assert b"MIPS" in output and output.count(b"got 2") == 1, output
