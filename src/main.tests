@@ -1,7 +1,6 @@
 // Draws a list of stages and what happens during the build, runs the whole command on them, and
 // compares its verdict with a model that's written from the rules and shares no code with it.
 import exec { FakeExec, FakeStreams, Script, Scripts }
-import json { Json }
 import sim
 import sockets { FakeSignals }
 import system { FakeDisk, FakeStdout }
@@ -12,6 +11,7 @@ import ./inotify {
   Record, in_access, in_close_nowrite, in_close_write, in_create, in_delete, in_modify,
   in_moved_from, in_moved_to, in_open, in_q_overflow,
 }
+import ./stage_lists { Listed, list_of }
 
 with Fs, Disk, FileInfo, FileControl = FakeDisk.new(), Inotify = FakeInotify {}
 with Exec, Scripts = FakeExec.new(), Net = FakeStreams.new(), Stdout, Console = FakeStdout.new()
@@ -65,23 +65,12 @@ type Step =
 
 type Steps = List<Step> where it.size <= 12
 
-data Entry {
-  name: Text,
-  inputs: List<Text>,
-  outputs: List<Text>,
-  generated: List<Text>,
-  from: List<Text>,
-  run: Text,
-}
-
-data Listing is Json { stages: List<Entry>, ignore: List<Text> }
-
 // Leaves out what a list is refused for: a later stage in `from`, or its own output as an input.
 // Each stage is also fed by an empty folder of its own, since it has to have some input.
-fn listing(stages: [DrawnStage]) -> Listing {
-  var entries = List<Entry>()
+fn listing(stages: [DrawnStage]) -> Text {
+  var entries = List<Listed>()
   for at, stage in stages {
-    entries.push(Entry {
+    entries.push(Listed {
       name: "s{at}",
       inputs: stage.inputs.map(input => Text(input.path)).filter(input => input != "out/s{at}")
         + ["own/s{at}"],
@@ -96,7 +85,7 @@ fn listing(stages: [DrawnStage]) -> Listing {
     })
   }
 
-  Listing { stages: entries, ignore: ["**/*.swp"] }
+  list_of(entries, ignore: ["**/*.swp"])
 }
 
 fn generates(stages: [DrawnStage], at: Int, file: File) -> Bool {
@@ -252,7 +241,7 @@ fn make_tree(stages: [DrawnStage]) {
   }
 
   for at in 0..stages.size { io.make_folders("/fw/own/s{at}") }
-  Fs.write_file("/fw/stages.json", json.encode(listing(stages)))
+  Fs.write_file("/fw/stages.json", listing(stages))
 }
 
 fn duration_of(steps: [Step]) -> Duration {

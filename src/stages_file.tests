@@ -1,5 +1,6 @@
 import file_details
 import system { FakeDisk }
+import ./stage_lists { Listed, list_of }
 
 fn firmware_disk() -> FakeDisk {
   var fake = FakeDisk.new()
@@ -12,19 +13,40 @@ fn firmware_disk() -> FakeDisk {
 
 with Fs, Disk, FileInfo, FileControl = firmware_disk()
 
-fn with_stages(stages: Str) -> Plan { parse("/fw", "\{\"stages\": [{stages}]}") }
+fn with_stages(stages: [Listed], ignore: [Text] = []) -> Plan {
+  parse("/fw", list_of(stages, ignore))
+}
 
-fn refusal(stages: Str) -> Text {
-  _ = with_stages(stages) catch Mistake(found) { return found.message }
+fn refusal(stages: [Listed], ignore: [Text] = []) -> Text { refusal_of(list_of(stages, ignore)) }
+
+fn refusal_of(list: Str) -> Text {
+  _ = parse("/fw", list) catch Mistake(found) { return found.message }
   "accepted"
 }
 
+// Most cases add one thing to this.
+fn plain_stage() -> Listed { Listed { name: "a", inputs: ["linux"] } }
+
+type PathKey = inputs | outputs | generated
+
+fn with_path(stage: Listed, key: PathKey, path: Str) -> Listed {
+  match key {
+    :inputs => Listed { ..stage, inputs: [path] }
+    :outputs => Listed { ..stage, outputs: [path] }
+    :generated => Listed { ..stage, generated: [path] }
+  }
+}
+
 test "paths start from the file's folder" {
-  plan = with_stages(`
-    {"name": "kernel", "inputs": ["./linux/", "../fw/Makefile"], "outputs": ["out/kernel"],
-     "generated": ["linux/**/*.o", "linux/config/"]},
-    {"name": "image", "inputs": ["/fw/out/kernel/boot"], "from": ["kernel"]}
-    `)
+  plan = parse(
+    "/fw",
+    `
+      {"stages": [
+        {"name": "kernel", "inputs": ["./linux/", "../fw/Makefile"], "outputs": ["out/kernel"],
+         "generated": ["linux/**/*.o", "linux/config/"]},
+        {"name": "image", "inputs": ["/fw/out/kernel/boot"], "from": ["kernel"]}]}
+      `,
+  )
   expect plan.roots() == ["/fw/linux", "/fw/Makefile", "/fw/out/kernel", "/fw/out/kernel/boot"]
   expect plan.stages[1].origins == [0]
   expect plan.makers(each("/fw/linux/a.o", "/fw/linux/net/b.o", "/fw/linux/config/c.h")) == [0]
@@ -33,14 +55,14 @@ test "paths start from the file's folder" {
 
 test "an input is watched where it really is, along with the links that lead there" {
   file_details.make_symlink("../opt/sdk-2", "/fw/sdk")
-  plan = with_stages(`{"name": "apps", "inputs": ["sdk/include"], "generated": ["sdk/*/*.gch"]}`)
+  plan = with_stages([Listed { name: "apps", inputs: ["sdk/include"], generated: ["sdk/*/*.gch"] }])
   expect plan.consumers_of_file(each("/opt/sdk-2/include/a.h", "/fw/sdk")) == [0]
   expect plan.makers("/opt/sdk-2/include/a.gch") == [0]
 }
 
 test "ignoring a link doesn't ignore its target" {
   file_details.make_symlink("/opt", "/fw/linux/opt")
-  plan = parse("/fw", `{"stages": [{"name": "a", "inputs": ["linux"]}], "ignore": ["linux/opt"]}`)
+  plan = with_stages([plain_stage()], ignore: ["linux/opt"])
   expect plan.ignores("/fw/linux/opt", :file) and not plan.ignores("/opt", :file)
 }
 
@@ -69,11 +91,11 @@ fn make_links() {
 test "an output is refused exactly if it gets into an input by a link that the input doesn't use" {
   make_links()
   (output, input) = (each(Tree.all), each(Tree.all))
-  maker = "\{\"name\": \"a\", \"inputs\": [\"/opt\"], \"outputs\": [\"{output.written}\"]}"
+  maker = Listed { name: "a", inputs: ["/opt"], outputs: [output.written] }
 
   // It's no excuse that another of its inputs goes through the link.
-  user = "\{\"name\": \"b\", \"inputs\": [\"{output.written}\", \"{input.written}\"]}"
-  answer = refusal(each("{maker}, {user}", "{user}, {maker}"))
+  user = Listed { name: "b", inputs: [output.written, input.written] }
+  answer = refusal(each([maker, user], [user, maker]))
   has_own_link = output.links.words().any(link => not input.links.contains(link))
   if output.real.starts_with(input.real) and has_own_link {
     expect answer.starts_with("stage a lists {output.written} in \"outputs\"")
@@ -85,87 +107,82 @@ test "an output is refused exactly if it gets into an input by a link that the i
 test "an output that's linked to its own stage's sources is refused with advice, even if it dangles" {
   (target, input) = each(("linux", "linux"), ("linux/new", "linux"), ("Makefile", "Makefile"))
   file_details.make_symlink(system.any_path(target), "/fw/out")
-  expect refusal(`{"name": "a", "inputs": ["linux", "Makefile"], "outputs": ["./out"]}`)
+  expect refusal([Listed { name: "a", inputs: ["linux", "Makefile"], outputs: ["./out"] }])
     == "stage a lists ./out in \"outputs\", but the link /fw/out leads it into the input /fw/{input}: "
       + `list the real folder, or put the link in "generated"`
 }
 
 test "a loop of links is refused" {
   file_details.make_symlink("loop", "/fw/loop")
-  expect with_stages(`{"name": "a", "inputs": ["loop"]}`) fails io.Error { reason: :invalid, .. }
-}
-
-test "mistakes are refused" {
-  kernel = `{"name": "kernel", "inputs": ["linux"]}`
-  expect refusal("") == "there are no stages"
-  expect refusal("{kernel}, {kernel}") == "stage kernel is listed twice"
-  expect refusal(`{"name": "a"}`) == `stage a needs "inputs" or "from"`
-  expect refusal(`{"name": "a", "from": ["a"]}`)
-    == "stage a is built from a, which isn't listed before it"
-  expect refusal(`{"name": "a", "inputs": ["linx"]}`)
-    == "stage a is fed by /fw/linx, which doesn't exist and which no stage makes"
-  expect refusal(`{"name": "a", "inputs": ["linux"], "outputs": ["."]}`)
-    == "stage a generates all of its own input /fw/linux"
-  expect refusal(`{"name": "a b", "inputs": ["linux"]}`).contains("has to be one word")
-  expect refusal(`{"name": "a", "inputs": [""]}`).contains("has to be a path")
-  expect refusal(`{"name": "a", "inputs": ["linux"], "form": []}`).contains("form")
-  expect refusal(`{"name": "a", "inputs": ["linux"], "generated": ["{1..3}"]}`)
-    .starts_with(`{1..3}: `)
-  expect parse("/fw", "\{\"stages\": [{kernel}], \"ignore\": [\"l*\"]}") fails Mistake {
-    message: "stage kernel lists /fw/linux, which is ignored",
+  expect with_stages([Listed { name: "a", inputs: ["loop"] }]) fails io.Error {
+    reason: :invalid,
+    ..,
   }
 }
 
+test "mistakes are refused" {
+  stage = plain_stage()
+  expect refusal([]) == "there are no stages"
+  expect refusal([stage, stage]) == "stage a is listed twice"
+  expect refusal_of(`{"stages": [{"name": "a"}]}`) == `stage a needs "inputs" or "from"`
+  expect refusal([Listed { name: "a", from: ["a"] }])
+    == "stage a is built from a, which isn't listed before it"
+  expect refusal([Listed { name: "a", inputs: ["linx"] }])
+    == "stage a is fed by /fw/linx, which doesn't exist and which no stage makes"
+  expect refusal([Listed { ..stage, outputs: ["."] }])
+    == "stage a generates all of its own input /fw/linux"
+  expect refusal([Listed { ..stage, name: "a b" }]).contains("has to be one word")
+  expect refusal([Listed { name: "a", inputs: [""] }]).contains("has to be a path")
+  expect refusal_of(`{"stages": [{"name": "a", "inputs": ["linux"], "form": []}]}`).contains("form")
+  expect refusal([Listed { ..stage, generated: [`{1..3}`] }]).starts_with(`{1..3}: `)
+  expect refusal([stage], ignore: ["l*"]) == "stage a lists /fw/linux, which is ignored"
+}
+
 test "an output tree that's ignored is refused" {
-  stages = `[{"name": "a", "inputs": ["linux"], "outputs": ["out/a"]}]`
-  text = "\{\"stages\": {stages}, \"ignore\": [\"{each("out", "out/a*/", "out/a/**")}\"]}"
-  expect parse("/fw", text) fails Mistake { message: "stage a lists /fw/out/a, which is ignored" }
+  stage = Listed { ..plain_stage(), outputs: ["out/a"] }
+  expect refusal([stage], ignore: [each("out", "out/a*/", "out/a/**")])
+    == "stage a lists /fw/out/a, which is ignored"
 }
 
 test "an input is refused if a pattern covers all that's in it" {
   pattern = each("linux/**", "linux/*", "**", "l*/**/*")
-  expect refusal("\{\"name\": \"a\", \"inputs\": [\"linux\"], \"generated\": [\"{pattern}\"]}")
+  expect refusal([Listed { ..plain_stage(), generated: [pattern] }])
     == "stage a generates all of its own input /fw/linux"
-
-  stages = `[{"name": "a", "inputs": ["linux"]}]`
-  expect parse("/fw", "\{\"stages\": {stages}, \"ignore\": [\"{pattern}\"]}") fails Mistake {
-    message: "stage a lists /fw/linux, which is ignored",
-  }
+  expect refusal([plain_stage()], ignore: [pattern]) == "stage a lists /fw/linux, which is ignored"
 }
 
 test "an input that's a file isn't refused for a pattern about folders" {
-  expect refusal(`{"name": "a", "inputs": ["Makefile"], "generated": ["M*/**"]}`) == "accepted"
+  expect refusal([Listed { name: "a", inputs: ["Makefile"], generated: ["M*/**"] }]) == "accepted"
 }
 
 test "a tree is refused for a pattern about files only if it's a file" {
   for path in ["/fw/init.d/rc", "/fw/main.d"] { Fs.write_file(path, "") }
   name = each("init.d", "main.d", "missing.d")
-  maker = "\{\"name\": \"a\", \"inputs\": [\"linux\"], \"outputs\": [\"{name}\"]}"
-  (generated, ignored) = each((`"*.d"`, ""), ("", `"*.d"`))
-  user = "\{\"name\": \"b\", \"inputs\": [\"{name}\"], \"generated\": [{generated}]}"
-  list = "\{\"stages\": [{maker}, {user}], \"ignore\": [{ignored}]}"
+  maker = Listed { ..plain_stage(), outputs: [name] }
+  (generated, ignore) = each<(List<Text>, List<Text>)>((["*.d"], []), ([], ["*.d"]))
+  stages = [maker, Listed { name: "b", inputs: [name], generated }]
   if name == "main.d" {
-    expect parse("/fw", list) fails Mistake { .. }
+    expect with_stages(stages, ignore) fails Mistake { .. }
   } else {
-    expect parse("/fw", list).built_from() == [[], [0]]
+    expect with_stages(stages, ignore).built_from() == [[], [0]]
   }
 }
 
 test "a pattern about files makes an input that is or may be a file, and not one that's a folder" {
   for path in ["/fw/init.d/rc", "/fw/main.d"] { Fs.write_file(path, "") }
   name = each("init.d", "main.d", "missing.d")
-  maker = `{"name": "a", "inputs": ["linux"], "generated": ["*.d"]}`
-  user = "\{\"name\": \"b\", \"inputs\": [\"{name}\"]}"
-  expect with_stages("{maker}, {user}").built_from()[1].has(0) == (name != "init.d")
-  expect with_stages("{user}, {maker}").built_from()[0].has(1) == (name != "init.d")
+  maker = Listed { ..plain_stage(), generated: ["*.d"] }
+  user = Listed { name: "b", inputs: [name] }
+  expect with_stages([maker, user]).built_from()[1].has(0) == (name != "init.d")
+  expect with_stages([user, maker]).built_from()[0].has(1) == (name != "init.d")
 }
 
 test "a stage's pattern about files covers a later stage's file, and not its folder" {
   for path in ["/fw/linux/init.d/rc", "/fw/linux/main.d"] { Fs.write_file(path, "") }
-  (key, name) = (each("outputs", "generated"), each("init.d", "main.d", "missing.d"))
-  user = `{"name": "a", "inputs": ["linux"], "generated": ["**/*.d"]}`
-  maker = "\{\"name\": \"b\", \"inputs\": [\"/opt\"], \"{key}\": [\"linux/{name}\"]}"
-  expect with_stages("{user}, {maker}").built_from()[0].has(1) == (name == "init.d")
+  (key, name) = (each(PathKey.outputs, :generated), each("init.d", "main.d", "missing.d"))
+  user = Listed { ..plain_stage(), generated: ["**/*.d"] }
+  maker = with_path(Listed { name: "b", inputs: ["/opt"] }, key, "linux/{name}")
+  expect with_stages([user, maker]).built_from()[0].has(1) == (name == "init.d")
 }
 
 // One name of a pattern, and which of the names `a` and `ab` it stands for.
@@ -205,15 +222,15 @@ test "whichever key a pattern is under, it's either followed or refused" (parts:
   pattern = "linux/" + parts.map(part => part.text).join("/")
   file = "/fw/linux" + parts.map(part => if part.fits_a { "/a" } else { "/ab" }).join("")
   Fs.write_file(file, "")
-  key = each("inputs", "outputs", "generated")
-  first = `{"name": "first", "inputs": ["Makefile"]}`
-  second = "\{\"name\": \"second\", \"from\": [\"first\"], \"{key}\": [\"{pattern}\"]}"
-  plan = with_stages("{first}, {second}") catch Mistake(_) {
-    expect key != "generated" and parts.any(part => part is not :plain)
+  key = each(PathKey.all)
+  first = Listed { name: "first", inputs: ["Makefile"] }
+  second = with_path(Listed { name: "second", from: ["first"] }, key, pattern)
+  plan = with_stages([first, second]) catch Mistake(_) {
+    expect key is not :generated and parts.any(part => part is not :plain)
     return
   }
 
-  expect (if key == "inputs" { plan.consumers_of_file(file) } else { plan.makers(file) }) == [1]
+  expect (if key is :inputs { plan.consumers_of_file(file) } else { plan.makers(file) }) == [1]
 }
 
 test "a stage that's fed by one file is built from another exactly if that makes the file" (
@@ -223,14 +240,14 @@ test "a stage that's fed by one file is built from another exactly if that makes
   file = "linux" + names.map(is_long => if is_long { "/ab" } else { "/a" }).join("")
   Fs.write_file("/fw/{file}", "")
   made = each("linux/", "linux/**/") + parts.map(part => part.text).join("/")
-  maker = "\{\"name\": \"maker\", \"inputs\": [\"/opt\"], \"generated\": [\"{made}\"]}"
-  plan = with_stages("{maker}, \{\"name\": \"user\", \"inputs\": [\"{file}\"]}")
+  maker = Listed { name: "maker", inputs: ["/opt"], generated: [made] }
+  plan = with_stages([maker, Listed { name: "user", inputs: [file] }])
   expect plan.built_from()[1] == plan.makers("/fw/{file}")
 }
 
 test "an output tree can have an odd name if it exists" {
   Fs.write_file("/fw/out[1]/a.o", "")
-  plan = with_stages(`{"name": "a", "inputs": ["linux"], "outputs": ["out[1]", "out[1]/new"]}`)
+  plan = with_stages([Listed { ..plain_stage(), outputs: ["out[1]", "out[1]/new"] }])
   expect plan.makers("/fw/out[1]/a.o") == [0]
 }
 
@@ -239,10 +256,9 @@ test "any text is read as a place or refused" (text: PathText) {
 }
 
 test "a stage's command line can be left out, but can't be empty" {
-  line = each(`""`, `"a\u0000"`)
-  expect refusal("\{\"name\": \"a\", \"inputs\": [\"linux\"], \"run\": {line}}")
+  expect refusal([Listed { ..plain_stage(), run: each("", "a\0") }])
     .contains("has to be a command line")
-  plan =
-    with_stages(`{"name": "a", "inputs": ["linux"], "run": "make a"}, {"name": "b", "from": ["a"]}`)
+
+  plan = with_stages([Listed { ..plain_stage(), run: "make a" }, Listed { name: "b", from: ["a"] }])
   expect plan.stages.map(stage => stage.run) == [some("make a"), none]
 }

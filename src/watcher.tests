@@ -7,6 +7,7 @@ import ./inotify {
   in_access, in_attrib, in_close_nowrite, in_close_write, in_create, in_delete, in_isdir, in_modify,
   in_moved_from, in_moved_to, in_open,
 }
+import ./stage_lists { Listed, list_of }
 import ./stages_file
 import ./verdict { Cause, Finding }
 
@@ -818,7 +819,7 @@ test "a closed folder above the trees doesn't hide a stage's sources when it sta
 
 test "a folder that leaves a closed one is a doubt, unless that's known before its stage is prepared" {
   Inotify.refusals["/fw"] = eacces
-  var watcher = watch_one_stage(`"apps"`)
+  var watcher = watch_one_stage(["apps"])
   id = Inotify.ids["/fw/apps"]
   Inotify.records.push(Record { watch: id, mask: each(inotify.in_move_self, inotify.in_ignored) })
   is_prompt = each(true, false)
@@ -832,14 +833,14 @@ test "a folder that leaves a closed one is a doubt, unless that's known before i
     }
 }
 
-fn watch_one_stage(inputs: Str) -> Watcher {
-  list = "\{\"stages\": [\{\"name\": \"a\", \"inputs\": [{inputs}]}]}"
+fn watch_one_stage(inputs: [Text], made: [Text] = [], ignore: [Text] = []) -> Watcher {
+  list = list_of([Listed { name: "a", inputs, generated: made }], ignore)
   Watcher.start(stages_file.parse("/fw", list), :by_stage([:run("make")]))
 }
 
 test "an input's link that's changed before the stage starts is a doubt if it has left the inputs" {
   file_details.make_symlink("linux", "/fw/current")
-  var watcher = watch_one_stage(each(`"apps", "current"`, `"apps", "/fw/current/net"`))
+  var watcher = watch_one_stage(["apps", each("current", "/fw/current/net")])
   remove("/fw/current")
   (target, leaves) = each(("linux", false), ("apps", false), ("docs", true), ("", true))
   if target == "" {
@@ -861,7 +862,7 @@ test "an input's link that's changed before the stage starts is a doubt if it ha
 
 test "a link that came above an input inside a new folder is a doubt when the stage starts" {
   Fs.write_file("/fw/new/current/bin/sh", "old")
-  var watcher = watch_one_stage(`"new/current/bin"`)
+  var watcher = watch_one_stage(["new/current/bin"])
   io.remove_tree("/fw/new")
   Inotify.ids.retain((folder, _) => not folder.starts_with("/fw/new"))
   io.make_folders("/fw/new")
@@ -904,11 +905,12 @@ const file_patterns: List<Text> = [
   `{**/*.d,tmp/a}`,
 ]
 
-fn watch_with_pattern(pattern: Str, input: Str) -> Watcher {
-  (generated, ignored) = each(("\"{pattern}\"", Text()), (Text(), "\"{pattern}\""))
-  stage = "\{\"name\": \"a\", \"inputs\": [\"{input}\"], \"generated\": [{generated}]}"
-  list = "\{\"stages\": [{stage}], \"ignore\": [{ignored}]}"
-  Watcher.start(stages_file.parse("/fw", list), :by_stage([:run("make")]))
+fn watch_with_pattern(pattern: Str, path: Str) -> Watcher {
+  if each(true, false) {
+    watch_one_stage([path], made: [pattern])
+  } else {
+    watch_one_stage([path], ignore: [pattern])
+  }
 }
 
 test "a pattern for files hides no change in a folder, wherever that is on a source's path" {
