@@ -112,6 +112,17 @@ fn is_built_from(stages: [DrawnStage], at: Int, origin: Int) -> Bool {
   })
 }
 
+fn and_those_built_from(stages: [DrawnStage], first: [Int]) -> List<Int> {
+  var found = Set.of(first)
+  for _ in stages {
+    for at in 0..stages.size {
+      if found.any(origin => is_built_from(stages, at, origin)) { found.add(at) }
+    }
+  }
+
+  found.keys().sorted()
+}
+
 type Fact = opened(File) | edited(File) | edited_unseen(File)
 
 // What really happened, as somebody who saw everything would tell it.
@@ -140,7 +151,7 @@ fn Truth.may_have_skipped(self, stages: [DrawnStage], file: File) -> Bool {
 data Outcome { last_lines: List<Text>, exit_code: u8 }
 
 fn expected_outcome(stages: [DrawnStage], truth: Truth, has_succeeded: Bool) -> Outcome {
-  var is_mixed = false, repeat = Set<Int>()
+  var is_mixed = false, in_question = List<Int>()
   for at in 0..stages.size {
     is_tainted = truth.edited_late.any(file => is_source(stages, at, file))
     is_in_doubt = truth.has_lost_events or all_files().any(file => {
@@ -149,21 +160,15 @@ fn expected_outcome(stages: [DrawnStage], truth: Truth, has_succeeded: Bool) -> 
     })
 
     if is_tainted { is_mixed = true }
-    if is_tainted or is_in_doubt { repeat.add(at) }
+    if is_tainted or is_in_doubt { in_question.push(at) }
   }
 
-  for _ in stages {
-    for at in 0..stages.size {
-      if repeat.any(origin => is_built_from(stages, at, origin)) { repeat.add(at) }
-    }
-  }
-
-  names = repeat.keys().sorted().map(at => " s{at}").join("")
+  names = and_those_built_from(stages, in_question).map(at => " s{at}").join("")
   if is_mixed {
     return Outcome { last_lines: ["verdict: mixed", "repeat:{names}"], exit_code: 1 }
   }
 
-  if not repeat.is_empty() {
+  if not in_question.is_empty() {
     return Outcome { last_lines: ["verdict: unknown", "repeat:{names}"], exit_code: 3 }
   }
 
@@ -313,10 +318,11 @@ test "the model and the command both follow a late edit through an output to the
 
 // The rest is about stages that are run one by one.
 
-// What's done while a stage runs, and how it ends. Most succeed, so that later ones get to run.
-data Shift { steps: List<Step>, luck: Position, more_luck: Position } where steps.size <= 5
+// What's done while a stage runs, and how it ends.
+data Shift { steps: List<Step>, votes_to_fail: [Bool; 3] } where steps.size <= 5
 
-fn Shift.is_failure(self) -> Bool { @luck == 2 and @more_luck == 2 }
+// It takes all three votes, so that only about one stage in eight fails, and later ones get to run.
+fn Shift.is_failure(self) -> Bool { @votes_to_fail.all(vote => vote) }
 
 // The facts from while a stage ran, and the files that weren't there when it started.
 data Span { start: Size, end: Size, missing: Set<File> }
@@ -357,17 +363,6 @@ fn all_charges(
   }
 
   found
-}
-
-fn and_those_built_from(stages: [DrawnStage], first: [Int]) -> List<Int> {
-  var found = Set.of(first)
-  for _ in stages {
-    for at in 0..stages.size {
-      if found.any(origin => is_built_from(stages, at, origin)) { found.add(at) }
-    }
-  }
-
-  found.keys().sorted()
 }
 
 fn tainted_stages(stages: [DrawnStage], truth: Truth, spans: Map<Int, Span>) -> List<Int> {
