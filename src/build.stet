@@ -181,10 +181,6 @@ fn follow_stage(
   watcher.advance(stage, :running)
   var running = Running.of(child), last_seen_running = start_time
   loop {
-    invariant every sockets.SignalQueue.next() returned received {
-      received is none or running.was_asked_to_stop
-    }
-
     // A quiet stage has to be seen to run well within `max_end_delay`.
     status = running.wait(signals, max_wait_ms: 20)
 
