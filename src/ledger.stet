@@ -47,10 +47,10 @@ pub data Summary {
 }
 
 pub fn Ledger.new(take plan: Plan, take schedule: Schedule) -> Ledger {
-  claim if schedule is :by_stage(_) {
+  claim if schedule is :by_stage(steps) {
     every turn in result.turns {
       turn.stage is some(stage)
-        and turn.progress == if schedule.leaves_out(stage) { :finished } else { :waiting }
+        and turn.progress == if steps.get(stage) is some(:leave_out) { :finished } else { :waiting }
     }
   }
 

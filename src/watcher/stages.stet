@@ -11,7 +11,7 @@ pub fn Watcher.prepare(edit self, stage: Size) {
   turn = @ledger.turn_of(stage)
   var pending: List<Text> = ["/"]
   while pending.pop() is some(folder) {
-    // Without this, the proof takes a long search.
+    // This shortens the proof.
     invariant @ledger.remembers(old @ledger)
 
     if not @ledger.plan.consumers_of_folder(folder).has(stage) { continue }
@@ -26,7 +26,12 @@ pub fn Watcher.prepare(edit self, stage: Size) {
   // second, quick round leaves less.
   @catch_up()
   @catch_up()
-  for input in copy @ledger.plan.stages[stage].inputs { @check_route(stage, input.listed) }
+  for input in copy @ledger.plan.stages[stage].inputs {
+    // So does this.
+    invariant @ledger.remembers(old @ledger)
+
+    @check_route(stage, input.listed)
+  }
 }
 
 pub fn Watcher.advance(edit self, stage: Size, progress: Progress) {
